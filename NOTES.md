@@ -1,0 +1,46 @@
+# Notes
+
+## Open questions
+The brief doesn't settle these. Each says what the app does for now.
+
+- **May the host reopen a closed list?** No. The brief says that choices can't change once it's closed, so closing is final, and the host is warned first about any box that would go home short.
+- **What happens to ticks when a dish changes?** They lapse if its name, ingredients, diet or allergens change, even to mend a typo, since people ticked something else. New portions or reheating notes keep them.
+- **May the app trade portions between boxes to shrink the spare table?** No. It deals in rounds, as the brief says, and never takes a portion back. So a box can go home short where some other deal would have filled it.
+
+## Rules that always hold
+
+### The deal
+- Nobody is dealt their own dish.
+- Nobody is dealt a dish that they didn't tick, as it's described now.
+- Nobody is dealt more portions than they brought.
+- Every portion is in exactly one box, or on the spare table.
+- At each turn, a cook gets a dish that they have the fewest of so far, out of those that they ticked and that haven't run out.
+- Nobody goes home short while a dish that they ticked is on the spare table.
+
+### The list
+- Once the host closes the list, nobody joins, leaves, or changes a dish or a tick, and the list stays closed.
+- Nobody enters or changes a dish or a tick for someone else, not even the host.
+- A cook has one dish in a swap.
+- Only the host changes a swap's details or its link, removes another cook, closes the list, corrects a count, deals, takes a deal back or deletes the swap.
+- Only its cook checks things off a packing list.
+
+### Who sees what
+| Who | Sees | Does |
+|-|-|-|
+| A visitor | The sign-in screen | Creates an account |
+| Anyone signed in | The swaps that they host or cook for, and no others | Hosts a swap |
+| Anyone signed in who has a swap's link | Its details, its host's name and the names of its dishes | Joins it, by entering a dish |
+| A cook | Every dish with its cook and count, the spare table, and their own ticks and box, but nobody else's | Changes their dish, ticks, leaves, and checks off their packing list |
+| The host | All that, the link, how many ticks each cook has given and got, a trial deal and every box | Runs the swap, and may cook for it too |
+| The site's staff and admins | The list of accounts, but no more of any swap than anyone else | Invite and disable accounts. Admins give roles |
+
+## Other rules that a user would notice
+- A swap has room for 30 cooks, and a batch is 1 to 99 portions.
+- A list needs two cooks before it can be closed.
+- A swap can't be set for a day that has passed everywhere on Earth. Nothing else depends on its date: the list stays open until the host closes it.
+- Counts are corrected between closing the list and dealing. A count of 0 is for a cook who didn't come, who then gets nothing.
+- Cooks take turns in the order that they joined, and each round starts one cook further on.
+- If a cook has equally few of several dishes, they get the one with the most portions left, and then the one that's next after their own on the list.
+- The same ticks and counts always give the same boxes, so dealing again isn't a second roll of the dice.
+- The host can take a deal back to correct a count. That clears what people had checked off.
+- Removing a cook also replaces the link, so that they can't come back by it. A cook who leaves by themselves can.
