@@ -15,21 +15,52 @@ pub data Deal { boxes: List<List<Int>>, spare: List<Int> }
 
 pub fn deal(entries: [Entry]) -> Deal {
   claim is_fair(entries, result)
+  claim is_varied(entries, result)
+
+  // Nobody goes home short while a dish that they ticked is on the spare table.
+  claim every seat in 0..entries.size { is_finished(entries, result, seat) }
 
   var dealt = Deal {
     boxes: List.filled(entries.size, List<Int>()),
     spare: entries.map(entry => Int(entry.brought)),
   }
 
+  if entries.is_empty() { return dealt }
   for round in 0..max_portions {
+    invariant is_fair(entries, dealt) and is_varied(entries, dealt)
+    invariant every seat, box in dealt.boxes {
+      box.size == round or is_finished(entries, dealt, seat)
+    }
+
     // Each round starts one seat further on, so that nobody always picks first.
-    for turn in 0..entries.size { dealt.take_turn(entries, (round + turn) % entries.size) }
+    first = round % entries.size
+    for turn in first..first + entries.size {
+      invariant is_fair(entries, dealt) and is_varied(entries, dealt)
+      invariant every seat, box in dealt.boxes {
+        has_picked = first <= seat < turn or seat + entries.size < turn
+        box.size == (if has_picked { round + 1 } else { round })
+          or is_finished(entries, dealt, seat)
+      }
+
+      dealt.take_turn(entries, if turn < entries.size { turn } else { turn - entries.size })
+    }
   }
 
   dealt
 }
 
 fn Deal.take_turn(edit self, entries: [Entry], seat: Int) {
+  proved require 0 <= seat < entries.size and is_fair(entries, self) and is_varied(entries, self)
+  claim is_fair(entries, self)
+  claim is_varied(entries, self)
+  claim every other in 0..entries.size {
+    if is_finished(entries, old self, other) {
+      is_finished(entries, self, other)
+    } else {
+      @boxes[other].size == (old @boxes)[other].size + (if other == seat { 1 } else { 0 })
+    }
+  }
+
   if @boxes[seat].size >= entries[seat].brought { return }
   dish = choose(seat, entries[seat].ticked, @boxes[seat], @spare) else return
   @boxes[seat].push(dish)
@@ -40,6 +71,13 @@ fn Deal.take_turn(edit self, entries: [Entry], seat: Int) {
 // keeps more dishes going for longer, and then to the next one after their own, so that the cooks
 // don't all reach for the same dish.
 fn choose(seat: Int, ticked: [Int], box: [Int], left: [Int]) -> Int? {
+  claim if result is some(dish) { is_on_offer(seat, ticked, left, dish) }
+  claim every other in 0..left.size {
+    if is_on_offer(seat, ticked, left, other) {
+      result is some(dish) and box.count(it => it == dish) <= box.count(it => it == other)
+    }
+  }
+
   on_offer = ticked.filter(dish => dish != seat and left.get(dish) is some(count) and count > 0)
   on_offer.min_by(dish => (box.count(it => it == dish), -left[dish], dish < seat, dish))
 }
@@ -54,6 +92,31 @@ pub fn is_fair(entries: [Entry], dealt: Deal) -> Bool {
           dish => 0 <= dish < entries.size and dish != seat and entry.ticked.has(dish)
         )
         and dealt.spare[seat] >= 0
-        and dealt.boxes.sum(box => box.count(it => it == seat)) + dealt.spare[seat] == entry.brought
+        and dealt.boxes.sum(box => i128(box.count(it => it == seat))) + dealt.spare[seat]
+          == entry.brought
     }
+}
+
+spec fn is_on_offer(seat: Int, ticked: [Int], left: [Int], dish: Int) -> Bool {
+  0 <= dish < left.size and dish != seat and ticked.has(dish) and left[dish] > 0
+}
+
+// This cook's box is full, or there's nothing left that they'd eat.
+spec fn is_finished(entries: [Entry], dealt: Deal, seat: Int) -> Bool {
+  dealt.boxes[seat].size == entries[seat].brought or every dish in 0..entries.size {
+    not is_on_offer(seat, entries[seat].ticked, dealt.spare, dish)
+  }
+}
+
+// Nobody has two more of one dish than of another that they ticked and that hasn't run out.
+spec fn is_varied(entries: [Entry], dealt: Deal) -> Bool {
+  every seat, box in dealt.boxes {
+    every passed_over in 0..entries.size {
+      every taken in 0..entries.size {
+        if is_on_offer(seat, entries[seat].ticked, dealt.spare, passed_over) {
+          box.count(it => it == taken) <= box.count(it => it == passed_over) + 1
+        }
+      }
+    }
+  }
 }
