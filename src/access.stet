@@ -1,5 +1,6 @@
 // Who may see and do what. Queries and mutations get their swaps from these functions, and don't
 // test the user themselves.
+import calls
 import server/backend { User }
 import server/private_rows { Private }
 import ./model { Swap }
@@ -19,4 +20,20 @@ pub fn open_for(user: User, stored: Private<Swap>) -> read Swap? {
 pub fn own_swaps(db: State, user: User) -> List<(Text, Swap)> {
   rows = db.swaps.all_with_key(it => it.person, user.id).to_list()
   rows.filter_map(((id, stored)) => (id, try open_for(user, stored)))
+}
+
+// A stranger gets the same answer whether or not the swap exists.
+pub fn as_member(db: State, user: User, id: Str) -> Swap {
+  if db.swaps.get(id) is some(stored) and open_for(user, stored) is some(swap) { return swap }
+  fail calls.not_found("You aren't in that swap, or it has been deleted.")
+}
+
+pub fn is_host(user: User, swap: Swap) -> Bool { swap.host_id == user.id }
+
+pub fn as_host(db: State, user: User, id: Str) -> Swap {
+  claim if succeeds { result.host_id == user.id }
+
+  swap = as_member(db, user, id)
+  if not is_host(user, swap) { fail calls.forbidden("Only the host can do that.") }
+  swap
 }

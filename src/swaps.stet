@@ -1,5 +1,5 @@
-// Starting a swap, and finding the ones that you're in.
-import calls
+// Starting a swap, changing its details, and finding the ones that you're in.
+import calls { Edit }
 import time
 import server/backend { Tx, User }
 import ./access
@@ -9,17 +9,25 @@ import ./state { State }
 
 pub type Details = model.Details
 
-pub data Summary { key id: Text, details: Details, host: Text }
+pub data Summary { key id: Text, details: Details, host: Text, is_host: Bool }
 
-// The earliest comes first.
-export query mine(user: User, db: State) -> List<Summary> {
-  summaries = access.own_swaps(db, user).map(((id, swap)) => Summary {
+fn summarize(db: State, user: User, id: Str, swap: Swap) -> Summary {
+  Summary {
     id,
     details: swap.details,
     host: account.name_of(db, swap.host_id),
-  })
+    is_host: access.is_host(user, swap),
+  }
+}
 
+// The earliest comes first.
+export query mine(user: User, db: State) -> List<Summary> {
+  summaries = access.own_swaps(db, user).map(((id, swap)) => summarize(db, user, id, swap))
   summaries.sorted_by(summary => summary.details.day)
+}
+
+export query one(user: User, db: State, id: Text) -> Summary {
+  summarize(db, user, id, access.as_member(db, user, id))
 }
 
 export mutation start(user: User, edit db: State, edit tx: Tx, details: Details) -> Text {
@@ -27,6 +35,21 @@ export mutation start(user: User, edit db: State, edit tx: Tx, details: Details)
   id = tx.new_id()
   db.save_swap(id, Swap { host_id: user.id, details })
   id
+}
+
+export mutation update(
+  user: User,
+  edit db: State,
+  edit tx: Tx,
+  id: Text,
+  change: Edit<Details>,
+) -> Details {
+  var swap = access.as_host(db, user, id)
+  details = change.over(swap.details)
+  if details.day != swap.details.day { check_not_past(details.day, tx.now) }
+  swap.details = details
+  db.save_swap(id, swap)
+  details
 }
 
 // The server doesn't know the host's time zone, so it goes by the last one to finish the day.

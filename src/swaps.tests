@@ -35,3 +35,44 @@ test "the home screen lists only your own swaps, with the past ones apart"
     expect bo.open_tab("/").is_visible("No swaps coming up")
   })
 }
+
+test "a host starts a swap, mends a mistake, and later moves it" with scenarios, test_tabs {
+  play(() => {
+    tab = joined("ann").open_tab("/")
+    tab.click("Host a swap")
+    tab.type("Name of the swap", "Soup night")
+    tab.type("Day", "2027-02-06")
+    tab.type("Time", "18:30")
+    tab.type("Place", "12 Elm Row")
+    tab.click("Start the swap")
+    expect tab.is_visible("That day has already passed.")
+    tab.type("Day", "2027-03-06")
+    tab.click("Start the swap")
+    expect tab.texts(css("h1")) == ["Soup night"]
+    expect tab.texts(css(".facts li"))
+      == ["Saturday, March 6, 2027 at 6:30 PM", "12 Elm Row", "Hosted by you"]
+
+    tab.click("Manage")
+    tab.click("Edit details")
+    tab.type("Day", "2027-02-07")
+    tab.click("Save")
+    expect tab.is_visible("That day has already passed.")
+    tab.type("Day", "2027-03-07")
+    tab.type("Time", "")
+    tab.type("Place", "")
+    tab.click("Save")
+    expect tab.texts(css(".facts li")) == ["Sunday, March 7, 2027", "Hosted by you"]
+  })
+}
+
+test "a swap can be renamed after its day, but not over a newer edit" with scenarios {
+  play(() => {
+    (ann, first) = (joined("ann"), details_for("Soup night", "2027-03-01"))
+    id = ann.send(Server.swaps.start(first))
+    wait(72h)
+    _ = ann.send(Server.swaps.update(id, Edit.of(first, Details { ..first, title: "Stew night" })))
+    late = Server.swaps.update(id, Edit.of(first, Details { ..first, title: "Pie night" }))
+    expect ann.send(late) fails e and e.code == "changed_elsewhere"
+    expect ann.send(Server.swaps.one(id)).details.title == "Stew night"
+  })
+}
