@@ -6,14 +6,20 @@ import server/private_rows { Private }
 import ./model { Swap }
 import ./state { State }
 
+pub fn is_host(user: User, swap: Swap) -> Bool { swap.host_id == user.id }
+
+pub fn is_member(user: User, swap: Swap) -> Bool { is_host(user, swap) or swap.has_cook(user.id) }
+
 // Returns none unless the user is in this swap.
 pub fn open_for(user: User, stored: Private<Swap>) -> read Swap? {
   from stored
 
-  claim if result is some(swap) { swap.host_id == user.id }
+  claim if result is some(swap) {
+    swap.host_id == user.id or any dish in swap.dishes { dish.cook_id == user.id }
+  }
 
   swap = try stored.read(private_rows.read_as(stored.owner))
-  if swap.host_id == user.id { swap } else { none }
+  if is_member(user, swap) { swap } else { none }
 }
 
 // The swaps that the user is in, with their ids.
@@ -28,12 +34,23 @@ pub fn as_member(db: State, user: User, id: Str) -> Swap {
   fail calls.not_found("You aren't in that swap, or it has been deleted.")
 }
 
-pub fn is_host(user: User, swap: Swap) -> Bool { swap.host_id == user.id }
-
 pub fn as_host(db: State, user: User, id: Str) -> Swap {
   claim if succeeds { result.host_id == user.id }
 
   swap = as_member(db, user, id)
   if not is_host(user, swap) { fail calls.forbidden("Only the host can do that.") }
   swap
+}
+
+// The swap that a link is for, and its id. Having the link is all that it takes.
+pub fn by_invitation(db: State, code: Str) -> (Text, Swap) {
+  claim if succeeds { result.1.invite_code == code }
+
+  if db.swaps.find(it => it.invite_code, code) is some((id, stored))
+      and stored.read(private_rows.read_as(stored.owner)) is some(swap)
+      and swap.invite_code == code {
+    return (id, swap)
+  }
+
+  fail calls.not_found("That link doesn't work any more. Ask the host for a new one.")
 }

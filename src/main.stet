@@ -18,7 +18,12 @@ import ./routes
 import ./state { database }
 
 // These are the only ways to look inside a saved swap.
-claim never uses private_rows.read_as except [access.open_for, state.State.rules]
+claim never uses private_rows.read_as except [
+  access.open_for,
+  access.by_invitation,
+  state.State.rules,
+  state.State.invariants,
+]
 
 fn main() {
   system.private_file_modes()  // so that this machine's other users can't read what it saves

@@ -1,12 +1,14 @@
 // A swap as it's saved. All of it is one row, so that a rule can see the whole of any change.
 import time
+import ../share/food { Batch, Note }
+
+pub const max_cooks = 30
 
 // A form shows the message that follows each `where`.
 pub type Title = Text
   where not it.is_blank() and it.char_count() <= 60, "Enter a name of up to 60 characters."
 
 pub type Place = Text where it.char_count() <= 120, "Keep this to 120 characters."
-pub type Note = Text where it.char_count() <= 400, "Keep this to 400 characters."
 
 pub data Details {
   title: Title,
@@ -16,4 +18,18 @@ pub data Details {
   note: Note = "",
 }
 
-pub data Swap { host_id: Text, details: Details }
+// `version` is new for each recipe, so that a tick can say which one it was for.
+pub data Dish { cook_id: Text, version: Text, batch: Batch }
+
+pub data Swap {
+  host_id: Text,
+  details: Details,
+  invite_code: Text,
+  dishes: List<Dish> = [],  // in the order that their cooks joined
+}
+
+pub fn Swap.seat_of(self, cook_id: Str) -> Size? {
+  @dishes.find_where(dish => dish.cook_id == cook_id)
+}
+
+pub fn Swap.has_cook(self, cook_id: Str) -> Bool { @dishes.any(dish => dish.cook_id == cook_id) }

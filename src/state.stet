@@ -6,15 +6,23 @@ import server/saved_state
 import server/store
 import ./model { Swap }
 import ./roles { Role }
+import ./swap_rules
 
 // A form shows the message that follows each `where`.
 pub type UserName = Text
   where not it.is_blank() and it.char_count() <= 100, "Enter a name of up to 100 characters."
 
-pub data SwapIndexes { person: store.Index<Text> }
+pub data SwapIndexes { person: store.Index<Text>, invite_code: store.Index<Text> }
 
 pub SwapIndexes is store.Indexes<Text, Private<Swap>> {
-  fn add_keys(edit self, _id: Text, stored: Private<Swap>) { @person.add(stored.owner) }
+  fn add_keys(edit self, _id: Text, stored: Private<Swap>) {
+    swap = stored.read_for_index(@person)
+    @invite_code.add_unique(swap.invite_code)
+    @person.add(swap.host_id)
+    for dish in swap.dishes {
+      if dish.cook_id != swap.host_id { @person.add(dish.cook_id) }
+    }
+  }
 }
 
 pub type State {
@@ -61,13 +69,40 @@ pub State is saved_state.Stored {
       only_own_name or tx.role >= Role.staff.rank(),
     )
 
-    is_host = swaps.all_changes(before.swaps, (_, old_row, new_row) => {
-      (old_row is not some(was) or opened(was).host_id == tx.user_id)
-        and (new_row is not some(now) or opened(now).host_id == tx.user_id)
+    is_host = swaps.all_changes(before.swaps, (_, old_row, new_row) => match (old_row, new_row) {
+      (some(row), none) | (none, some(row)) => opened(row).host_id == tx.user_id
+      else => true
     })
 
-    tx.guard_rule("only its host starts, changes or deletes a swap", is_host)
+    tx.guard_rule("only its host starts or deletes a swap", is_host)
+
+    hosts_only =
+      after.all_swaps(before, (was, now) => swap_rules.only_host_runs_it(was, now, tx.user_id))
+    tx.guard_rule("only its host runs a swap", hosts_only)
+
+    own_dishes =
+      after.all_swaps(before, (was, now) => swap_rules.only_own_dish(was, now, tx.user_id))
+    tx.guard_rule("nobody enters or changes a dish for someone else", own_dishes)
   }
+
+  // These are also tested on every saved row, when a release that changes them starts.
+  fn invariants(before: State, after: State, edit checks: saved_state.Checks) {
+    one_each = after.all_saved_swaps(before, swap_rules.has_one_dish_each)
+    checks.guard_rule("a cook has one dish in a swap", one_each)
+  }
+}
+
+// Tests each swap that has changed. A new one is compared with one that nobody has joined.
+fn State.all_swaps(self, before: State, rule: fn(Swap, Swap) -> Bool) -> Bool {
+  @swaps.all_changes(before.swaps, (_, old_row, new_row) => {
+    now = opened(new_row else return true)
+    if old_row is some(was) { return rule(opened(was), now) }
+    rule(Swap { host_id: now.host_id, details: now.details, invite_code: now.invite_code }, now)
+  })
+}
+
+fn State.all_saved_swaps(self, before: State, rule: fn(Swap) -> Bool) -> Bool {
+  @swaps.all_changes(before.swaps, (_, _, new_row) => rule(opened(new_row else return true)))
 }
 
 fn opened(stored: Private<Swap>) -> read Swap {

@@ -1,5 +1,7 @@
 // These tests break each rule in `State.rules` on purpose. The mutations never do, so nothing else
 // would notice if a rule were weakened or removed.
+import ./invitations { batch_of }
+import ./model { Dish }
 import ./swaps { details_for }
 
 fn allows(before: State, after: State, user_id: Str, role: Int = 0) -> Bool {
@@ -14,7 +16,9 @@ fn holding(swap: Swap) -> State {
   saved
 }
 
-fn new_swap() -> Swap { Swap { host_id: "host", details: details_for("Soup night") } }
+fn new_swap() -> Swap {
+  Swap { host_id: "host", details: details_for("Soup night"), invite_code: "code" }
+}
 
 test "only staff can set someone else's name" {
   var named = State {}
@@ -28,4 +32,37 @@ test "only its host starts or deletes a swap" {
   user_id = each("host", "ann", "")
   expect allows(State {}, holding(new_swap()), user_id) == (user_id == "host")
   expect allows(holding(new_swap()), State {}, user_id) == (user_id == "host")
+}
+
+fn dish_by(cook_id: Str) -> Dish {
+  Dish { cook_id, version: "{cook_id}-1", batch: batch_of("Soup", 2) }
+}
+
+fn open_swap() -> Swap {
+  Swap { ..new_swap(), dishes: [dish_by("ann"), dish_by("bo")] }
+}
+
+// Lists those whom the rules would let make this edit. Cy isn't in the swap, and "" is a job.
+fn who_may(was: Swap, make_edit: fn(edit Swap)) -> List<Text> {
+  var now = copy was
+  make_edit(edit now)
+  people: List<Text> = ["host", "ann", "bo", "cy", ""]
+  people.filter(user_id => allows(holding(was), holding(now), user_id))
+}
+
+test "only its host runs a swap" {
+  expect who_may(open_swap(), swap => { swap.details.title = "Mine" }) == ["host"]
+  expect who_may(open_swap(), swap => { swap.invite_code = "other" }) == ["host"]
+  expect who_may(open_swap(), swap => { swap.host_id = "ann" }).is_empty()
+}
+
+test "nobody enters or changes a dish for someone else" {
+  expect who_may(open_swap(), swap => swap.dishes.push(dish_by("cy"))) == ["cy"]
+  expect who_may(open_swap(), swap => { swap.dishes[1].batch.portions = 9 }) == ["bo"]
+  expect who_may(open_swap(), swap => swap.dishes.truncate(1)) == ["host", "bo"]
+  expect not allows(State {}, holding(open_swap()), "host")
+}
+
+test "a cook has one dish in a swap" {
+  expect who_may(open_swap(), swap => swap.dishes.push(dish_by("ann"))).is_empty()
 }

@@ -1,0 +1,36 @@
+// How a cook describes what they'll bring. A form shows the message that follows each `where`.
+
+pub type DishName = Text
+  where not it.is_blank() and it.char_count() <= 60, "Name your dish, in up to 60 characters."
+
+pub type Note = Text where it.char_count() <= 400, "Keep this to 400 characters."
+pub type Portions = Int where 1 <= it <= 99, "Bring from 1 to 99 portions."
+
+pub table Diet | label: Str {
+  meat         | "Meat"
+  fish         | "Fish"
+  vegetarian   | "Vegetarian"
+  vegan        | "Vegan"
+}
+
+pub table Allergen | label: Str {
+  gluten           | "gluten"
+  dairy            | "dairy"
+  eggs             | "eggs"
+  peanuts          | "peanuts"
+  tree_nuts        | "tree nuts"
+  soy              | "soy"
+  sesame           | "sesame"
+  fish             | "fish"
+  shellfish        | "shellfish"
+}
+
+// All that a household goes by when it ticks a dish.
+pub data Recipe {
+  name: DishName,
+  diet: Diet,
+  ingredients: Note = "",
+  allergens: List<Allergen> = [],
+} where allergens.size <= Allergen.all.size
+
+pub data Batch { recipe: Recipe, portions: Portions, reheating: Note = "" }

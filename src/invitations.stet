@@ -1,0 +1,52 @@
+// A swap's link, and joining by it. A host who wants to cook joins in the same way.
+import calls
+import server/backend { Tx, User }
+import ../share/food { Batch }
+import ./access
+import ./account
+import ./model { Details, Dish, Swap, max_cooks }
+import ./state { State }
+
+pub data Invitation {
+  details: Details,
+  host: Text,
+  dish_names: List<Text>,
+  swap_id: Text?,  // only for someone who's in the swap already
+  refusal: Text?,  // why they can't add a dish
+}
+
+export query code(user: User, db: State, id: Text) -> Text {
+  access.as_host(db, user, id).invite_code
+}
+
+export mutation renew(user: User, edit db: State, edit tx: Tx, id: Text) {
+  var swap = access.as_host(db, user, id)
+  swap.invite_code = tx.new_id()
+  db.save_swap(id, swap)
+}
+
+export query preview(user: User, db: State, code: Text) -> Invitation {
+  (id, swap) = access.by_invitation(db, code)
+  Invitation {
+    details: swap.details,
+    host: account.name_of(db, swap.host_id),
+    dish_names: swap.dishes.map(dish => Text(dish.batch.recipe.name)),
+    swap_id: if access.is_member(user, swap) { id } else { none },
+    refusal: reason_to_refuse(swap, user.id),
+  }
+}
+
+// Returns the swap's id.
+export mutation accept(user: User, edit db: State, edit tx: Tx, code: Text, batch: Batch) -> Text {
+  var (id, swap) = access.by_invitation(db, code)
+  if reason_to_refuse(swap, user.id) is some(reason) { fail calls.invalid(reason) }
+  swap.dishes.push(Dish { cook_id: user.id, version: tx.new_id(), batch })
+  db.save_swap(id, swap)
+  id
+}
+
+fn reason_to_refuse(swap: Swap, cook_id: Str) -> Text? {
+  if swap.has_cook(cook_id) { return "You're already cooking for this swap." }
+  if swap.dishes.size >= max_cooks { return "This swap is full, with {max_cooks} cooks." }
+  none
+}

@@ -1,0 +1,68 @@
+import tasks
+import server/scenarios { TestClient, wait }
+import ./account { joined }
+import ./main { play }
+import ./swaps { details_for }
+
+pub fn batch_of(name: Str, portions: Int) -> Batch {
+  Batch { recipe: food.Recipe { name, diet: :vegan }, portions }
+}
+
+// Returns the new swap's id, and the code in its link.
+pub fn hosted_by(host: TestClient, title: Str = "Soup night") -> (Text, Text) {
+  id = host.send(Server.swaps.start(details_for(title)))
+  (copy id, host.send(Server.invitations.code(id)))
+}
+
+pub fn bring(cook: TestClient, code: Str, name: Str, portions: Int) {
+  _ = cook.send(Server.invitations.accept(code, batch_of(name, portions)))
+}
+
+test "a link lets someone join, with one dish" with scenarios {
+  play(() => {
+    (ann, bo) = (joined("ann"), joined("bo"))
+    (id, link) = hosted_by(ann)
+    expect bo.send(Server.swaps.one(id)) fails e and e.kind is :not_found
+    expect bo.send(Server.invitations.preview(link)).swap_id is none
+
+    for cook in [ann, copy bo] {
+      bring(cook, link, "Dal", 6)
+      expect cook.send(Server.swaps.mine()).map(swap => swap.id) == [id]
+    }
+
+    expect bring(bo, link, "Pie", 6) fails e
+      and e.message == "You're already cooking for this swap."
+    expect bo.send(Server.invitations.code(id)) fails e and e.kind is :forbidden
+  })
+}
+
+test "a new link ends the old one, and those who had joined stay" with scenarios {
+  play(() => {
+    (ann, bo, cy) = (joined("ann"), joined("bo"), joined("cy"))
+    (id, old_link) = hosted_by(ann)
+    bring(bo, old_link, "Dal", 6)
+    ann.send(Server.invitations.renew(id))
+    for wrong in [old_link, "", "x".repeat(5_000)] {
+      expect bring(cy, wrong, "Pie", 6) fails e and e.kind is :not_found
+    }
+
+    new_link = ann.send(Server.invitations.code(id))
+    expect cy.send(Server.invitations.preview(new_link)).dish_names == ["Dal"]
+  })
+}
+
+test "when 32 cooks join at once, 30 get in" with scenarios {
+  set_time_limit(2m)
+  play(() => {
+    (_, link) = hosted_by(joined("ann"))
+    cooks = List.filled_by(32, number => {
+      wait(10m)  // The server limits how fast one address creates accounts.
+      joined("cook{number}")
+    })
+
+    joining = Server.invitations.accept(link, batch_of("Soup", 4))
+    replies = tasks.map_index(cooks.size, i => cooks[i].post_call(joining))
+    expect replies.count(reply => reply.status() == 200) == 30
+    expect replies.count(reply => reply.contains("This swap is full, with 30 cooks.")) == 2
+  })
+}
