@@ -1,0 +1,59 @@
+// The forms for a cook's own dish.
+import editing { Draft }
+import router
+import ../../share/food { Allergen, Batch, Diet }
+import ../../src/invitations
+import ./layout { Field }
+
+pub view NewDishForm(code: Str) {
+  var draft = Draft<Batch>.blank()
+
+  <form
+    class="card"
+    edits={edit @draft}
+    key={code}
+    on.submit={
+      id = await Server.invitations.accept(code, form)
+      router.replace("/swaps/{id}")
+    }
+  >
+    <h2>"What will you bring?"</h2>
+    <BatchFields batch={edit @draft}/>
+    <footer><button class="primary">"Add my dish"</button></footer>
+  </form>
+}
+
+view BatchFields(edit batch: Draft<Batch>) {
+  <Field label="Dish" placeholder="Sweet potato chili" value={edit @batch.recipe.name} required/>
+  <div class="pair">
+    <div>
+      <label>
+        "Portions"
+        <input type="number" aria-label="Portions" value={edit @batch.portions} required/>
+        <small>"You'll take home up to this many."</small>
+      </label>
+    </div>
+    <div>
+      <label>
+        "Diet"
+        <select value={edit @batch.recipe.diet} required>
+          <option value="">"Choose…"</option>
+          for diet in Diet.all { <option value={diet.name}>{diet.label}</option> }
+        </select>
+      </label>
+    </div>
+  </div>
+  <label>"What's in it" <textarea value={edit @batch.recipe.ingredients}></textarea></label>
+  <fieldset>
+    <legend>"Allergens"</legend>
+    <div class="allergens">
+      for allergen in Allergen.all {
+        <label>
+          <input type="checkbox" value={allergen.name} checked={edit @batch.recipe.allergens}/>
+          {allergen.label}
+        </label>
+      }
+    </div>
+  </fieldset>
+  <label>"How to reheat it" <textarea value={edit @batch.reheating}></textarea></label>
+}

@@ -1,0 +1,4 @@
+.dish { display: flex; flex-direction: column; gap: .75rem; margin: 0 }
+.dish.mine { background: var(--muted) }
+.dish-name { display: flex; gap: .85rem; align-items: center }
+.contents { display: flex; flex-wrap: wrap; gap: .25rem .6rem; align-items: center; margin-top: auto; font-size: .875rem }

@@ -1,0 +1,48 @@
+// Everyone's dishes.
+import icons { Icon }
+import locale
+import ../../share/food { Allergen, Recipe }
+import ../../src/dishes { ListedDish }
+import ./tub { Tub }
+
+pub view DishList(dishes: List<ListedDish>) {
+  if dishes.is_empty() {
+    <div class="empty">
+      <Icon name={icons.cooking_pot}/>
+      <p>"There are no dishes yet. They'll appear here as cooks join."</p>
+    </div>
+  }
+  <ul class="tiles">
+    for dish in dishes { <DishCard dish={dish}/> }
+  </ul>
+}
+
+view DishCard(dish: ListedDish) {
+  live recipe = dish.batch.recipe
+
+  <li class="card dish" class.mine={dish.is_mine}>
+    <div class="dish-name">
+      <Tub number={dish.number}/>
+      <div>
+        <h3>{@recipe.name}</h3>
+        <p class="muted byline">
+          "{dish.batch.portions.with_noun("portion", "portions")} from {if dish.is_mine { "you" } else { dish.cook }}"
+        </p>
+      </div>
+    </div>
+    if not @recipe.ingredients.is_blank() { <p class="typed">{@recipe.ingredients}</p> }
+    <p class="contents">
+      <span class="badge" class.success={@recipe.diet is :vegetarian | :vegan}>
+        {@recipe.diet.label}
+      </span>
+      <span class={if @recipe.allergens.is_empty() { "muted" } else { "warning" }}>
+        {allergen_line(@recipe)}
+      </span>
+    </p>
+  </li>
+}
+
+pub fn allergen_line(recipe: Recipe) -> Text {
+  labels = Allergen.all.filter(it => recipe.allergens.has(it)).map(it => Text(it.label))
+  if labels.is_empty() { "No allergens listed" } else { "Contains {locale.list(labels)}" }
+}
