@@ -15,7 +15,7 @@ pub fn open_for(user: User, stored: Private<Swap>) -> read Swap? {
   from stored
 
   claim if result is some(swap) {
-    swap.host_id == user.id or any dish in swap.dishes { dish.cook_id == user.id }
+    swap.host_id == user.id or any cook in swap.cooks { cook.id == user.id }
   }
 
   swap = try stored.read(private_rows.read_as(stored.owner))
@@ -40,6 +40,15 @@ pub fn as_host(db: State, user: User, id: Str) -> Swap {
   swap = as_member(db, user, id)
   if not is_host(user, swap) { fail calls.forbidden("Only the host can do that.") }
   swap
+}
+
+// The swap, and the user's seat in it.
+pub fn as_cook(db: State, user: User, id: Str) -> (Swap, Size) {
+  claim if succeeds { result.0.cooks.get(result.1)?.id == user.id }
+
+  swap = as_member(db, user, id)
+  seat = swap.seat_of(user.id) else fail calls.forbidden("You haven't got a dish in this swap.")
+  (swap, seat)
 }
 
 // The swap that a link is for, and its id. Having the link is all that it takes.

@@ -1,26 +1,58 @@
-// The dishes on a swap's list.
+// The dishes on a swap's list, and what each cook chooses.
+import calls
 import server/backend { User }
 import ../share/food { Batch }
 import ./access
 import ./account
-import ./model { Swap }
+import ./model { Cook, Swap }
 import ./state { State }
 
+// A tick has lapsed if the dish has changed since.
+pub type Tick = unticked | ticked | lapsed
+
 // `number` is its place on the list, from 1.
-pub data ListedDish { key cook_id: Text, number: Int, cook: Text, batch: Batch, is_mine: Bool }
+pub data ListedDish {
+  key cook_id: Text,
+  number: Int,
+  cook: Text,
+  batch: Batch,
+  version: Text,
+  is_mine: Bool,
+  my_tick: Tick,
+}
 
 pub fn listed(db: State, user: User, swap: Swap, seat: Int) -> ListedDish {
-  dish = swap.dishes[seat]
+  cook = swap.cooks[seat]
   ListedDish {
-    cook_id: dish.cook_id,
+    cook_id: cook.id,
     number: seat + 1,
-    cook: account.name_of(db, dish.cook_id),
-    batch: dish.batch,
-    is_mine: dish.cook_id == user.id,
+    cook: account.name_of(db, cook.id),
+    batch: cook.batch,
+    version: cook.version,
+    is_mine: cook.id == user.id,
+    my_tick: tick_for(swap, user.id, cook),
   }
+}
+
+fn tick_for(swap: Swap, eater_id: Str, cook: Cook) -> Tick {
+  eater = swap.cooks[swap.seat_of(eater_id) else return :unticked]
+  if eater.has_ticked(cook) { return :ticked }
+  if eater.ticks.has(cook.id) { :lapsed } else { :unticked }
 }
 
 export query list(user: User, db: State, id: Text) -> List<ListedDish> {
   swap = access.as_member(db, user, id)
-  List.filled_by(swap.dishes.size, seat => listed(db, user, swap, seat))
+  List.filled_by(swap.cooks.size, seat => listed(db, user, swap, seat))
+}
+
+// The dish goes by its version, so that nobody ticks a recipe that their screen hasn't shown them.
+export mutation set_tick(user: User, edit db: State, version: Text, id: Text, is_ticked: Bool) {
+  var (swap, seat) = access.as_cook(db, user, id)
+  cook = swap.cooks.first_where(it => it.version == version)
+    else fail calls.invalid("That dish has just been changed or withdrawn. Have another look.")
+  if cook.id == user.id { fail calls.invalid("You can't tick your own dish.") }
+
+  edit ticks = swap.cooks[seat].ticks
+  if is_ticked { ticks[cook.id] = version } else { _ = ticks.swap_remove(cook.id) }
+  db.save_swap(id, swap)
 }

@@ -1,8 +1,9 @@
 import test_tabs { css, open_tab }
-import server/scenarios { becomes_true }
+import server/scenarios { becomes_true, wait }
 import ./account { join_by_form, joined }
 import ./invitations { bring, hosted_by }
 import ./main { play }
+import ./sample_swap { dish_named, open_sample, tick }
 
 test "a newcomer follows the host's link, makes an account and adds a dish"
     with scenarios, test_tabs {
@@ -32,5 +33,49 @@ test "a newcomer follows the host's link, makes an account and adds a dish"
     expect tab.texts(css(".contents span"))
       == ["Vegan", "No allergens listed", "Fish", "Contains dairy and fish"]
     expect becomes_true(15s, () => host.is_visible("8 portions from bo"))
+  })
+}
+
+test "a cook ticks and unticks, and is told when that can't fill their box"
+    with scenarios, test_tabs {
+  play(() => {
+    sample = open_sample()
+    tab = sample.page_for(sample.di)
+    summary = css(".tick-summary")
+    expect tab.texts(summary)
+      == ["You've ticked 1 of 3 dishes. That's only 4 portions, and your box holds 6."]
+    tab.click("We'd eat Dal")
+    expect tab.texts(summary)
+      == ["You've ticked 0 of 3 dishes. Without a tick, your box will be empty."]
+    tab.click("We'd eat Chili")
+    tab.click("We'd eat Pie")
+    tab.reload()
+    expect tab.texts(summary)
+      == ["You've ticked 2 of 3 dishes. Nobody but the host can tell which."]
+    expect tab.is_checked("We'd eat Pie") and not tab.is_checked("We'd eat Dal")
+  })
+}
+
+test "a tick that can't be saved goes back" with scenarios, test_tabs {
+  play(() => {
+    sample = open_sample()
+    tab = sample.page_for(sample.di)
+    tab.set_network(:offline)
+    tab.click("We'd eat Pie")
+    expect tab.is_checked("We'd eat Pie")
+    wait(1m)
+    expect not tab.is_checked("We'd eat Pie")
+  })
+}
+
+test "nobody ticks their own dish, and a host without one doesn't tick" with scenarios, test_tabs {
+  play(() => {
+    sample = open_sample()
+    expect not sample.page_for(sample.di).is_visible("We'd eat Stew")
+    expect tick(sample.di, sample.id, ["Stew"]) fails e
+      and e.message == "You can't tick your own dish."
+    expect sample.page_for(sample.hal).count(css(".tick")) == 0
+    expect tick(sample.hal, sample.id, ["Stew"]) fails e
+      and e.message == "You haven't got a dish in this swap."
   })
 }

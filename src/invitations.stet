@@ -4,7 +4,7 @@ import server/backend { Tx, User }
 import ../share/food { Batch }
 import ./access
 import ./account
-import ./model { Details, Dish, Swap, max_cooks }
+import ./model { Details, Cook, Swap, max_cooks }
 import ./state { State }
 
 pub data Invitation {
@@ -30,7 +30,7 @@ export query preview(user: User, db: State, code: Text) -> Invitation {
   Invitation {
     details: swap.details,
     host: account.name_of(db, swap.host_id),
-    dish_names: swap.dishes.map(dish => Text(dish.batch.recipe.name)),
+    dish_names: swap.cooks.map(cook => Text(cook.batch.recipe.name)),
     swap_id: if access.is_member(user, swap) { id } else { none },
     refusal: reason_to_refuse(swap, user.id),
   }
@@ -40,13 +40,13 @@ export query preview(user: User, db: State, code: Text) -> Invitation {
 export mutation accept(user: User, edit db: State, edit tx: Tx, code: Text, batch: Batch) -> Text {
   var (id, swap) = access.by_invitation(db, code)
   if reason_to_refuse(swap, user.id) is some(reason) { fail calls.invalid(reason) }
-  swap.dishes.push(Dish { cook_id: user.id, version: tx.new_id(), batch })
+  swap.cooks.push(Cook { id: user.id, version: tx.new_id(), batch })
   db.save_swap(id, swap)
   id
 }
 
 fn reason_to_refuse(swap: Swap, cook_id: Str) -> Text? {
   if swap.has_cook(cook_id) { return "You're already cooking for this swap." }
-  if swap.dishes.size >= max_cooks { return "This swap is full, with {max_cooks} cooks." }
+  if swap.cooks.size >= max_cooks { return "This swap is full, with {max_cooks} cooks." }
   none
 }

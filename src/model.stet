@@ -18,18 +18,23 @@ pub data Details {
   note: Note = "",
 }
 
-// `version` is new for each recipe, so that a tick can say which one it was for.
-pub data Dish { cook_id: Text, version: Text, batch: Batch }
+// Someone who brings a dish, with all of their choices.
+pub data Cook {
+  id: Text,  // their account's
+  batch: Batch,
+  version: Text,  // This is new for each recipe, so that a tick can say which one it was for.
+  ticks: Map<Text, Text> = Map(),  // the version that they ticked, by its cook's id
+}
+
+pub fn Cook.has_ticked(self, other: Cook) -> Bool { @ticks.get(other.id) == other.version }
 
 pub data Swap {
   host_id: Text,
   details: Details,
   invite_code: Text,
-  dishes: List<Dish> = [],  // in the order that their cooks joined
+  cooks: List<Cook> = [],  // in the order that they joined
 }
 
-pub fn Swap.seat_of(self, cook_id: Str) -> Size? {
-  @dishes.find_where(dish => dish.cook_id == cook_id)
-}
+pub fn Swap.seat_of(self, cook_id: Str) -> Size? { @cooks.find_where(cook => cook.id == cook_id) }
 
-pub fn Swap.has_cook(self, cook_id: Str) -> Bool { @dishes.any(dish => dish.cook_id == cook_id) }
+pub fn Swap.has_cook(self, cook_id: Str) -> Bool { @cooks.any(cook => cook.id == cook_id) }

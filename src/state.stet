@@ -19,8 +19,8 @@ pub SwapIndexes is store.Indexes<Text, Private<Swap>> {
     swap = stored.read_for_index(@person)
     @invite_code.add_unique(swap.invite_code)
     @person.add(swap.host_id)
-    for dish in swap.dishes {
-      if dish.cook_id != swap.host_id { @person.add(dish.cook_id) }
+    for cook in swap.cooks {
+      if cook.id != swap.host_id { @person.add(cook.id) }
     }
   }
 }
@@ -80,15 +80,15 @@ pub State is saved_state.Stored {
       after.all_swaps(before, (was, now) => swap_rules.only_host_runs_it(was, now, tx.user_id))
     tx.guard_rule("only its host runs a swap", hosts_only)
 
-    own_dishes =
-      after.all_swaps(before, (was, now) => swap_rules.only_own_dish(was, now, tx.user_id))
-    tx.guard_rule("nobody enters or changes a dish for someone else", own_dishes)
+    own_choices =
+      after.all_swaps(before, (was, now) => swap_rules.only_own_choices(was, now, tx.user_id))
+    tx.guard_rule("nobody enters or changes a dish or a tick for someone else", own_choices)
   }
 
   // These are also tested on every saved row, when a release that changes them starts.
   fn invariants(before: State, after: State, edit checks: saved_state.Checks) {
     one_each = after.all_saved_swaps(before, swap_rules.has_one_dish_each)
-    checks.guard_rule("a cook has one dish in a swap", one_each)
+    checks.guard_rule("a cook has one cook in a swap", one_each)
   }
 }
 

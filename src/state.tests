@@ -1,7 +1,7 @@
 // These tests break each rule in `State.rules` on purpose. The mutations never do, so nothing else
 // would notice if a rule were weakened or removed.
 import ./invitations { batch_of }
-import ./model { Dish }
+import ./model { Cook }
 import ./swaps { details_for }
 
 fn allows(before: State, after: State, user_id: Str, role: Int = 0) -> Bool {
@@ -34,12 +34,12 @@ test "only its host starts or deletes a swap" {
   expect allows(holding(new_swap()), State {}, user_id) == (user_id == "host")
 }
 
-fn dish_by(cook_id: Str) -> Dish {
-  Dish { cook_id, version: "{cook_id}-1", batch: batch_of("Soup", 2) }
+fn cook_called(cook_id: Str) -> Cook {
+  Cook { id: cook_id, version: "{cook_id}-1", batch: batch_of("Soup", 2) }
 }
 
 fn open_swap() -> Swap {
-  Swap { ..new_swap(), dishes: [dish_by("ann"), dish_by("bo")] }
+  Swap { ..new_swap(), cooks: [cook_called("ann"), cook_called("bo")] }
 }
 
 // Lists those whom the rules would let make this edit. Cy isn't in the swap, and "" is a job.
@@ -56,13 +56,14 @@ test "only its host runs a swap" {
   expect who_may(open_swap(), swap => { swap.host_id = "ann" }).is_empty()
 }
 
-test "nobody enters or changes a dish for someone else" {
-  expect who_may(open_swap(), swap => swap.dishes.push(dish_by("cy"))) == ["cy"]
-  expect who_may(open_swap(), swap => { swap.dishes[1].batch.portions = 9 }) == ["bo"]
-  expect who_may(open_swap(), swap => swap.dishes.truncate(1)) == ["host", "bo"]
+test "nobody enters or changes a dish or a tick for someone else" {
+  expect who_may(open_swap(), swap => swap.cooks.push(cook_called("cy"))) == ["cy"]
+  expect who_may(open_swap(), swap => { swap.cooks[1].batch.portions = 9 }) == ["bo"]
+  expect who_may(open_swap(), swap => { swap.cooks[1].ticks["ann"] = "ann-1" }) == ["bo"]
+  expect who_may(open_swap(), swap => swap.cooks.truncate(1)) == ["host", "bo"]
   expect not allows(State {}, holding(open_swap()), "host")
 }
 
-test "a cook has one dish in a swap" {
-  expect who_may(open_swap(), swap => swap.dishes.push(dish_by("ann"))).is_empty()
+test "a cook has one cook in a swap" {
+  expect who_may(open_swap(), swap => swap.cooks.push(cook_called("ann"))).is_empty()
 }

@@ -7,15 +7,15 @@ pub fn only_host_runs_it(was: Swap, now: Swap, user_id: Str) -> Bool {
   user_id == was.host_id
     or (now.details == was.details
       and now.invite_code == was.invite_code
-      and was.dishes.all(dish => dish.cook_id == user_id or now.dishes.has(dish)))
+      and was.cooks.all(cook => cook.id == user_id or now.cooks.has(cook)))
 }
 
-pub fn only_own_dish(was: Swap, now: Swap, user_id: Str) -> Bool {
-  now.dishes.all(dish => dish.cook_id == user_id or was.dishes.has(dish))
+pub fn only_own_choices(was: Swap, now: Swap, user_id: Str) -> Bool {
+  now.cooks.all(cook => cook.id == user_id or was.cooks.has(cook))
 }
 
 pub fn has_one_dish_each(swap: Swap) -> Bool {
-  every seat, dish in swap.dishes {
-    every earlier in 0..seat { swap.dishes[earlier].cook_id != dish.cook_id }
+  every seat, cook in swap.cooks {
+    every earlier in 0..seat { swap.cooks[earlier].id != cook.id }
   }
 }

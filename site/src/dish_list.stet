@@ -3,9 +3,16 @@ import icons { Icon }
 import locale
 import ../../share/food { Allergen, Recipe }
 import ../../src/dishes { ListedDish }
+import ../../src/swaps { Summary }
+import ./ticking { TickBox, TickSummary }
 import ./tub { Tub }
 
-pub view DishList(dishes: List<ListedDish>) {
+pub view DishList(swap: Summary, dishes: List<ListedDish>) {
+  live own = dishes.first_where(dish => dish.is_mine)
+
+  if @own is some(own) {
+    <TickSummary dishes={dishes} brought={own.batch.portions}/>
+  }
   if dishes.is_empty() {
     <div class="empty">
       <Icon name={icons.cooking_pot}/>
@@ -13,11 +20,15 @@ pub view DishList(dishes: List<ListedDish>) {
     </div>
   }
   <ul class="tiles">
-    for dish in dishes { <DishCard dish={dish}/> }
+    for dish in dishes {
+      <DishCard dish={dish}>
+        if @own is not none and not dish.is_mine { <TickBox swap={swap} dish={dish}/> }
+      </DishCard>
+    }
   </ul>
 }
 
-view DishCard(dish: ListedDish) {
+view DishCard(dish: ListedDish, children: view()) {
   live recipe = dish.batch.recipe
 
   <li class="card dish" class.mine={dish.is_mine}>
@@ -39,6 +50,7 @@ view DishCard(dish: ListedDish) {
         {allergen_line(@recipe)}
       </span>
     </p>
+    children()
   </li>
 }
 

@@ -16,6 +16,6 @@ view SwapScreen(id: Text) at "/swaps/{id}" in Shell {
     if @swap.is_host {
       <InvitePanel swap_id={id} is_cooking={@listed.any(dish => dish.is_mine)}/>
     }
-    <DishList dishes={@listed}/>
+    <DishList swap={@swap} dishes={@listed}/>
   </main>
 }

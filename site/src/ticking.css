@@ -1,0 +1,8 @@
+.tick {
+  width: 100%;
+  padding: .6rem .85rem;
+  border-radius: var(--radius);
+  background: var(--muted);
+  font-weight: 600;
+}
+.tick:has(:checked) { background: var(--frost); color: var(--primary-text) }

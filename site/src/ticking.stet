@@ -1,0 +1,47 @@
+// Ticking the dishes that a household would eat.
+import ../../src/dishes { ListedDish }
+import ../../src/swaps { Summary }
+
+pub view TickSummary(dishes: List<ListedDish>, brought: Int) {
+  live ticked = dishes.filter(dish => dish.my_tick is :ticked)
+  live on_offer = @ticked.sum(dish => Int(dish.batch.portions))
+
+  <hgroup>
+    <h2>"What would your household eat?"</h2>
+    <p class="tick-summary">
+      if dishes.size == 1 {
+        "You're the first cook. Come back to tick the others' dishes once they've joined."
+      } else {
+        "You've ticked {@ticked.size} of {(dishes.size - 1).with_noun("dish", "dishes")}. "
+        if @ticked.is_empty() {
+          <b class="warning">"Without a tick, your box will be empty."</b>
+        } else if @on_offer < brought {
+          <b class="warning">
+            "That's only {@on_offer.with_noun("portion", "portions")}, and your box holds {brought}."
+          </b>
+        } else {
+          "Nobody but the host can tell which."
+        }
+      }
+    </p>
+  </hgroup>
+}
+
+pub view TickBox(swap: Summary, dish: ListedDish) {
+  // A tick shows at once, and goes back if the server refuses it.
+  live is_ticked =
+    Server.dishes.set_tick.pending_for(dish.version)?.is_ticked else (dish.my_tick is :ticked)
+
+  if dish.my_tick is :lapsed {
+    <p class="alert warning">"This has changed since you ticked it, so it's no longer ticked."</p>
+  }
+  <label class="tick">
+    <input
+      type="checkbox"
+      aria-label="We'd eat {dish.batch.recipe.name}"
+      checked={@is_ticked}
+      on.change={Server.dishes.set_tick(dish.version, swap.id, checked)}
+    />
+    "We'd eat this"
+  </label>
+}

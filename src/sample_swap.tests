@@ -1,0 +1,50 @@
+// The swap that most scenes begin from. Hal hosts it, and doesn't cook.
+//
+//   Cook  Dish   Portions  Ticks
+//   Ann   Chili  5         Dal, Pie, Stew
+//   Bo    Dal    4         Chili, Pie
+//   Cy    Pie    3         Chili, Dal
+//   Di    Stew   6         Dal
+import test_tabs { BrowserTab }
+import server/scenarios { TestClient }
+import ./account { joined }
+import ./dishes { ListedDish }
+import ./invitations { bring, hosted_by }
+
+pub data Sample {
+  id: Text,
+  link: Text,
+  hal: TestClient,
+  ann: TestClient,
+  bo: TestClient,
+  cy: TestClient,
+  di: TestClient,
+}
+
+pub fn open_sample() -> Sample {
+  hal = joined("hal")
+  (id, link) = hosted_by(hal)
+  (ann, bo, cy, di) = (joined("ann"), joined("bo"), joined("cy"), joined("di"))
+  bring(ann, link, "Chili", 5)
+  bring(bo, link, "Dal", 4)
+  bring(cy, link, "Pie", 3)
+  bring(di, link, "Stew", 6)
+  tick(ann, id, ["Dal", "Pie", "Stew"])
+  tick(bo, id, ["Chili", "Pie"])
+  tick(cy, id, ["Chili", "Dal"])
+  tick(di, id, ["Dal"])
+  Sample { id, link, hal, ann, bo, cy, di }
+}
+
+pub fn dish_named(viewer: TestClient, id: Str, name: Str) -> ListedDish {
+  listed = viewer.send(Server.dishes.list(id))
+  listed.first_where(dish => dish.batch.recipe.name == name) else panic("that isn't listed")
+}
+
+pub fn tick(cook: TestClient, id: Str, names: [Str]) {
+  for name in names {
+    cook.send(Server.dishes.set_tick(dish_named(cook, id, name).version, id, true))
+  }
+}
+
+pub fn Sample.page_for(self, person: TestClient) -> BrowserTab { person.open_tab("/swaps/{@id}") }
