@@ -33,4 +33,11 @@ pub data Recipe {
   allergens: List<Allergen> = [],
 } where allergens.size <= Allergen.all.size
 
+// The order in which the allergens were checked makes no difference.
+pub fn Recipe.is_same_as(self, other: Recipe) -> Bool {
+  self == Recipe { ..other, allergens: @allergens }
+    and @allergens.all(allergen => other.allergens.has(allergen))
+    and other.allergens.all(allergen => @allergens.has(allergen))
+}
+
 pub data Batch { recipe: Recipe, portions: Portions, reheating: Note = "" }

@@ -1,6 +1,6 @@
 // The dishes on a swap's list, and what each cook chooses.
-import calls
-import server/backend { User }
+import calls { Edit }
+import server/backend { Tx, User }
 import ../share/food { Batch }
 import ./access
 import ./account
@@ -54,5 +54,27 @@ export mutation set_tick(user: User, edit db: State, version: Text, id: Text, is
 
   edit ticks = swap.cooks[seat].ticks
   if is_ticked { ticks[cook.id] = version } else { _ = ticks.swap_remove(cook.id) }
+  db.save_swap(id, swap)
+}
+
+export mutation update(
+  user: User,
+  edit db: State,
+  edit tx: Tx,
+  id: Text,
+  change: Edit<Batch>,
+) -> Batch {
+  var (swap, seat) = access.as_cook(db, user, id)
+  edit cook = swap.cooks[seat]
+  batch = change.over(cook.batch)
+  if not batch.recipe.is_same_as(cook.batch.recipe) { cook.version = tx.new_id() }
+  cook.batch = batch
+  db.save_swap(id, swap)
+  batch
+}
+
+export mutation withdraw(user: User, edit db: State, id: Text) {
+  var (swap, seat) = access.as_cook(db, user, id)
+  _ = swap.cooks.remove(seat)
   db.save_swap(id, swap)
 }

@@ -1,9 +1,9 @@
 import test_tabs { css, open_tab }
 import server/scenarios { becomes_true, wait }
 import ./account { join_by_form, joined }
-import ./invitations { bring, hosted_by }
+import ./invitations { batch_of, bring, hosted_by }
 import ./main { play }
-import ./sample_swap { dish_named, open_sample, tick }
+import ./sample_swap { Sample, dish_named, open_sample, tick }
 
 test "a newcomer follows the host's link, makes an account and adds a dish"
     with scenarios, test_tabs {
@@ -77,5 +77,76 @@ test "nobody ticks their own dish, and a host without one doesn't tick" with sce
     expect sample.page_for(sample.hal).count(css(".tick")) == 0
     expect tick(sample.hal, sample.id, ["Stew"]) fails e
       and e.message == "You haven't got a dish in this swap."
+  })
+}
+
+test "adding an allergen unticks a dish, and tells those who had ticked it"
+    with scenarios, test_tabs {
+  play(() => {
+    sample = open_sample()
+    (bo, di) = (sample.page_for(sample.bo), sample.page_for(sample.di))
+    bo.click("Edit your dish")
+    expect bo.count(css("dialog .alert")) == 0
+    bo.click("peanuts")
+    expect bo.is_visible("Anyone who has ticked your dish will have to tick it again.")
+    bo.click("Save")
+
+    notice = "This has changed since you ticked it, so it's no longer ticked."
+    expect becomes_true(15s, () => di.is_visible(notice)) and not di.is_checked("We'd eat Dal")
+    di.click("We'd eat Dal")
+    expect di.is_checked("We'd eat Dal") and not di.is_visible(notice)
+  })
+}
+
+// Has Bo edit his dish, which Di has just ticked, and returns what becomes of her tick.
+fn tick_after(sample: Sample, make_edit: fn(edit Batch)) -> Tick {
+  was = copy sample.di.send(Server.dishes.list(sample.id))[1].batch
+  tick(sample.di, sample.id, [was.recipe.name])
+  var now = copy was
+  make_edit(edit now)
+  _ = sample.bo.send(Server.dishes.update(sample.id, Edit.of(was, now)))
+  sample.di.send(Server.dishes.list(sample.id))[1].my_tick
+}
+
+test "a tick lasts through any edit but one to the food itself" with scenarios {
+  play(() => {
+    sample = open_sample()
+    expect tick_after(sample, it => { it.portions = 9 }) is :ticked
+    expect tick_after(sample, it => { it.reheating = "Simmer it." }) is :ticked
+    expect tick_after(sample, it => { it.recipe.name = "Korma" }) is :lapsed
+    expect tick_after(sample, it => { it.recipe.diet = :meat }) is :lapsed
+    expect tick_after(sample, it => { it.recipe.ingredients = "Lamb" }) is :lapsed
+    expect tick_after(sample, it => { it.recipe.allergens = [:soy, :dairy] }) is :lapsed
+    expect tick_after(sample, it => { it.recipe.allergens = [:dairy, :soy] }) is :ticked
+  })
+}
+
+test "a tick that a change to the dish overtakes is refused" with scenarios, test_tabs {
+  play(() => {
+    sample = open_sample()
+    (tab, pie) = (sample.page_for(sample.di), copy dish_named(sample.cy, sample.id, "Pie").batch)
+    tab.set_network(:late_request(2s))
+    tab.click("We'd eat Pie")
+    _ = sample.cy.send(Server.dishes.update(sample.id, Edit.of(pie, batch_of("Satay", 3))))
+    refusal = "That dish has just been changed or withdrawn. Have another look."
+    expect becomes_true(15s, () => tab.has_text(css("body"), refusal))
+    expect dish_named(sample.di, sample.id, "Satay").my_tick is :unticked
+  })
+}
+
+test "a cook withdraws, and old ticks don't count if they come back" with scenarios, test_tabs {
+  play(() => {
+    sample = open_sample()
+    tab = sample.page_for(sample.bo)
+    tab.click("Withdraw")
+    tab.click("Withdraw my dish")
+    expect tab.is_visible("No swaps coming up")
+
+    // It has moved to Dal's seat.
+    expect dish_named(sample.di, sample.id, "Pie").my_tick is :unticked
+
+    bring(sample.bo, sample.link, "Dal", 4)
+    expect dish_named(sample.di, sample.id, "Dal").my_tick is :lapsed
+    expect dish_named(sample.bo, sample.id, "Pie").my_tick is :unticked
   })
 }

@@ -83,6 +83,9 @@ pub State is saved_state.Stored {
     own_choices =
       after.all_swaps(before, (was, now) => swap_rules.only_own_choices(was, now, tx.user_id))
     tx.guard_rule("nobody enters or changes a dish or a tick for someone else", own_choices)
+
+    ticks_lapse = after.all_swaps(before, swap_rules.versions_keep_their_recipe)
+    tx.guard_rule("a dish that changes loses its ticks", ticks_lapse)
   }
 
   // These are also tested on every saved row, when a release that changes them starts.

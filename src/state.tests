@@ -64,6 +64,16 @@ test "nobody enters or changes a dish or a tick for someone else" {
   expect not allows(State {}, holding(open_swap()), "host")
 }
 
+test "a dish that changes loses its ticks" {
+  expect who_may(open_swap(), swap => swap.cooks[0].batch.recipe.allergens.push(:soy)).is_empty()
+  with_new_version = who_may(open_swap(), swap => {
+    swap.cooks[0].batch.recipe.allergens.push(:soy)
+    swap.cooks[0].version = "ann-2"
+  })
+
+  expect with_new_version == ["ann"]
+}
+
 test "a cook has one cook in a swap" {
   expect who_may(open_swap(), swap => swap.cooks.push(cook_called("ann"))).is_empty()
 }

@@ -14,6 +14,15 @@ pub fn only_own_choices(was: Swap, now: Swap, user_id: Str) -> Bool {
   now.cooks.all(cook => cook.id == user_id or was.cooks.has(cook))
 }
 
+// A tick is for one version, so this keeps it from carrying over to some other food.
+pub fn versions_keep_their_recipe(was: Swap, now: Swap) -> Bool {
+  was.cooks.all(earlier => {
+    now.cooks.all(cook => {
+      cook.version != earlier.version or cook.batch.recipe.is_same_as(earlier.batch.recipe)
+    })
+  })
+}
+
 pub fn has_one_dish_each(swap: Swap) -> Bool {
   every seat, cook in swap.cooks {
     every earlier in 0..seat { swap.cooks[earlier].id != cook.id }

@@ -1,7 +1,9 @@
 // The forms for a cook's own dish.
 import editing { Draft }
 import router
+import widgets/dialog
 import ../../share/food { Allergen, Batch, Diet }
+import ../../src/dishes
 import ../../src/invitations
 import ./layout { Field }
 
@@ -21,6 +23,32 @@ pub view NewDishForm(code: Str) {
     <BatchFields batch={edit @draft}/>
     <footer><button class="primary">"Add my dish"</button></footer>
   </form>
+}
+
+pub view DishDialog(swap_id: Str, batch: Batch, on.close) {
+  var draft = Draft.of(batch)
+  live is_new_recipe = @draft.recipe.value() is some(recipe) and not recipe.is_same_as(batch.recipe)
+
+  <dialog.AlertDialog aria-label="Your dish" class="roomy" on.close={on.close()}>
+    <form
+      edits={edit @draft}
+      key={swap_id}
+      on.submit={
+        await Server.dishes.update(swap_id, form)
+        on.close()
+      }
+    >
+      <h2>"Your dish"</h2>
+      <BatchFields batch={edit @draft}/>
+      if @is_new_recipe {
+        <p class="alert warning">"Anyone who has ticked your dish will have to tick it again."</p>
+      }
+      <footer>
+        <button type="button" on.click={on.close()}>"Cancel"</button>
+        <button class="primary">"Save"</button>
+      </footer>
+    </form>
+  </dialog.AlertDialog>
 }
 
 view BatchFields(edit batch: Draft<Batch>) {

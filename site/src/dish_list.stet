@@ -1,9 +1,12 @@
 // Everyone's dishes.
 import icons { Icon }
 import locale
+import router
+import widgets/dialog
 import ../../share/food { Allergen, Recipe }
 import ../../src/dishes { ListedDish }
 import ../../src/swaps { Summary }
+import ./dish_forms { DishDialog }
 import ./ticking { TickBox, TickSummary }
 import ./tub { Tub }
 
@@ -22,7 +25,11 @@ pub view DishList(swap: Summary, dishes: List<ListedDish>) {
   <ul class="tiles">
     for dish in dishes {
       <DishCard dish={dish}>
-        if @own is not none and not dish.is_mine { <TickBox swap={swap} dish={dish}/> }
+        if dish.is_mine {
+          <OwnDishButtons swap={swap} dish={dish}/>
+        } else if @own is not none {
+          <TickBox swap={swap} dish={dish}/>
+        }
       </DishCard>
     }
   </ul>
@@ -52,6 +59,31 @@ view DishCard(dish: ListedDish, children: view()) {
     </p>
     children()
   </li>
+}
+
+view OwnDishButtons(swap: Summary, dish: ListedDish) {
+  var is_editing = false
+
+  <div class="row">
+    <button on.click={@is_editing = true}><Icon name={icons.pencil}/>"Edit your dish"</button>
+    <button class="ghost" on.click={await withdraw(swap)}>"Withdraw"</button>
+  </div>
+  if @is_editing {
+    <DishDialog swap_id={swap.id} batch={dish.batch} on.close={@is_editing = false}/>
+  }
+}
+
+fn withdraw(swap: Summary) {
+  is_sure = await dialog.confirm(
+    "Withdraw your dish?",
+    detail: "Your dish and your ticks will come off the list, and you won't get a box.",
+    accept: "Withdraw my dish",
+    is_destructive: true,
+  )
+
+  if not is_sure { return }
+  await Server.dishes.withdraw(swap.id)
+  if not swap.is_host { router.replace("/") }
 }
 
 pub fn allergen_line(recipe: Recipe) -> Text {
