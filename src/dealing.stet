@@ -13,6 +13,11 @@ pub data Entry { brought: Count, ticked: List<Int> }
 // round 1, the second from round 2, and so on.
 pub data Deal { boxes: List<List<Int>>, spare: List<Int> }
 
+// How many of each dish are in this seat's box.
+pub fn Deal.counts_in_box(self, seat: Int) -> List<Int> {
+  List.filled_by(@boxes.size, dish => @boxes[seat].count(it => it == dish))
+}
+
 pub fn deal(entries: [Entry]) -> Deal {
   claim is_fair(entries, result)
   claim is_varied(entries, result)

@@ -16,6 +16,7 @@ pub data ListedDish {
   number: Int,
   cook: Text,
   batch: Batch,
+  brought: Int,
   version: Text,
   is_mine: Bool,
   my_tick: Tick,
@@ -28,6 +29,7 @@ pub fn listed(db: State, user: User, swap: Swap, seat: Int) -> ListedDish {
     number: seat + 1,
     cook: account.name_of(db, cook.id),
     batch: cook.batch,
+    brought: swap.brought_by(cook),
     version: cook.version,
     is_mine: cook.id == user.id,
     my_tick: tick_for(swap, user.id, cook),
@@ -48,6 +50,7 @@ export query list(user: User, db: State, id: Text) -> List<ListedDish> {
 // The dish goes by its version, so that nobody ticks a recipe that their screen hasn't shown them.
 export mutation set_tick(user: User, edit db: State, version: Text, id: Text, is_ticked: Bool) {
   var (swap, seat) = access.as_cook(db, user, id)
+  swap.check_open()
   cook = swap.cooks.first_where(it => it.version == version)
     else fail calls.invalid("That dish has just been changed or withdrawn. Have another look.")
   if cook.id == user.id { fail calls.invalid("You can't tick your own dish.") }
@@ -65,6 +68,7 @@ export mutation update(
   change: Edit<Batch>,
 ) -> Batch {
   var (swap, seat) = access.as_cook(db, user, id)
+  swap.check_open()
   edit cook = swap.cooks[seat]
   batch = change.over(cook.batch)
   if not batch.recipe.is_same_as(cook.batch.recipe) { cook.version = tx.new_id() }
@@ -75,6 +79,7 @@ export mutation update(
 
 export mutation withdraw(user: User, edit db: State, id: Text) {
   var (swap, seat) = access.as_cook(db, user, id)
+  swap.check_open()
   _ = swap.cooks.remove(seat)
   db.save_swap(id, swap)
 }

@@ -47,6 +47,10 @@ export mutation accept(user: User, edit db: State, edit tx: Tx, code: Text, batc
 
 fn reason_to_refuse(swap: Swap, cook_id: Str) -> Text? {
   if swap.has_cook(cook_id) { return "You're already cooking for this swap." }
+  if swap.stage is not :open {
+    return "The host has closed the list, so it's too late to join."
+  }
+
   if swap.cooks.size >= max_cooks { return "This swap is full, with {max_cooks} cooks." }
   none
 }

@@ -1,6 +1,8 @@
 // A swap as it's saved. All of it is one row, so that a rule can see the whole of any change.
+import calls
 import time
 import ../share/food { Batch, Note }
+import ./dealing { Count, Entry }
 
 pub const max_cooks = 30
 
@@ -28,13 +30,35 @@ pub data Cook {
 
 pub fn Cook.has_ticked(self, other: Cook) -> Bool { @ticks.get(other.id) == other.version }
 
+pub type Stage = open | closed
+
 pub data Swap {
   host_id: Text,
   details: Details,
   invite_code: Text,
   cooks: List<Cook> = [],  // in the order that they joined
+  stage: Stage = :open,
+  counts: Map<Text, Count> = Map(),  // the host's corrections, by cook's id
 }
 
 pub fn Swap.seat_of(self, cook_id: Str) -> Size? { @cooks.find_where(cook => cook.id == cook_id) }
 
 pub fn Swap.has_cook(self, cook_id: Str) -> Bool { @cooks.any(cook => cook.id == cook_id) }
+
+pub fn Swap.check_open(self) {
+  if @stage is not :open {
+    fail calls.invalid("The host has closed the list, so dishes and ticks can't change.")
+  }
+}
+
+// What the cook promised, unless the host has corrected it.
+pub fn Swap.brought_by(self, cook: Cook) -> Count { @counts.get(cook.id) else cook.batch.portions }
+
+// What a deal goes by.
+pub fn Swap.entries(self) -> List<Entry> {
+  seats = List.filled_by(@cooks.size, seat => Int(seat))
+  @cooks.map(cook => Entry {
+    brought: @brought_by(cook),
+    ticked: seats.filter(seat => cook.has_ticked(@cooks[seat])),
+  })
+}

@@ -5,10 +5,12 @@
 //   Bo    Dal    4         Chili, Pie
 //   Cy    Pie    3         Chili, Dal
 //   Di    Stew   6         Dal
+import calls { Seen }
 import test_tabs { BrowserTab }
 import server/scenarios { TestClient }
 import ./account { joined }
 import ./dishes { ListedDish }
+import ./hosting { Standing }
 import ./invitations { bring, hosted_by }
 
 pub data Sample {
@@ -34,6 +36,21 @@ pub fn open_sample() -> Sample {
   tick(cy, id, ["Chili", "Dal"])
   tick(di, id, ["Dal"])
   Sample { id, link, hal, ann, bo, cy, di }
+}
+
+pub fn closed_sample() -> Sample {
+  sample = open_sample()
+  sample.hal.send(Server.hosting.close(sample.id, sample.as_seen()))
+  sample
+}
+
+// What the host's screen would show now.
+pub fn Sample.as_seen(self) -> Seen<List<Standing>> {
+  Seen.of(@hal.send(Server.hosting.standings(@id)))
+}
+
+pub fn Sample.correct(self, dish: Str, count: Int) {
+  @hal.send(Server.hosting.set_count(dish_named(@hal, @id, dish).cook_id, @id, count))
 }
 
 pub fn dish_named(viewer: TestClient, id: Str, name: Str) -> ListedDish {

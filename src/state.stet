@@ -84,6 +84,9 @@ pub State is saved_state.Stored {
       after.all_swaps(before, (was, now) => swap_rules.only_own_choices(was, now, tx.user_id))
     tx.guard_rule("nobody enters or changes a dish or a tick for someone else", own_choices)
 
+    stays_closed = after.all_swaps(before, swap_rules.closing_is_final)
+    tx.guard_rule("once the list is closed, no choice changes", stays_closed)
+
     ticks_lapse = after.all_swaps(before, swap_rules.versions_keep_their_recipe)
     tx.guard_rule("a dish that changes loses its ticks", ticks_lapse)
   }

@@ -42,6 +42,8 @@ fn open_swap() -> Swap {
   Swap { ..new_swap(), cooks: [cook_called("ann"), cook_called("bo")] }
 }
 
+fn closed_swap() -> Swap { Swap { ..open_swap(), stage: :closed } }
+
 // Lists those whom the rules would let make this edit. Cy isn't in the swap, and "" is a job.
 fn who_may(was: Swap, make_edit: fn(edit Swap)) -> List<Text> {
   var now = copy was
@@ -53,6 +55,8 @@ fn who_may(was: Swap, make_edit: fn(edit Swap)) -> List<Text> {
 test "only its host runs a swap" {
   expect who_may(open_swap(), swap => { swap.details.title = "Mine" }) == ["host"]
   expect who_may(open_swap(), swap => { swap.invite_code = "other" }) == ["host"]
+  expect who_may(open_swap(), swap => { swap.stage = :closed }) == ["host"]
+  expect who_may(closed_swap(), swap => { swap.counts["ann"] = 9 }) == ["host"]
   expect who_may(open_swap(), swap => { swap.host_id = "ann" }).is_empty()
 }
 
@@ -62,6 +66,14 @@ test "nobody enters or changes a dish or a tick for someone else" {
   expect who_may(open_swap(), swap => { swap.cooks[1].ticks["ann"] = "ann-1" }) == ["bo"]
   expect who_may(open_swap(), swap => swap.cooks.truncate(1)) == ["host", "bo"]
   expect not allows(State {}, holding(open_swap()), "host")
+}
+
+test "once the list is closed, no choice changes" {
+  expect who_may(closed_swap(), swap => { swap.cooks[1].ticks["ann"] = "ann-1" }).is_empty()
+  expect who_may(closed_swap(), swap => { swap.cooks[1].batch.portions = 9 }).is_empty()
+  expect who_may(closed_swap(), swap => swap.cooks.push(cook_called("cy"))).is_empty()
+  expect who_may(closed_swap(), swap => swap.cooks.truncate(1)).is_empty()
+  expect who_may(closed_swap(), swap => { swap.stage = :open }).is_empty()
 }
 
 test "a dish that changes loses its ticks" {

@@ -7,11 +7,17 @@ pub fn only_host_runs_it(was: Swap, now: Swap, user_id: Str) -> Bool {
   user_id == was.host_id
     or (now.details == was.details
       and now.invite_code == was.invite_code
+      and now.stage == was.stage
+      and now.counts == was.counts
       and was.cooks.all(cook => cook.id == user_id or now.cooks.has(cook)))
 }
 
 pub fn only_own_choices(was: Swap, now: Swap, user_id: Str) -> Bool {
   now.cooks.all(cook => cook.id == user_id or was.cooks.has(cook))
+}
+
+pub fn closing_is_final(was: Swap, now: Swap) -> Bool {
+  was.stage is :open or (now.stage is not :open and now.cooks == was.cooks)
 }
 
 // A tick is for one version, so this keeps it from carrying over to some other food.

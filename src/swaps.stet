@@ -9,7 +9,17 @@ import ./state { State }
 
 pub type Details = model.Details
 
-pub data Summary { key id: Text, details: Details, host: Text, is_host: Bool }
+pub type Stage = open | closed
+
+pub data Summary {
+  key id: Text,
+  details: Details,
+  host: Text,
+  is_host: Bool,
+  stage: Stage,
+  cook_count: Int,
+  portions: Int,
+}
 
 fn summarize(db: State, user: User, id: Str, swap: Swap) -> Summary {
   Summary {
@@ -17,6 +27,12 @@ fn summarize(db: State, user: User, id: Str, swap: Swap) -> Summary {
     details: swap.details,
     host: account.name_of(db, swap.host_id),
     is_host: access.is_host(user, swap),
+    stage: match swap.stage {
+      :open => :open
+      :closed => :closed
+    },
+    cook_count: swap.cooks.size,
+    portions: swap.cooks.sum(cook => Int(swap.brought_by(cook))),
   }
 }
 

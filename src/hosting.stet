@@ -1,0 +1,68 @@
+// What the host does to run a swap.
+import calls { Seen }
+import server/backend { User }
+import ./access
+import ./account
+import ./dealing { Count }
+import ./model { Swap }
+import ./state { State }
+
+// How one cook stands. `box` and `spare` are from a trial deal.
+pub data Standing {
+  key cook_id: Text,
+  number: Int,
+  cook: Text,
+  dish: Text,
+  promised: Int,
+  brought: Int,
+  ticks_given: Int,
+  ticks_got: Int,
+  box: List<Int>,  // how many they get of each dish on the list
+  spare: Int,      // how many of their own dish are left over
+}
+
+fn standings_of(db: State, swap: Swap) -> List<Standing> {
+  entries = swap.entries()
+  dealt = dealing.deal(entries)
+  List.filled_by(swap.cooks.size, seat => {
+    cook = swap.cooks[seat]
+    Standing {
+      cook_id: cook.id,
+      number: seat + 1,
+      cook: account.name_of(db, cook.id),
+      dish: cook.batch.recipe.name,
+      promised: cook.batch.portions,
+      brought: entries[seat].brought,
+      ticks_given: entries[seat].ticked.size,
+      ticks_got: entries.count(entry => entry.ticked.has(seat)),
+      box: dealt.counts_in_box(seat),
+      spare: dealt.spare[seat],
+    }
+  })
+}
+
+export query standings(user: User, db: State, id: Text) -> List<Standing> {
+  standings_of(db, access.as_host(db, user, id))
+}
+
+// Closing is final, so it's refused if the list isn't the one that the host was looking at.
+export mutation close(user: User, edit db: State, id: Text, seen: Seen<List<Standing>>) {
+  var swap = access.as_host(db, user, id)
+  swap.check_open()
+  seen.check_unchanged(standings_of(db, swap))
+  if swap.cooks.size < 2 { fail calls.invalid("It takes at least two cooks to swap.") }
+  swap.stage = :closed
+  db.save_swap(id, swap)
+}
+
+export mutation set_count(user: User, edit db: State, cook_id: Text, id: Text, count: Count) {
+  var swap = access.as_host(db, user, id)
+  check_counting(swap)
+  if not swap.has_cook(cook_id) { fail calls.not_found("That cook isn't in this swap.") }
+  swap.counts[cook_id] = count
+  db.save_swap(id, swap)
+}
+
+fn check_counting(swap: Swap) {
+  if swap.stage is :open { fail calls.invalid("Close the list first.") }
+}
