@@ -1,10 +1,12 @@
 // How a cook describes what they'll bring. A form shows the message that follows each `where`.
 
+pub const max_portions = 99
+
 pub type DishName = Text
   where not it.is_blank() and it.char_count() <= 60, "Name your dish, in up to 60 characters."
 
 pub type Note = Text where it.char_count() <= 400, "Keep this to 400 characters."
-pub type Portions = Int where 1 <= it <= 99, "Bring from 1 to 99 portions."
+pub type Portions = Int where 1 <= it <= max_portions, "Bring from 1 to 99 portions."
 
 pub table Diet | label: Str {
   meat         | "Meat"

@@ -19,6 +19,9 @@ h1, h2, h3, .typed { overflow-wrap: anywhere }
 dialog.roomy { width: 38rem }
 .pair { display: grid; grid-template-columns: repeat(2, minmax(0, 1fr)); gap: 1rem; align-items: start }
 
+.pane { --gap: 1.5rem }
+.heading { display: flex; flex-wrap: wrap; gap: .75rem 1.5rem; align-items: center }
+.heading > hgroup { flex: 1 1 18rem }
 .frosted { padding: 1.25rem; border-radius: var(--radius); background: var(--frost) }
 .tub { flex: none; width: var(--tub-width, 3rem); height: auto }
 

@@ -1,9 +1,8 @@
 // Deals portions into boxes. A cook and their dish are both known by their seat, which is their
 // place on the list.
+import ../share/food { max_portions }
 
-pub const max_portions = 99
-
-pub type Count = Int where 0 <= it <= 99, "Enter a number from 0 to 99."
+pub type Count = Int where 0 <= it <= max_portions, "Enter a number from 0 to 99."
 
 // `ticked` has the seats of the dishes that this cook would eat.
 pub data Entry { brought: Count, ticked: List<Int> }

@@ -13,6 +13,7 @@ test "a newcomer follows the host's link, makes an account and adds a dish"
     host = ann.open_tab("/swaps/{id}")
     expect host.value("Invitation link").starts_with("http")
     expect host.value("Invitation link").ends_with("/join/{link}")
+    host.click("Dishes")
     bring(ann, link, "Dal", 1)
 
     tab = open_tab("/join/{link}", browser: "bo's phone")

@@ -1,5 +1,6 @@
 // What the host does to run a swap.
 import calls { Seen }
+import fields
 import server/backend { User }
 import ./access
 import ./account
@@ -20,6 +21,8 @@ pub data Standing {
   box: List<Int>,  // how many they get of each dish on the list
   spare: Int,      // how many of their own dish are left over
 }
+
+pub Standing is fields.Fields
 
 fn standings_of(db: State, swap: Swap) -> List<Standing> {
   entries = swap.entries()

@@ -1,6 +1,7 @@
 import calls { Edit }
 import tasks
-import server/scenarios
+import test_tabs { BrowserTab, css }
+import server/scenarios { becomes_true, wait }
 import ./account { joined }
 import ./invitations { batch_of, bring, hosted_by }
 import ./main { play }
@@ -67,5 +68,73 @@ test "a count is corrected only after closing, and only for a cook" with scenari
     expect sample.cy.send(Server.dishes.list(sample.id)).map(dish => dish.brought) == [5, 4, 2, 6]
     expect sample.hal.send(Server.hosting.set_count("nobody", sample.id, 2)) fails e
       and e.kind is :not_found
+  })
+}
+
+// ## Through the page
+
+fn column(tab: BrowserTab, number: Int) -> List<Text> {
+  tab.texts(css("tbody td:nth-child({number})"))
+}
+
+// The sample's deal, by hand. Each round starts one cook further on.
+//   1  Ann: Stew  Bo: Chili  Cy: Chili  Di: Dal
+//   2  Bo: Pie    Cy: Dal    Di: Dal    Ann: Pie
+//   3  Cy: Chili  Di: Dal    Ann: Stew  Bo: Chili
+//   4  Ann: Pie   Bo: Chili
+//   5  Ann: Stew
+test "the host sees who would go short, and closes the list" with scenarios, test_tabs {
+  play(() => {
+    sample = open_sample()
+    (desk, di) = (sample.page_for(sample.hal), sample.page_for(sample.di))
+    expect desk.texts(css(".cook b")) == ["ann", "bo", "cy", "di"]
+    expect column(desk, 2) == ["5", "4", "3", "6"]
+    expect column(desk, 3) == ["3 dishes", "2 dishes", "2 dishes", "1 dish"]
+    expect column(desk, 4) == ["2 cooks", "3 cooks", "2 cooks", "1 cook"]
+    expect column(desk, 5) == ["5 of 5", "4 of 4", "3 of 3", "3 of 6"]
+    expect desk.is_visible(
+      "As things stand, di will go home short, with 3 portions left on the spare table."
+    )
+    expect not di.is_visible("Host's desk")
+
+    desk.click("Close the list")
+    desk.click("Close it")
+    expect becomes_true(15s, () => di.is_visible("The list is closed"))
+    expect di.is_disabled("We'd eat Pie") and not di.is_visible("Edit your dish")
+  })
+}
+
+test "a cook who joins while the host is deciding stops the list from closing"
+    with scenarios, test_tabs {
+  play(() => {
+    sample = open_sample()
+    desk = sample.page_for(sample.hal)
+    desk.click("Close the list")
+    bring(joined("ed"), sample.link, "Soup", 4)
+    wait(15s)
+    desk.click("Close it")
+    expect desk.has_text(css("body"), "has changed since")
+    expect sample.hal.send(Server.swaps.one(sample.id)).stage is :open
+  })
+}
+
+test "the host counts on a slow network, and marks a cook who didn't come"
+    with scenarios, test_tabs {
+  play(() => {
+    sample = closed_sample()
+    desk = sample.page_for(sample.hal)
+    desk.set_network(:late_request(2s))
+    for button in [
+      "One fewer from ann", "One fewer from ann", "One more from cy", "di didn't come",
+    ] {
+      desk.click(button)
+    }
+
+    wait(30s)
+    expect sample.page_for(sample.bo).texts(css(".byline"))
+      == ["3 portions from ann", "4 portions from you", "4 portions from cy", "0 portions from di"]
+    expect column(desk, 2) == ["5", "4", "3", "6"]
+    desk.click("di came after all")
+    expect desk.texts(css("output")) == ["3", "4", "4", "6"]
   })
 }

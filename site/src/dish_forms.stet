@@ -16,7 +16,7 @@ pub view NewDishForm(code: Str) {
     key={code}
     on.submit={
       id = await Server.invitations.accept(code, form)
-      router.replace("/swaps/{id}")
+      router.replace("/swaps/{id}?show=dishes")
     }
   >
     <h2>"What will you bring?"</h2>

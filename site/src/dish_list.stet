@@ -13,7 +13,17 @@ import ./tub { Tub }
 pub view DishList(swap: Summary, dishes: List<ListedDish>) {
   live own = dishes.first_where(dish => dish.is_mine)
 
-  if @own is some(own) {
+  if swap.stage is not :open {
+    <hgroup>
+      <h2>"The list is closed"</h2>
+      <p>
+        "Dishes and ticks can't change now."
+        if swap.stage is :closed {
+          " On the day, the host counts what arrives and deals the boxes."
+        }
+      </p>
+    </hgroup>
+  } else if @own is some(own) {
     <TickSummary dishes={dishes} brought={own.batch.portions}/>
   }
   if dishes.is_empty() {
@@ -26,7 +36,7 @@ pub view DishList(swap: Summary, dishes: List<ListedDish>) {
     for dish in dishes {
       <DishCard dish={dish}>
         if dish.is_mine {
-          <OwnDishButtons swap={swap} dish={dish}/>
+          if swap.stage is :open { <OwnDishButtons swap={swap} dish={dish}/> }
         } else if @own is not none {
           <TickBox swap={swap} dish={dish}/>
         }
@@ -44,7 +54,7 @@ view DishCard(dish: ListedDish, children: view()) {
       <div>
         <h3>{@recipe.name}</h3>
         <p class="muted byline">
-          "{dish.batch.portions.with_noun("portion", "portions")} from {if dish.is_mine { "you" } else { dish.cook }}"
+          "{dish.brought.with_noun("portion", "portions")} from {if dish.is_mine { "you" } else { dish.cook }}"
         </p>
       </div>
     </div>

@@ -40,6 +40,7 @@ pub view TickBox(swap: Summary, dish: ListedDish) {
       type="checkbox"
       aria-label="We'd eat {dish.batch.recipe.name}"
       checked={@is_ticked}
+      disabled={swap.stage is not :open}
       on.change={Server.dishes.set_tick(dish.version, swap.id, checked)}
     />
     "We'd eat this"

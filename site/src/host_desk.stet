@@ -1,0 +1,66 @@
+// Where the host runs a swap.
+import calls
+import icons { Icon }
+import locale
+import widgets/dialog
+import ../../src/hosting { Standing }
+import ../../src/swaps { Summary }
+import ./host_tables { CountsTable, ReadinessTable }
+import ./invite_panel { InvitePanel }
+
+pub view HostDesk(swap: Summary, is_cooking: Bool) {
+  live standings = Server.hosting.standings(swap.id)
+
+  if swap.stage is :open { <InvitePanel swap_id={swap.id} is_cooking={is_cooking}/> }
+  if @standings is some(standings) {
+    match swap.stage {
+      :open => <Closing swap_id={swap.id} standings={standings}/>
+      :closed => <Counting swap_id={swap.id} standings={standings}/>
+    }
+  }
+}
+
+view Closing(swap_id: Str, standings: List<Standing>) {
+  live decision = calls.deciding_on(standings)
+
+  fn close() {
+    detail = "{forecast(standings)} Nobody can join, or change a dish or a tick, once it's closed. You can't reopen it."
+    if await dialog.confirm("Close the list?", detail: detail, accept: "Close it") {
+      await Server.hosting.close(swap_id, @decision.seen)
+    }
+  }
+
+  <div class="heading">
+    <hgroup>
+      <h2>"Is everyone ready?"</h2>
+      <p class="forecast">
+        if standings.size < 2 {
+          "It takes at least two cooks to swap."
+        } else {
+          {forecast(standings)}
+        }
+      </p>
+    </hgroup>
+    <button class="primary" disabled={standings.size < 2} on.click={await close()}>
+      <Icon name={icons.lock}/>"Close the list"
+    </button>
+  </div>
+  <ReadinessTable standings={standings}/>
+}
+
+view Counting(swap_id: Str, standings: List<Standing>) {
+  <div class="heading">
+    <hgroup>
+      <h2>"On the day, count what arrives"</h2>
+      <p class="forecast">{forecast(standings)}</p>
+    </hgroup>
+  </div>
+  <CountsTable swap_id={swap_id} standings={standings}/>
+}
+
+fn forecast(standings: [Standing]) -> Text {
+  short = standings.filter(it => it.box.sum() < it.brought).map(it => copy it.cook)
+  if short.is_empty() { return "As things stand, every box will be full." }
+  spare = standings.sum(it => it.spare).with_noun("portion", "portions")
+  "As things stand, {locale.list(short)} will go home short, with {spare} left on the spare table."
+}
