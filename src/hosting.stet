@@ -8,7 +8,7 @@ import ./dealing { Count }
 import ./model { Swap }
 import ./state { State }
 
-// How one cook stands. `box` and `spare` are from a trial deal.
+// How one cook stands. `box` and `spare` are from a trial deal, until there's a real one.
 pub data Standing {
   key cook_id: Text,
   number: Int,
@@ -26,7 +26,7 @@ pub Standing is fields.Fields
 
 fn standings_of(db: State, swap: Swap) -> List<Standing> {
   entries = swap.entries()
-  dealt = dealing.deal(entries)
+  dealt = if swap.stage is :dealt(saved) { saved } else { dealing.deal(entries) }
   List.filled_by(swap.cooks.size, seat => {
     cook = swap.cooks[seat]
     Standing {
@@ -66,6 +66,28 @@ export mutation set_count(user: User, edit db: State, cook_id: Text, id: Text, c
   db.save_swap(id, swap)
 }
 
+export mutation deal(user: User, edit db: State, id: Text, seen: Seen<List<Standing>>) {
+  var swap = access.as_host(db, user, id)
+  check_counting(swap)
+  seen.check_unchanged(standings_of(db, swap))
+  swap.stage = :dealt(dealing.deal(swap.entries()))
+  db.save_swap(id, swap)
+}
+
+// Goes back to counting. The list stays closed.
+export mutation take_back(user: User, edit db: State, id: Text, seen: Seen<List<Standing>>) {
+  var swap = access.as_host(db, user, id)
+  if swap.stage is not :dealt(_) { fail calls.invalid("There's no deal to take back.") }
+  seen.check_unchanged(standings_of(db, swap))
+  swap.stage = :closed
+  swap.packed = Map()
+  db.save_swap(id, swap)
+}
+
 fn check_counting(swap: Swap) {
-  if swap.stage is :open { fail calls.invalid("Close the list first.") }
+  match swap.stage {
+    :open => fail calls.invalid("Close the list first.")
+    :closed => {}
+    :dealt(_) => fail calls.invalid("The boxes have already been dealt.")
+  }
 }

@@ -77,12 +77,6 @@ fn column(tab: BrowserTab, number: Int) -> List<Text> {
   tab.texts(css("tbody td:nth-child({number})"))
 }
 
-// The sample's deal, by hand. Each round starts one cook further on.
-//   1  Ann: Stew  Bo: Chili  Cy: Chili  Di: Dal
-//   2  Bo: Pie    Cy: Dal    Di: Dal    Ann: Pie
-//   3  Cy: Chili  Di: Dal    Ann: Stew  Bo: Chili
-//   4  Ann: Pie   Bo: Chili
-//   5  Ann: Stew
 test "the host sees who would go short, and closes the list" with scenarios, test_tabs {
   play(() => {
     sample = open_sample()
@@ -136,5 +130,27 @@ test "the host counts on a slow network, and marks a cook who didn't come"
     expect column(desk, 2) == ["5", "4", "3", "6"]
     desk.click("di came after all")
     expect desk.texts(css("output")) == ["3", "4", "4", "6"]
+  })
+}
+
+test "the host deals once whatever the network does, and can take it back"
+    with scenarios, test_tabs {
+  play(() => {
+    sample = closed_sample()
+    desk = sample.page_for(sample.hal)
+    desk.set_network(each(:ok, :lost_request(1), :lost_reply(1)))
+    desk.click("Deal the boxes")
+    wait(45s)
+    expect desk.is_visible("18 portions arrived: 15 in boxes, and 3 on the spare table.")
+    boxes =
+      [1, 2, 3, 4].map(row => desk.texts(css("tbody tr:nth-child({row}) .piles span")).join(", "))
+    expect boxes == ["2 × Pie, 3 × Stew", "3 × Chili, 1 × Pie", "2 × Chili, 1 × Dal", "3 × Dal"]
+    expect column(desk, 3) == ["5 of 5", "4 of 4", "3 of 3", "3 of 6"]
+
+    desk.click("Correct a count")
+    desk.click("Take it back")
+    for _ in 0..3 { desk.click("One fewer from di") }
+    desk.click("Deal the boxes")
+    expect desk.has_text(css("main"), "15 portions arrived")
   })
 }

@@ -2,7 +2,7 @@
 import calls
 import time
 import ../share/food { Batch, Note }
-import ./dealing { Count, Entry }
+import ./dealing { Count, Deal, Entry }
 
 pub const max_cooks = 30
 
@@ -30,7 +30,8 @@ pub data Cook {
 
 pub fn Cook.has_ticked(self, other: Cook) -> Bool { @ticks.get(other.id) == other.version }
 
-pub type Stage = open | closed
+// A deal's seats are places in the swap's `cooks`, which can't change once it's closed.
+pub type Stage = open | closed | dealt(Deal)
 
 pub data Swap {
   host_id: Text,
@@ -38,7 +39,8 @@ pub data Swap {
   invite_code: Text,
   cooks: List<Cook> = [],  // in the order that they joined
   stage: Stage = :open,
-  counts: Map<Text, Count> = Map(),  // the host's corrections, by cook's id
+  counts: Map<Text, Count> = Map(),       // the host's corrections, by cook's id
+  packed: Map<Text, List<Text>> = Map(),  // whose dishes each cook has checked off their list
 }
 
 pub fn Swap.seat_of(self, cook_id: Str) -> Size? { @cooks.find_where(cook => cook.id == cook_id) }

@@ -3,6 +3,7 @@ import server/backend
 import server/http
 import ./account
 import ./account_mail
+import ./boxes
 import ./dishes
 import ./hosting
 import ./invitations
@@ -21,6 +22,7 @@ pub fn config() -> http.Config {
 // A file's add_routes serves its queries and mutations.
 pub fn add(edit router: backend.Router) {
   account.add_routes(edit router)
+  boxes.add_routes(edit router)
   dishes.add_routes(edit router)
   hosting.add_routes(edit router)
   invitations.add_routes(edit router)

@@ -44,6 +44,18 @@ pub fn closed_sample() -> Sample {
   sample
 }
 
+// The sample's deal, by hand. Each round starts one cook further on.
+//   1  Ann: Stew  Bo: Chili  Cy: Chili  Di: Dal
+//   2  Bo: Pie    Cy: Dal    Di: Dal    Ann: Pie
+//   3  Cy: Chili  Di: Dal    Ann: Stew  Bo: Chili
+//   4  Ann: Pie   Bo: Chili
+//   5  Ann: Stew
+pub fn dealt_sample() -> Sample {
+  sample = closed_sample()
+  sample.hal.send(Server.hosting.deal(sample.id, sample.as_seen()))
+  sample
+}
+
 // What the host's screen would show now.
 pub fn Sample.as_seen(self) -> Seen<List<Standing>> {
   Seen.of(@hal.send(Server.hosting.standings(@id)))

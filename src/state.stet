@@ -89,12 +89,19 @@ pub State is saved_state.Stored {
 
     ticks_lapse = after.all_swaps(before, swap_rules.versions_keep_their_recipe)
     tx.guard_rule("a dish that changes loses its ticks", ticks_lapse)
+
+    own_packing =
+      after.all_swaps(before, (was, now) => swap_rules.only_own_packing(was, now, tx.user_id))
+    tx.guard_rule("only its cook checks things off a packing list", own_packing)
   }
 
   // These are also tested on every saved row, when a release that changes them starts.
   fn invariants(before: State, after: State, edit checks: saved_state.Checks) {
     one_each = after.all_saved_swaps(before, swap_rules.has_one_dish_each)
     checks.guard_rule("a cook has one cook in a swap", one_each)
+
+    is_fair = after.all_saved_swaps(before, swap_rules.is_dealt_fairly)
+    checks.guard_rule("a deal follows the ticks and the counts, and loses no portion", is_fair)
   }
 }
 

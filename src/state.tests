@@ -1,5 +1,6 @@
 // These tests break each rule in `State.rules` on purpose. The mutations never do, so nothing else
 // would notice if a rule were weakened or removed.
+import ./dealing { Deal }
 import ./invitations { batch_of }
 import ./model { Cook }
 import ./swaps { details_for }
@@ -43,6 +44,15 @@ fn open_swap() -> Swap {
 }
 
 fn closed_swap() -> Swap { Swap { ..open_swap(), stage: :closed } }
+
+// Ann has ticked Bo's dish, and has both portions of it. Hers are spare.
+fn dealt_swap() -> Swap {
+  var swap = open_swap()
+  swap.cooks[0].ticks["bo"] = "bo-1"
+  swap.stage = :dealt(Deal { boxes: [[1, 1], []], spare: [2, 0] })
+  swap.packed["ann"] = ["bo"]
+  swap
+}
 
 // Lists those whom the rules would let make this edit. Cy isn't in the swap, and "" is a job.
 fn who_may(was: Swap, make_edit: fn(edit Swap)) -> List<Text> {
@@ -88,4 +98,18 @@ test "a dish that changes loses its ticks" {
 
 test "a cook has one cook in a swap" {
   expect who_may(open_swap(), swap => swap.cooks.push(cook_called("ann"))).is_empty()
+}
+
+test "only its cook checks things off a packing list" {
+  expect who_may(dealt_swap(), swap => { swap.packed = Map() }) == ["ann"]
+  expect who_may(dealt_swap(), swap => { swap.packed["bo"] = [] }) == ["bo"]
+  expect who_may(dealt_swap(), swap => { swap.stage = :closed }).is_empty()
+  expect who_may(dealt_swap(), swap => { swap = Swap { ..swap, stage: :closed, packed: Map() } })
+    == ["host"]
+}
+
+test "a deal follows the ticks and the counts, and loses no portion" {
+  unticked = Deal { boxes: [[1, 1], [0, 0]], spare: [0, 0] }
+  expect who_may(dealt_swap(), swap => { swap.stage = :dealt(unticked) }).is_empty()
+  expect who_may(dealt_swap(), swap => { swap.counts["bo"] = 3 }).is_empty()
 }

@@ -1,5 +1,5 @@
-// How a swap may change. `State.rules` holds every mutation to these. They don't use the mutations'
-// helpers, so that one slip can't be in both.
+// The rules about one swap, to which state.stet holds every change.
+import ./dealing
 import ./model { Swap }
 
 pub fn only_host_runs_it(was: Swap, now: Swap, user_id: Str) -> Bool {
@@ -29,8 +29,19 @@ pub fn versions_keep_their_recipe(was: Swap, now: Swap) -> Bool {
   })
 }
 
+pub fn only_own_packing(was: Swap, now: Swap, user_id: Str) -> Bool {
+  is_taken_back = was.stage is :dealt(_) and now.stage is not :dealt(_)
+  if is_taken_back { return now.packed.size == 0 }
+  was.packed.all((cook_id, marks) => cook_id == user_id or now.packed.get(cook_id) == marks)
+    and now.packed.all((cook_id, _) => cook_id == user_id or was.packed.has(cook_id))
+}
+
 pub fn has_one_dish_each(swap: Swap) -> Bool {
   every seat, cook in swap.cooks {
     every earlier in 0..seat { swap.cooks[earlier].id != cook.id }
   }
+}
+
+pub fn is_dealt_fairly(swap: Swap) -> Bool {
+  swap.stage is not :dealt(deal) or dealing.is_fair(swap.entries(), deal)
 }

@@ -9,7 +9,7 @@ import ./state { State }
 
 pub type Details = model.Details
 
-pub type Stage = open | closed
+pub type Stage = open | closed | dealt
 
 pub data Summary {
   key id: Text,
@@ -30,6 +30,7 @@ fn summarize(db: State, user: User, id: Str, swap: Swap) -> Summary {
     stage: match swap.stage {
       :open => :open
       :closed => :closed
+      :dealt(_) => :dealt
     },
     cook_count: swap.cooks.size,
     portions: swap.cooks.sum(cook => Int(swap.brought_by(cook))),

@@ -5,7 +5,7 @@ import locale
 import widgets/dialog
 import ../../src/hosting { Standing }
 import ../../src/swaps { Summary }
-import ./host_tables { CountsTable, ReadinessTable }
+import ./host_tables { BoxesTable, CountsTable, ReadinessTable }
 import ./invite_panel { InvitePanel }
 
 pub view HostDesk(swap: Summary, is_cooking: Bool) {
@@ -16,6 +16,7 @@ pub view HostDesk(swap: Summary, is_cooking: Bool) {
     match swap.stage {
       :open => <Closing swap_id={swap.id} standings={standings}/>
       :closed => <Counting swap_id={swap.id} standings={standings}/>
+      :dealt => <Dealt swap_id={swap.id} standings={standings}/>
     }
   }
 }
@@ -49,13 +50,52 @@ view Closing(swap_id: Str, standings: List<Standing>) {
 }
 
 view Counting(swap_id: Str, standings: List<Standing>) {
+  live decision = calls.deciding_on(standings)
+  live is_saving = not Server.hosting.set_count.pending.is_empty()
+
   <div class="heading">
     <hgroup>
       <h2>"On the day, count what arrives"</h2>
       <p class="forecast">{forecast(standings)}</p>
     </hgroup>
+    <button
+      class="primary"
+      disabled={@is_saving}
+      on.click={await Server.hosting.deal(swap_id, @decision.seen)}
+    >
+      <Icon name={icons.package_open}/>"Deal the boxes"
+    </button>
   </div>
   <CountsTable swap_id={swap_id} standings={standings}/>
+}
+
+view Dealt(swap_id: Str, standings: List<Standing>) {
+  live decision = calls.deciding_on(standings)
+  live brought = standings.sum(it => it.brought).with_noun("portion", "portions")
+  live boxed = standings.sum(it => it.box.sum())
+  live spare = standings.sum(it => it.spare)
+
+  fn take_back() {
+    detail =
+      "Everyone's packing list goes until you deal again, and one new count can change any box."
+    if await dialog.confirm("Take the deal back?", detail: detail, accept: "Take it back") {
+      await Server.hosting.take_back(swap_id, @decision.seen)
+    }
+  }
+
+  <div class="heading">
+    <hgroup>
+      <h2>"Every box"</h2>
+      <p>"{@brought} arrived: {@boxed} in boxes, and {@spare} on the spare table."</p>
+    </hgroup>
+    <div class="row screen-only">
+      <button class="ghost" on.click={await take_back()}>
+        <Icon name={icons.undo_2}/>"Correct a count"
+      </button>
+      <button on.click={Window.print()}><Icon name={icons.printer}/>"Print"</button>
+    </div>
+  </div>
+  <BoxesTable standings={standings}/>
 }
 
 fn forecast(standings: [Standing]) -> Text {

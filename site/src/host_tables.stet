@@ -42,6 +42,23 @@ pub view CountsTable(swap_id: Str, standings: List<Standing>) {
   </CooksTable>
 }
 
+pub view BoxesTable(standings: List<Standing>) {
+  live columns: List<Column> = [
+    column("piles", "In their box", cell_class: "wrap", has_data: false),
+    column("takes", "Takes home", numeric: true, has_data: false),
+  ]
+
+  <CooksTable label="Boxes" standings={standings} columns={@columns}>
+    view cell(standing, _field) {
+      <ul class="piles">
+        for seat, count in standing.box if count > 0 key seat {
+          <li><Tub number={seat + 1}/><span>"{count} × {standings[seat].dish}"</span></li>
+        }
+      </ul>
+    }
+  </CooksTable>
+}
+
 // Puts the cook before the other columns. `cell` draws those, apart from "takes".
 view CooksTable(
   label: Str,

@@ -1,0 +1,66 @@
+// What a cook takes home, and what's left on the spare table.
+import calls
+import server/backend { User }
+import ./access
+import ./dishes { ListedDish }
+import ./model { Swap }
+import ./state { State }
+
+pub data Pile { dish: ListedDish, count: Int }
+
+// `rounds` has the number of the dish that they got in each round, and `packed` has the cooks' ids
+// for the piles that they've checked off.
+pub data PackingList { brought: Int, piles: List<Pile>, rounds: List<Int>, packed: List<Text> }
+
+// A host who didn't cook has no packing list.
+pub data Outcome { packing_list: PackingList?, spare: List<Pile> }
+
+// Returns none until the boxes have been dealt.
+export query outcome(user: User, db: State, id: Text) -> Outcome? {
+  swap = access.as_member(db, user, id)
+  :dealt(deal) = swap.stage else return none
+  Outcome {
+    packing_list: swap.seat_of(user.id).map(seat => PackingList {
+      brought: swap.brought_by(swap.cooks[seat]),
+      piles: piles_of(db, user, swap, deal.counts_in_box(seat)),
+      rounds: deal.boxes[seat].map(dish => dish + 1),
+      packed: swap.packed.get(user.id) else [],
+    }),
+    spare: piles_of(db, user, swap, deal.spare),
+  }
+}
+
+fn piles_of(db: State, user: User, swap: Swap, counts: [Int]) -> List<Pile> {
+  var piles = List<Pile>()
+  for seat, count in counts {
+    if count > 0 {
+      piles.push(Pile { dish: dishes.listed(db, user, swap, seat), count })
+    }
+  }
+
+  piles
+}
+
+// `count` is the size of the pile that they saw, in case the host has dealt again since.
+export mutation set_packed(
+  user: User,
+  edit db: State,
+  cook_id: Text,
+  id: Text,
+  count: Int,
+  is_packed: Bool,
+) {
+  var (swap, seat) = access.as_cook(db, user, id)
+  is_listed = swap.stage is :dealt(deal)
+    and swap.seat_of(cook_id) is some(dish)
+    and count > 0
+    and deal.counts_in_box(seat)[dish] == count
+  if not is_listed {
+    fail calls.invalid("That isn't on your packing list now. Have another look.")
+  }
+
+  edit packed = swap.packed.get_or_insert(user.id, [])
+  packed.retain(other => other != cook_id)
+  if is_packed { packed.push(cook_id) }
+  db.save_swap(id, swap)
+}
