@@ -1,4 +1,5 @@
-import server/scenarios { TestClient, kill, start }
+import test_tabs { css }
+import server/scenarios { TestClient, becomes_true, kill, start }
 import ./hosting
 import ./main { play }
 import ./sample_swap { Sample, closed_sample, dealt_sample, dish_named, open_sample }
@@ -76,5 +77,65 @@ test "to mend a count after dealing, the host takes the deal back" with scenario
     expect all_portions(sample) == ["3 Pie, 2 Stew", "", "3 Chili", "", "2 Chili"]
     expect sample.ann.send(packing) fails e and e.message.contains("isn't on your packing list")
     expect outcome_for(sample, sample.ann).packing_list?.packed.size == 0
+  })
+}
+
+// ## Through the page
+
+test "a packing list appears when the host deals, and remembers what's packed"
+    with scenarios, test_tabs {
+  play(() => {
+    sample = closed_sample()
+    tab = sample.page_for(sample.ann)
+    expect not tab.is_visible("Your box")
+    sample.hal.send(Server.hosting.deal(sample.id, sample.as_seen()))
+    expect becomes_true(
+      15s,
+      () => tab.is_visible("You brought 5, and take home 5 portions of 2 dishes."),
+    )
+    expect tab.texts(css(".pile b")) == ["2 × Pie", "3 × Stew"]
+    expect tab.texts(css(".pile small"))
+      == ["From cy · No allergens listed", "From di · No allergens listed"]
+    expect tab.texts(css(".tubs text")) == ["4", "3", "4", "3", "4"] and tab.count(css(".gap")) == 0
+
+    tab.click("Packed Stew")
+    tab.reload()
+    expect tab.is_visible("3 of 5 packed") and tab.is_checked("Packed Stew")
+    tab.click("Packed Pie")
+    expect tab.is_visible("All packed. Straight to the freezer!")
+    tab.click("Packed Stew")
+    expect tab.is_visible("2 of 5 packed")
+    expect sample.page_for(sample.bo).is_visible("0 of 4 packed")
+  })
+}
+
+test "a short box says why, and everyone sees the spare table" with scenarios, test_tabs {
+  play(() => {
+    sample = dealt_sample()
+    (di, hal) = (sample.page_for(sample.di), sample.page_for(sample.hal))
+    expect di.is_visible(
+      "You brought 6, and take home 3 portions of 1 dish. The dishes that you ticked ran out."
+    )
+    expect di.count(css(".tubs .tub")) == 3 and di.count(css(".gap")) == 3
+    expect not hal.is_visible("Your box")
+    for tab in [di, hal] {
+      tab.click("Spare table")
+      expect tab.texts(css(".pile b")) == ["3 × Stew"]
+      expect tab.has_text(css("main"), "3 portions couldn't be dealt.")
+    }
+  })
+}
+
+test "a box goes by the corrected count, even if that's none" with scenarios, test_tabs {
+  play(() => {
+    sample = closed_sample()
+    for (dish, count) in [("Chili", 3), ("Dal", 0), ("Stew", 0)] { sample.correct(dish, count) }
+    sample.hal.send(Server.hosting.deal(sample.id, sample.as_seen()))
+    expect sample.page_for(sample.ann)
+      .is_visible("You brought 3, and take home 3 portions of 1 dish.")
+    bo = sample.page_for(sample.bo)
+    expect bo.is_visible("The host counted no portions from you, so you have no box this time.")
+    bo.click("Spare table")
+    expect bo.is_visible("Nothing is spare")
   })
 }

@@ -1,20 +1,27 @@
 // One swap, as its host or one of its cooks sees it.
 import widgets/tabs
+import ../../src/boxes
 import ../../src/dishes
 import ../../src/swaps { Summary }
 import ./dish_list { DishList }
 import ./host_desk { HostDesk }
 import ./layout { Shell }
+import ./packing { SpareTable, YourBox }
 import ./swap_header { SwapHeader }
 
+// The screen opens at the first of these that it offers.
 table Pane | label: Str {
   host     | "Host's desk"
+  box      | "Your box"
+  spare    | "Spare table"
   dishes   | "Dishes"
 }
 
-fn is_offered(pane: Pane, swap: Summary) -> Bool {
+fn is_offered(pane: Pane, swap: Summary, is_cooking: Bool) -> Bool {
   match pane {
     :host => swap.is_host
+    :box => is_cooking and swap.stage is :dealt
+    :spare => swap.stage is :dealt
     :dishes => true
   }
 }
@@ -22,7 +29,9 @@ fn is_offered(pane: Pane, swap: Summary) -> Bool {
 view SwapScreen(id: Text, edit show: Pane? = none) at "/swaps/{id}" in Shell {
   live swap = await Server.swaps.one(id)
   live listed = await Server.dishes.list(id)
-  live panes = Pane.all.filter(pane => is_offered(pane, @swap))
+  live outcome = await Server.boxes.outcome(id)
+  live is_cooking = @listed.any(dish => dish.is_mine)
+  live panes = Pane.all.filter(pane => is_offered(pane, @swap, @is_cooking))
   live selected = if @show is some(show) and @panes.has(show) { show } else { @panes[0] }
 
   <title>{@swap.details.title}</title>
@@ -40,7 +49,9 @@ view SwapScreen(id: Text, edit show: Pane? = none) at "/swaps/{id}" in Shell {
     </tabs.Tabs>
     <tabs.Panel id="panes" class="stack pane">
       match @selected {
-        :host => <HostDesk swap={@swap} is_cooking={@listed.any(dish => dish.is_mine)}/>
+        :host => <HostDesk swap={@swap} is_cooking={@is_cooking}/>
+        :box => if @outcome?.packing_list is some(list) { <YourBox swap_id={id} list={list}/> }
+        :spare => if @outcome is some(outcome) { <SpareTable piles={outcome.spare}/> }
         :dishes => <DishList swap={@swap} dishes={@listed}/>
       }
     </tabs.Panel>

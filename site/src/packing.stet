@@ -1,0 +1,115 @@
+// A cook's packing list, and the spare table.
+import icons { Icon }
+import ../../src/boxes { PackingList, Pile }
+import ./dish_list { allergen_line }
+import ./tub { Tub }
+
+pub view YourBox(swap_id: Str, list: PackingList) {
+  live total = list.rounds.size
+
+  <div class="heading">
+    <hgroup>
+      <h2>"Your packing list"</h2>
+      <p class="box-summary">{describe(list)}</p>
+    </hgroup>
+    if @total > 0 {
+      <button class="screen-only" on.click={Window.print()}>
+        <Icon name={icons.printer}/>"Print"
+      </button>
+    }
+  </div>
+  if @total > 0 {
+    <div class="packing">
+      <ul class="piles">
+        for pile in list.piles key pile.dish.cook_id {
+          <PileToPack swap_id={swap_id} pile={pile} is_saved={list.packed.has(pile.dish.cook_id)}/>
+        }
+      </ul>
+      <BoxPicture list={list}/>
+    </div>
+  }
+}
+
+fn describe(list: PackingList) -> Text {
+  if list.brought == 0 {
+    return "The host counted no portions from you, so you have no box this time."
+  }
+
+  if list.piles.is_empty() {
+    return "Your box is empty, since there was nothing to deal that you'd ticked."
+  }
+
+  (portions, dishes) =
+    (list.rounds.size.with_noun("portion", "portions"), list.piles.size.with_noun("dish", "dishes"))
+  reason = if list.rounds.size < list.brought { " The dishes that you ticked ran out." } else { "" }
+  "You brought {list.brought}, and take home {portions} of {dishes}.{reason}"
+}
+
+view PileToPack(swap_id: Str, pile: Pile, is_saved: Bool) {
+  live cook_id = pile.dish.cook_id
+  live is_packed = Server.boxes.set_packed.pending_for(@cook_id)?.is_packed else is_saved
+
+  <li>
+    <label class="card pile">
+      <PileText pile={pile}/>
+      <input
+        type="checkbox"
+        aria-label="Packed {pile.dish.batch.recipe.name}"
+        checked={@is_packed}
+        on.change={Server.boxes.set_packed(@cook_id, swap_id, pile.count, checked)}
+      />
+    </label>
+  </li>
+}
+
+view PileText(pile: Pile) {
+  live batch = pile.dish.batch
+
+  <Tub number={pile.dish.number}/>
+  <span class="pile-text typed">
+    <b>"{pile.count} × {@batch.recipe.name}"</b>
+    <small class="muted">"From {pile.dish.cook} · {allergen_line(@batch.recipe)}"</small>
+    if not @batch.reheating.is_blank() { <span class="reheating">{@batch.reheating}</span> }
+  </span>
+}
+
+// A tub for each portion in the order that they were dealt, and a gap for each that couldn't be.
+view BoxPicture(list: PackingList) {
+  live packed =
+    list.piles.filter(pile => list.packed.has(pile.dish.cook_id)).sum(pile => pile.count)
+
+  <figure class="frosted box screen-only">
+    <div class="tubs">
+      for round, number in list.rounds key round { <Tub number={number}/> }
+      for _round in list.rounds.size..list.brought { <span class="gap"></span> }
+    </div>
+    <progress aria-label="Portions packed" max={list.rounds.size} value={@packed}></progress>
+    <figcaption>
+      if @packed == list.rounds.size {
+        "All packed. Straight to the freezer!"
+      } else {
+        "{@packed} of {list.rounds.size} packed"
+      }
+    </figcaption>
+  </figure>
+}
+
+pub view SpareTable(piles: List<Pile>) {
+  live total = piles.sum(pile => pile.count).with_noun("portion", "portions")
+
+  if piles.is_empty() {
+    <div class="empty">
+      <Icon name={icons.party_popper}/>
+      <h2>"Nothing is spare"</h2>
+      <p>"Every portion found a box."</p>
+    </div>
+    return
+  }
+  <hgroup>
+    <h2>"The spare table"</h2>
+    <p>"{@total} couldn't be dealt. What becomes of spares is up to you all."</p>
+  </hgroup>
+  <ul class="tiles">
+    for pile in piles key pile.dish.cook_id { <li class="card pile"><PileText pile={pile}/></li> }
+  </ul>
+}
