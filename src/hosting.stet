@@ -1,7 +1,7 @@
 // What the host does to run a swap.
 import calls { Seen }
 import fields
-import server/backend { User }
+import server/backend { Tx, User }
 import ./access
 import ./account
 import ./dealing { Count }
@@ -46,6 +46,16 @@ fn standings_of(db: State, swap: Swap) -> List<Standing> {
 
 export query standings(user: User, db: State, id: Text) -> List<Standing> {
   standings_of(db, access.as_host(db, user, id))
+}
+
+// The link is replaced too, or they could come straight back by it.
+export mutation remove_cook(user: User, edit db: State, edit tx: Tx, id: Text, cook_id: Text) {
+  var swap = access.as_host(db, user, id)
+  swap.check_open()
+  seat = swap.seat_of(cook_id) else fail calls.not_found("That cook isn't in this swap.")
+  _ = swap.cooks.remove(seat)
+  swap.invite_code = tx.new_id()
+  db.save_swap(id, swap)
 }
 
 // Closing is final, so it's refused if the list isn't the one that the host was looking at.

@@ -25,6 +25,8 @@ test "once the list is closed, no choice can change" with scenarios {
 
     more_stew = Edit.of(batch_of("Stew", 6), batch_of("Stew", 7))
     expect di.send(Server.dishes.update(id, more_stew)) fails e and e.message == closed_message
+    removing = Server.hosting.remove_cook(id, dish_named(di, id, "Stew").cook_id)
+    expect sample.hal.send(removing) fails e and e.message == closed_message
     expect bring(sample.hal, sample.link, "Soup", 2) fails e
       and e.message == "The host has closed the list, so it's too late to join."
   })
@@ -152,5 +154,24 @@ test "the host deals once whatever the network does, and can take it back"
     for _ in 0..3 { desk.click("One fewer from di") }
     desk.click("Deal the boxes")
     expect desk.has_text(css("main"), "15 portions arrived")
+  })
+}
+
+test "a cook who is removed loses the swap, and can't come back by the old link"
+    with scenarios, test_tabs {
+  play(() => {
+    sample = open_sample()
+    (desk, bo) = (sample.page_for(sample.hal), sample.page_for(sample.bo))
+    desk.click("Remove bo")
+    desk.click(css("dialog button", text: "Remove"))
+    expect desk.texts(css(".cook b")) == ["ann", "cy", "di"]
+    expect column(desk, 3) == ["2 dishes", "1 dish", "0 dishes"]
+    expect not desk.value("Invitation link").ends_with(sample.link)
+    expect becomes_true(
+      15s,
+      () => bo.is_visible("You aren't in that swap, or it has been deleted."),
+    )
+    bo.visit("/join/{sample.link}")
+    expect bo.is_visible("That link doesn't work any more. Ask the host for a new one.")
   })
 }

@@ -1,5 +1,5 @@
-// Starting a swap, changing its details, and finding the ones that you're in.
-import calls { Edit }
+// Starting, editing and deleting a swap, and finding the ones that you're in.
+import calls { Edit, Seen }
 import time
 import server/backend { Tx, User }
 import ./access
@@ -67,6 +67,12 @@ export mutation update(
   swap.details = details
   db.save_swap(id, swap)
   details
+}
+
+export mutation delete(user: User, edit db: State, seen: Seen<Summary>) {
+  id = seen.value.id
+  seen.check_unchanged(summarize(db, user, id, access.as_host(db, user, id)))
+  db.swaps.remove(id)
 }
 
 // The server doesn't know the host's time zone, so it goes by the last one to finish the day.

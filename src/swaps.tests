@@ -2,6 +2,7 @@ import test_tabs { css }
 import server/scenarios { wait }
 import ./account { joined }
 import ./main { play }
+import ./sample_swap { open_sample }
 
 // A scene starts on Monday, March 1, 2027, just after 09:00 UTC.
 pub fn details_for(title: Str, day: Str = "2027-03-06") -> Details {
@@ -74,5 +75,18 @@ test "a swap can be renamed after its day, but not over a newer edit" with scena
     late = Server.swaps.update(id, Edit.of(first, Details { ..first, title: "Pie night" }))
     expect ann.send(late) fails e and e.code == "changed_elsewhere"
     expect ann.send(Server.swaps.one(id)).details.title == "Stew night"
+  })
+}
+
+test "the host deletes a swap, and it's gone for its cooks too" with scenarios, test_tabs {
+  play(() => {
+    sample = open_sample()
+    expect not sample.page_for(sample.ann).is_visible("Manage")
+    desk = sample.page_for(sample.hal)
+    desk.click("Manage")
+    desk.click("Delete this swap")
+    desk.click("Delete it")
+    expect desk.is_visible("No swaps coming up")
+    expect sample.ann.send(Server.swaps.mine()).is_empty()
   })
 }

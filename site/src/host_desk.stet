@@ -46,7 +46,7 @@ view Closing(swap_id: Str, standings: List<Standing>) {
       <Icon name={icons.lock}/>"Close the list"
     </button>
   </div>
-  <ReadinessTable standings={standings}/>
+  <ReadinessTable swap_id={swap_id} standings={standings}/>
 }
 
 view Counting(swap_id: Str, standings: List<Standing>) {

@@ -1,16 +1,18 @@
 // The host's tables, each of which has a row for every cook.
 import icons { Icon }
 import extra/data_table { Column, Query, column }
+import widgets/dialog
 import ../../share/food { max_portions }
 import ../../src/hosting { Standing }
 import ./tub { Tub }
 
-pub view ReadinessTable(standings: List<Standing>) {
+pub view ReadinessTable(swap_id: Str, standings: List<Standing>) {
   live columns: List<Column> = [
     column("promised", "Brings"),
     column("ticks_given", "Has ticked"),
     column("ticks_got", "Ticked by"),
     column("takes", "Would take home", numeric: true, has_data: false),
+    data_table.actions_column("Remove"),
   ]
 
   <CooksTable label="Cooks" standings={standings} columns={@columns}>
@@ -18,6 +20,7 @@ pub view ReadinessTable(standings: List<Standing>) {
       match field {
         "ticks_given" => "{standing.ticks_given.with_noun("dish", "dishes")}"
         "ticks_got" => "{standing.ticks_got.with_noun("cook", "cooks")}"
+        "actions" => <RemoveButton swap_id={swap_id} standing={standing}/>
         else => "{standing.promised}"
       }
     }
@@ -99,6 +102,23 @@ view TakesHome(standing: Standing) {
   >
     "{@total} of {standing.brought}"
   </span>
+}
+
+view RemoveButton(swap_id: Str, standing: Standing) {
+  fn remove() {
+    is_sure = await dialog.confirm(
+      "Take {standing.cook} off the list?",
+      detail: "This also replaces the invitation link, so send the new one to anyone who hasn't joined.",
+      accept: "Remove",
+      is_destructive: true,
+    )
+
+    if is_sure { await Server.hosting.remove_cook(swap_id, standing.cook_id) }
+  }
+
+  <button class="icon ghost" aria-label="Remove {standing.cook}" on.click={await remove()}>
+    <Icon name={icons.user_x}/>
+  </button>
 }
 
 view Counter(swap_id: Str, standing: Standing) {

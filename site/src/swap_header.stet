@@ -1,6 +1,9 @@
 // What a swap is called, and when and where it is.
+import calls
 import icons { Icon }
 import locale
+import router
+import widgets/dialog
 import widgets/menus
 import ../../src/swaps { Details, Summary }
 import ./swap_forms { DetailsDialog }
@@ -29,11 +32,28 @@ pub view Facts(details: Details, host: Str) {
 }
 
 view ManageMenu(swap: Summary) {
+  live decision = calls.deciding_on(swap)
   var is_editing = false
+
+  action delete() {
+    skip if running
+
+    is_sure = await dialog.confirm(
+      "Delete {swap.details.title}?",
+      detail: "Its dishes and packing lists will be gone for everyone, for good.",
+      accept: "Delete it",
+      is_destructive: true,
+    )
+
+    if not is_sure { return }
+    await Server.swaps.delete(@decision.seen)
+    router.replace("/")
+  }
 
   <menus.Menu class="screen-only">
     view label() { <Icon name={icons.settings_2}/>"Manage" }
     <menus.MenuItem on.click={@is_editing = true}>"Edit details"</menus.MenuItem>
+    <menus.MenuItem class="danger" on.click={delete()}>"Delete this swap"</menus.MenuItem>
   </menus.Menu>
   if @is_editing {
     <DetailsDialog swap={swap} on.close={@is_editing = false}/>
