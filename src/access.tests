@@ -1,13 +1,20 @@
+import calls { Edit, Seen }
+import time
 import server/access_test { Customer }
-import server/scenarios { anonymous }
+import server/scenarios { TestClient, anonymous }
 import server/two_worlds
 import ./account { joined, signed_in }
+import ./invitations { batch_of, bring }
 import ./main { play }
 import ./people { invited }
+import ./sample_swap { dish_named, open_sample, seen_by, tick }
+import ./swaps { details_for }
+import ./hosting
+import ./dishes
+import ./boxes
 
 // This fails if a user can see or change what's another's, or use what's only for staff. It finds
-// each export by itself, so keep it when you replace the example. If the app is meant to share
-// something, list that here.
+// each export by itself. What's listed here is meant to be shared.
 test "each route keeps users apart" with scenarios {
   set_time_limit(5m)
   access_test.run(play, set_up_users, [
@@ -17,9 +24,77 @@ test "each route keeps users apart" with scenarios {
   ])
 }
 
-// The test above lets a `:shared` route send anything. This one plays a scene twice, changing only
-// a secret, and fails if any route then sends an outsider something different. Copy it for each
-// thing that your app hides, such as a private title or a bid.
+test "only the host can do the host's work, and the site's admin is a stranger" with scenarios {
+  play(() => {
+    sample = open_sample()
+    (id, seen, cook_id) =
+      (sample.id, sample.as_seen(), dish_named(sample.hal, sample.id, "Dal").cook_id)
+    summary = sample.hal.send(Server.swaps.one(id))
+    stranger = "You aren't in that swap, or it has been deleted."
+    for (caller, refusal) in [
+      (sample.ann, "Only the host can do that."),
+      (joined("mal"), stranger),
+      (signed_in("admin"), stranger),
+    ] {
+      for call in [
+        Server.hosting.close(id, seen),
+        Server.hosting.deal(id, seen),
+        Server.hosting.take_back(id, seen),
+        Server.hosting.set_count(cook_id, id, 9),
+        Server.hosting.remove_cook(id, cook_id),
+        Server.invitations.renew(id),
+        Server.swaps.delete(Seen.of(summary)),
+      ] {
+        expect caller.send(call) fails e and e.message == refusal
+      }
+
+      expect caller.send(Server.hosting.standings(id)) fails e and e.message == refusal
+      renaming = Server.swaps.update(id, Edit.of(summary.details, details_for("Mine")))
+      expect caller.send(renaming) fails e and e.message == refusal
+    }
+
+    expect anonymous().send(Server.invitations.preview(sample.link)) fails e
+      and e.kind is :signed_out
+  })
+}
+
+// The next tests play a scene twice, changing only a secret, and fail if any route then sends an
+// outsider something different.
+test "a cook can't tell what another has ticked" with scenarios {
+  set_time_limit(5m)
+  two_worlds.run(play, worlds => {
+    sample = open_sample()
+    ticking =
+      Server.dishes.set_tick(dish_named(sample.di, sample.id, "Pie").version, sample.id, true)
+    _ = worlds.secretly(
+      owner: sample.di,
+      outsiders: [sample.cy],
+      () => sample.di.post_call(ticking),
+    )
+  })
+}
+
+// The secret moves a portion of chili from Bo's box to Di's, and leaves the same spare table.
+test "a cook can't tell what's in another's box" with scenarios {
+  set_time_limit(10m)
+  two_worlds.run(play, worlds => {
+    sample = open_sample()
+    chili = dish_named(sample.di, sample.id, "Chili")
+    _ = worlds.secretly(owner: sample.di, outsiders: [sample.cy], () => {
+      sample.bo.send(Server.dishes.set_tick(chili.version, sample.id, false))
+      sample.di.post_call(Server.dishes.set_tick(chili.version, sample.id, true))
+    })
+
+    sample.hal.send(Server.hosting.close(sample.id, sample.as_seen()))
+    for (dish, count) in [("Chili", 2), ("Dal", 1), ("Pie", 0), ("Stew", 1)] {
+      sample.correct(dish, count)
+    }
+
+    sample.hal.send(Server.hosting.deal(sample.id, sample.as_seen()))
+    expect sample.cy.send(Server.boxes.set_packed(chili.cook_id, sample.id, 1, true)) fails _
+  })
+}
+
 test "only staff can tell what a member's email address is" with scenarios {
   set_time_limit(5m)
   two_worlds.run(play, worlds => {
@@ -46,6 +121,8 @@ fn set_up_users(name: Str) -> Customer {
   expect signed_out.post("/_calls/sign_out", "").status() == 204
   ((clerk, _), (leaver, leaver_id)) =
     (invited("clerk-{name}", :staff), invited("left-{name}", :staff))
+  admin.send(Server.people.invite("Invitee", "invitee-{name}@example.com", :member))
+  play_a_whole_swap(user, joined("cook-{name}"), name)
   Customer {
     people: [user],
     staff: [copy admin, copy clerk],  // They may see every user's data.
@@ -53,4 +130,23 @@ fn set_up_users(name: Str) -> Customer {
     refused: [(signed_out, "/_calls/account/my_name"), (clerk, only_for_admins)],
     leavers: [(leaver, admin.new_call(Server.people.set_disabled(leaver_id, true)))],
   }
+}
+
+// This shows the test a request that works for each step.
+fn play_a_whole_swap(host: TestClient, cook: TestClient, name: Str) {
+  var details = details_for("{name}'s swap")
+  details.starts = time.TimeOfDay.parse("18:30")
+  id = host.send(Server.swaps.start(details))
+  link = host.send(Server.invitations.code(id))
+  bring(host, link, "{name} soup", 2)
+  bring(cook, link, "{name} pie", 3)
+  tick(host, id, ["{name} pie"])
+
+  cook_id = dish_named(host, id, "{name} pie").cook_id
+  host.send(Server.hosting.close(id, seen_by(host, id)))
+  host.send(Server.hosting.set_count(cook_id, id, 2))
+  host.send(Server.hosting.deal(id, seen_by(host, id)))
+  host.send(Server.boxes.set_packed(cook_id, id, 2, true))
+  host.send(Server.hosting.take_back(id, seen_by(host, id)))
+  host.send(Server.hosting.deal(id, seen_by(host, id)))
 }

@@ -57,9 +57,11 @@ pub fn dealt_sample() -> Sample {
 }
 
 // What the host's screen would show now.
-pub fn Sample.as_seen(self) -> Seen<List<Standing>> {
-  Seen.of(@hal.send(Server.hosting.standings(@id)))
+pub fn seen_by(host: TestClient, id: Str) -> Seen<List<Standing>> {
+  Seen.of(host.send(Server.hosting.standings(id)))
 }
+
+pub fn Sample.as_seen(self) -> Seen<List<Standing>> { seen_by(@hal, @id) }
 
 pub fn Sample.correct(self, dish: Str, count: Int) {
   @hal.send(Server.hosting.set_count(dish_named(@hal, @id, dish).cook_id, @id, count))
