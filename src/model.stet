@@ -58,6 +58,15 @@ pub fn Swap.brought_by(self, cook: Cook) -> Count { @counts.get(cook.id) else co
 
 // What a deal goes by.
 pub fn Swap.entries(self) -> List<Entry> {
+  // The deal and the rule that judges it both call this, so only these claims would notice a slip.
+  claim result.size == @cooks.size
+  claim every seat, cook in @cooks {
+    result[seat].brought == (@counts.get(cook.id) else cook.batch.portions)
+      and every dish, other in @cooks {
+        result[seat].ticked.has(dish) == (cook.ticks.get(other.id) == other.version)
+      }
+  }
+
   seats = List.filled_by(@cooks.size, seat => Int(seat))
   @cooks.map(cook => Entry {
     brought: @brought_by(cook),

@@ -33,6 +33,10 @@ pub type State {
   pub swaps: store.Table<Text, Private<Swap>, store.InMemory, SwapIndexes> = store.Table(),
 }
 
+pub fn State.add_swap(edit self, id: Str, take swap: Swap) {
+  @swaps.insert(id, Private(copy swap.host_id, swap))
+}
+
 pub fn State.save_swap(edit self, id: Str, take swap: Swap) {
   @swaps.put(id, Private(copy swap.host_id, swap))
 }
@@ -74,34 +78,44 @@ pub State is saved_state.Stored {
       else => true
     })
 
-    tx.guard_rule("only its host starts or deletes a swap", is_host)
+    kept_is_host = tx.keeps_rule("only its host starts or deletes a swap", is_host)
+    proved require kept_is_host
 
     hosts_only =
       after.all_swaps(before, (was, now) => swap_rules.only_host_runs_it(was, now, tx.user_id))
-    tx.guard_rule("only its host runs a swap", hosts_only)
+    kept_hosts_only = tx.keeps_rule("only its host runs a swap", hosts_only)
+    proved require kept_hosts_only
 
     own_choices =
       after.all_swaps(before, (was, now) => swap_rules.only_own_choices(was, now, tx.user_id))
-    tx.guard_rule("nobody enters or changes a dish or a tick for someone else", own_choices)
+    kept_own_choices =
+      tx.keeps_rule("nobody enters or changes a dish or a tick for someone else", own_choices)
+    proved require kept_own_choices
 
     stays_closed = after.all_swaps(before, swap_rules.closing_is_final)
-    tx.guard_rule("once the list is closed, no choice changes", stays_closed)
+    kept_stays_closed = tx.keeps_rule("once the list is closed, no choice changes", stays_closed)
+    proved require kept_stays_closed
 
+    // This isn't proved, since a proof doesn't know that a new id differs from the old ones.
     ticks_lapse = after.all_swaps(before, swap_rules.versions_keep_their_recipe)
     tx.guard_rule("a dish that changes loses its ticks", ticks_lapse)
 
     own_packing =
       after.all_swaps(before, (was, now) => swap_rules.only_own_packing(was, now, tx.user_id))
-    tx.guard_rule("only its cook checks things off a packing list", own_packing)
+    kept_own_packing = tx.keeps_rule("only its cook checks things off a packing list", own_packing)
+    proved require kept_own_packing
   }
 
   // These are also tested on every saved row, when a release that changes them starts.
   fn invariants(before: State, after: State, edit checks: saved_state.Checks) {
     one_each = after.all_saved_swaps(before, swap_rules.has_one_dish_each)
-    checks.guard_rule("a cook has one cook in a swap", one_each)
+    kept_one_each = checks.keeps_rule("a cook has one dish in a swap", one_each)
+    proved require kept_one_each
 
     is_fair = after.all_saved_swaps(before, swap_rules.is_dealt_fairly)
-    checks.guard_rule("a deal follows the ticks and the counts, and loses no portion", is_fair)
+    kept_is_fair =
+      checks.keeps_rule("a deal follows the ticks and the counts, and loses no portion", is_fair)
+    proved require kept_is_fair
   }
 }
 
@@ -114,8 +128,11 @@ fn State.all_swaps(self, before: State, rule: fn(Swap, Swap) -> Bool) -> Bool {
   })
 }
 
+// Tests that no swap has begun to break the rule. At a start every row is new, so all have to pass.
 fn State.all_saved_swaps(self, before: State, rule: fn(Swap) -> Bool) -> Bool {
-  @swaps.all_changes(before.swaps, (_, _, new_row) => rule(opened(new_row else return true)))
+  @swaps.all_changes(before.swaps, (_, old_row, new_row) => {
+    rule(opened(new_row else return true)) or (old_row is some(was) and not rule(opened(was)))
+  })
 }
 
 fn opened(stored: Private<Swap>) -> read Swap {

@@ -96,7 +96,7 @@ test "a dish that changes loses its ticks" {
   expect with_new_version == ["ann"]
 }
 
-test "a cook has one cook in a swap" {
+test "a cook has one dish in a swap" {
   expect who_may(open_swap(), swap => swap.cooks.push(cook_called("ann"))).is_empty()
 }
 

@@ -50,7 +50,7 @@ export query one(user: User, db: State, id: Text) -> Summary {
 export mutation start(user: User, edit db: State, edit tx: Tx, details: Details) -> Text {
   check_not_past(details.day, tx.now)
   id = tx.new_id()
-  db.save_swap(id, Swap { host_id: user.id, details, invite_code: tx.new_id() })
+  db.add_swap(id, Swap { host_id: user.id, details, invite_code: tx.new_id() })
   id
 }
 

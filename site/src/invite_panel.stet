@@ -7,7 +7,10 @@ import ../../src/invitations
 
 pub view InvitePanel(swap_id: Str, is_cooking: Bool) {
   live code = Server.invitations.code(swap_id)
-  var origin = browser.window.origin
+  var origin = ""
+
+  // The server draws this view too, and only a browser knows the address that it was reached at.
+  task find_origin { @origin = browser.window.origin }
 
   <div class="frosted stack">
     <hgroup>
