@@ -4,6 +4,7 @@ import ./account { join_by_form, joined }
 import ./invitations { batch_of, bring, hosted_by }
 import ./main { play }
 import ./sample_swap { Sample, dish_named, open_sample, tick }
+import ./hosting
 
 test "a newcomer follows the host's link, makes an account and adds a dish"
     with scenarios, test_tabs {
@@ -149,5 +150,26 @@ test "a cook withdraws, and old ticks don't count if they come back" with scenar
     bring(sample.bo, sample.link, "Dal", 4)
     expect dish_named(sample.di, sample.id, "Dal").my_tick is :lapsed
     expect dish_named(sample.bo, sample.id, "Pie").my_tick is :unticked
+  })
+}
+
+test "once the list is closed, a cook has a label for each portion" with scenarios, test_tabs {
+  play(() => {
+    sample = open_sample()
+    tab = sample.page_for(sample.bo)
+    tab.click("Edit your dish")
+    tab.click("sesame")
+    tab.type("How to reheat it", "Simmer for ten minutes.")
+    tab.click("Save")
+    expect not tab.is_visible("Labels")
+
+    sample.hal.send(Server.hosting.close(sample.id, sample.as_seen()))
+    sample.correct("Dal", 3)
+    tab.reload()
+    tab.click("Labels")
+    expect tab.texts(css(".labels h3")) == ["Dal", "Dal", "Dal"]
+    expect tab.texts(css(".labels text")) == ["2", "2", "2"]
+    expect tab.texts(css(".labels li:first-child p"))
+      == ["From bo · swapped Mar 6, 2027", "Vegan · Contains sesame", "Simmer for ten minutes."]
   })
 }

@@ -5,6 +5,7 @@ import ../../src/dishes
 import ../../src/swaps { Summary }
 import ./dish_list { DishList }
 import ./host_desk { HostDesk }
+import ./labels { Labels }
 import ./layout { Shell }
 import ./packing { SpareTable, YourBox }
 import ./swap_header { SwapHeader }
@@ -15,6 +16,7 @@ table Pane | label: Str {
   box      | "Your box"
   spare    | "Spare table"
   dishes   | "Dishes"
+  labels | "Labels"
 }
 
 fn is_offered(pane: Pane, swap: Summary, is_cooking: Bool) -> Bool {
@@ -23,6 +25,7 @@ fn is_offered(pane: Pane, swap: Summary, is_cooking: Bool) -> Bool {
     :box => is_cooking and swap.stage is :dealt
     :spare => swap.stage is :dealt
     :dishes => true
+    :labels => is_cooking and swap.stage is not :open  // Until then, a dish's number can change.
   }
 }
 
@@ -30,7 +33,8 @@ view SwapScreen(id: Text, edit show: Pane? = none) at "/swaps/{id}" in Shell {
   live swap = await Server.swaps.one(id)
   live listed = await Server.dishes.list(id)
   live outcome = await Server.boxes.outcome(id)
-  live is_cooking = @listed.any(dish => dish.is_mine)
+  live own_dish = @listed.first_where(dish => dish.is_mine)
+  live is_cooking = @own_dish is not none
   live panes = Pane.all.filter(pane => is_offered(pane, @swap, @is_cooking))
   live selected = if @show is some(show) and @panes.has(show) { show } else { @panes[0] }
 
@@ -53,6 +57,7 @@ view SwapScreen(id: Text, edit show: Pane? = none) at "/swaps/{id}" in Shell {
         :box => if @outcome?.packing_list is some(list) { <YourBox swap_id={id} list={list}/> }
         :spare => if @outcome is some(outcome) { <SpareTable piles={outcome.spare}/> }
         :dishes => <DishList swap={@swap} dishes={@listed}/>
+        :labels => if @own_dish is some(dish) { <Labels swap={@swap} dish={dish}/> }
       }
     </tabs.Panel>
   </main>
