@@ -5,17 +5,20 @@
 
 :root {
   --radius: 12px;
+  --spacing: 4.5px;
   --font-size: 1rem;
   --font-heading: "Iowan Old Style", Charter, "Bitstream Charter", Georgia, serif;
   --frost: light-dark(#e9f4fa, #16262f);
 }
 
 h1 { font-size: clamp(1.75rem, 4vw, 2.4rem) }
-h2 { font-size: 1.35rem }
-h3 { font-size: 1.2rem }
+h2 { font-size: 1.5rem }
+h3 { font-size: 1.25rem }
+h2, h3 { font-family: var(--font-heading) }
 h1, h2, h3, .typed { overflow-wrap: anywhere }
 .typed { white-space: pre-line }
 .brand { font-family: var(--font-heading); font-size: 1.15rem }
+form.card, dialog.roomy form { max-width: none }
 dialog.roomy { width: 38rem }
 .pair { display: grid; grid-template-columns: repeat(2, minmax(0, 1fr)); gap: 1rem; align-items: start }
 

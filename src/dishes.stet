@@ -42,6 +42,13 @@ fn tick_for(swap: Swap, eater_id: Str, cook: Cook) -> Tick {
   if eater.ticks.has(cook.id) { :lapsed } else { :unticked }
 }
 
+// Whether this cook still can and should tick: they've ticked nothing, or a tick has lapsed.
+pub fn needs_ticks(swap: Swap, eater_id: Str) -> Bool {
+  if swap.stage is not :open or swap.cooks.size < 2 or not swap.has_cook(eater_id) { return false }
+  ticks = swap.cooks.map(cook => tick_for(swap, eater_id, cook))
+  ticks.has(:lapsed) or not ticks.has(:ticked)
+}
+
 export query list(user: User, db: State, id: Text) -> List<ListedDish> {
   swap = access.as_member(db, user, id)
   List.filled_by(swap.cooks.size, seat => listed(db, user, swap, seat))

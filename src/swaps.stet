@@ -4,6 +4,7 @@ import time
 import server/backend { Tx, User }
 import ./access
 import ./account
+import ./dishes
 import ./model { Swap }
 import ./state { State }
 
@@ -19,6 +20,7 @@ pub data Summary {
   stage: Stage,
   cook_count: Int,
   portions: Int,
+  needs_ticks: Bool,
 }
 
 fn summarize(db: State, user: User, id: Str, swap: Swap) -> Summary {
@@ -34,6 +36,7 @@ fn summarize(db: State, user: User, id: Str, swap: Swap) -> Summary {
     },
     cook_count: swap.cooks.size,
     portions: swap.cooks.sum(cook => Int(swap.brought_by(cook))),
+    needs_ticks: dishes.needs_ticks(swap, user.id),
   }
 }
 

@@ -1,8 +1,10 @@
 import test_tabs { css }
 import server/scenarios { wait }
 import ./account { joined }
+import ./invitations { batch_of, bring }
 import ./main { play }
-import ./sample_swap { open_sample }
+import ./sample_swap { open_sample, tick }
+import ./hosting
 
 // A scene starts on Monday, March 1, 2027, just after 09:00 UTC.
 pub fn details_for(title: Str, day: Str = "2027-03-06") -> Details {
@@ -88,5 +90,29 @@ test "the host deletes a swap, and it's gone for its cooks too" with scenarios, 
     desk.click("Delete it")
     expect desk.is_visible("No swaps coming up")
     expect sample.ann.send(Server.swaps.mine()).is_empty()
+  })
+}
+
+test "a swap's card has its totals and stage, and says when ticks are needed"
+    with scenarios, test_tabs {
+  play(() => {
+    sample = open_sample()
+    bring(sample.hal, sample.link, "Soup", 2)
+    _ = sample.cy.send(
+      Server.dishes.update(sample.id, Edit.of(batch_of("Pie", 3), batch_of("Tart", 3)))
+    )
+    for cook in [sample.hal, sample.ann] {
+      expect cook.open_tab("/").texts(css(".badge")) == ["List open", "Needs your ticks"]
+    }
+
+    expect sample.di.open_tab("/").texts(css(".badge")) == ["List open"]
+
+    sample.hal.send(Server.hosting.close(sample.id, sample.as_seen()))
+    sample.correct("Stew", 5)
+    tab = sample.ann.open_tab("/")
+    expect tab.texts(css(".swap-card p")) == ["Hosted by hal", "5 cooks · 19 portions"]
+    expect tab.texts(css(".badge")) == ["List closed"]
+    tab.click(css(".swap-card"))
+    expect tab.texts(css("[aria-current=step]")) == ["List closed"]
   })
 }

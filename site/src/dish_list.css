@@ -3,3 +3,4 @@
 .dish-name { display: flex; gap: .85rem; align-items: center }
 .contents { display: flex; flex-wrap: wrap; gap: .25rem .6rem; align-items: center; margin-top: auto; font-size: .875rem }
 .dish:has(:checked) { border-color: var(--primary); box-shadow: 0 0 0 1px var(--primary) }
+.byline { margin: 0 }

@@ -1,6 +1,8 @@
 .swap-card { display: flex; gap: 1rem; height: 100%; color: inherit; text-decoration: none }
 .swap-card:hover { border-color: var(--primary) }
-.swap-card > div { display: grid; gap: .35rem; justify-items: start; align-content: start }
+.swap-card > div { display: grid; justify-items: start; align-content: start }
+.swap-card p { margin: 0 }
+.swap-card .row { margin-top: .5rem }
 
 .calendar-leaf {
   flex: none;

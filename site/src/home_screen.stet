@@ -3,6 +3,7 @@ import icons { Icon }
 import locale
 import ../../src/swaps { Summary }
 import ./layout { Shell }
+import ./swap_header { stage_name }
 
 view HomeScreen() at "/" in Shell {
   live mine = await Server.swaps.mine()
@@ -49,7 +50,12 @@ view SwapCard(swap: Summary) {
       </span>
       <div>
         <h3>{swap.details.title}</h3>
-        <p class="muted">"Hosted by {swap.host}"</p>
+        <p class="muted">"Hosted by {if swap.is_host { "you" } else { swap.host }}"</p>
+        <p class="muted">"{swap.cook_count.with_noun("cook", "cooks")} · {swap.portions.with_noun("portion", "portions")}"</p>
+        <div class="row">
+          <span class="badge" class.primary={swap.stage is :open} class.success={swap.stage is :dealt}>{stage_name(swap.stage)}</span>
+          if swap.needs_ticks { <span class="badge warning">"Needs your ticks"</span> }
+        </div>
       </div>
     </a>
   </li>

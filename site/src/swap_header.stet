@@ -1,11 +1,11 @@
-// What a swap is called, and when and where it is.
+// What a swap is called, when and where it is, and how far it has got.
 import calls
 import icons { Icon }
 import locale
 import router
 import widgets/dialog
 import widgets/menus
-import ../../src/swaps { Details, Summary }
+import ../../src/swaps { Details, Stage, Summary }
 import ./swap_forms { DetailsDialog }
 
 pub view SwapHeader(swap: Summary) {
@@ -13,7 +13,18 @@ pub view SwapHeader(swap: Summary) {
     <h1>{swap.details.title}</h1>
     if swap.is_host { <ManageMenu swap={swap}/> }
     <Facts details={swap.details} host={if swap.is_host { "you" } else { swap.host }}/>
+    <ol class="stages screen-only" aria-label="Progress">
+      for stage in Stage.all key stage {
+        <li class.reached={Int(stage) <= Int(swap.stage)} aria-current={if stage == swap.stage { "step" }}>{stage_name(stage)}</li>
+      }
+    </ol>
   </header>
+}
+
+pub table stage_name(stage: Stage) -> Str {
+  :open => "List open"
+  :closed => "List closed"
+  :dealt => "Boxes dealt"
 }
 
 pub view Facts(details: Details, host: Str) {
