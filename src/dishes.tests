@@ -97,6 +97,10 @@ test "adding an allergen unticks a dish, and tells those who had ticked it"
     expect becomes_true(15s, () => di.is_visible(notice)) and not di.is_checked("We'd eat Dal")
     di.click("We'd eat Dal")
     expect di.is_checked("We'd eat Dal") and not di.is_visible(notice)
+
+    cy = sample.page_for(sample.cy)
+    cy.click("Leave Dal unticked")
+    expect not cy.is_checked("We'd eat Dal") and not cy.is_visible(notice)
   })
 }
 

@@ -6,3 +6,4 @@
   font-weight: 600;
 }
 .tick:has(:checked) { background: var(--frost); color: var(--primary-text) }
+.lapsed, .lapsed button { font-size: .875rem }

@@ -32,8 +32,12 @@ pub view TickBox(swap: Summary, dish: ListedDish) {
   live is_ticked =
     Server.dishes.set_tick.pending_for(dish.version)?.is_ticked else (dish.my_tick is :ticked)
 
-  if dish.my_tick is :lapsed {
-    <p class="alert warning">"This has changed since you ticked it, so it's no longer ticked."</p>
+  if dish.my_tick is :lapsed and swap.stage is :open {
+    <p class="lapsed">
+      <b class="warning">"This has changed since you ticked it, so it's no longer ticked."</b>
+      " "
+      <button class="link" aria-label="Leave {dish.batch.recipe.name} unticked" on.click={await Server.dishes.set_tick(dish.version, swap.id, false)}>"Leave it unticked"</button>
+    </p>
   }
   <label class="tick">
     <input
