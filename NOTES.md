@@ -29,7 +29,7 @@ The brief doesn't settle these. Each says what the app does for now.
 |-|-|-|
 | A visitor | The sign-in screen | Creates an account |
 | Anyone signed in | The swaps that they host or cook for, and no others | Hosts a swap |
-| Anyone signed in who has a swap's link | Its details, its host's name and the names of its dishes | Joins it, by entering a dish |
+| Anyone signed in who has an open swap's link | Its details, its host's name and the names of its dishes | Joins it, by entering a dish |
 | A cook | Every dish with its cook and count, the spare table, and their own ticks and box, but nobody else's | Changes their dish, ticks, leaves, and checks off their packing list |
 | The host | All that, the link, how many ticks each cook has given and got, a trial deal and every box | Runs the swap, and may cook for it too |
 | The site's staff and admins | The list of accounts, but no more of any swap than anyone else | Invite and disable accounts. Admins give roles |

@@ -51,14 +51,18 @@ pub fn as_cook(db: State, user: User, id: Str) -> (Swap, Size) {
   (swap, seat)
 }
 
-// The swap that a link is for, and its id. Having the link is all that it takes.
-pub fn by_invitation(db: State, code: Str) -> (Text, Swap) {
+pub const too_late = "The host has closed the list, so it's too late to join."
+
+// The swap that a link is for, and its id. Once the list is closed, a link shows nothing to
+// someone who didn't join, since the details may have the host's home address.
+pub fn by_invitation(db: State, user: User, code: Str) -> (Text, Swap) {
   claim if succeeds { result.1.invite_code == code }
 
   if db.swaps.find(it => it.invite_code, code) is some((id, stored))
       and stored.read(private_rows.read_as(stored.owner)) is some(swap)
       and swap.invite_code == code {
-    return (id, swap)
+    if swap.stage is :open or is_member(user, swap) { return (id, swap) }
+    fail calls.forbidden(too_late)
   }
 
   fail calls.not_found("That link doesn't work any more. Ask the host for a new one.")

@@ -26,7 +26,7 @@ export mutation renew(user: User, edit db: State, edit tx: Tx, id: Text) {
 }
 
 export query preview(user: User, db: State, code: Text) -> Invitation {
-  (id, swap) = access.by_invitation(db, code)
+  (id, swap) = access.by_invitation(db, user, code)
   Invitation {
     details: swap.details,
     host: account.name_of(db, swap.host_id),
@@ -38,7 +38,7 @@ export query preview(user: User, db: State, code: Text) -> Invitation {
 
 // Returns the swap's id.
 export mutation accept(user: User, edit db: State, edit tx: Tx, code: Text, batch: Batch) -> Text {
-  var (id, swap) = access.by_invitation(db, code)
+  var (id, swap) = access.by_invitation(db, user, code)
   if reason_to_refuse(swap, user.id) is some(reason) { fail calls.invalid(reason) }
   swap.cooks.push(Cook { id: user.id, version: tx.new_id(), batch })
   db.save_swap(id, swap)
@@ -47,10 +47,7 @@ export mutation accept(user: User, edit db: State, edit tx: Tx, code: Text, batc
 
 fn reason_to_refuse(swap: Swap, cook_id: Str) -> Text? {
   if swap.has_cook(cook_id) { return "You're already cooking for this swap." }
-  if swap.stage is not :open {
-    return "The host has closed the list, so it's too late to join."
-  }
-
+  if swap.stage is not :open { return access.too_late }
   if swap.cooks.size >= max_cooks { return "This swap is full, with {max_cooks} cooks." }
   none
 }

@@ -1,7 +1,9 @@
 import tasks
+import test_tabs
 import server/scenarios { TestClient, wait }
 import ./account { joined }
 import ./main { play }
+import ./sample_swap { closed_sample }
 import ./swaps { details_for }
 
 pub fn batch_of(name: Str, portions: Int) -> Batch {
@@ -48,6 +50,18 @@ test "a new link ends the old one, and those who had joined stay" with scenarios
 
     new_link = ann.send(Server.invitations.code(id))
     expect cy.send(Server.invitations.preview(new_link)).dish_names == ["Dal"]
+  })
+}
+
+test "after closing, the link still leads a cook to the swap, and shows others nothing"
+    with scenarios, test_tabs {
+  play(() => {
+    sample = closed_sample()
+    cook = sample.ann.open_tab("/join/{sample.link}")
+    cook.click("Go to the swap")
+    expect cook.is_visible("The list is closed")
+    expect joined("ed").send(Server.invitations.preview(sample.link)) fails e
+      and e.message == "The host has closed the list, so it's too late to join."
   })
 }
 
