@@ -36,6 +36,7 @@ dialog.roomy { width: 38rem }
   list-style: none;
 }
 
+@media (width < 28rem) { [role=tab] { font-size: .9rem } }
 @media print { .screen-only { display: none !important } }
 
 /* Signing in */

@@ -53,7 +53,7 @@ test "a cook ticks and unticks, and is told when that can't fill their box"
     tab.click("We'd eat Pie")
     tab.reload()
     expect tab.texts(summary)
-      == ["You've ticked 2 of 3 dishes. Nobody but the host can tell which."]
+      == ["You've ticked 2 of 3 dishes. Your ticks aren't shown to the other cooks."]
     expect tab.is_checked("We'd eat Pie") and not tab.is_checked("We'd eat Dal")
   })
 }

@@ -91,7 +91,7 @@ test "the host sees who would go short, and closes the list" with scenarios, tes
     expect desk.is_visible(
       "As things stand, di will go home short, with 3 portions left on the spare table."
     )
-    expect not di.is_visible("Host's desk")
+    expect desk.is_visible("Host") and not di.is_visible("Host")
 
     desk.click("Close the list")
     desk.click("Close it")
@@ -121,7 +121,7 @@ test "the host counts on a slow network, and marks a cook who didn't come"
     desk = sample.page_for(sample.hal)
     desk.set_network(:late_request(2s))
     for button in [
-      "One fewer from ann", "One fewer from ann", "One more from cy", "di didn't come",
+      "One fewer from ann", "One fewer from ann", "One more from cy", "Mark di absent",
     ] {
       desk.click(button)
     }
@@ -130,7 +130,7 @@ test "the host counts on a slow network, and marks a cook who didn't come"
     expect sample.page_for(sample.bo).texts(css(".byline"))
       == ["3 portions from ann", "4 portions from you", "4 portions from cy", "0 portions from di"]
     expect column(desk, 2) == ["5", "4", "3", "6"]
-    desk.click("di came after all")
+    desk.click("Mark di present")
     expect desk.texts(css("output")) == ["3", "4", "4", "6"]
   })
 }

@@ -1,2 +1,2 @@
-.allergens { display: grid; grid-template-columns: repeat(3, 1fr); gap: .5rem; width: 100%; white-space: nowrap }
+.allergens { display: grid; grid-template-columns: repeat(auto-fill, minmax(8.5rem, 1fr)); gap: .5rem; width: 100%; white-space: nowrap }
 textarea { min-height: 3.5rem }

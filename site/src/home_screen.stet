@@ -51,9 +51,17 @@ view SwapCard(swap: Summary) {
       <div>
         <h3>{swap.details.title}</h3>
         <p class="muted">"Hosted by {if swap.is_host { "you" } else { swap.host }}"</p>
-        <p class="muted">"{swap.cook_count.with_noun("cook", "cooks")} · {swap.portions.with_noun("portion", "portions")}"</p>
+        <p class="muted">
+          "{swap.cook_count.with_noun("cook", "cooks")} · {swap.portions.with_noun("portion", "portions")}"
+        </p>
         <div class="row">
-          <span class="badge" class.primary={swap.stage is :open} class.success={swap.stage is :dealt}>{stage_name(swap.stage)}</span>
+          <span
+            class="badge"
+            class.primary={swap.stage is :open}
+            class.success={swap.stage is :dealt}
+          >
+            {stage_name(swap.stage)}
+          </span>
           if swap.needs_ticks { <span class="badge warning">"Needs your ticks"</span> }
         </div>
       </div>

@@ -133,15 +133,15 @@ view Counter(swap_id: Str, standing: Standing) {
   <div class="counter">
     if @count == 0 {
       <button
-        class="ghost small"
-        aria-label="{standing.cook} came after all"
+        class="small"
+        aria-label="Mark {standing.cook} present"
         on.click={set(standing.promised)}
       >
-        "Came after all"
+        "Mark present"
       </button>
     } else {
-      <button class="ghost small" aria-label="{standing.cook} didn't come" on.click={set(0)}>
-        "Didn't come"
+      <button class="small" aria-label="Mark {standing.cook} absent" on.click={set(0)}>
+        "Mark absent"
       </button>
     }
     <div class="stepper">

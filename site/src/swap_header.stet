@@ -15,16 +15,21 @@ pub view SwapHeader(swap: Summary) {
     <Facts details={swap.details} host={if swap.is_host { "you" } else { swap.host }}/>
     <ol class="stages screen-only" aria-label="Progress">
       for stage in Stage.all key stage {
-        <li class.reached={Int(stage) <= Int(swap.stage)} aria-current={if stage == swap.stage { "step" }}>{stage_name(stage)}</li>
+        <li
+          class.reached={Int(stage) <= Int(swap.stage)}
+          aria-current={if stage == swap.stage { "step" }}
+        >
+          {stage_name(stage)}
+        </li>
       }
     </ol>
   </header>
 }
 
 pub table stage_name(stage: Stage) -> Str {
-  :open => "List open"
+  :open   => "List open"
   :closed => "List closed"
-  :dealt => "Boxes dealt"
+  :dealt  => "Boxes dealt"
 }
 
 pub view Facts(details: Details, host: Str) {

@@ -12,11 +12,11 @@ import ./swap_header { SwapHeader }
 
 // The screen opens at the first of these that it offers.
 table Pane | label: Str {
-  host     | "Host's desk"
+  host     | "Host"
   box      | "Your box"
   spare    | "Spare table"
   dishes   | "Dishes"
-  labels | "Labels"
+  labels   | "Labels"
 }
 
 fn is_offered(pane: Pane, swap: Summary, is_cooking: Bool) -> Bool {
@@ -45,11 +45,17 @@ view SwapScreen(id: Text, edit show: Pane? = none) at "/swaps/{id}" in Shell {
       id="panes"
       class="screen-only"
       aria-label="Parts of this swap"
+      hidden={@panes.size == 1}
       items={@panes}
       selected={@selected}
       on.select={@show = value}
     >
-      view label(pane) { {pane.label} }
+      view label(pane) {
+        {pane.label}
+        if pane is :dishes and @swap.needs_ticks {
+          <span class="badge warning">"Needs your ticks"</span>
+        }
+      }
     </tabs.Tabs>
     <tabs.Panel id="panes" class="stack pane">
       match @selected {

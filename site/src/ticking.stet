@@ -20,7 +20,7 @@ pub view TickSummary(dishes: List<ListedDish>, brought: Int) {
             "That's only {@on_offer.with_noun("portion", "portions")}, and your box holds {brought}."
           </b>
         } else {
-          "Nobody but the host can tell which."
+          "Your ticks aren't shown to the other cooks."
         }
       }
     </p>
@@ -36,7 +36,13 @@ pub view TickBox(swap: Summary, dish: ListedDish) {
     <p class="lapsed">
       <b class="warning">"This has changed since you ticked it, so it's no longer ticked."</b>
       " "
-      <button class="link" aria-label="Leave {dish.batch.recipe.name} unticked" on.click={await Server.dishes.set_tick(dish.version, swap.id, false)}>"Leave it unticked"</button>
+      <button
+        class="link"
+        aria-label="Leave {dish.batch.recipe.name} unticked"
+        on.click={await Server.dishes.set_tick(dish.version, swap.id, false)}
+      >
+        "Leave it unticked"
+      </button>
     </p>
   }
   <label class="tick">

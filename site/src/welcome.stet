@@ -9,10 +9,18 @@ pub view Welcome() {
     <div class="stack">
       <h1>"Freezer Meal Swap"</h1>
       <p class="lead">"Bring a batch of one dish. Take home a box of everyone else's."</p>
-      <div class="frosted trade" role="img" aria-label="Six tubs of one dish are swapped for six different ones">
-        <div>for _portion in 0..6 { <Tub number={1}/> }</div>
+      <div
+        class="frosted trade"
+        role="img"
+        aria-label="Six tubs of one dish are swapped for six different ones"
+      >
+        <div>
+          for _portion in 0..6 { <Tub number={1}/> }
+        </div>
         <Icon name={icons.arrow_right}/>
-        <div>for number in 2..8 { <Tub number={number}/> }</div>
+        <div>
+          for number in 2..8 { <Tub number={number}/> }
+        </div>
       </div>
       <ol class="wide-only">
         <li>"Say what you'll cook, and how many portions."</li>
@@ -22,7 +30,9 @@ pub view Welcome() {
     </div>
     <div class="stack">
       if router.segments().first() == "join" {
-        <p class="alert primary sign-in">"You've been invited to a swap. Sign in or create an account to see it."</p>
+        <p class="alert primary sign-in">
+          "You've been invited to a swap. Sign in or create an account to see it."
+        </p>
       }
       <SignInForm/>
     </div>
