@@ -5,7 +5,7 @@ import locale
 import widgets/dialog
 import ../../src/hosting { Standing }
 import ../../src/swaps { Summary }
-import ./host_tables { BoxesTable, CountsTable, ReadinessTable }
+import ./cooks_table { CooksTable }
 import ./invite_panel { InvitePanel }
 
 pub view HostDesk(swap: Summary, is_cooking: Bool) {
@@ -18,6 +18,7 @@ pub view HostDesk(swap: Summary, is_cooking: Bool) {
       :closed => <Counting swap_id={swap.id} standings={standings}/>
       :dealt => <Dealt swap_id={swap.id} standings={standings}/>
     }
+    <CooksTable key={swap.stage} swap={swap} standings={standings}/>
   }
 }
 
@@ -46,7 +47,6 @@ view Closing(swap_id: Str, standings: List<Standing>) {
       <Icon name={icons.lock}/>"Close the list"
     </button>
   </div>
-  <ReadinessTable swap_id={swap_id} standings={standings}/>
 }
 
 view Counting(swap_id: Str, standings: List<Standing>) {
@@ -66,7 +66,6 @@ view Counting(swap_id: Str, standings: List<Standing>) {
       <Icon name={icons.package_open}/>"Deal the boxes"
     </button>
   </div>
-  <CountsTable swap_id={swap_id} standings={standings}/>
 }
 
 view Dealt(swap_id: Str, standings: List<Standing>) {
@@ -95,7 +94,6 @@ view Dealt(swap_id: Str, standings: List<Standing>) {
       <button on.click={Window.print()}><Icon name={icons.printer}/>"Print"</button>
     </div>
   </div>
-  <BoxesTable standings={standings}/>
 }
 
 fn forecast(standings: [Standing]) -> Text {

@@ -1,88 +1,50 @@
-// The host's tables, each of which has a row for every cook.
+// The host's table of cooks, whose columns follow the swap's stage.
 import icons { Icon }
 import extra/data_table { Column, Query, column }
 import widgets/dialog
 import ../../share/food { max_portions }
 import ../../src/hosting { Standing }
+import ../../src/swaps { Stage, Summary }
 import ./tub { Tub }
 
-pub view ReadinessTable(swap_id: Str, standings: List<Standing>) {
-  live columns: List<Column> = [
-    column("promised", "Brings"),
-    column("ticks_given", "Has ticked"),
-    column("ticks_got", "Ticked by"),
-    column("takes", "Would take home", numeric: true, has_data: false),
-    data_table.actions_column("Remove"),
-  ]
-
-  <CooksTable label="Cooks" standings={standings} columns={@columns}>
-    view cell(standing, field) {
-      match field {
-        "ticks_given" => "{standing.ticks_given.with_noun("dish", "dishes")}"
-        "ticks_got" => "{standing.ticks_got.with_noun("cook", "cooks")}"
-        "actions" => <RemoveButton swap_id={swap_id} standing={standing}/>
-        else => "{standing.promised}"
-      }
-    }
-  </CooksTable>
+fn columns_for(stage: Stage) -> List<Column> {
+  cook = column("cook", "Cook", cell_class: "wrap")
+  heading = if stage is :dealt { "Takes home" } else { "Would take home" }
+  takes = column("takes", heading, numeric: true, has_data: false)
+  match stage {
+    :open => [cook, column("promised", "Brings"), column("ticks_given", "Has ticked"), column("ticks_got", "Ticked by"), takes, data_table.actions_column("Remove")]
+    :closed => [cook, column("promised", "Promised"), column("brought", "Arrived", sortable: false), takes]
+    :dealt => [cook, column("piles", "In their box", cell_class: "wrap", has_data: false), takes]
+  }
 }
 
-pub view CountsTable(swap_id: Str, standings: List<Standing>) {
-  live columns: List<Column> = [
-    column("promised", "Promised"),
-    column("brought", "Arrived", sortable: false),
-    column("takes", "Would take home", numeric: true, has_data: false),
-  ]
-
-  <CooksTable label="Counts" standings={standings} columns={@columns}>
-    view cell(standing, field) {
-      if field == "brought" {
-        <Counter swap_id={swap_id} standing={standing}/>
-      } else {
-        "{standing.promised}"
-      }
-    }
-  </CooksTable>
-}
-
-pub view BoxesTable(standings: List<Standing>) {
-  live columns: List<Column> = [
-    column("piles", "In their box", cell_class: "wrap", has_data: false),
-    column("takes", "Takes home", numeric: true, has_data: false),
-  ]
-
-  <CooksTable label="Boxes" standings={standings} columns={@columns}>
-    view cell(standing, _field) {
-      <ul class="piles">
-        for seat, count in standing.box if count > 0 key seat {
-          <li><Tub number={seat + 1}/><span>"{count} × {standings[seat].dish}"</span></li>
-        }
-      </ul>
-    }
-  </CooksTable>
-}
-
-// Puts the cook before the other columns. `cell` draws those, apart from "takes".
-view CooksTable(
-  label: Str,
-  standings: List<Standing>,
-  columns: List<Column>,
-  cell: view(Standing, Text),
-) {
+pub view CooksTable(swap: Summary, standings: List<Standing>) {
   var query = Query { page_size: 50 }  // The largest swap fits on one page.
-  live all_columns = [column("cook", "Cook", cell_class: "wrap")] + columns
-  live table =
-    data_table.table(standings, it => it.cook_id, @all_columns, @query, on.query: @query = value)
+  live columns = columns_for(swap.stage)
+  live table = data_table.table(standings, it => it.cook_id, @columns, @query, on.query: @query = value)
 
-  <data_table.Table table={@table} label={label} empty="Nobody has added a dish yet.">
+  <data_table.Table table={@table} label="Cooks" empty="Nobody has added a dish yet.">
     view cell(standing, field) {
       match field {
         "cook" => <CookCell standing={standing}/>
+        "ticks_given" => "{standing.ticks_given.with_noun("dish", "dishes")}"
+        "ticks_got" => "{standing.ticks_got.with_noun("cook", "cooks")}"
+        "brought" => <Counter swap_id={swap.id} standing={standing}/>
+        "piles" => <BoxContents box={standing.box} standings={standings}/>
         "takes" => <TakesHome standing={standing}/>
-        else => cell(standing, field)
+        "actions" => <RemoveButton swap_id={swap.id} standing={standing}/>
+        else => "{@table.cell_text(standing, field)}"
       }
     }
   </data_table.Table>
+}
+
+view BoxContents(box: List<Int>, standings: List<Standing>) {
+  <ul class="piles">
+    for seat, count in box if count > 0 key seat {
+      <li><Tub number={seat + 1}/><span>"{count} × {standings[seat].dish}"</span></li>
+    }
+  </ul>
 }
 
 view CookCell(standing: Standing) {
