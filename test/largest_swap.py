@@ -1,0 +1,84 @@
+#!/usr/bin/env python3
+"""Runs the largest swap through the built server: 30 cooks, 99 portions each, and every tick."""
+import http.client
+import json
+import os
+import re
+import subprocess
+import time
+from concurrent.futures import ThreadPoolExecutor
+from pathlib import Path
+
+COOKS, PORTIONS = 30, 99
+LOG = Path("server.log")
+
+
+def wait_for_log(pattern):
+    for _ in range(1200):
+        if found := re.search(pattern, LOG.read_text(), re.S | re.M):
+            return found
+        time.sleep(0.05)
+    raise SystemExit(f"The server never logged {pattern}:\n{LOG.read_text()}")
+
+
+class Cook:
+    def __init__(self, number):
+        # The server limits how fast one address creates accounts, so each cook has their own.
+        self.address, self.cookie = f"127.0.0.{number + 2}", ""
+        email = f"cook{number}@example.com"
+        account = dict(name="🍲" * 100, email=email, password="a-long-password")
+        self.call("account/join", **account, code=None)
+        code = wait_for_log(rf'to "{email}".*?mail: +(\S+)\n')[1]
+        self.call("account/join", **account, code=code)
+
+    def call(self, export, **arguments):
+        port, origin = int(os.environ["PORT"]), os.environ["URL"].rstrip("/")
+        server = http.client.HTTPConnection("127.0.0.1", port, 60, (self.address, 0))
+        headers = {"content-type": "application/json", "origin": origin, "cookie": self.cookie}
+        server.request("POST", f"/_calls/{export}", json.dumps(arguments), headers)
+        reply = server.getresponse()
+        body = reply.read()
+        server.close()
+        assert reply.status < 300, (export, reply.status, body)
+        if cookies := reply.headers.get_all("set-cookie"):
+            self.cookie = "; ".join(cookie.split(";")[0] for cookie in cookies)
+        return json.loads(body or "null")
+
+    def tick_everything(self, swap):
+        for dish in self.call("dishes/list", id=swap):
+            if not dish["is_mine"]:
+                self.call("dishes/set_tick", version=dish["version"], id=swap, is_ticked=True)
+
+
+def run_swap(pool):
+    cooks = list(pool.map(Cook, range(COOKS)))
+    host = cooks[0]
+    swap = host.call("swaps/start", details=dict(title="Everyone", day="2999-01-01"))
+    code = host.call("invitations/code", id=swap)
+    recipe = dict(name="🍲" * 60, diet="vegan", ingredients="🥕" * 400)
+    batch = dict(recipe=recipe, portions=PORTIONS, reheating="🔥" * 400)
+    for cook in cooks:
+        cook.call("invitations/accept", code=code, batch=batch)
+    list(pool.map(lambda cook: cook.tick_everything(swap), cooks))
+
+    for step in ["close", "deal"]:
+        began = time.monotonic()
+        host.call(f"hosting/{step}", id=swap, seen=host.call("hosting/standings", id=swap))
+        print(f"{step} took {time.monotonic() - began:.3f} s")
+
+    for cook in cooks:
+        outcome = cook.call("boxes/outcome", id=swap)
+        counts = sorted(pile["count"] for pile in outcome["packing_list"]["piles"])
+        assert counts == [3] * 17 + [4] * 12 and outcome["spare"] == [], counts
+
+
+with LOG.open("w") as log:
+    settings = dict(os.environ, SMTP="log")
+    program = subprocess.Popen(os.environ["PROGRAM"], env=settings, stdout=log, stderr=log)
+try:
+    wait_for_log("^ready")
+    with ThreadPoolExecutor(4) as pool:
+        run_swap(pool)
+finally:
+    program.terminate()
+    program.wait()
