@@ -12,8 +12,20 @@ fn columns_for(stage: Stage) -> List<Column> {
   heading = if stage is :dealt { "Takes home" } else { "Would take home" }
   takes = column("takes", heading, numeric: true, has_data: false)
   match stage {
-    :open => [cook, column("promised", "Brings"), column("ticks_given", "Has ticked"), column("ticks_got", "Ticked by"), takes, data_table.actions_column("Remove")]
-    :closed => [cook, column("promised", "Promised"), column("brought", "Arrived", sortable: false), takes]
+    :open => [
+      cook,
+      column("promised", "Brings"),
+      column("ticks_given", "Has ticked"),
+      column("ticks_got", "Ticked by"),
+      takes,
+      data_table.actions_column("Remove"),
+    ]
+    :closed => [
+      cook,
+      column("promised", "Promised"),
+      column("brought", "Arrived", sortable: false),
+      takes,
+    ]
     :dealt => [cook, column("piles", "In their box", cell_class: "wrap", has_data: false), takes]
   }
 }
@@ -21,7 +33,8 @@ fn columns_for(stage: Stage) -> List<Column> {
 pub view CooksTable(swap: Summary, standings: List<Standing>) {
   var query = Query { page_size: 50 }  // The largest swap fits on one page.
   live columns = columns_for(swap.stage)
-  live table = data_table.table(standings, it => it.cook_id, @columns, @query, on.query: @query = value)
+  live table =
+    data_table.table(standings, it => it.cook_id, @columns, @query, on.query: @query = value)
 
   <data_table.Table table={@table} label="Cooks" empty="Nobody has added a dish yet.">
     view cell(standing, field) {
