@@ -1,8 +1,9 @@
+import calls { Edit }
 import test_tabs { css }
-import server/scenarios { TestClient, becomes_true, kill, start }
+import server/scenarios { TestClient, becomes_true, kill, start, wait }
 import ./hosting
 import ./main { play }
-import ./sample_swap { Sample, closed_sample, dealt_sample, dish_named, open_sample }
+import ./sample_swap { Sample, closed_sample, dealt_sample, dish_named, open_sample, tick }
 
 fn outcome_for(sample: Sample, person: TestClient) -> Outcome {
   person.send(Server.boxes.outcome(sample.id)) else panic("it hasn't been dealt")
@@ -137,5 +138,26 @@ test "a box goes by the corrected count, even if that's none" with scenarios, te
     expect bo.is_visible("The host counted no portions from you, so you have no box this time.")
     bo.click("Spare table")
     expect bo.is_visible("Nothing is spare")
+  })
+}
+
+test "a swap that's dealt after its day still has what each cook wrote" with scenarios, test_tabs {
+  play(() => {
+    sample = open_sample()
+    plain = dish_named(sample.bo, sample.id, "Dal").batch
+    var described = copy plain
+    described.recipe.ingredients = "Lentils and ghee"
+    described.recipe.allergens = [:dairy]
+    described.reheating = "Simmer it."
+    _ = sample.bo.send(Server.dishes.update(sample.id, Edit.of(plain, described)))
+
+    wait(24h * 6)
+    tick(sample.di, sample.id, ["Dal"])
+    sample.hal.send(Server.hosting.close(sample.id, sample.as_seen()))
+    sample.hal.send(Server.hosting.deal(sample.id, sample.as_seen()))
+    tab = sample.page_for(sample.di)
+    expect tab.texts(css(".pile-text > *")) == ["4 × Dal", "From bo · Contains dairy", "Simmer it."]
+    tab.click("Dishes")
+    expect tab.is_visible("Lentils and ghee")
   })
 }

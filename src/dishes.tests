@@ -58,6 +58,17 @@ test "a cook ticks and unticks, and is told when that can't fill their box"
   })
 }
 
+test "ticks that add up to exactly a box get no warning" with scenarios, test_tabs {
+  play(() => {
+    sample = open_sample()
+    _ = sample.di.send(
+      Server.dishes.update(sample.id, Edit.of(batch_of("Stew", 6), batch_of("Stew", 4)))
+    )
+    expect sample.page_for(sample.di).texts(css(".tick-summary"))
+      == ["You've ticked 1 of 3 dishes. Your ticks aren't shown to the other cooks."]
+  })
+}
+
 test "a tick that can't be saved goes back" with scenarios, test_tabs {
   play(() => {
     sample = open_sample()

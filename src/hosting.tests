@@ -130,6 +130,8 @@ test "the host counts on a slow network, and marks a cook who didn't come"
     expect sample.page_for(sample.bo).texts(css(".byline"))
       == ["3 portions from ann", "4 portions from you", "4 portions from cy", "0 portions from di"]
     expect column(desk, 2) == ["5", "4", "3", "6"]
+    expect column(desk, 4) == ["3 of 3", "4 of 4", "4 of 4", "0 of 0"]
+    expect desk.is_visible("As things stand, every box will be full.")
     desk.click("Mark di present")
     expect desk.texts(css("output")) == ["3", "4", "4", "6"]
   })
