@@ -20,6 +20,8 @@ pub fn Deal.counts_in_box(self, seat: Int) -> List<Int> {
 pub fn deal(entries: [Entry]) -> Deal {
   claim is_fair(entries, result)
   claim is_varied(entries, result)
+  claim is_fewest_first(entries, result)
+  claim misses_no_turn(entries, result)
 
   // Nobody goes home short while a dish that they ticked is on the spare table.
   claim every seat in 0..entries.size { is_finished(entries, result, seat) }
@@ -32,18 +34,20 @@ pub fn deal(entries: [Entry]) -> Deal {
   if entries.is_empty() { return dealt }
   for round in 0..max_portions {
     invariant is_fair(entries, dealt) and is_varied(entries, dealt)
+    invariant is_fewest_first(entries, dealt) and misses_no_turn(entries, dealt)
     invariant every seat, box in dealt.boxes {
-      box.size == round or is_finished(entries, dealt, seat)
+      box.size == round or (box.size < round and is_finished(entries, dealt, seat))
     }
 
     // Each round starts one seat further on, so that nobody always picks first.
     first = round % entries.size
     for turn in first..first + entries.size {
       invariant is_fair(entries, dealt) and is_varied(entries, dealt)
+      invariant is_fewest_first(entries, dealt) and misses_no_turn(entries, dealt)
       invariant every seat, box in dealt.boxes {
         has_picked = first <= seat < turn or seat + entries.size < turn
-        box.size == (if has_picked { round + 1 } else { round })
-          or is_finished(entries, dealt, seat)
+        turns = if has_picked { round + 1 } else { round }
+        box.size == turns or (box.size < turns and is_finished(entries, dealt, seat))
       }
 
       dealt.take_turn(entries, if turn < entries.size { turn } else { turn - entries.size })
@@ -55,11 +59,15 @@ pub fn deal(entries: [Entry]) -> Deal {
 
 fn Deal.take_turn(edit self, entries: [Entry], seat: Int) {
   proved require 0 <= seat < entries.size and is_fair(entries, self) and is_varied(entries, self)
+  proved require is_fewest_first(entries, self) and misses_no_turn(entries, self)
+  proved require is_finished(entries, self, seat) or is_next(entries, self, seat)
   claim is_fair(entries, self)
   claim is_varied(entries, self)
+  claim is_fewest_first(entries, self)
+  claim misses_no_turn(entries, self)
   claim every other in 0..entries.size {
     if is_finished(entries, old self, other) {
-      is_finished(entries, self, other)
+      is_finished(entries, self, other) and @boxes[other].size == (old @boxes)[other].size
     } else {
       @boxes[other].size == (old @boxes)[other].size + (if other == seat { 1 } else { 0 })
     }
@@ -122,5 +130,59 @@ spec fn is_varied(entries: [Entry], dealt: Deal) -> Bool {
         }
       }
     }
+  }
+}
+
+// One cook's turn in one round. Rounds count from 0, so it deals `boxes[seat][round]`, if anything.
+spec data Turn { round: Int, seat: Int }
+
+// Turns go round the list in order, and each round starts one seat further on.
+spec fn is_before(a: Turn, b: Turn, cooks: Int) -> Bool {
+  if a.round != b.round or cooks <= 0 { return a.round < b.round }
+  first = a.round % cooks
+  first <= a.seat < b.seat or b.seat < first <= a.seat or a.seat < b.seat < first
+}
+
+spec fn is_dealt_after(dealt: Deal, dish: Int, turn: Turn) -> Bool {
+  any seat, box in dealt.boxes {
+    any round, taken in box {
+      taken == dish and is_before(turn, Turn { round, seat }, dealt.boxes.size)
+    }
+  }
+}
+
+// At each turn, the cook had no more of the dish that they got than of any other that they'd ticked
+// and that was left. A dish was left if some of it was dealt later, or never.
+spec fn is_fewest_first(entries: [Entry], dealt: Deal) -> Bool {
+  every seat, box in dealt.boxes {
+    every round, taken in box {
+      every dish in 0..entries.size {
+        was_left = dealt.spare[dish] > 0 or is_dealt_after(dealt, dish, Turn { round, seat })
+        if was_left and dish != seat and entries[seat].ticked.has(dish) {
+          box[..round].count(it => it == taken) <= box[..round].count(it => it == dish)
+        }
+      }
+    }
+  }
+}
+
+// If a box stops short, nothing that its cook ticked is dealt after the turn that they missed.
+spec fn misses_no_turn(entries: [Entry], dealt: Deal) -> Bool {
+  every seat, box in dealt.boxes {
+    box.size == entries[seat].brought or every dish in 0..entries.size {
+      if dish != seat and entries[seat].ticked.has(dish) {
+        not is_dealt_after(dealt, dish, Turn { round: box.size, seat })
+      }
+    }
+  }
+}
+
+// This cook's next turn follows all that's been dealt, and nobody who's still waiting is ahead.
+spec fn is_next(entries: [Entry], dealt: Deal, seat: Int) -> Bool {
+  turn = Turn { round: dealt.boxes[seat].size, seat }
+  every other, box in dealt.boxes {
+    not is_before(turn, Turn { round: box.size - 1, seat: other }, entries.size)
+      and (is_finished(entries, dealt, other)
+        or not is_before(Turn { round: box.size, seat: other }, turn, entries.size))
   }
 }

@@ -91,3 +91,16 @@ test "each kind of unfair deal is noticed" {
   expect not is_fair(entries, dealt_as([[1], [0], []], [1, 1, 1]))     // a portion in two places
   expect not is_fair(entries, dealt_as([[], [0, 0], []], [-1, 2, 1]))  // one that isn't there
 }
+
+test "a wrong pick is noticed, even if the boxes end up the same and nothing is spare" {
+  entries = [cook(4, [1, 2]), cook(2, [0]), cook(2, [0])]
+  claim is_fewest_first(entries, dealt_as([[1, 2, 1, 2], [0, 0], [0, 0]], [0, 0, 0]))
+  claim not is_fewest_first(entries, dealt_as([[1, 1, 2, 2], [0, 0], [0, 0]], [0, 0, 0]))
+}
+
+test "a cook who is served out of turn is noticed" {
+  entries = [cook(9, [2]), cook(9, [2]), cook(3, [])]
+  claim misses_no_turn(entries, dealt_as([[2], [2, 2], []], [9, 9, 0]))
+  claim not misses_no_turn(entries, dealt_as([[2, 2], [2], []], [9, 9, 0]))
+  claim not misses_no_turn(entries, dealt_as([[], [2, 2, 2], []], [9, 9, 0]))
+}
