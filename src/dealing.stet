@@ -22,9 +22,7 @@ pub fn deal(entries: [Entry]) -> Deal {
   claim is_varied(entries, result)
   claim is_fewest_first(entries, result)
   claim misses_no_turn(entries, result)
-
-  // Nobody goes home short while a dish that they ticked is on the spare table.
-  claim every seat in 0..entries.size { is_finished(entries, result, seat) }
+  claim is_complete(entries, result)
 
   var dealt = Deal {
     boxes: List.filled(entries.size, List<Int>()),
@@ -106,6 +104,17 @@ pub fn is_fair(entries: [Entry], dealt: Deal) -> Bool {
         and dealt.spare[seat] >= 0
         and dealt.boxes.sum(box => i128(box.count(it => it == seat))) + dealt.spare[seat]
           == entry.brought
+    }
+}
+
+// Nobody goes home short while a dish that they ticked is on the spare table.
+pub fn is_complete(entries: [Entry], dealt: Deal) -> Bool {
+  dealt.boxes.size == entries.size
+    and dealt.spare.size == entries.size
+    and every seat, entry in entries {
+      dealt.boxes[seat].size == entry.brought or every dish, left in dealt.spare {
+        left == 0 or dish == seat or not entry.ticked.has(dish)
+      }
     }
 }
 

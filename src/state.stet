@@ -104,6 +104,11 @@ pub State is saved_state.Stored {
       after.all_swaps(before, (was, now) => swap_rules.only_own_packing(was, now, tx.user_id))
     kept_own_packing = tx.keeps_rule("only its cook checks things off a packing list", own_packing)
     proved require kept_own_packing
+
+    in_rounds = after.all_swaps(before, swap_rules.is_dealt_in_rounds)
+    kept_in_rounds =
+      tx.keeps_rule("a closed list is dealt in rounds, and a deal is never altered", in_rounds)
+    proved require kept_in_rounds
   }
 
   // These are also tested on every saved row, when a release that changes them starts.
@@ -116,6 +121,11 @@ pub State is saved_state.Stored {
     kept_is_fair =
       checks.keeps_rule("a deal follows the ticks and the counts, and loses no portion", is_fair)
     proved require kept_is_fair
+
+    is_complete = after.all_saved_swaps(before, swap_rules.is_dealt_completely)
+    kept_is_complete =
+      checks.keeps_rule("no box is short while a dish that its cook ticked is spare", is_complete)
+    proved require kept_is_complete
   }
 }
 

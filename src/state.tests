@@ -112,4 +112,40 @@ test "a deal follows the ticks and the counts, and loses no portion" {
   unticked = Deal { boxes: [[1, 1], [0, 0]], spare: [0, 0] }
   expect who_may(dealt_swap(), swap => { swap.stage = :dealt(unticked) }).is_empty()
   expect who_may(dealt_swap(), swap => { swap.counts["bo"] = 3 }).is_empty()
+
+  // Other rules refuse those changes too, but a start tests the stored swaps without them.
+  expect swap_rules.is_dealt_fairly(dealt_swap())
+  expect not swap_rules.is_dealt_fairly(Swap { ..dealt_swap(), stage: :dealt(unticked) })
+}
+
+fn with_empty_boxes() -> Deal { Deal { boxes: [[], []], spare: [2, 2] } }
+
+test "no box is short while a dish that its cook ticked is spare" {
+  expect swap_rules.is_dealt_completely(dealt_swap())
+  expect not swap_rules.is_dealt_completely(Swap {
+    ..dealt_swap(),
+    stage: :dealt(with_empty_boxes()),
+  })
+
+  // Empty boxes are only right if nobody has ticked.
+  ticked = Swap { ..dealt_swap(), stage: :closed, packed: Map() }
+  expect who_may(ticked, swap => { swap.stage = :dealt(with_empty_boxes()) }).is_empty()
+  expect who_may(closed_swap(), swap => { swap.stage = :dealt(with_empty_boxes()) }) == ["host"]
+}
+
+test "a closed list is dealt in rounds, and a deal is never altered" {
+  // Ann and Bo have both ticked Cy's two portions, so either deal leaves nothing that they'd eat.
+  var closed = closed_swap()
+  for edit cook in closed.cooks { cook.ticks["cy"] = "cy-1" }
+  closed.cooks.push(cook_called("cy"))
+  one_each = Deal { boxes: [[2], [2], []], spare: [2, 2, 0] }
+  both_to_ann = Deal { boxes: [[2, 2], [], []], spare: [2, 2, 0] }
+  expect who_may(closed, swap => { swap.stage = :dealt(one_each) }) == ["host"]
+  expect who_may(closed, swap => { swap.stage = :dealt(both_to_ann) }).is_empty()
+  expect who_may(Swap { ..closed, stage: :open }, swap => { swap.stage = :dealt(one_each) })
+    .is_empty()
+
+  var dealt = Swap { ..closed, stage: :dealt(one_each) }
+  dealt.packed["bo"] = ["cy"]
+  expect who_may(dealt, swap => { swap.stage = :dealt(both_to_ann) }).is_empty()
 }

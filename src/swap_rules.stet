@@ -36,6 +36,16 @@ pub fn only_own_packing(was: Swap, now: Swap, user_id: Str) -> Bool {
     and now.packed.all((cook_id, _) => cook_id == user_id or was.packed.has(cook_id))
 }
 
+// This carries all that's proved of `dealing.deal` over to the deal that's saved.
+pub fn is_dealt_in_rounds(was: Swap, now: Swap) -> Bool {
+  :dealt(deal) = now.stage else return true
+  match was.stage {
+    :open => false
+    :closed => deal == dealing.deal(now.entries())
+    :dealt(earlier) => deal == earlier
+  }
+}
+
 pub fn has_one_dish_each(swap: Swap) -> Bool {
   every seat, cook in swap.cooks {
     every earlier in 0..seat { swap.cooks[earlier].id != cook.id }
@@ -44,4 +54,8 @@ pub fn has_one_dish_each(swap: Swap) -> Bool {
 
 pub fn is_dealt_fairly(swap: Swap) -> Bool {
   swap.stage is not :dealt(deal) or dealing.is_fair(swap.entries(), deal)
+}
+
+pub fn is_dealt_completely(swap: Swap) -> Bool {
+  swap.stage is not :dealt(deal) or dealing.is_complete(swap.entries(), deal)
 }
