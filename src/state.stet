@@ -92,6 +92,14 @@ pub State is saved_state.Stored {
       tx.keeps_rule("nobody enters or changes a dish or a tick for someone else", own_choices)
     proved require kept_own_choices
 
+    has_room = after.all_swaps(before, swap_rules.does_not_overfill)
+    kept_has_room = tx.keeps_rule("nobody joins a full swap", has_room)
+    proved require kept_has_room
+
+    in_order = after.all_swaps(before, swap_rules.keeps_the_order)
+    kept_in_order = tx.keeps_rule("cooks stay in the order that they joined", in_order)
+    proved require kept_in_order
+
     stays_closed = after.all_swaps(before, swap_rules.closing_is_final)
     kept_stays_closed = tx.keeps_rule("once the list is closed, no choice changes", stays_closed)
     proved require kept_stays_closed

@@ -78,6 +78,24 @@ test "nobody enters or changes a dish or a tick for someone else" {
   expect not allows(State {}, holding(open_swap()), "host")
 }
 
+test "nobody joins a full swap" {
+  cooks = each(29, 30)
+  was = Swap { ..new_swap(), cooks: List.filled_by(cooks, number => cook_called("cook{number}")) }
+  expect who_may(was, swap => swap.cooks.push(cook_called("cy"))).has("cy") == (cooks == 29)
+}
+
+test "cooks stay in the order that they joined" {
+  expect who_may(open_swap(), swap => swap.cooks.reverse()).is_empty()
+  for seat in [0, 1] {
+    expect who_may(open_swap(), swap => swap.cooks.insert(seat, cook_called("cy"))).is_empty()
+  }
+
+  var three = open_swap()
+  three.cooks.push(cook_called("cy"))
+  expect who_may(three, swap => { _ = swap.cooks.remove(0) }) == ["host", "ann"]
+  expect who_may(three, swap => { _ = swap.cooks.swap_remove(0) }).is_empty()
+}
+
 test "once the list is closed, no choice changes" {
   expect who_may(closed_swap(), swap => { swap.cooks[1].ticks["ann"] = "ann-1" }).is_empty()
   expect who_may(closed_swap(), swap => { swap.cooks[1].batch.portions = 9 }).is_empty()

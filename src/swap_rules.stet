@@ -1,6 +1,6 @@
 // The rules about one swap, to which state.stet holds every change.
 import ./dealing
-import ./model { Swap }
+import ./model { Swap, max_cooks }
 
 pub fn only_host_runs_it(was: Swap, now: Swap, user_id: Str) -> Bool {
   if now.host_id != was.host_id { return false }
@@ -14,6 +14,25 @@ pub fn only_host_runs_it(was: Swap, now: Swap, user_id: Str) -> Bool {
 
 pub fn only_own_choices(was: Swap, now: Swap, user_id: Str) -> Bool {
   now.cooks.all(cook => cook.id == user_id or was.cooks.has(cook))
+}
+
+pub fn does_not_overfill(was: Swap, now: Swap) -> Bool {
+  now.cooks.size <= max(max_cooks, was.cooks.size)
+}
+
+// The list's order is the order of turns, so those who stay keep it, and a newcomer goes last.
+pub fn keeps_the_order(was: Swap, now: Swap) -> Bool {
+  nobody_moved = every seat, cook in now.cooks { was.cooks.get(seat)?.id == cook.id }
+  nobody_moved or every seat in 1..now.cooks.size {
+    cook = now.cooks[seat]
+    not was.has_cook(cook.id) or is_listed_before(was, now.cooks[seat - 1].id, cook.id)
+  }
+}
+
+fn is_listed_before(swap: Swap, first_id: Str, second_id: Str) -> Bool {
+  any seat, cook in swap.cooks {
+    cook.id == second_id and any earlier in 0..seat { swap.cooks[earlier].id == first_id }
+  }
 }
 
 pub fn closing_is_final(was: Swap, now: Swap) -> Bool {
