@@ -40,7 +40,7 @@ export query preview(user: User, db: State, code: Text) -> Invitation {
 export mutation accept(user: User, edit db: State, edit tx: Tx, code: Text, batch: Batch) -> Text {
   var (id, swap) = access.by_invitation(db, user, code)
   if reason_to_refuse(swap, user.id) is some(reason) { fail calls.invalid(reason) }
-  swap.cooks.push(Cook { id: user.id, version: tx.new_id(), batch })
+  swap.cooks.push(Cook { id: user.id, version: tx.new_id(), batch, joined_with: code })
   db.save_swap(id, swap)
   id
 }

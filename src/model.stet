@@ -26,6 +26,7 @@ pub data Cook {
   batch: Batch,
   version: Text,  // This is new for each recipe, so that a tick can say which one it was for.
   ticks: Map<Text, Text> = Map(),  // the version that they ticked, by its cook's id
+  joined_with: Text = "",  // the code in the link that they used, since a rule can't see a request
 }
 
 pub fn Cook.has_ticked(self, other: Cook) -> Bool { @ticks.get(other.id) == other.version }

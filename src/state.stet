@@ -92,6 +92,10 @@ pub State is saved_state.Stored {
       tx.keeps_rule("nobody enters or changes a dish or a tick for someone else", own_choices)
     proved require kept_own_choices
 
+    by_link = after.all_swaps(before, swap_rules.newcomers_have_the_link)
+    kept_by_link = tx.keeps_rule("nobody joins without the swap's current link", by_link)
+    proved require kept_by_link
+
     has_room = after.all_swaps(before, swap_rules.does_not_overfill)
     kept_has_room = tx.keeps_rule("nobody joins a full swap", has_room)
     proved require kept_has_room

@@ -36,7 +36,7 @@ test "only its host starts or deletes a swap" {
 }
 
 fn cook_called(cook_id: Str) -> Cook {
-  Cook { id: cook_id, version: "{cook_id}-1", batch: batch_of("Soup", 2) }
+  Cook { id: cook_id, version: "{cook_id}-1", batch: batch_of("Soup", 2), joined_with: "code" }
 }
 
 fn open_swap() -> Swap {
@@ -76,6 +76,16 @@ test "nobody enters or changes a dish or a tick for someone else" {
   expect who_may(open_swap(), swap => { swap.cooks[1].ticks["ann"] = "ann-1" }) == ["bo"]
   expect who_may(open_swap(), swap => swap.cooks.truncate(1)) == ["host", "bo"]
   expect not allows(State {}, holding(open_swap()), "host")
+}
+
+test "nobody joins without the swap's current link" {
+  renewed = Swap { ..open_swap(), invite_code: "new code" }
+  code = each("new code", "code", "")
+  newcomer = Cook { ..cook_called("cy"), joined_with: code }
+  expect who_may(renewed, swap => swap.cooks.push(newcomer)).has("cy") == (code == "new code")
+
+  // Those who joined by the old link carry on.
+  expect who_may(renewed, swap => { swap.cooks[1].batch.portions = 9 }) == ["bo"]
 }
 
 test "nobody joins a full swap" {

@@ -16,6 +16,10 @@ pub fn only_own_choices(was: Swap, now: Swap, user_id: Str) -> Bool {
   now.cooks.all(cook => cook.id == user_id or was.cooks.has(cook))
 }
 
+pub fn newcomers_have_the_link(was: Swap, now: Swap) -> Bool {
+  now.cooks.all(cook => was.has_cook(cook.id) or cook.joined_with == was.invite_code)
+}
+
 pub fn does_not_overfill(was: Swap, now: Swap) -> Bool {
   now.cooks.size <= max(max_cooks, was.cooks.size)
 }
