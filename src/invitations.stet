@@ -26,6 +26,15 @@ export mutation renew(user: User, edit db: State, edit tx: Tx, id: Text) {
 }
 
 export query preview(user: User, db: State, code: Text) -> Invitation {
+  claim if succeeds {
+    any swap_id: Text {
+      db.saved_swap(swap_id) is some(saved)
+        and saved.invite_code == code
+        and (saved.stage is :open or access.takes_part(user.id, saved))
+        and result.details == saved.details
+    }
+  }
+
   (id, swap) = access.by_invitation(db, user, code)
   Invitation {
     details: swap.details,
@@ -38,6 +47,9 @@ export query preview(user: User, db: State, code: Text) -> Invitation {
 
 // Returns the swap's id.
 export mutation accept(user: User, edit db: State, edit tx: Tx, code: Text, batch: Batch) -> Text {
+  // The rule goes by the code that's saved, and this goes by the one that was sent.
+  claim if succeeds { (old db).saved_swap(result)?.invite_code == code }
+
   var (id, swap) = access.by_invitation(db, user, code)
   if reason_to_refuse(swap, user.id) is some(reason) { fail calls.invalid(reason) }
   swap.cooks.push(Cook { id: user.id, version: tx.new_id(), batch, joined_with: code })

@@ -3,7 +3,7 @@ import test_tabs
 import server/scenarios { TestClient, wait }
 import ./account { joined }
 import ./main { play }
-import ./sample_swap { closed_sample }
+import ./sample_swap { closed_sample, dealt_sample }
 import ./swaps { details_for }
 
 pub fn batch_of(name: Str, portions: Int) -> Batch {
@@ -62,6 +62,16 @@ test "after closing, the link still leads a cook to the swap, and shows others n
     expect cook.is_visible("The list is closed")
     expect joined("ed").send(Server.invitations.preview(sample.link)) fails e
       and e.message == "The host has closed the list, so it's too late to join."
+  })
+}
+
+test "after dealing, the link still shows others nothing" with scenarios {
+  play(() => {
+    (sample, ed) = (dealt_sample(), joined("ed"))
+    refusal = "The host has closed the list, so it's too late to join."
+    expect sample.ann.send(Server.invitations.preview(sample.link)).swap_id == sample.id
+    expect ed.send(Server.invitations.preview(sample.link)) fails e and e.message == refusal
+    expect bring(ed, sample.link, "Soup", 2) fails e and e.message == refusal
   })
 }
 

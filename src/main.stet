@@ -13,6 +13,7 @@ import server/http
 import server/private_rows
 import server/saved_state
 import ./access
+import ./invitations
 import ./people
 import ./routes
 import ./state { database }
@@ -24,6 +25,11 @@ claim never uses private_rows.read_as except [
   state.State.rules,
   state.State.invariants,
 ]
+
+claim never uses private_rows.Private.read_for_index except [state.SwapIndexes.add_keys]
+
+// A link only gets someone the invitation, and a place on the list.
+claim never uses access.by_invitation except [invitations.preview, invitations.accept]
 
 fn main() {
   system.private_file_modes()  // so that this machine's other users can't read what it saves

@@ -41,6 +41,9 @@ pub fn State.save_swap(edit self, id: Str, take swap: Swap) {
   @swaps.put(id, Private(copy swap.host_id, swap))
 }
 
+// For claims to say what's stored. Code can't call it.
+pub spec fn State.saved_swap(self, id: Str) -> Swap? { opened(try @swaps.row(id)) }
+
 pub State is store.Tables
 
 pub const database = saved_state.Database<State>.new()
