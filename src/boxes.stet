@@ -1,10 +1,14 @@
 // What a cook takes home, and what's left on the spare table.
+part boxes_proof
+
 import calls
 import server/backend { User }
 import ./access
+import ./dealing { Deal }
 import ./dishes { ListedDish }
 import ./model { Swap }
 import ./state { State }
+import ./swap_rules
 
 pub data Pile { dish: ListedDish, count: Int }
 
@@ -17,6 +21,17 @@ pub data Outcome { packing_list: PackingList?, spare: List<Pile> }
 
 // Returns none until the boxes have been dealt.
 export query outcome(user: User, db: State, id: Text) -> Outcome? {
+  claim succeeds == (db.saved_swap(id) is some(saved) and access.takes_part(user.id, saved))
+  claim if succeeds
+      and db.saved_swap(id) is some(saved)
+      and swap_rules.is_dealt_fairly(saved) returns true {
+    if saved.stage is :dealt(dealt) {
+      result is some(sent) and is_outcome_for(user.id, saved, dealt, sent)
+    } else {
+      result is none
+    }
+  }
+
   swap = access.as_member(db, user, id)
   :dealt(deal) = swap.stage else return none
   Outcome {
@@ -31,8 +46,15 @@ export query outcome(user: User, db: State, id: Text) -> Outcome? {
 }
 
 fn piles_of(db: State, user: User, swap: Swap, counts: [Int]) -> List<Pile> {
+  claim are_labeled_right(result, swap)
+  claim every dish, count in counts { portions_in(result, dish) == max(count, 0) }
+
   var piles = List<Pile>()
   for seat, count in counts {
+    invariant every dish, wanted in counts {
+      portions_in(piles, dish) == if dish < seat { max(wanted, 0) } else { 0 }
+    }
+
     if count > 0 {
       piles.push(Pile { dish: dishes.listed(db, user, swap, seat), count })
     }

@@ -7,6 +7,7 @@ import ./account
 import ./dealing { Count }
 import ./model { Swap }
 import ./state { State }
+import ./swap_rules
 
 // How one cook stands. `box` and `spare` are from a trial deal, until there's a real one.
 pub data Standing {
@@ -45,6 +46,19 @@ fn standings_of(db: State, swap: Swap) -> List<Standing> {
 }
 
 export query standings(user: User, db: State, id: Text) -> List<Standing> {
+  claim succeeds == (db.saved_swap(id)?.host_id == user.id)
+
+  // Once there's a deal, the host is sent its boxes and its spares.
+  claim if succeeds and db.saved_swap(id) is some(saved) and saved.stage is :dealt(dealt) and swap_rules.is_dealt_fairly(saved) returns true {
+    result.size == saved.cooks.size and every seat, standing in result {
+      standing.cook_id == saved.cooks[seat].id
+        and dealt.spare.get(seat) == standing.spare
+        and standing.box.size == dealt.boxes.size
+        and dealt.boxes.get(seat) is some(box)
+        and every dish, count in standing.box { count == box.count(it => it == dish) }
+    }
+  }
+
   standings_of(db, access.as_host(db, user, id))
 }
 
