@@ -1,17 +1,18 @@
 import calls { Edit, Seen }
 import time
 import server/access_test { Customer }
-import server/scenarios { TestClient, anonymous }
+import server/scenarios { TestClient, anonymous, checkpoint }
 import server/two_worlds
-import ./account { joined, signed_in }
+import ./account { joined, mailed_code, signed_in }
 import ./invitations { batch_of, bring }
 import ./main { play }
 import ./people { invited }
-import ./sample_swap { dish_named, open_sample, seen_by, tick }
+import ./sample_swap { Sample, dish_named, open_sample, seen_by, tick }
 import ./swaps { details_for }
 import ./hosting
 import ./dishes
 import ./boxes
+import ./reset
 
 // This fails if a user can see or change what's another's, or use what's only for staff. It finds
 // each export by itself. What's listed here is meant to be shared.
@@ -71,6 +72,11 @@ test "a cook can't tell what another has ticked" with scenarios {
       outsiders: [sample.cy],
       () => sample.di.post_call(ticking),
     )
+
+    // There's nothing to pack while this list is open, so Cy gets a box in another swap.
+    play_a_whole_swap(sample.cy, sample.di, "cy")
+    expect piles_found_by_packing(sample, sample.cy).is_empty()
+    reset_a_password(sample.cy)
   })
 }
 
@@ -79,19 +85,22 @@ test "a cook can't tell what's in another's box" with scenarios {
   set_time_limit(10m)
   two_worlds.run(play, worlds => {
     sample = open_sample()
-    chili = dish_named(sample.di, sample.id, "Chili")
+    (chili, pie) =
+      (dish_named(sample.di, sample.id, "Chili"), dish_named(sample.di, sample.id, "Pie"))
+    sample.bo.send(Server.dishes.set_tick(pie.version, sample.id, false))
     _ = worlds.secretly(owner: sample.di, outsiders: [sample.cy], () => {
       sample.bo.send(Server.dishes.set_tick(chili.version, sample.id, false))
       sample.di.post_call(Server.dishes.set_tick(chili.version, sample.id, true))
     })
 
     sample.hal.send(Server.hosting.close(sample.id, sample.as_seen()))
-    for (dish, count) in [("Chili", 2), ("Dal", 1), ("Pie", 0), ("Stew", 1)] {
+    for (dish, count) in [("Chili", 2), ("Dal", 1), ("Pie", 1), ("Stew", 1)] {
       sample.correct(dish, count)
     }
 
     sample.hal.send(Server.hosting.deal(sample.id, sample.as_seen()))
-    expect sample.cy.send(Server.boxes.set_packed(chili.cook_id, sample.id, 1, true)) fails _
+    expect piles_found_by_packing(sample, sample.cy) == ["1 Chili"]
+    reset_a_password(sample.cy)
   })
 }
 
@@ -106,6 +115,29 @@ test "only staff can tell what a member's email address is" with scenarios {
       () => admin.post_call(Server.people.invite("Ann", "amy@example.com", :member)),
     )
   })
+}
+
+// two_worlds can't make up the next two calls, since their arguments have to agree.
+
+// Tries to check off one or two of every dish, and returns the piles that were accepted.
+fn piles_found_by_packing(sample: Sample, outsider: TestClient) -> List<Text> {
+  var found = List<Text>()
+  for dish in sample.hal.send(Server.dishes.list(sample.id)) {
+    for count in 1..=2 {
+      reply = outsider.post_call(Server.boxes.set_packed(dish.cook_id, sample.id, count, true))
+      if reply.status() < 300 { found.push("{count} {dish.batch.recipe.name}") }
+    }
+  }
+
+  found
+}
+
+// The outsider uses a second account's link, since their own would sign them out.
+fn reset_a_password(outsider: TestClient) {
+  _ = joined("alias")
+  since = checkpoint()
+  outsider.send(Server.reset.send_link("alias@example.com"))
+  outsider.send(Server.reset.set_password(mailed_code("alias", since), "another-password"))
 }
 
 // List what a lower role may use after `except`, so that a route that's added later is refused too.
