@@ -34,19 +34,29 @@ export query outcome(user: User, db: State, id: Text) -> Outcome? {
 
   swap = access.as_member(db, user, id)
   :dealt(deal) = swap.stage else return none
+  outcome_of(swap, deal, dishes.all_listed(db, user, swap), user.id)
+}
+
+pub fn outcome_of(swap: Swap, deal: Deal, listed: [ListedDish], user_id: Str) -> Outcome {
+  proved require every seat, dish in listed { dish.number == seat + 1 }
+
   Outcome {
-    packing_list: swap.seat_of(user.id).map(seat => PackingList {
+    packing_list: swap.seat_of(user_id).map(seat => PackingList {
       brought: swap.brought_by(swap.cooks[seat]),
-      piles: piles_of(db, user, swap, deal.counts_in_box(seat)),
+      piles: piles_of(listed, deal.counts_in_box(seat)),
       rounds: deal.boxes[seat].map(dish => dish + 1),
-      packed: swap.packed.get(user.id) else [],
+      packed: swap.packed.get(user_id) else [],
     }),
-    spare: piles_of(db, user, swap, deal.spare),
+    spare: piles_of(listed, deal.spare),
   }
 }
 
-fn piles_of(db: State, user: User, swap: Swap, counts: [Int]) -> List<Pile> {
-  claim are_labeled_right(result, swap)
+fn piles_of(listed: [ListedDish], counts: [Int]) -> List<Pile> {
+  proved require every seat, dish in listed { dish.number == seat + 1 }
+  claim every pile in result {
+    pile.count > 0 and listed.get(pile.dish.number - 1) == pile.dish
+  }
+
   claim every dish, count in counts { portions_in(result, dish) == max(count, 0) }
 
   var piles = List<Pile>()
@@ -55,9 +65,7 @@ fn piles_of(db: State, user: User, swap: Swap, counts: [Int]) -> List<Pile> {
       portions_in(piles, dish) == if dish < seat { max(wanted, 0) } else { 0 }
     }
 
-    if count > 0 {
-      piles.push(Pile { dish: dishes.listed(db, user, swap, seat), count })
-    }
+    if count > 0 { piles.push(Pile { dish: listed[seat], count }) }
   }
 
   piles

@@ -22,7 +22,11 @@ pub data ListedDish {
   my_tick: Tick,
 }
 
-pub fn listed(db: State, user: User, swap: Swap, seat: Int) -> ListedDish {
+pub fn all_listed(db: State, user: User, swap: Swap) -> List<ListedDish> {
+  List.filled_by(swap.cooks.size, seat => listed(db, user, swap, seat))
+}
+
+fn listed(db: State, user: User, swap: Swap, seat: Int) -> ListedDish {
   cook = swap.cooks[seat]
   ListedDish {
     cook_id: cook.id,
@@ -50,8 +54,7 @@ pub fn needs_ticks(swap: Swap, eater_id: Str) -> Bool {
 }
 
 export query list(user: User, db: State, id: Text) -> List<ListedDish> {
-  swap = access.as_member(db, user, id)
-  List.filled_by(swap.cooks.size, seat => listed(db, user, swap, seat))
+  all_listed(db, user, access.as_member(db, user, id))
 }
 
 // The dish goes by its version, so that nobody ticks a recipe that their screen hasn't shown them.

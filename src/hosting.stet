@@ -49,7 +49,10 @@ export query standings(user: User, db: State, id: Text) -> List<Standing> {
   claim succeeds == (db.saved_swap(id)?.host_id == user.id)
 
   // Once there's a deal, the host is sent its boxes and its spares.
-  claim if succeeds and db.saved_swap(id) is some(saved) and saved.stage is :dealt(dealt) and swap_rules.is_dealt_fairly(saved) returns true {
+  claim if succeeds
+      and db.saved_swap(id) is some(saved)
+      and saved.stage is :dealt(dealt)
+      and swap_rules.is_dealt_fairly(saved) returns true {
     result.size == saved.cooks.size and every seat, standing in result {
       standing.cook_id == saved.cooks[seat].id
         and dealt.spare.get(seat) == standing.spare

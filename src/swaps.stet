@@ -23,7 +23,7 @@ pub data Summary {
   needs_ticks: Bool,
 }
 
-fn summarize(db: State, user: User, id: Str, swap: Swap) -> Summary {
+pub fn summarize(db: State, user: User, id: Str, swap: Swap) -> Summary {
   Summary {
     id,
     details: swap.details,
