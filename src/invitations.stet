@@ -52,12 +52,16 @@ export mutation accept(user: User, edit db: State, edit tx: Tx, code: Text, batc
 
   var (id, swap) = access.by_invitation(db, user, code)
   if reason_to_refuse(swap, user.id) is some(reason) { fail calls.invalid(reason) }
+  prove identical(db.saved_swap(id), some(swap)) and swap.stage is :open
   swap.cooks.push(Cook { id: user.id, version: tx.new_id(), batch, joined_with: code })
   db.save_swap(id, swap)
   id
 }
 
 fn reason_to_refuse(swap: Swap, cook_id: Str) -> Text? {
+  claim (result is none)
+    == (swap.stage is :open and swap.cooks.size < max_cooks and not swap.has_cook(cook_id))
+
   if swap.has_cook(cook_id) { return "You're already cooking for this swap." }
   if swap.stage is not :open { return access.too_late }
   if swap.cooks.size >= max_cooks { return "This swap is full, with {max_cooks} cooks." }

@@ -38,6 +38,8 @@ pub fn State.add_swap(edit self, id: Str, take swap: Swap) {
 }
 
 pub fn State.save_swap(edit self, id: Str, take swap: Swap) {
+  claim identical(@saved_swap(id), some(old swap)) and @swaps.differs_only_at(old @swaps, id)
+
   @swaps.put(id, Private(copy swap.host_id, swap))
 }
 
@@ -111,6 +113,14 @@ pub State is saved_state.Stored {
     kept_stays_closed = tx.keeps_rule("once the list is closed, no choice changes", stays_closed)
     proved require kept_stays_closed
 
+    has_two = after.all_swaps(before, swap_rules.closes_with_two_cooks)
+    kept_has_two = tx.keeps_rule("a list needs two cooks to close", has_two)
+    proved require kept_has_two
+
+    in_time = after.all_swaps(before, swap_rules.is_counted_in_time)
+    kept_in_time = tx.keeps_rule("counts are corrected between closing and dealing", in_time)
+    proved require kept_in_time
+
     // This isn't proved, since a proof doesn't know that a new id differs from the old ones.
     ticks_lapse = after.all_swaps(before, swap_rules.versions_keep_their_recipe)
     tx.guard_rule("a dish that changes loses its ticks", ticks_lapse)
@@ -119,6 +129,10 @@ pub State is saved_state.Stored {
       after.all_swaps(before, (was, now) => swap_rules.only_own_packing(was, now, tx.user_id))
     kept_own_packing = tx.keeps_rule("only its cook checks things off a packing list", own_packing)
     proved require kept_own_packing
+
+    has_deal = after.all_swaps(before, swap_rules.is_packed_after_dealing)
+    kept_has_deal = tx.keeps_rule("nothing is checked off until there's a deal", has_deal)
+    proved require kept_has_deal
 
     in_rounds = after.all_swaps(before, swap_rules.is_dealt_in_rounds)
     kept_in_rounds =

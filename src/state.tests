@@ -114,6 +114,19 @@ test "once the list is closed, no choice changes" {
   expect who_may(closed_swap(), swap => { swap.stage = :open }).is_empty()
 }
 
+test "a list needs two cooks to close" {
+  cooks = each(0, 1, 2)
+  var was = open_swap()
+  was.cooks.truncate(cooks)
+  expect who_may(was, swap => { swap.stage = :closed }).has("host") == (cooks == 2)
+}
+
+test "counts are corrected between closing and dealing" {
+  expect who_may(open_swap(), swap => { swap.counts["ann"] = 2 }).is_empty()
+  expect who_may(closed_swap(), swap => { swap.counts["ann"] = 2 }) == ["host"]
+  expect who_may(dealt_swap(), swap => { swap.counts["ann"] = 2 }).is_empty()
+}
+
 test "a dish that changes loses its ticks" {
   expect who_may(open_swap(), swap => swap.cooks[0].batch.recipe.allergens.push(:soy)).is_empty()
   with_new_version = who_may(open_swap(), swap => {
@@ -134,6 +147,12 @@ test "only its cook checks things off a packing list" {
   expect who_may(dealt_swap(), swap => { swap.stage = :closed }).is_empty()
   expect who_may(dealt_swap(), swap => { swap = Swap { ..swap, stage: :closed, packed: Map() } })
     == ["host"]
+}
+
+test "nothing is checked off until there's a deal" {
+  for was in [open_swap(), closed_swap()] {
+    expect who_may(was, swap => { swap.packed["ann"] = ["bo"] }).is_empty()
+  }
 }
 
 test "a deal follows the ticks and the counts, and loses no portion" {

@@ -43,6 +43,14 @@ pub fn closing_is_final(was: Swap, now: Swap) -> Bool {
   was.stage is :open or (now.stage is not :open and now.cooks == was.cooks)
 }
 
+pub fn closes_with_two_cooks(was: Swap, now: Swap) -> Bool {
+  was.stage is not :open or now.stage is :open or now.cooks.size >= 2
+}
+
+pub fn is_counted_in_time(was: Swap, now: Swap) -> Bool {
+  was.stage is :closed or now.counts == was.counts
+}
+
 // A tick is for one version, so this keeps it from carrying over to some other food.
 pub fn versions_keep_their_recipe(was: Swap, now: Swap) -> Bool {
   was.cooks.all(earlier => {
@@ -57,6 +65,11 @@ pub fn only_own_packing(was: Swap, now: Swap, user_id: Str) -> Bool {
   if is_taken_back { return now.packed.size == 0 }
   was.packed.all((cook_id, marks) => cook_id == user_id or now.packed.get(cook_id) == marks)
     and now.packed.all((cook_id, _) => cook_id == user_id or was.packed.has(cook_id))
+}
+
+// Taking a deal back clears its marks, so with this rule a new deal begins with none.
+pub fn is_packed_after_dealing(was: Swap, now: Swap) -> Bool {
+  was.stage is :dealt(_) or now.packed == was.packed
 }
 
 // This carries all that's proved of `dealing.deal` over to the deal that's saved.
