@@ -44,9 +44,17 @@ pub data Swap {
   packed: Map<Text, List<Text>> = Map(),  // whose dishes each cook has checked off their list
 }
 
-pub fn Swap.seat_of(self, cook_id: Str) -> Size? { @cooks.find_where(cook => cook.id == cook_id) }
+pub fn Swap.seat_of(self, cook_id: Str) -> Size? {
+  claim if result is some(seat) { @cooks.get(seat)?.id == cook_id } else { not @has_cook(cook_id) }
 
-pub fn Swap.has_cook(self, cook_id: Str) -> Bool { @cooks.any(cook => cook.id == cook_id) }
+  @cooks.find_where(cook => cook.id == cook_id)
+}
+
+pub fn Swap.has_cook(self, cook_id: Str) -> Bool {
+  claim result == any cook in @cooks { cook.id == cook_id }  // The rules rely on this too.
+
+  @cooks.any(cook => cook.id == cook_id)
+}
 
 pub fn Swap.check_open(self) {
   if @stage is not :open {

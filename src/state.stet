@@ -121,9 +121,16 @@ pub State is saved_state.Stored {
     kept_in_time = tx.keeps_rule("counts are corrected between closing and dealing", in_time)
     proved require kept_in_time
 
-    // This isn't proved, since a proof doesn't know that a new id differs from the old ones.
+    // These two aren't proved, since a proof doesn't know that a new id differs from the old ones.
     ticks_lapse = after.all_swaps(before, swap_rules.versions_keep_their_recipe)
+      and after.all_swaps(before, swap_rules.new_versions_start_unticked)
     tx.guard_rule("a dish that changes loses its ticks", ticks_lapse)
+
+    ends_link = after.all_swaps(
+      before,
+      (was, now) => swap_rules.removal_replaces_the_link(was, now, tx.user_id),
+    )
+    tx.guard_rule("removing a cook replaces the link", ends_link)
 
     own_packing =
       after.all_swaps(before, (was, now) => swap_rules.only_own_packing(was, now, tx.user_id))

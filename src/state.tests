@@ -62,6 +62,11 @@ fn who_may(was: Swap, make_edit: fn(edit Swap)) -> List<Text> {
   people.filter(user_id => allows(holding(was), holding(now), user_id))
 }
 
+fn remove_with_new_link(edit swap: Swap, seat: Int) {
+  _ = swap.cooks.remove(seat)
+  swap.invite_code = "new code"
+}
+
 test "only its host runs a swap" {
   expect who_may(open_swap(), swap => { swap.details.title = "Mine" }) == ["host"]
   expect who_may(open_swap(), swap => { swap.invite_code = "other" }) == ["host"]
@@ -74,7 +79,6 @@ test "nobody enters or changes a dish or a tick for someone else" {
   expect who_may(open_swap(), swap => swap.cooks.push(cook_called("cy"))) == ["cy"]
   expect who_may(open_swap(), swap => { swap.cooks[1].batch.portions = 9 }) == ["bo"]
   expect who_may(open_swap(), swap => { swap.cooks[1].ticks["ann"] = "ann-1" }) == ["bo"]
-  expect who_may(open_swap(), swap => swap.cooks.truncate(1)) == ["host", "bo"]
   expect not allows(State {}, holding(open_swap()), "host")
 }
 
@@ -102,7 +106,8 @@ test "cooks stay in the order that they joined" {
 
   var three = open_swap()
   three.cooks.push(cook_called("cy"))
-  expect who_may(three, swap => { _ = swap.cooks.remove(0) }) == ["host", "ann"]
+  expect who_may(three, swap => { _ = swap.cooks.remove(0) }) == ["ann"]
+  expect who_may(three, swap => remove_with_new_link(edit swap, 0)) == ["host"]
   expect who_may(three, swap => { _ = swap.cooks.swap_remove(0) }).is_empty()
 }
 
@@ -135,6 +140,22 @@ test "a dish that changes loses its ticks" {
   })
 
   expect with_new_version == ["ann"]
+}
+
+test "a lapsed tick never counts again" {
+  var edited = open_swap()
+  edited.cooks[0].ticks["bo"] = "bo-0"
+  expect who_may(edited, swap => { swap.cooks[1].version = "bo-0" }).is_empty()
+  expect who_may(edited, swap => { swap.cooks[1].version = "bo-2" }) == ["bo"]
+
+  var left = open_swap()
+  left.cooks[0].ticks["cy"] = "cy-1"
+  expect who_may(left, swap => swap.cooks.push(cook_called("cy"))).is_empty()
+}
+
+test "removing a cook replaces the link" {
+  expect who_may(open_swap(), swap => swap.cooks.truncate(1)) == ["bo"]
+  expect who_may(open_swap(), swap => remove_with_new_link(edit swap, 1)) == ["host"]
 }
 
 test "a cook has one dish in a swap" {

@@ -60,6 +60,19 @@ pub fn versions_keep_their_recipe(was: Swap, now: Swap) -> Bool {
   })
 }
 
+// A lapsed tick is kept, so it would count again if its dish were given the old version back.
+pub fn new_versions_start_unticked(was: Swap, now: Swap) -> Bool {
+  now.cooks.all(cook => {
+    was.cooks.any(earlier => earlier.id == cook.id and earlier.version == cook.version)
+      or now.cooks.all(eater => eater.ticks.get(cook.id) != cook.version)
+  })
+}
+
+pub fn removal_replaces_the_link(was: Swap, now: Swap, user_id: Str) -> Bool {
+  now.invite_code != was.invite_code
+    or was.cooks.all(cook => cook.id == user_id or now.has_cook(cook.id))
+}
+
 pub fn only_own_packing(was: Swap, now: Swap, user_id: Str) -> Bool {
   is_taken_back = was.stage is :dealt(_) and now.stage is not :dealt(_)
   if is_taken_back { return now.packed.size == 0 }
