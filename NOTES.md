@@ -16,8 +16,12 @@ The brief doesn't settle these. Each says what the app does for now.
 - Every portion is in exactly one box, or on the spare table.
 - At each turn, a cook gets a dish that they have the fewest of so far, out of those that they ticked and that haven't run out.
 - Nobody goes home short while a dish that they ticked is on the spare table.
+- The packing lists and the spare table that people see are exactly the saved deal.
+- A deal is never altered. It can only be taken back, and its check marks go with it.
 
 ### The list
+- Nobody joins without the swap's current link, or once it has 30 cooks.
+- Cooks stay in the order that they joined.
 - Once the host closes the list, nobody joins, leaves, or changes a dish or a tick, and the list stays closed.
 - Nobody enters or changes a dish or a tick for someone else, not even the host.
 - A cook has one dish in a swap.
@@ -35,7 +39,7 @@ The brief doesn't settle these. Each says what the app does for now.
 | The site's staff and admins | The list of accounts, but no more of any swap than anyone else | Invite and disable accounts. Admins give roles |
 
 ## Other rules that a user would notice
-- A swap has room for 30 cooks, and a batch is 1 to 99 portions.
+- A batch is 1 to 99 portions.
 - A list needs two cooks before it can be closed.
 - A swap can't be set for a day that has passed everywhere on Earth. Nothing else depends on its date: the list stays open until the host closes it.
 - Counts are corrected between closing the list and dealing. A count of 0 is for a cook who didn't come, who then gets nothing.

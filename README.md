@@ -10,32 +10,45 @@ Home cooks each bring a batch of one dish, and take home a varied box of everyon
 It's written in Stet, and the first two need Node 22.15 or later. Creating an account takes a mailed code, so a built server needs the mail settings below, or SMTP=log to print its mail. An admin is optional, and only looks after accounts. Admins can demote or disable each other.
 
 ## What's proved
-No mutation, including any that's added later, can break these. The server also checks them on every write.
+**What's saved.** No mutation, including any that's added later, can break these. The server also checks them on every write.
 - Nobody is dealt their own dish, a dish that they haven't ticked, or more portions than they brought.
 - Every portion is in exactly one box, or on the spare table.
-- Once the list is closed it stays closed, and no cook, dish or tick changes, though the host can still delete the whole swap.
+- Nobody goes home short while a dish that they ticked is on the spare table.
+- The saved deal is the one that the dealing function gives for the closed list and its counts. It can't be altered, only taken back, which clears the check marks. Nothing is checked off without a deal.
+- Once the list is closed it stays closed, and no cook, dish or tick changes, though the host can still delete the whole swap. Closing takes two cooks, and counts only change between closing and dealing.
+- Nobody joins a swap that has 30 cooks. Cooks keep their order, and a newcomer goes last.
+- A newcomer is saved with the code of the swap's current link. That they really sent that code is proved of `invitations.accept`, the one mutation that adds a cook.
 - A cook has one dish, and nobody else enters or edits it, ticks for them or checks things off their list.
 - Only the host changes a swap's details, link or counts, removes another cook, closes, deals, takes a deal back or deletes the swap.
 
-These are proved of the function that deals, for every list. That its answer is the one that's saved is only tested.
-- At each turn a cook gets a dish that they have the fewest of, out of those that they ticked and that are left.
-- Nobody goes home short while a dish that they ticked is on the spare table.
+**The rounds.** These are proved of the dealing function's whole answer, for every list, and so of every deal that this code saves. Turns follow the list, and each round starts one cook further on.
+- At each turn a cook gets a dish that they have the fewest of, out of those that they ticked and that were left at that turn.
+- A cook with room in their box only misses a turn if nothing that they ticked is left.
 
-A query can only look inside a swap through two functions, which are proved to give it just to its host, its cooks or someone with its link. That each query passes them the real caller is only tested.
+**What people are sent.**
+- After a deal, each cook is sent a packing list of exactly their box, and everyone in the swap is sent exactly the spare table. Each pile has the right cook and recipe, and together they have every portion that arrived. The host's table has the same boxes and spares.
+- A link only opens the swap that has it now. Once the list is closed, someone who isn't in that swap gets a fixed refusal, with nothing of the swap in it.
+- Five queries take a swap's id, and src/privacy.stet lists them. They answer a stranger as if the swap didn't exist. What they tell a cook who isn't the host, refusals included, doesn't depend on the link, or on another cook's ticks, box or check marks. That takes the cook's own box and the spare table as given, and in a small swap they may guess some ticks from those.
+- A query can only look inside a swap through two functions, which give it just to its host, its cooks or someone with its link. Only the invitation and joining may use a link. Any code can read the indexes, which hold each swap's members and link.
 
-The proofs don't rule out a panic, and they take Stet's store on trust.
+The proofs don't rule out a panic, say nothing of timing, stop at the server's reply, and take Stet's store and sign-in on trust. A deal that another release saved is tested at the start against the first three rules, but not against the rounds.
+
+## What's checked on every write, and tested
+- A dish loses its ticks when it changes, and they never come back by themselves.
+- Removing a cook replaces the link.
+- Only staff set someone else's name.
 
 ## What's only tested
-- The order of turns and the tie-breaks, against a plain model and against deals worked out by hand.
-- That a dish loses its ticks when it changes. This is also checked on every write.
-- That a cook isn't sent another's ticks or box. In a small swap they may still guess some from the spare table.
-- That a mutation saves what was asked for, and that each screen shows the right figures.
+- The tie-breaks, against a plain model and against deals worked out by hand.
+- That a valid request is accepted, and that a mutation saves what was asked for, against a plain model of a whole swap.
+- That the mutations, the invitation and the list of your swaps give away nobody's ticks or box, and that only staff can tell a member's email address.
+- That each screen shows the right figures.
 - Screens that are out of date, races, lost replies, crashes and restarts, and a swap of the largest size.
 
 Printing hasn't been tried on paper.
 
 ## The code
-Start with src/model.stet for the data, src/dealing.stet for the deal, src/swap_rules.stet and src/state.stet for the rules, and src/access.stet for who may see what. The screens are in site/src/.
+Start with src/model.stet for the data, src/dealing.stet for the deal, src/swap_rules.stet and src/state.stet for the rules, and src/access.stet for who may see what. src/boxes_proof.stet and src/privacy.stet hold the proofs about replies. The screens are in site/src/.
 
 The page uses Stet's look, data table, tabs, menus, dialogs, toasts, avatars and icons. It leaves out MultiSelect, which hides its options until it's opened: a cook should see every allergen to check, and read a dish's ingredients beside its tick.
 
