@@ -39,7 +39,9 @@ pub data Recipe {
 pub fn Recipe.is_same_as(self, other: Recipe) -> Bool {
   // An edit and the rule that judges it both call this, so only this claim would notice a slip.
   claim if result {
-    @name == other.name and @diet == other.diet and @ingredients == other.ingredients
+    @name == other.name
+      and @diet == other.diet
+      and @ingredients == other.ingredients
       and every allergen: Allergen { @allergens.has(allergen) == other.allergens.has(allergen) }
   }
 
