@@ -1,7 +1,8 @@
+import tasks
 import test_tabs { css }
 import server/scenarios { wait }
 import ./account { joined }
-import ./invitations { batch_of, bring }
+import ./invitations { batch_of, bring, hosted_by }
 import ./main { play }
 import ./sample_swap { open_sample, tick }
 import ./hosting
@@ -114,5 +115,31 @@ test "a swap's card has its totals and stage, and says when ticks are needed"
     expect tab.texts(css(".badge")) == ["List closed"]
     tab.click(css(".swap-card"))
     expect tab.texts(css("[aria-current=step]")) == ["List closed"]
+  })
+}
+
+test "one account hosts up to 200 swaps, so it can't fill the server" with scenarios, test_tabs {
+  set_time_limit(2m)
+  play(() => {
+    sample = open_sample()  // Ann cooks for this one, which doesn't count.
+    (ann, starting) = (sample.ann, Server.swaps.start(details_for("Weekly swap")))
+    for _ in 0..198 { _ = ann.send(starting) }
+    replies = tasks.map_index(5, _ => ann.post_call(starting))
+    expect replies.map(reply => Int(reply.status())).sorted() == [200, 200, 400, 400, 400]
+
+    tab = ann.open_tab("/new")
+    tab.type("Name of the swap", "One more")
+    tab.type("Day", "2027-03-06")
+    tab.click("Start the swap")
+    expect tab.is_visible("You can host up to 200 swaps. Delete an old one to make room.")
+
+    // Others can still host, and she can still cook for them and run her own.
+    bring(ann, hosted_by(sample.bo).1, "Soup", 4)
+    hosted = ann.send(Server.swaps.mine()).filter(swap => swap.is_host)
+    expect hosted.size == 200
+    ann.send(Server.invitations.renew(hosted[0].id))
+    ann.send(Server.swaps.delete(Seen.of(hosted[0])))
+    tab.click("Start the swap")
+    expect tab.texts(css("h1")) == ["One more"]
   })
 }
