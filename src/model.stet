@@ -6,6 +6,10 @@ import ./dealing { Count, Deal, Entry }
 
 pub const max_cooks = 30
 
+// Anyone can make an account, so one mustn't be able to fill the server. This is nearly four years
+// of weekly swaps.
+pub const max_swaps_per_host = 200
+
 // A form shows the message that follows each `where`.
 pub type Title = Text
   where not it.is_blank() and it.char_count() <= 60, "Enter a name of up to 60 characters."

@@ -4,7 +4,7 @@ import server/members
 import server/private_rows { Private }
 import server/saved_state
 import server/store
-import ./model { Swap }
+import ./model { Swap, max_swaps_per_host }
 import ./roles { Role }
 import ./swap_rules
 
@@ -12,12 +12,17 @@ import ./swap_rules
 pub type UserName = Text
   where not it.is_blank() and it.char_count() <= 100, "Enter a name of up to 100 characters."
 
-pub data SwapIndexes { person: store.Index<Text>, invite_code: store.Index<Text> }
+pub data SwapIndexes {
+  person: store.Index<Text>,
+  host: store.Index<Text>,
+  invite_code: store.Index<Text>,
+}
 
 pub SwapIndexes is store.Indexes<Text, Private<Swap>> {
   fn add_keys(edit self, _id: Text, stored: Private<Swap>) {
     swap = stored.read_for_index(@person)
     @invite_code.add_unique(swap.invite_code)
+    @host.add(swap.host_id)
     @person.add(swap.host_id)
     for cook in swap.cooks {
       if cook.id != swap.host_id { @person.add(cook.id) }
@@ -85,6 +90,14 @@ pub State is saved_state.Stored {
 
     kept_is_host = tx.keeps_rule("only its host starts or deletes a swap", is_host)
     proved require kept_is_host
+
+    // Only a new swap is tested, so a host who is over the limit can still run the ones they have.
+    within_limit = swaps.all_changes(before.swaps, (_, old_row, _) => {
+      old_row is not none or swaps.count_by(it => it.host, tx.user_id) <= max_swaps_per_host
+    })
+
+    kept_within_limit = tx.keeps_rule("nobody hosts too many swaps", within_limit)
+    proved require kept_within_limit
 
     hosts_only =
       after.all_swaps(before, (was, now) => swap_rules.only_host_runs_it(was, now, tx.user_id))

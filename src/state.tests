@@ -35,6 +35,24 @@ test "only its host starts or deletes a swap" {
   expect allows(holding(new_swap()), State {}, user_id) == (user_id == "host")
 }
 
+test "nobody hosts too many swaps" {
+  hosted = each(199, 200, 201)
+  var before = State {}
+  for number in 0..hosted {
+    before.add_swap("{number}", Swap { ..new_swap(), invite_code: "{number}" })
+  }
+
+  for host_id in ["host", "ann"] {
+    var after = copy before
+    after.add_swap("new", Swap { ..new_swap(), host_id })
+    expect allows(before, after, host_id) == (hosted == 199 or host_id == "ann")
+  }
+
+  var relinked = copy before
+  relinked.save_swap("0", new_swap())
+  expect allows(before, relinked, "host")
+}
+
 fn cook_called(cook_id: Str) -> Cook {
   Cook { id: cook_id, version: "{cook_id}-1", batch: batch_of("Soup", 2), joined_with: "code" }
 }
