@@ -40,6 +40,7 @@ The brief doesn't settle these. Each says what the app does for now.
 
 ## Other rules that a user would notice
 - A batch is 1 to 99 portions.
+- An account hosts up to 200 swaps, counting past ones, and deleting one makes room. There's no limit on how many it cooks for.
 - A list needs two cooks before it can be closed.
 - A swap can't be set for a day that has passed everywhere on Earth. Nothing else depends on its date: the list stays open until the host closes it.
 - Counts are corrected between closing the list and dealing. A count of 0 is for a cook who didn't come, who then gets nothing.

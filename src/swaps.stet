@@ -5,7 +5,7 @@ import server/backend { Tx, User }
 import ./access
 import ./account
 import ./dishes
-import ./model { Swap }
+import ./model { Swap, max_swaps_per_host }
 import ./state { State }
 
 pub type Details = model.Details
@@ -52,6 +52,12 @@ export query one(user: User, db: State, id: Text) -> Summary {
 
 export mutation start(user: User, edit db: State, edit tx: Tx, details: Details) -> Text {
   check_not_past(details.day, tx.now)
+  if db.swaps.count_by(it => it.host, user.id) >= max_swaps_per_host {
+    fail calls.invalid(
+      "You can host up to {max_swaps_per_host} swaps. Delete an old one to make room."
+    )
+  }
+
   id = tx.new_id()
   db.add_swap(id, Swap { host_id: user.id, details, invite_code: tx.new_id() })
   id
