@@ -137,6 +137,21 @@ test "the host counts on a slow network, and marks a cook who didn't come"
   })
 }
 
+test "a screen that's behind can't count an absent cook back in" with scenarios, test_tabs {
+  play(() => {
+    sample = closed_sample()
+    desk = sample.page_for(sample.hal)
+    desk.set_network(:offline)
+    sample.correct("Stew", 0)  // on the host's other device
+    desk.click("One fewer from di")
+    desk.set_network(:ok)
+    wait(15s)
+    expect dish_named(sample.hal, sample.id, "Stew").brought == 0
+    expect desk.has_text(css("body"), "That count has just been changed. Have another look.")
+    expect desk.texts(css("output")) == ["5", "4", "3", "0"]
+  })
+}
+
 test "the host deals once whatever the network does, and can take it back"
     with scenarios, test_tabs {
   play(() => {
