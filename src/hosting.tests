@@ -1,4 +1,5 @@
 import calls { Edit }
+import random
 import tasks
 import test_tabs { BrowserTab, css }
 import server/scenarios { becomes_true, wait }
@@ -150,6 +151,44 @@ test "a screen that's behind can't count an absent cook back in" with scenarios,
     expect desk.has_text(css("body"), "That count has just been changed. Have another look.")
     expect desk.texts(css("output")) == ["5", "4", "3", "0"]
   })
+}
+
+test "a press changes a count just when the screen showed the saved one" (seed: u32)
+    with scenarios, test_tabs {
+  set_time_limit(5m)
+  play(() => {
+    var rng = random.new(seed), saved = [5, 4, 3, 6]
+    sample = closed_sample()
+    desk = sample.page_for(sample.hal)
+    for _ in 0..4 {
+      desk.set_network(:offline)
+      changed = rng.below(4)
+      saved[changed] = rng.below(7)
+      sample.correct(["Chili", "Dal", "Pie", "Stew"][changed], saved[changed])
+
+      for _ in 0..3 {
+        seat = rng.below(4)
+        (cook, shown) = (["ann", "bo", "cy", "di"][seat], counts_on(desk)[seat])
+        buttons: List<Text> = if shown == 0 {
+          ["One more from {cook}", "Mark {cook} present"]
+        } else {
+          ["One more from {cook}", "One fewer from {cook}", "Mark {cook} absent"]
+        }
+
+        desk.click(buttons[rng.below(buttons.size)])
+        if shown == saved[seat] { saved[seat] = counts_on(desk)[seat] }
+      }
+
+      desk.set_network(:ok)
+      wait(15s)
+      expect sample.ann.send(Server.dishes.list(sample.id)).map(dish => dish.brought) == saved
+      expect counts_on(desk) == saved
+    }
+  })
+}
+
+fn counts_on(desk: BrowserTab) -> List<Int> {
+  desk.texts(css("output")).map(text => text.to_int() else panic("a count is a number"))
 }
 
 test "the host deals once whatever the network does, and can take it back"
