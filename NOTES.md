@@ -44,6 +44,7 @@ The brief doesn't settle these. Each says what the app does for now.
 - A list needs two cooks before it can be closed.
 - A swap can't be set for a day that has passed everywhere on Earth. Nothing else depends on its date: the list stays open until the host closes it.
 - Counts are corrected between closing the list and dealing. A count of 0 is for a cook who didn't come, who then gets nothing.
+- A correction is refused if the count has changed since the host's screen showed it, as from their other device.
 - Cooks take turns in the order that they joined, and each round starts one cook further on.
 - If a cook has equally few of several dishes, they get the one with the most portions left, and then the one that's next after their own on the list.
 - The same ticks and counts always give the same boxes, so dealing again isn't a second roll of the dice.

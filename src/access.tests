@@ -41,7 +41,7 @@ test "only the host can do the host's work, and the site's admin is a stranger" 
         Server.hosting.close(id, seen),
         Server.hosting.deal(id, seen),
         Server.hosting.take_back(id, seen),
-        Server.hosting.set_count(cook_id, id, 9),
+        Server.hosting.set_count(cook_id, id, Seen.of(4), 9),
         Server.hosting.remove_cook(id, cook_id),
         Server.invitations.renew(id),
         Server.swaps.delete(Seen.of(summary)),
@@ -176,7 +176,7 @@ fn play_a_whole_swap(host: TestClient, cook: TestClient, name: Str) {
 
   cook_id = dish_named(host, id, "{name} pie").cook_id
   host.send(Server.hosting.close(id, seen_by(host, id)))
-  host.send(Server.hosting.set_count(cook_id, id, 2))
+  host.send(Server.hosting.set_count(cook_id, id, Seen.of(3), 2))
   host.send(Server.hosting.deal(id, seen_by(host, id)))
   host.send(Server.boxes.set_packed(cook_id, id, 2, true))
   host.send(Server.hosting.take_back(id, seen_by(host, id)))

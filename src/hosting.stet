@@ -85,10 +85,22 @@ export mutation close(user: User, edit db: State, id: Text, seen: Seen<List<Stan
   db.save_swap(id, swap)
 }
 
-export mutation set_count(user: User, edit db: State, cook_id: Text, id: Text, count: Count) {
+// The page counts on from what it shows, so `seen` keeps an old screen from undoing a newer count.
+export mutation set_count(
+  user: User,
+  edit db: State,
+  cook_id: Text,
+  id: Text,
+  seen: Seen<Int>,
+  count: Count,
+) {
   var swap = access.as_host(db, user, id)
   check_counting(swap)
-  if not swap.has_cook(cook_id) { fail calls.not_found("That cook isn't in this swap.") }
+  seat = swap.seat_of(cook_id) else fail calls.not_found("That cook isn't in this swap.")
+  seen.check_unchanged(
+    swap.brought_by(swap.cooks[seat]),
+    message: "That count has just been changed. Have another look.",
+  )
   swap.counts[cook_id] = count
   db.save_swap(id, swap)
 }

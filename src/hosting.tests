@@ -69,7 +69,7 @@ test "a count is corrected only after closing, and only for a cook" with scenari
     sample.hal.send(Server.hosting.close(sample.id, sample.as_seen()))
     sample.correct("Pie", 2)
     expect sample.cy.send(Server.dishes.list(sample.id)).map(dish => dish.brought) == [5, 4, 2, 6]
-    expect sample.hal.send(Server.hosting.set_count("nobody", sample.id, 2)) fails e
+    expect sample.hal.send(Server.hosting.set_count("nobody", sample.id, Seen.of(3), 2)) fails e
       and e.kind is :not_found
   })
 }

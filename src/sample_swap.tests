@@ -64,7 +64,8 @@ pub fn seen_by(host: TestClient, id: Str) -> Seen<List<Standing>> {
 pub fn Sample.as_seen(self) -> Seen<List<Standing>> { seen_by(@hal, @id) }
 
 pub fn Sample.correct(self, dish: Str, count: Int) {
-  @hal.send(Server.hosting.set_count(dish_named(@hal, @id, dish).cook_id, @id, count))
+  listed = dish_named(@hal, @id, dish)
+  @hal.send(Server.hosting.set_count(listed.cook_id, @id, Seen.of(listed.brought), count))
 }
 
 pub fn dish_named(viewer: TestClient, id: Str, name: Str) -> ListedDish {

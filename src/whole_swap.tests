@@ -1,6 +1,6 @@
 // Plays random steps on the server and on a plain model. A server that refused everything would
 // keep every rule, so this checks that just the right steps are accepted, and then shown.
-import calls { Edit }
+import calls { Edit, Seen }
 import random
 import server/scenarios { Reply, TestClient }
 import ./boxes { Pile }
@@ -112,7 +112,8 @@ fn Game.take_step(edit self, step: Step, who: Int, seat: Int, count: Int, name: 
       if is_accepted(reply, is_open and who == host and @cooks.size >= 2) { @stage = :closed }
     }
     :count => {
-      reply = client.post_call(Server.hosting.set_count(dish.cook_id, id, count))
+      reply =
+        client.post_call(Server.hosting.set_count(dish.cook_id, id, Seen.of(dish.brought), count))
       if is_accepted(reply, @stage is :closed and who == host) { @cooks[seat].brought = count }
     }
     :deal => {

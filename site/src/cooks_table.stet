@@ -1,4 +1,5 @@
 // The host's table of cooks, whose columns follow the swap's stage.
+import calls { Seen }
 import icons { Icon }
 import extra/data_table { Column, Query, column }
 import widgets/dialog
@@ -102,7 +103,7 @@ view Counter(swap_id: Str, standing: Standing) {
     Server.hosting.set_count.pending_for(standing.cook_id)?.count else standing.brought
 
   fn set(new_count: Int) {
-    Server.hosting.set_count(standing.cook_id, swap_id, new_count)
+    Server.hosting.set_count(standing.cook_id, swap_id, Seen.of(@count), new_count)
   }
 
   <div class="counter">
