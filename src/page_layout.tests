@@ -1,10 +1,14 @@
 // These scenes measure the page, so they run in Chromium.
 import test_tabs { css }
-import server/scenarios
-import ./account { joined }
+import server/scenarios { TestClient }
+import ../share/food { Allergen, Batch, Recipe }
+import ./account { joined, signed_in }
 import ./invitations { bring }
 import ./main { play }
-import ./sample_swap { open_sample }
+import ./sample_swap { open_sample, seen_by }
+import ./swaps { Details, details_for }
+import ./dishes
+import ./hosting
 
 test "a long name stays inside its dish's card" with scenarios, test_tabs {
   play(() => {
@@ -14,4 +18,61 @@ test "a long name stays inside its dish's card" with scenarios, test_tabs {
     tab.resize(375, 800)
     expect not tab.overflows_horizontally(css(".dish"))
   })
+}
+
+test "every screen fits a phone and a laptop, whatever people have typed"
+    with scenarios, test_tabs {
+  set_time_limit(5m)
+  play(() => {
+    (host, cook) = (joined("M".repeat(64)), joined("W".repeat(64)))
+    (name, note) = ("W".repeat(60), "W".repeat(400))
+    id = host.send(Server.swaps.start(Details {
+      ..details_for(name),
+      place: "W".repeat(120),
+      note,
+    }))
+
+    link = host.send(Server.invitations.code(id))
+    recipe = Recipe { name, diet: :vegetarian, ingredients: note, allergens: Allergen.all }
+    joining = Server.invitations.accept(link, Batch { recipe, portions: 99, reheating: note })
+    _ = host.send(joining)
+    var too_wide = screens_too_wide(cook, ["/join/{link}"])
+
+    // Only the cook ticks, so there's a box, a forecast that names the host, and a spare table.
+    _ = cook.send(joining)
+    cook.send(Server.dishes.set_tick(cook.send(Server.dishes.list(id))[0].version, id, true))
+    too_wide += screens_too_wide(cook, ["/", "/swaps/{id}?show=dishes"])
+    for step in [
+      Server.hosting.close(id, seen_by(host, id)),
+      Server.hosting.deal(id, seen_by(host, id)),
+    ] {
+      too_wide += screens_too_wide(host, ["/swaps/{id}?show=host"])
+      host.send(step)
+    }
+
+    too_wide += screens_too_wide(host, ["/swaps/{id}?show=host"])
+    too_wide += screens_too_wide(
+      cook,
+      ["box", "spare", "labels"].map(pane => "/swaps/{id}?show={pane}"),
+    )
+    too_wide += screens_too_wide(signed_in("admin"), ["/people"])
+    expect too_wide == []
+  })
+}
+
+fn screens_too_wide(person: TestClient, addresses: List<Text>) -> List<Text> {
+  var found = List<Text>()
+  for address in addresses {
+    tab = person.open_tab(address)
+    for width in [375, 1100] {
+      tab.resize(width, 800)
+      if tab.overflows_horizontally(css("html, .card, .labels li, :has(> table)")) {
+        found.push("{address} at {width}")
+      }
+    }
+
+    tab.close()
+  }
+
+  found
 }
