@@ -15,9 +15,10 @@ h1 { font-size: clamp(1.75rem, 4vw, 2.4rem) }
 h2 { font-size: 1.5rem }
 h3 { font-size: 1.25rem }
 h2, h3 { font-family: var(--font-heading) }
-h1, h2, h3, .typed { overflow-wrap: anywhere }
+h1, h2, h3, p, .typed { overflow-wrap: anywhere }
 .typed { white-space: pre-line }
 .brand { font-family: var(--font-heading); font-size: 1.15rem }
+.own-name { max-width: 14rem; overflow: hidden; text-overflow: ellipsis }
 form.card, dialog.roomy form { max-width: none }
 dialog.roomy { width: 38rem }
 .pair { display: grid; grid-template-columns: repeat(2, minmax(0, 1fr)); gap: 1rem; align-items: start }

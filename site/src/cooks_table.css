@@ -1,4 +1,4 @@
-.cook { display: flex; align-items: center; gap: .75rem; padding-block: .3rem; --tub-width: 2.25rem }
+.cook { display: flex; align-items: center; gap: .75rem; min-width: 10rem; padding-block: .3rem; --tub-width: 2.25rem }
 .cook small { display: block; font-weight: 400 }
 .counter { display: flex; flex-wrap: wrap-reverse; justify-content: end; align-items: center; gap: .25rem .75rem }
 .stepper { display: flex; align-items: center }

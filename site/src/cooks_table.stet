@@ -56,7 +56,7 @@ pub view CooksTable(swap: Summary, standings: List<Standing>) {
 view BoxContents(box: List<Int>, standings: List<Standing>) {
   <ul class="piles">
     for seat, count in box if count > 0 key seat {
-      <li><Tub number={seat + 1}/><span>"{count} × {standings[seat].dish}"</span></li>
+      <li><Tub number={seat + 1}/><span class="typed">"{count} × {standings[seat].dish}"</span></li>
     }
   </ul>
 }
@@ -64,7 +64,7 @@ view BoxContents(box: List<Int>, standings: List<Standing>) {
 view CookCell(standing: Standing) {
   <div class="cook">
     <Tub number={standing.number}/>
-    <div><b>{standing.cook}</b><small class="muted">{standing.dish}</small></div>
+    <div class="typed"><b>{standing.cook}</b><small class="muted">{standing.dish}</small></div>
   </div>
 }
 

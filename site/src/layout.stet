@@ -45,7 +45,7 @@ view AccountMenu(name: Str, is_staff: Bool) {
   <menus.Menu aria-label="Account menu" class="ghost">
     view label() {
       <Avatar name={name}/>
-      <span class="wide-only">{name}</span>
+      <span class="wide-only own-name">{name}</span>
     }
     <menus.MenuLink href="/">"Your swaps"</menus.MenuLink>
     <menus.MenuLink href="/account">"Your account"</menus.MenuLink>

@@ -40,7 +40,7 @@ view PeopleScreen() at "/people" in NarrowShell {
 
 view PersonRow(person: Person, is_admin: Bool) {
   <li tabindex="-1">
-    <div>
+    <div class="typed">
       "{person.name} ({person.email})"
       <small>
         {person.role.name}
