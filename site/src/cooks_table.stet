@@ -103,6 +103,7 @@ view Counter(swap_id: Str, standing: Standing) {
     Server.hosting.set_count.pending_for(standing.cook_id)?.count else standing.brought
 
   fn set(new_count: Int) {
+    // allow(unchecked-edit): the count is meant to change as the host watches.
     Server.hosting.set_count(standing.cook_id, swap_id, Seen.of(@count), new_count)
   }
 
