@@ -45,7 +45,7 @@ The proofs don't rule out a panic, say nothing of timing, stop at the server's r
 - That each screen shows the right figures.
 - Screens that are out of date, races, lost replies, crashes and restarts, and a swap of the largest size.
 
-Printing hasn't been tried on paper.
+No test covers printing. The labels, a packing list and the host's table have been looked at as PDFs from Chromium, but not on paper.
 
 ## The code
 Start with src/model.stet for the data, src/dealing.stet for the deal, src/swap_rules.stet and src/state.stet for the rules, and src/access.stet for who may see what. src/boxes_proof.stet and src/privacy.stet hold the proofs about replies. The screens are in site/src/.

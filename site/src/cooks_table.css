@@ -5,3 +5,4 @@
 .stepper output { width: 2.5rem; text-align: center; font-size: 1.15rem; font-weight: 700 }
 .piles { display: flex; flex-wrap: wrap; gap: .35rem 1.25rem; margin: 0; padding: .5rem 0; --tub-width: 1.5rem }
 .piles li { display: flex; align-items: center; gap: .4rem; margin: 0; text-align: start }
+@media print { :global(tr):has(.piles) { break-inside: avoid } }
