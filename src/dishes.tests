@@ -69,6 +69,18 @@ test "ticks that add up to exactly a box get no warning" with scenarios, test_ta
   })
 }
 
+test "a cook is told that the host can work out their ticks" with scenarios, test_tabs {
+  play(() => {
+    sample = open_sample()
+    bring(sample.hal, sample.link, "Soup", 4)
+
+    // Hal is a cook too, and his trial deal shows that Cy has ticked the chili and the dal.
+    trial_box = copy sample.hal.send(Server.hosting.standings(sample.id))[2].box
+    expect trial_box.map(count => count > 0) == [true, true, false, false, false]
+    expect sample.page_for(sample.cy).has_text(css(".tick-summary"), "the host can work them out")
+  })
+}
+
 test "a tick that can't be saved goes back" with scenarios, test_tabs {
   play(() => {
     sample = open_sample()
