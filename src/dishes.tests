@@ -52,8 +52,9 @@ test "a cook ticks and unticks, and is told when that can't fill their box"
     tab.click("We'd eat Chili")
     tab.click("We'd eat Pie")
     tab.reload()
-    expect tab.texts(summary)
-      == ["You've ticked 2 of 3 dishes. Your ticks aren't shown to the other cooks."]
+    expect tab.texts(summary) == [
+      "You've ticked 2 of 3 dishes. Your ticks aren't shown to the other cooks, but the host can work them out.",
+    ]
     expect tab.is_checked("We'd eat Pie") and not tab.is_checked("We'd eat Dal")
   })
 }
@@ -64,8 +65,9 @@ test "ticks that add up to exactly a box get no warning" with scenarios, test_ta
     _ = sample.di.send(
       Server.dishes.update(sample.id, Edit.of(batch_of("Stew", 6), batch_of("Stew", 4)))
     )
-    expect sample.page_for(sample.di).texts(css(".tick-summary"))
-      == ["You've ticked 1 of 3 dishes. Your ticks aren't shown to the other cooks."]
+    expect sample.page_for(sample.di).texts(css(".tick-summary")) == [
+      "You've ticked 1 of 3 dishes. Your ticks aren't shown to the other cooks, but the host can work them out.",
+    ]
   })
 }
 

@@ -20,7 +20,7 @@ pub view TickSummary(dishes: List<ListedDish>, brought: Int) {
             "That's only {@on_offer.with_noun("portion", "portions")}, and your box holds {brought}."
           </b>
         } else {
-          "Your ticks aren't shown to the other cooks."
+          "Your ticks aren't shown to the other cooks, but the host can work them out."
         }
       }
     </p>
