@@ -54,11 +54,32 @@ pub fn needs_ticks(swap: Swap, eater_id: Str) -> Bool {
 }
 
 export query list(user: User, db: State, id: Text) -> List<ListedDish> {
+  // Each version comes with its own recipe, and shows as ticked just when the deal would count it.
+  claim if succeeds and db.saved_swap(id) is some(saved) {
+    result.size == saved.cooks.size and every seat, dish in result {
+      cook = saved.cooks[seat]
+      is_ticked =
+        saved.seat_of(user.id) is some(own) and saved.cooks[own].ticks.get(cook.id) == cook.version
+      dish.version == cook.version
+        and dish.batch == cook.batch
+        and (dish.my_tick is :ticked) == is_ticked
+    }
+  }
+
   all_listed(db, user, access.as_member(db, user, id))
 }
 
 // The dish goes by its version, so that nobody ticks a recipe that their screen hasn't shown them.
 export mutation set_tick(user: User, edit db: State, version: Text, id: Text, is_ticked: Bool) {
+  // The rules go by the ticks that are saved, and this goes by what the cook asked for.
+  claim if succeeds {
+    db.saved_swap(id) is some(saved) and any eater in saved.cooks {
+      eater.id == user.id and any cook in saved.cooks {
+        cook.version == version and (eater.ticks.get(cook.id) == version) == is_ticked
+      }
+    }
+  }
+
   var (swap, seat) = access.as_cook(db, user, id)
   swap.check_open()
   cook = swap.cooks.first_where(it => it.version == version)
