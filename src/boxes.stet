@@ -4,6 +4,7 @@ part boxes_proof
 import calls
 import server/backend { User }
 import ./access
+import ./account
 import ./dealing { Deal }
 import ./dishes { ListedDish }
 import ./model { Swap }
@@ -30,6 +31,11 @@ export query outcome(user: User, db: State, id: Text) -> Outcome? {
     } else {
       result is none
     }
+  }
+
+  claim if succeeds and result is some(sent) {
+    are_named_right(sent.spare, db)
+      and (sent.packing_list is not some(list) or are_named_right(list.piles, db))
   }
 
   swap = access.as_member(db, user, id)

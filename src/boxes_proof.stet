@@ -15,6 +15,10 @@ spec fn are_labeled_right(piles: [Pile], swap: Swap) -> Bool {
   }
 }
 
+spec fn are_named_right(piles: [Pile], db: State) -> Bool {
+  every pile in piles { pile.dish.cook == account.name_of(db, pile.dish.cook_id) }
+}
+
 spec fn lists_the_box(list: PackingList, swap: Swap, box: [Int]) -> Bool {
   are_labeled_right(list.piles, swap)
     and list.rounds == box.map(dish => dish + 1)
@@ -25,8 +29,9 @@ spec fn lists_the_box(list: PackingList, swap: Swap, box: [Int]) -> Bool {
 
 spec fn is_outcome_for(user_id: Str, swap: Swap, dealt: Deal, sent: Outcome) -> Bool {
   has_their_box = match (swap.seat_of(user_id), sent.packing_list) {
-    (some(seat), some(list)) =>
-      dealt.boxes.get(seat) is some(box) and lists_the_box(list, swap, box)
+    (some(seat), some(list)) => dealt.boxes.get(seat) is some(box)
+      and lists_the_box(list, swap, box)
+      and list.brought == swap.brought_by(swap.cooks[seat])
     (none, none) => true
     else => false
   }

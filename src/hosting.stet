@@ -54,7 +54,12 @@ export query standings(user: User, db: State, id: Text) -> List<Standing> {
       and saved.stage is :dealt(dealt)
       and swap_rules.is_dealt_fairly(saved) returns true {
     result.size == saved.cooks.size and every seat, standing in result {
-      standing.cook_id == saved.cooks[seat].id
+      cook = saved.cooks[seat]
+      standing.cook_id == cook.id
+        and standing.cook == account.name_of(db, cook.id)
+        and standing.number == seat + 1
+        and standing.dish == cook.batch.recipe.name
+        and standing.brought == (saved.counts.get(cook.id) else cook.batch.portions)
         and dealt.spare.get(seat) == standing.spare
         and standing.box.size == dealt.boxes.size
         and dealt.boxes.get(seat) is some(box)
@@ -94,6 +99,9 @@ export mutation set_count(
   seen: Seen<Int>,
   count: Count,
 ) {
+  // The rules go by the counts that are saved, and this goes by what the host asked for.
+  claim if succeeds { db.saved_swap(id) is some(saved) and saved.counts.get(cook_id) == count }
+
   var swap = access.as_host(db, user, id)
   check_counting(swap)
   seat = swap.seat_of(cook_id) else fail calls.not_found("That cook isn't in this swap.")
