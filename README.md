@@ -17,6 +17,7 @@ It's written in Stet, and the first two need Node 22.15 or later. Creating an ac
 - The saved deal is the one that the dealing function gives for the closed list and its counts. It can't be altered, only taken back, which clears the check marks. Nothing is checked off without a deal.
 - Once the list is closed it stays closed, and no cook, dish or tick changes, though the host can still delete the whole swap. Closing takes two cooks, and counts only change between closing and dealing.
 - Nobody joins a swap that has 30 cooks. Cooks keep their order, and a newcomer goes last.
+- Nobody starts a swap while they host 200.
 - A newcomer is saved with the code of the swap's current link. That they really sent that code is proved of `invitations.accept`, the one mutation that adds a cook.
 - A cook has one dish, and nobody else enters or edits it, ticks for them or checks things off their list.
 - Only the host changes a swap's details, link or counts, removes another cook, closes, deals, takes a deal back or deletes the swap.
@@ -25,8 +26,11 @@ It's written in Stet, and the first two need Node 22.15 or later. Creating an ac
 - At each turn a cook gets a dish that they have the fewest of, out of those that they ticked and that were left at that turn.
 - A cook with room in their box only misses a turn if nothing that they ticked is left.
 
+**What people ask for.** When `dishes.set_tick` or `hosting.set_count` succeeds, that tick, untick or count is saved. That they leave the cook's other ticks, or the other counts, alone is only tested.
+
 **What people are sent.**
-- After a deal, each cook is sent a packing list of exactly their box, and everyone in the swap is sent exactly the spare table. Each pile has the right cook and recipe, and together they have every portion that arrived. The host's table has the same boxes and spares.
+- In `dishes.list`, each dish has its saved recipe and version, and shows as ticked just when the deal would count the tick.
+- After a deal, each cook is sent a packing list of exactly their box, and everyone in the swap is sent exactly the spare table. Each pile has the right cook's name and recipe, and together they have every portion that arrived. The host's table has the same cooks, dishes, counts, boxes and spares.
 - A link only opens the swap that has it now. Once the list is closed, someone who isn't in that swap gets a fixed refusal, with nothing of the swap in it.
 - Five queries take a swap's id, and src/privacy.stet lists them. They answer a stranger as if the swap didn't exist. What they tell a cook who isn't the host, refusals included, doesn't depend on the link, or on another cook's ticks, box or check marks. That takes the cook's own box and the spare table as given, and in a small swap they may guess some ticks from those.
 - A query can only look inside a swap through two functions, which give it just to its host, its cooks or someone with its link. Only the invitation and joining may use a link. Any code can read the indexes, which hold each swap's members and link.
@@ -40,9 +44,9 @@ The proofs don't rule out a panic, say nothing of timing, stop at the server's r
 
 ## What's only tested
 - The tie-breaks, against a plain model and against deals worked out by hand.
-- That a valid request is accepted, and that a mutation saves what was asked for, against a plain model of a whole swap.
+- That a valid request is accepted, and that the other mutations save what was asked for, against a plain model of a whole swap.
 - That the mutations, the invitation and the list of your swaps give away nobody's ticks or box, and that only staff can tell a member's email address.
-- That each screen shows the right figures.
+- That each screen shows the right figures, and fits a phone and a laptop even with long, unbroken names.
 - Screens that are out of date, races, lost replies, crashes and restarts, and a swap of the largest size.
 
 No test covers printing. The labels, a packing list and the host's table have been looked at as PDFs from Chromium, but not on paper.
@@ -59,5 +63,6 @@ For a hosting service, run `stet release --verify --target x86_64-linux-gnu` and
 - HOST=0.0.0.0 serves other machines, and PORT is 8080 by default. HOSTS lists the names that people call it by, separated by commas, such as notes.example.com or a router's nas.lan or nas.fritz.box. The server refuses any other, apart from an address or a local name such as localhost.
 - STET_BEHIND_PROXY=https says that a proxy in front of it handles TLS. With no proxy, as on a local network, set it to `none`. Passwords and cookies then travel unencrypted.
 - DATA is the folder that it saves in, which has to be on a disk that lasts. After the first start, set DATA_THERE=1, so that it won't start empty if that disk is missing. Back it up with `out/backup --from FOLDER --to NEW_FOLDER`, and never with cp.
+- Back up before each upgrade. A release that lacks a saved field won't start on data that has it, unless you tell it to drop the field, as its log explains.
 - ADMIN_EMAIL and ADMIN_PASSWORD add an admin. Use an address that's yours, since its mail can reset the password. If no admin can sign in, a new address adds another.
 - SMTP is the mail relay's HOST:PORT, and SMTP_LOGIN is user:password@HOST if it needs a login. MAIL_FROM is the sender's address, and SITE_URL is where a mail's links lead.
