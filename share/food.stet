@@ -38,12 +38,11 @@ pub data Recipe {
 // The order in which the allergens were checked makes no difference.
 pub fn Recipe.is_same_as(self, other: Recipe) -> Bool {
   // An edit and the rule that judges it both call this, so only this claim would notice a slip.
-  claim result == (
-    @name == other.name
+  claim result
+    == (@name == other.name
       and @diet == other.diet
       and @ingredients == other.ingredients
-      and every allergen: Allergen { @allergens.has(allergen) == other.allergens.has(allergen) }
-  )
+      and every allergen: Allergen { @allergens.has(allergen) == other.allergens.has(allergen) })
 
   self == Recipe { ..other, allergens: @allergens }
     and @allergens.all(allergen => other.allergens.has(allergen))

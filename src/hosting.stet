@@ -100,7 +100,9 @@ export mutation set_count(
   count: Count,
 ) {
   // The rules go by the counts that are saved, and this goes by what the host asked for.
-  claim if succeeds { db.saved_swap(id) is some(saved) and saved.counts.get(cook_id) == count }
+  claim if succeeds {
+    db.saved_swap(id) is some(saved) and saved.counts.get(cook_id) == count
+  }
 
   var swap = access.as_host(db, user, id)
   check_counting(swap)
