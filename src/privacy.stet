@@ -108,6 +108,9 @@ pub fn hides_the_rest_from_a_cook(
   prove access.takes_part(user.id, a) == access.takes_part(user.id, b)
   prove a.has_cook(user.id) == b.has_cook(user.id)
   prove dishes.needs_ticks(a, user.id) == dishes.needs_ticks(b, user.id)
+  prove if a.seat_of(user.id) is some(seat) {
+    a.brought_by(a.cooks[seat]) == b.brought_by(b.cooks[seat])
+  }
 
   db.save_swap(id, a)
   prove identical(db.saved_swap(id), some(a))
@@ -117,6 +120,11 @@ pub fn hides_the_rest_from_a_cook(
   (after, parts_after) = (replies_to(user, db, id), parts_of(db, user, id, b))
   prove identical(parts_before.summary, parts_after.summary)
   prove identical(parts_before.dishes, parts_after.dishes)
+  prove identical(parts_before.outcome?.spare, parts_after.outcome?.spare)
+  prove identical(
+    parts_before.outcome?.packing_list?.piles,
+    parts_after.outcome?.packing_list?.piles,
+  )
   prove identical(parts_before.outcome, parts_after.outcome)
   prove identical(before.summary, after.summary)
   prove identical(before.dishes, after.dishes)
