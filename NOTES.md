@@ -3,13 +3,8 @@
 ## Open questions
 The brief doesn't settle these. Each says what the app does for now.
 
-- **May the host reopen a closed list?** No. The brief says that choices can't change once it's closed, so closing is final, and the host is warned first about any box that would go home short.
-- **What happens to ticks when a dish changes?** They lapse if its name, ingredients, diet or allergens change, even to mend a typo, since people ticked something else. New portions or reheating notes keep them.
 - **May the app trade portions between boxes to shrink the spare table?** No. It deals in rounds, as the brief says, and never takes a portion back. So a box can go home short where some other deal would have filled it. That's common. In random swaps of 4 to 10 cooks, who each bring 6 to 12 portions and tick three dishes in four, nearly nine deals in ten leave more spare than they have to, by 3 portions on average. Trading would fill more boxes, but with less variety.
 - **May a cook add an allergen once the list is closed?** No, since nothing about a dish can change then. But people often cook after that, so a label can say "No allergens listed" when its cook knows better. All that the host can do is count that dish as 0. The alternative is to let a cook add one until the deal, and then to drop that dish's ticks or warn those who gave them.
-- **Should the host be able to tell what a cook has ticked?** They can, from the trial deal and the counts of ticks, and the page tells cooks so. Without those, the host couldn't be warned of a short box before closing.
-- **What happens to a swap whose host has gone?** It stays as it is. Nobody else can deal or delete it, not even an admin, and its cooks can't leave once it's closed. The alternative is to let a swap be handed over, or deleted with a disabled account.
-- **Should anyone be able to create an account?** Yes. Each hosts up to 200 swaps, but someone with hundreds of email addresses could still fill the server, and an admin can't delete their swaps. The alternative is invitations only, which is a setting in share/joining.stet.
 
 ## Rules that always hold
 
@@ -44,9 +39,14 @@ The brief doesn't settle these. Each says what the app does for now.
 | The site's staff and admins | The list of accounts, but no more of any swap than anyone else | Invite and disable accounts. Admins give roles |
 
 ## Other rules that a user would notice
+- Anyone may create an account.
 - A batch is 1 to 99 portions.
+- While the list is open, a dish loses its ticks if its name, ingredients, diet or allergens change, even to mend a typo. New portions or reheating notes keep them.
+- The host may work out a cook's ticks, from the trial deal and the counts of ticks, and the page tells cooks so.
 - A host who has 200 swaps deletes one to make room. There's no limit on how many someone cooks for.
 - A list needs two cooks before it can be closed.
+- Closing is final, so the host is warned first about any box that would go home short.
+- A swap whose host has gone stays as it is. Nobody else can deal or delete it, and its cooks can't leave once it's closed.
 - A swap can't be set for a day that has passed everywhere on Earth. Nothing else depends on its date: the list stays open until the host closes it.
 - Counts are corrected between closing the list and dealing. A count of 0 is for a cook who didn't come, who then gets nothing.
 - A correction is refused if the count has changed since the host's screen showed it, as from their other device.

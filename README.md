@@ -66,3 +66,7 @@ For a hosting service, run `stet release --verify --target x86_64-linux-gnu` and
 - Back up before each upgrade. A release that lacks a saved field won't start on data that has it, unless you tell it to drop the field, as its log explains.
 - ADMIN_EMAIL and ADMIN_PASSWORD add an admin. Use an address that's yours, since its mail can reset the password. If no admin can sign in, a new address adds another.
 - SMTP is the mail relay's HOST:PORT, and SMTP_LOGIN is user:password@HOST if it needs a login. MAIL_FROM is the sender's address, and SITE_URL is where a mail's links lead.
+
+### Limits
+- **Anyone may create an account.** Each hosts up to 200 swaps, but someone with hundreds of email addresses could still fill the server, and an admin can't delete their swaps. To have people join only by invitation, change the setting in share/joining.stet.
+- **A swap whose host has gone stays as it is.** Nobody else can take it over, deal it or delete it, not even an admin, and its cooks can't leave once it's closed.
