@@ -55,3 +55,4 @@ The brief doesn't settle these. Each says what the app does for now.
 - The same ticks and counts always give the same boxes, so dealing again isn't a second roll of the dice.
 - The host can take a deal back to correct a count. That clears what people had checked off.
 - Removing a cook also replaces the link, so that they can't come back by it. A cook who leaves by themselves can.
+- A control that's about one dish among several has the dish's number in its spoken name, as in "We'd eat Chili from Bob (dish 2)". So do the host's buttons for each cook.

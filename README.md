@@ -47,6 +47,7 @@ The proofs don't rule out a panic, say nothing of timing, stop at the server's r
 - That a valid request is accepted, and that the other mutations save what was asked for, against a plain model of a whole swap.
 - That the mutations, the invitation and the list of your swaps give away nobody's ticks or box, and that only staff can tell a member's email address.
 - That each screen shows the right figures, and fits a phone and a laptop even with long, unbroken names.
+- That no two controls on a swap's screens have the same spoken name, even if dishes and cooks share theirs.
 - Screens that are out of date, races, lost replies, crashes and restarts, and a swap of the largest size.
 
 No test covers printing. The labels, a packing list and the host's table have been looked at as PDFs from Chromium, but not on paper.

@@ -99,12 +99,12 @@ test "a packing list appears when the host deals, and remembers what's packed"
       == ["From cy · No allergens listed", "From di · No allergens listed"]
     expect tab.texts(css(".tubs text")) == ["4", "3", "4", "3", "4"] and tab.count(css(".gap")) == 0
 
-    tab.click("Packed Stew")
+    tab.click("Packed Stew from di (dish 4)")
     tab.reload()
-    expect tab.is_visible("3 of 5 packed") and tab.is_checked("Packed Stew")
-    tab.click("Packed Pie")
+    expect tab.is_visible("3 of 5 packed") and tab.is_checked("Packed Stew from di (dish 4)")
+    tab.click("Packed Pie from cy (dish 3)")
     expect tab.is_visible("All packed. Straight to the freezer!")
-    tab.click("Packed Stew")
+    tab.click("Packed Stew from di (dish 4)")
     expect tab.is_visible("2 of 5 packed")
     expect sample.page_for(sample.bo).is_visible("0 of 4 packed")
   })

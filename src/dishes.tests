@@ -46,16 +46,17 @@ test "a cook ticks and unticks, and is told when that can't fill their box"
     summary = css(".tick-summary")
     expect tab.texts(summary)
       == ["You've ticked 1 of 3 dishes. That's only 4 portions, and your box holds 6."]
-    tab.click("We'd eat Dal")
+    tab.click("We'd eat Dal from bo (dish 2)")
     expect tab.texts(summary)
       == ["You've ticked 0 of 3 dishes. Without a tick, your box will be empty."]
-    tab.click("We'd eat Chili")
-    tab.click("We'd eat Pie")
+    tab.click("We'd eat Chili from ann (dish 1)")
+    tab.click("We'd eat Pie from cy (dish 3)")
     tab.reload()
     expect tab.texts(summary) == [
       "You've ticked 2 of 3 dishes. Your ticks aren't shown to the other cooks, but the host can work them out.",
     ]
-    expect tab.is_checked("We'd eat Pie") and not tab.is_checked("We'd eat Dal")
+    expect tab.is_checked("We'd eat Pie from cy (dish 3)")
+      and not tab.is_checked("We'd eat Dal from bo (dish 2)")
   })
 }
 
@@ -88,17 +89,17 @@ test "a tick that can't be saved goes back" with scenarios, test_tabs {
     sample = open_sample()
     tab = sample.page_for(sample.di)
     tab.set_network(:offline)
-    tab.click("We'd eat Pie")
-    expect tab.is_checked("We'd eat Pie")
+    tab.click("We'd eat Pie from cy (dish 3)")
+    expect tab.is_checked("We'd eat Pie from cy (dish 3)")
     wait(1m)
-    expect not tab.is_checked("We'd eat Pie")
+    expect not tab.is_checked("We'd eat Pie from cy (dish 3)")
   })
 }
 
 test "nobody ticks their own dish, and a host without one doesn't tick" with scenarios, test_tabs {
   play(() => {
     sample = open_sample()
-    expect not sample.page_for(sample.di).is_visible("We'd eat Stew")
+    expect not sample.page_for(sample.di).is_visible("We'd eat Stew from di (dish 4)")
     expect tick(sample.di, sample.id, ["Stew"]) fails e
       and e.message == "You can't tick your own dish."
     expect sample.page_for(sample.hal).count(css(".tick")) == 0
@@ -119,13 +120,14 @@ test "adding an allergen unticks a dish, and tells those who had ticked it"
     bo.click("Save")
 
     notice = "This has changed since you ticked it, so it's no longer ticked."
-    expect becomes_true(15s, () => di.is_visible(notice)) and not di.is_checked("We'd eat Dal")
-    di.click("We'd eat Dal")
-    expect di.is_checked("We'd eat Dal") and not di.is_visible(notice)
+    expect becomes_true(15s, () => di.is_visible(notice))
+      and not di.is_checked("We'd eat Dal from bo (dish 2)")
+    di.click("We'd eat Dal from bo (dish 2)")
+    expect di.is_checked("We'd eat Dal from bo (dish 2)") and not di.is_visible(notice)
 
     cy = sample.page_for(sample.cy)
-    cy.click("Leave Dal unticked")
-    expect not cy.is_checked("We'd eat Dal") and not cy.is_visible(notice)
+    cy.click("Leave Dal from bo (dish 2) unticked")
+    expect not cy.is_checked("We'd eat Dal from bo (dish 2)") and not cy.is_visible(notice)
   })
 }
 
@@ -157,7 +159,7 @@ test "a tick that a change to the dish overtakes is refused" with scenarios, tes
     sample = open_sample()
     (tab, pie) = (sample.page_for(sample.di), copy dish_named(sample.cy, sample.id, "Pie").batch)
     tab.set_network(:late_request(2s))
-    tab.click("We'd eat Pie")
+    tab.click("We'd eat Pie from cy (dish 3)")
     _ = sample.cy.send(Server.dishes.update(sample.id, Edit.of(pie, batch_of("Satay", 3))))
     refusal = "That dish has just been changed or withdrawn. Have another look."
     expect becomes_true(15s, () => tab.has_text(css("body"), refusal))

@@ -97,7 +97,7 @@ test "the host sees who would go short, and closes the list" with scenarios, tes
     desk.click("Close the list")
     desk.click("Close it")
     expect becomes_true(15s, () => di.is_visible("The list is closed"))
-    expect di.is_disabled("We'd eat Pie") and not di.is_visible("Edit your dish")
+    expect di.is_disabled("We'd eat Pie from cy (dish 3)") and not di.is_visible("Edit your dish")
   })
 }
 
@@ -122,7 +122,10 @@ test "the host counts on a slow network, and marks a cook who didn't come"
     desk = sample.page_for(sample.hal)
     desk.set_network(:late_request(2s))
     for button in [
-      "One fewer from ann", "One fewer from ann", "One more from cy", "Mark di absent",
+      "One fewer from ann (dish 1)",
+      "One fewer from ann (dish 1)",
+      "One more from cy (dish 3)",
+      "Mark di (dish 4) absent",
     ] {
       desk.click(button)
     }
@@ -133,7 +136,7 @@ test "the host counts on a slow network, and marks a cook who didn't come"
     expect column(desk, 2) == ["5", "4", "3", "6"]
     expect column(desk, 4) == ["3 of 3", "4 of 4", "4 of 4", "0 of 0"]
     expect desk.is_visible("As things stand, every box will be full.")
-    desk.click("Mark di present")
+    desk.click("Mark di (dish 4) present")
     expect desk.texts(css("output")) == ["3", "4", "4", "6"]
   })
 }
@@ -144,7 +147,7 @@ test "a screen that's behind can't count an absent cook back in" with scenarios,
     desk = sample.page_for(sample.hal)
     desk.set_network(:offline)
     sample.correct("Stew", 0)  // on the host's other device
-    desk.click("One fewer from di")
+    desk.click("One fewer from di (dish 4)")
     desk.set_network(:ok)
     wait(15s)
     expect dish_named(sample.hal, sample.id, "Stew").brought == 0
@@ -168,7 +171,8 @@ test "a press changes a count just when the screen showed the saved one" (seed: 
 
       for _ in 0..3 {
         seat = rng.below(4)
-        (cook, shown) = (["ann", "bo", "cy", "di"][seat], counts_on(desk)[seat])
+        (name, shown) = (["ann", "bo", "cy", "di"][seat], counts_on(desk)[seat])
+        cook = "{name} (dish {seat + 1})"
         buttons: List<Text> = if shown == 0 {
           ["One more from {cook}", "Mark {cook} present"]
         } else {
@@ -207,7 +211,7 @@ test "the host deals once whatever the network does, and can take it back"
 
     desk.click("Correct a count")
     desk.click("Take it back")
-    for _ in 0..3 { desk.click("One fewer from di") }
+    for _ in 0..3 { desk.click("One fewer from di (dish 4)") }
     desk.click("Deal the boxes")
     expect desk.has_text(css("main"), "15 portions arrived")
   })
@@ -218,7 +222,7 @@ test "a cook who is removed loses the swap, and can't come back by the old link"
   play(() => {
     sample = open_sample()
     (desk, bo) = (sample.page_for(sample.hal), sample.page_for(sample.bo))
-    desk.click("Remove bo")
+    desk.click("Remove bo (dish 2)")
     desk.click(css("dialog button", text: "Remove"))
     expect desk.texts(css(".cook b")) == ["ann", "cy", "di"]
     expect column(desk, 3) == ["2 dishes", "1 dish", "0 dishes"]

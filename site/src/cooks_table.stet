@@ -80,6 +80,9 @@ view TakesHome(standing: Standing) {
   </span>
 }
 
+// Cooks can share a name, but each dish has its own number.
+fn spoken_name(standing: Standing) -> Text { "{standing.cook} (dish {standing.number})" }
+
 view RemoveButton(swap_id: Str, standing: Standing) {
   fn remove() {
     is_sure = await dialog.confirm(
@@ -92,7 +95,7 @@ view RemoveButton(swap_id: Str, standing: Standing) {
     if is_sure { await Server.hosting.remove_cook(swap_id, standing.cook_id) }
   }
 
-  <button class="icon ghost" aria-label="Remove {standing.cook}" on.click={await remove()}>
+  <button class="icon ghost" aria-label="Remove {spoken_name(standing)}" on.click={await remove()}>
     <Icon name={icons.user_x}/>
   </button>
 }
@@ -111,20 +114,20 @@ view Counter(swap_id: Str, standing: Standing) {
     if @count == 0 {
       <button
         class="small"
-        aria-label="Mark {standing.cook} present"
+        aria-label="Mark {spoken_name(standing)} present"
         on.click={set(standing.promised)}
       >
         "Mark present"
       </button>
     } else {
-      <button class="small" aria-label="Mark {standing.cook} absent" on.click={set(0)}>
+      <button class="small" aria-label="Mark {spoken_name(standing)} absent" on.click={set(0)}>
         "Mark absent"
       </button>
     }
     <div class="stepper">
       <button
         class="icon"
-        aria-label="One fewer from {standing.cook}"
+        aria-label="One fewer from {spoken_name(standing)}"
         disabled={@count == 0}
         on.click={set(@count - 1)}
       >
@@ -133,7 +136,7 @@ view Counter(swap_id: Str, standing: Standing) {
       <output class.warning={@count != standing.promised}>"{@count}"</output>
       <button
         class="icon"
-        aria-label="One more from {standing.cook}"
+        aria-label="One more from {spoken_name(standing)}"
         disabled={@count == max_portions}
         on.click={set(@count + 1)}
       >

@@ -2,6 +2,7 @@
 import icons { Icon }
 import ../../src/boxes { PackingList, Pile }
 import ./dish_list { allergen_line }
+import ./dish_names { full_name }
 import ./tub { Tub }
 
 pub view YourBox(swap_id: Str, list: PackingList) {
@@ -54,7 +55,7 @@ view PileToPack(swap_id: Str, pile: Pile, is_saved: Bool) {
       <PileText pile={pile}/>
       <input
         type="checkbox"
-        aria-label="Packed {pile.dish.batch.recipe.name}"
+        aria-label="Packed {full_name(pile.dish)}"
         checked={@is_packed}
         on.change={Server.boxes.set_packed(@cook_id, swap_id, pile.count, checked)}
       />

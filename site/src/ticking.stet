@@ -1,6 +1,7 @@
 // Ticking the dishes that a household would eat.
 import ../../src/dishes { ListedDish }
 import ../../src/swaps { Summary }
+import ./dish_names { full_name }
 
 pub view TickSummary(dishes: List<ListedDish>, brought: Int) {
   live ticked = dishes.filter(dish => dish.my_tick is :ticked)
@@ -38,7 +39,7 @@ pub view TickBox(swap: Summary, dish: ListedDish) {
       " "
       <button
         class="link"
-        aria-label="Leave {dish.batch.recipe.name} unticked"
+        aria-label="Leave {full_name(dish)} unticked"
         on.click={await Server.dishes.set_tick(dish.version, swap.id, false)}
       >
         "Leave it unticked"
@@ -48,7 +49,7 @@ pub view TickBox(swap: Summary, dish: ListedDish) {
   <label class="tick">
     <input
       type="checkbox"
-      aria-label="We'd eat {dish.batch.recipe.name}"
+      aria-label="We'd eat {full_name(dish)}"
       checked={@is_ticked}
       disabled={swap.stage is not :open}
       on.change={Server.dishes.set_tick(dish.version, swap.id, checked)}
