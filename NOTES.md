@@ -4,13 +4,12 @@
 The brief doesn't settle these. Each says what the app does for now.
 
 - **May the app trade portions between boxes to shrink the spare table?** No. It deals in rounds, as the brief says, and never takes a portion back. So a box can go home short where some other deal would have filled it. That's common. In random swaps of 4 to 10 cooks, who each bring 6 to 12 portions and tick three dishes in four, nearly nine deals in ten leave more spare than they have to, by 3 portions on average. Trading would fill more boxes, but with less variety.
-- **May a cook add an allergen once the list is closed?** No, since nothing about a dish can change then. But people often cook after that, so a label can say "No allergens listed" when its cook knows better. All that the host can do is count that dish as 0. The alternative is to let a cook add one until the deal, and then to drop that dish's ticks or warn those who gave them.
 
 ## Rules that always hold
 
 ### The deal
 - Nobody is dealt their own dish.
-- Nobody is dealt a dish that they didn't tick, as it's described now.
+- Nobody is dealt a dish that they didn't tick, as it was described when the list closed.
 - Nobody is dealt more portions than they brought.
 - Every portion is in exactly one box, or on the spare table.
 - At each turn, a cook gets a dish that they have the fewest of so far, out of those that they ticked and that haven't run out.
@@ -22,7 +21,10 @@ The brief doesn't settle these. Each says what the app does for now.
 - Nobody starts a swap while they host 200, counting past ones.
 - Nobody joins without the swap's current link, or once it has 30 cooks.
 - Cooks stay in the order that they joined.
-- Once the host closes the list, nobody joins, leaves, or changes a dish or a tick, and the list stays closed.
+- Once the host closes the list, nobody joins, leaves or changes a tick, and the list stays closed.
+- After closing, a dish changes only by gaining allergens, and only from its own cook.
+- Adding an allergen after closing moves no portion and clears no check mark, and a later deal gives the boxes that it would have given anyway.
+- Wherever a dish's allergens are shown, they include every one that its cook has added.
 - Nobody enters or changes a dish or a tick for someone else, not even the host.
 - A cook has one dish in a swap.
 - Only the host changes a swap's details or its link, removes another cook, closes the list, corrects a count, deals, takes a deal back or deletes the swap.
@@ -34,7 +36,7 @@ The brief doesn't settle these. Each says what the app does for now.
 | A visitor | The sign-in screen | Creates an account |
 | Anyone signed in | The swaps that they host or cook for, and no others | Hosts a swap |
 | Anyone signed in who has an open swap's link | Its details, its host's name and the names of its dishes | Joins it, by entering a dish |
-| A cook | Every dish with its cook and count, the spare table, and their own ticks and box, but nobody else's | Changes their dish, ticks, leaves, and checks off their packing list |
+| A cook | Every dish with its cook and count, the spare table, and their own ticks and box, but nobody else's | Changes their dish, ticks, leaves, adds allergens after closing, and checks off their packing list |
 | The host | All that, the link, how many ticks each cook has given and got, a trial deal and every box | Runs the swap, and may cook for it too |
 | The site's staff and admins | The list of accounts, but no more of any swap than anyone else | Invite and disable accounts. Admins give roles |
 
@@ -46,6 +48,7 @@ The brief doesn't settle these. Each says what the app does for now.
 - A host who has 200 swaps deletes one to make room. There's no limit on how many someone cooks for.
 - A list needs two cooks before it can be closed.
 - Closing is final, so the host is warned first about any box that would go home short.
+- After closing, before or after the deal, a cook adds allergens from their dish's card. They confirm first, since none can be taken off. Adding one that's listed changes nothing, and taking a deal back keeps them.
 - A swap whose host has gone stays as it is. Nobody else can deal or delete it, and its cooks can't leave once it's closed.
 - A swap can't be set for a day that has passed everywhere on Earth. Nothing else depends on its date: the list stays open until the host closes it.
 - Counts are corrected between closing the list and dealing. A count of 0 is for a cook who didn't come, who then gets nothing.

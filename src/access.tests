@@ -179,6 +179,7 @@ fn play_a_whole_swap(host: TestClient, cook: TestClient, name: Str) {
   host.send(Server.hosting.set_count(cook_id, id, Seen.of(3), 2))
   host.send(Server.hosting.deal(id, seen_by(host, id)))
   host.send(Server.boxes.set_packed(cook_id, id, 2, true))
+  host.send(Server.dishes.add_allergens(id, [:soy]))
   host.send(Server.hosting.take_back(id, seen_by(host, id)))
   host.send(Server.hosting.deal(id, seen_by(host, id)))
 }

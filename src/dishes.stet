@@ -1,7 +1,7 @@
 // The dishes on a swap's list, and what each cook chooses.
 import calls { Edit }
 import server/backend { Tx, User }
-import ../share/food { Batch }
+import ../share/food { Allergen, Batch }
 import ./access
 import ./account
 import ./model { Cook, Swap }
@@ -106,6 +106,17 @@ export mutation update(
   cook.batch = batch
   db.save_swap(id, swap)
   batch
+}
+
+// The one change that a dish can have once the list is closed.
+export mutation add_allergens(user: User, edit db: State, id: Text, allergens: List<Allergen>) {
+  var (swap, seat) = access.as_cook(db, user, id)
+  if swap.stage is :open {
+    fail calls.invalid("The list is still open, so edit your dish instead.")
+  }
+
+  swap.cooks[seat].add_late_allergens(allergens)
+  db.save_swap(id, swap)
 }
 
 export mutation withdraw(user: User, edit db: State, id: Text) {

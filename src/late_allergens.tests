@@ -1,10 +1,13 @@
 // Allergens that a cook adds after the list has closed.
+import calls { Edit }
 import test_tabs { BrowserTab, css }
 import server/scenarios
-import ../share/food { Allergen }
+import ../share/food { Allergen, Batch, Recipe }
+import ./account { joined }
 import ./curry_swap { CurrySwap, open_curry_swap }
+import ./dishes
 import ./main { play }
-import ./sample_swap { tick }
+import ./sample_swap { dish_named, tick }
 
 // The tab has to be showing the dishes.
 fn add_by_form(tab: BrowserTab, allergen: Str) {
@@ -74,4 +77,81 @@ fn allergen_lines(swap: CurrySwap) -> List<Text> {
 // The space keeps "shellfish" from counting as fish.
 fn allergens_in(line: Str) -> Set<Allergen> {
   Set.of(Allergen.all.filter(it => line.contains(" {it.label}")))
+}
+
+fn allergens_of(swap: CurrySwap, dish: Str) -> List<Allergen> {
+  dish_named(swap.hal, swap.id, dish).batch.recipe.allergens
+}
+
+test "a cook is offered what isn't listed, and nothing is added until they confirm"
+    with scenarios, test_tabs {
+  play(() => {
+    swap = open_curry_swap()
+    expect not swap.page_for(swap.bob, "dishes").is_visible("Add an allergen")
+    swap.close()
+    expect not swap.page_for(swap.hal, "dishes").is_visible("Add an allergen")
+
+    bob = swap.page_for(swap.bob, "dishes")
+    bob.click("Add an allergen")
+    expect bob.count(css("dialog input")) == 8 and not bob.has_text(css("dialog"), "dairy")
+    expect bob.is_disabled("Add")
+    for target in ["sesame", "eggs", "Add"] { bob.click(target) }
+    expect bob.is_visible("Add eggs and sesame to Chili?")
+    expect bob.is_visible("You can't take an allergen off again, even if you add it by mistake.")
+    bob.press("escape")
+    expect allergens_of(swap, "Chili") == [:dairy]
+
+    bob.click("Add")
+    bob.set_network(each(:ok, :lost_request(1), :lost_reply(1)))
+    bob.click("Add for good")
+    scenarios.wait(45s)
+    expect bob.is_visible("Contains dairy, eggs, and sesame") and bob.count(css("dialog")) == 0
+
+    bob.click("Add an allergen")
+    expect bob.is_disabled("Add")
+  })
+}
+
+test "only its own cook adds to a dish, and only once the list is closed" with scenarios {
+  play(() => {
+    swap = open_curry_swap()
+    adding = Server.dishes.add_allergens(swap.id, [:peanuts])
+    expect swap.ann.send(adding) fails e
+      and e.message == "The list is still open, so edit your dish instead."
+
+    swap.close()
+    expect swap.hal.send(adding) fails e and e.message == "You haven't got a dish in this swap."
+    expect joined("mal").send(adding) fails e and e.kind is :not_found
+    swap.bob.send(adding)  // A request can't name a dish, so this is about his own.
+    expect allergens_of(swap, "Curry") == []
+  })
+}
+
+test "a request that adds an allergen and changes anything else is refused" with scenarios {
+  play(() => {
+    swap = open_curry_swap()
+    swap.close()
+    chili = dish_named(swap.bob, swap.id, "Chili")
+    with_soy = Recipe { ..chili.batch.recipe, allergens: [:dairy, :soy] }
+    for batch in [
+      Batch { ..chili.batch, recipe: Recipe { ..with_soy, allergens: [:soy] } },
+      Batch { ..chili.batch, recipe: Recipe { ..with_soy, name: "Tofu chili" } },
+      Batch { ..chili.batch, recipe: with_soy, portions: 3 },
+    ] {
+      expect swap.bob.send(Server.dishes.update(swap.id, Edit.of(chili.batch, batch))) fails e
+        and e.message == "The host has closed the list, so dishes and ticks can't change."
+    }
+
+    expect dish_named(swap.bob, swap.id, "Chili") == chili
+  })
+}
+
+test "a list of allergens that's full of repeats still has room for another" with scenarios {
+  play(() => {
+    swap = open_curry_swap()
+    swap.edit_curry(List.filled(Allergen.all.size, Allergen.soy))
+    swap.close()
+    swap.ann.send(Server.dishes.add_allergens(swap.id, [:peanuts, :peanuts]))
+    expect allergens_of(swap, "Curry") == [:peanuts, :soy]
+  })
 }

@@ -1,7 +1,7 @@
 // A swap as it's saved. All of it is one row, so that a rule can see the whole of any change.
 import calls
 import time
-import ../share/food { Batch, Note }
+import ../share/food { Allergen, Batch, Note }
 import ./dealing { Count, Deal, Entry }
 
 pub const max_cooks = 30
@@ -28,14 +28,23 @@ pub data Details {
 pub data Cook {
   id: Text,  // their account's
   batch: Batch,
-  version: Text,  // This is new for each recipe, so that a tick can say which one it was for.
+  version: Text,  // An edit to the recipe renews this, so a tick can say which one it was for.
   ticks: Map<Text, Text> = Map(),  // the version that they ticked, by its cook's id
   joined_with: Text = "",  // the code in the link that they used, since a rule can't see a request
 }
 
 pub fn Cook.has_ticked(self, other: Cook) -> Bool { @ticks.get(other.id) == other.version }
 
-// A deal's seats are places in the swap's `cooks`, which can't change once it's closed.
+// This is for a closed list. The version stays, so the dish keeps its ticks.
+pub fn Cook.add_late_allergens(edit self, found: [Allergen]) {
+  listed = @batch.recipe.allergens
+  if found.all(it => listed.has(it)) { return }
+
+  // A saved list may have repeats, so appending to it could take it over its limit.
+  @batch.recipe.allergens = Allergen.all.filter(it => listed.has(it) or found.has(it))
+}
+
+// A deal's seats are places in the swap's `cooks`, where nobody moves once it's closed.
 pub type Stage = open | closed | dealt(Deal)
 
 pub data Swap {

@@ -123,7 +123,8 @@ pub State is saved_state.Stored {
     proved require kept_in_order
 
     stays_closed = after.all_swaps(before, swap_rules.closing_is_final)
-    kept_stays_closed = tx.keeps_rule("once the list is closed, no choice changes", stays_closed)
+    kept_stays_closed =
+      tx.keeps_rule("a closed list only changes by gaining allergens", stays_closed)
     proved require kept_stays_closed
 
     has_two = after.all_swaps(before, swap_rules.closes_with_two_cooks)
@@ -137,7 +138,7 @@ pub State is saved_state.Stored {
     // These two aren't proved, since a proof doesn't know that a new id differs from the old ones.
     ticks_lapse = after.all_swaps(before, swap_rules.versions_keep_their_recipe)
       and after.all_swaps(before, swap_rules.new_versions_start_unticked)
-    tx.guard_rule("a dish that changes loses its ticks", ticks_lapse)
+    tx.guard_rule("a dish that changes before closing loses its ticks", ticks_lapse)
 
     ends_link = after.all_swaps(
       before,

@@ -137,6 +137,29 @@ test "once the list is closed, no choice changes" {
   expect who_may(closed_swap(), swap => { swap.stage = :open }).is_empty()
 }
 
+test "after closing, a dish only gains allergens, and only from its own cook" {
+  var was = if each(false, true) { dealt_swap() } else { closed_swap() }
+  was.cooks[1].batch.recipe.allergens = [:dairy]
+  expect who_may(was, swap => swap.cooks[1].batch.recipe.allergens.clear()).is_empty()
+  expect who_may_add_soy(was, _ => {}) == ["bo"]
+  expect who_may_add_soy(was, bo => { bo.batch.recipe.allergens = [:soy] }).is_empty()
+  expect who_may_add_soy(was, bo => { bo.batch.recipe.name = "Miso" }).is_empty()
+  expect who_may_add_soy(was, bo => { bo.batch.recipe.diet = :meat }).is_empty()
+  expect who_may_add_soy(was, bo => { bo.batch.recipe.ingredients = "Tofu" }).is_empty()
+  expect who_may_add_soy(was, bo => { bo.batch.portions = 9 }).is_empty()
+  expect who_may_add_soy(was, bo => { bo.batch.reheating = "Simmer it." }).is_empty()
+  expect who_may_add_soy(was, bo => { bo.version = "bo-2" }).is_empty()
+  expect who_may_add_soy(was, bo => { bo.ticks["ann"] = "ann-1" }).is_empty()
+}
+
+// Those who could add soy to Bo's dish, and make this edit in the same change.
+fn who_may_add_soy(was: Swap, make_edit: fn(edit Cook)) -> List<Text> {
+  who_may(was, swap => {
+    swap.cooks[1].add_late_allergens([:soy])
+    make_edit(edit swap.cooks[1])
+  })
+}
+
 test "a list needs two cooks to close" {
   cooks = each(0, 1, 2)
   var was = open_swap()
@@ -150,7 +173,7 @@ test "counts are corrected between closing and dealing" {
   expect who_may(dealt_swap(), swap => { swap.counts["ann"] = 2 }).is_empty()
 }
 
-test "a dish that changes loses its ticks" {
+test "a dish that changes before closing loses its ticks" {
   expect who_may(open_swap(), swap => swap.cooks[0].batch.recipe.allergens.push(:soy)).is_empty()
   with_new_version = who_may(open_swap(), swap => {
     swap.cooks[0].batch.recipe.allergens.push(:soy)

@@ -1,6 +1,6 @@
 // The rules about one swap, to which state.stet holds every change.
 import ./dealing
-import ./model { Swap, max_cooks }
+import ./model { Cook, Swap, max_cooks }
 
 pub fn only_host_runs_it(was: Swap, now: Swap, user_id: Str) -> Bool {
   if now.host_id != was.host_id { return false }
@@ -40,7 +40,17 @@ fn is_listed_before(swap: Swap, first_id: Str, second_id: Str) -> Bool {
 }
 
 pub fn closing_is_final(was: Swap, now: Swap) -> Bool {
-  was.stage is :open or (now.stage is not :open and now.cooks == was.cooks)
+  if was.stage is :open { return true }
+  now.stage is not :open
+    and now.cooks.size == was.cooks.size
+    and every seat, cook in now.cooks { only_gains_allergens(was.cooks[seat], cook) }
+}
+
+fn only_gains_allergens(was: Cook, now: Cook) -> Bool {
+  (had, has) = (was.batch.recipe.allergens, now.batch.recipe.allergens)
+  var expected = copy was
+  expected.batch.recipe.allergens = has
+  now == expected and had.all(it => has.has(it))
 }
 
 pub fn closes_with_two_cooks(was: Swap, now: Swap) -> Bool {
@@ -53,6 +63,7 @@ pub fn is_counted_in_time(was: Swap, now: Swap) -> Bool {
 
 // A tick is for one version, so this keeps it from carrying over to some other food.
 pub fn versions_keep_their_recipe(was: Swap, now: Swap) -> Bool {
+  if was.stage is not :open { return true }  // From then on, `closing_is_final` says what may change.
   was.cooks.all(earlier => {
     now.cooks.all(cook => {
       cook.version != earlier.version or cook.batch.recipe.is_same_as(earlier.batch.recipe)

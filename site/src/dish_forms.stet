@@ -72,16 +72,20 @@ view BatchFields(edit batch: Draft<Batch>) {
     </div>
   </div>
   <label>"What's in it" <textarea value={edit @batch.recipe.ingredients}></textarea></label>
+  <AllergenChoices offered={Allergen.all} chosen={edit @batch.recipe.allergens}/>
+  <label>"How to reheat it" <textarea value={edit @batch.reheating}></textarea></label>
+}
+
+pub view AllergenChoices(offered: List<Allergen>, edit chosen: Draft<List<Allergen>>) {
   <fieldset>
     <legend>"Allergens"</legend>
     <div class="allergens">
-      for allergen in Allergen.all {
+      for allergen in offered {
         <label>
-          <input type="checkbox" value={allergen.name} checked={edit @batch.recipe.allergens}/>
+          <input type="checkbox" value={allergen.name} checked={edit @chosen}/>
           {allergen.label}
         </label>
       }
     </div>
   </fieldset>
-  <label>"How to reheat it" <textarea value={edit @batch.reheating}></textarea></label>
 }

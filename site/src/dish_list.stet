@@ -7,6 +7,7 @@ import ../../share/food { Allergen, Recipe }
 import ../../src/dishes { ListedDish }
 import ../../src/swaps { Summary }
 import ./dish_forms { DishDialog }
+import ./late_allergens { AddAllergens }
 import ./ticking { TickBox, TickSummary }
 import ./tub { Tub }
 
@@ -17,7 +18,7 @@ pub view DishList(swap: Summary, dishes: List<ListedDish>) {
     <hgroup>
       <h2>"The list is closed"</h2>
       <p>
-        "Dishes and ticks can't change now."
+        "Dishes and ticks can't change now, except that a cook can add an allergen to their own dish."
         if swap.stage is :closed {
           " On the day, the host counts what arrives and deals the boxes."
         }
@@ -36,7 +37,11 @@ pub view DishList(swap: Summary, dishes: List<ListedDish>) {
     for dish in dishes {
       <DishCard dish={dish}>
         if dish.is_mine {
-          if swap.stage is :open { <OwnDishButtons swap={swap} dish={dish}/> }
+          if swap.stage is :open {
+            <OwnDishButtons swap={swap} dish={dish}/>
+          } else {
+            <AddAllergens swap_id={swap.id} dish={dish}/>
+          }
         } else if @own is not none {
           <TickBox swap={swap} dish={dish}/>
         }
@@ -97,6 +102,10 @@ fn withdraw(swap: Summary) {
 }
 
 pub fn allergen_line(recipe: Recipe) -> Text {
-  labels = Allergen.all.filter(it => recipe.allergens.has(it)).map(it => Text(it.label))
-  if labels.is_empty() { "No allergens listed" } else { "Contains {locale.list(labels)}" }
+  if recipe.allergens.is_empty() { return "No allergens listed" }
+  "Contains {allergen_names(recipe.allergens)}"
+}
+
+pub fn allergen_names(allergens: [Allergen]) -> Text {
+  locale.list(Allergen.all.filter(it => allergens.has(it)).map(it => Text(it.label)))
 }

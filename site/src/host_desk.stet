@@ -26,7 +26,7 @@ view Closing(swap_id: Str, standings: List<Standing>) {
   live decision = calls.deciding_on(standings)
 
   fn close() {
-    detail = "{forecast(standings)} Nobody can join, or change a dish or a tick, once it's closed. You can't reopen it."
+    detail = "{forecast(standings)} Nobody can join, or change a dish or a tick, once it's closed, except to add an allergen. You can't reopen it."
     if await dialog.confirm("Close the list?", detail: detail, accept: "Close it") {
       await Server.hosting.close(swap_id, @decision.seen)
     }

@@ -1,0 +1,53 @@
+// Allergens that a cook finds after the list has closed.
+import editing { Draft }
+import icons { Icon }
+import widgets/dialog
+import ../../share/food { Allergen, Recipe }
+import ../../src/dishes { ListedDish }
+import ./dish_forms { AllergenChoices }
+import ./dish_list { allergen_names }
+
+pub view AddAllergens(swap_id: Str, dish: ListedDish) {
+  var is_adding = false
+
+  if not unlisted(dish.batch.recipe).is_empty() {
+    <div class="row screen-only">
+      <button on.click={@is_adding = true}><Icon name={icons.plus}/>"Add an allergen"</button>
+    </div>
+  }
+  if @is_adding {
+    <AllergenDialog swap_id={swap_id} recipe={dish.batch.recipe} on.close={@is_adding = false}/>
+  }
+}
+
+fn unlisted(recipe: Recipe) -> List<Allergen> {
+  Allergen.all.filter(it => not recipe.allergens.has(it))
+}
+
+view AllergenDialog(swap_id: Str, recipe: Recipe, on.close) {
+  var draft = Draft<List<Allergen>>.blank()
+
+  fn add(allergens: List<Allergen>) {
+    is_sure = await dialog.confirm(
+      "Add {allergen_names(allergens)} to {recipe.name}?",
+      detail: "You can't take an allergen off again, even if you add it by mistake.",
+      accept: "Add for good",
+      is_destructive: true,
+    )
+
+    if not is_sure { return }
+    await Server.dishes.add_allergens(swap_id, allergens)
+    await on.close()
+  }
+
+  <dialog.AlertDialog aria-label="Add to your allergens" on.close={on.close()}>
+    <form edits={edit @draft} key={swap_id} on.submit={await add(form)}>
+      <h2>"What else is in your dish?"</h2>
+      <AllergenChoices offered={unlisted(recipe)} chosen={edit @draft}/>
+      <footer>
+        <button type="button" on.click={on.close()}>"Cancel"</button>
+        <button class="primary" disabled={@draft.is_empty()}>"Add"</button>
+      </footer>
+    </form>
+  </dialog.AlertDialog>
+}
