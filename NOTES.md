@@ -24,6 +24,7 @@ The brief doesn't settle these. Each says what the app does for now.
 - Once the host closes the list, nobody joins, leaves or changes a tick, and the list stays closed.
 - After closing, a dish changes only by gaining allergens, and only from its own cook.
 - Adding an allergen after closing moves no portion and clears no check mark, and a later deal gives the boxes that it would have given anyway.
+- An allergen is marked as late just when it was added after closing, and stays so.
 - Wherever a dish's allergens are shown, they include every one that its cook has added.
 - Nobody enters or changes a dish or a tick for someone else, not even the host.
 - A cook has one dish in a swap.
@@ -49,6 +50,7 @@ The brief doesn't settle these. Each says what the app does for now.
 - A list needs two cooks before it can be closed.
 - Closing is final, so the host is warned first about any box that would go home short.
 - After closing, before or after the deal, a cook adds allergens from their dish's card. They confirm first, since none can be taken off. Adding one that's listed changes nothing, and taking a deal back keeps them.
+- The dish's card, the packing lists and the spare table say which allergens were added after closing. Its cook's own card tells them to print their labels again or write on the lids, and to tell the group. No mail is sent.
 - A swap whose host has gone stays as it is. Nobody else can deal or delete it, and its cooks can't leave once it's closed.
 - A swap can't be set for a day that has passed everywhere on Earth. Nothing else depends on its date: the list stays open until the host closes it.
 - Counts are corrected between closing the list and dealing. A count of 0 is for a cook who didn't come, who then gets nothing.

@@ -16,6 +16,7 @@ pub data ListedDish {
   number: Int,
   cook: Text,
   batch: Batch,
+  late_allergens: List<Allergen>,  // those of the recipe's that were added after closing
   brought: Int,
   version: Text,
   is_mine: Bool,
@@ -33,6 +34,7 @@ fn listed(db: State, user: User, swap: Swap, seat: Int) -> ListedDish {
     number: seat + 1,
     cook: account.name_of(db, cook.id),
     batch: cook.batch,
+    late_allergens: cook.late_allergens,
     brought: swap.brought_by(cook),
     version: cook.version,
     is_mine: cook.id == user.id,

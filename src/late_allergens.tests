@@ -1,13 +1,17 @@
 // Allergens that a cook adds after the list has closed.
 import calls { Edit }
 import test_tabs { BrowserTab, css }
-import server/scenarios
+import server/scenarios { TestClient, kill, start, wait }
 import ../share/food { Allergen, Batch, Recipe }
 import ./account { joined }
 import ./curry_swap { CurrySwap, open_curry_swap }
 import ./dishes
 import ./main { play }
 import ./sample_swap { dish_named, tick }
+
+fn add(swap: CurrySwap, cook: TestClient, allergens: List<Allergen>) {
+  cook.send(Server.dishes.add_allergens(swap.id, allergens))
+}
 
 // The tab has to be showing the dishes.
 fn add_by_form(tab: BrowserTab, allergen: Str) {
@@ -22,7 +26,11 @@ test "a cook who finds peanuts after closing can put them on her labels" with sc
     swap = open_curry_swap()
     swap.close()
     ann = swap.page_for(swap.ann, "dishes")
+    expect ann.count(css(".reminder")) == 0
     add_by_form(ann, "peanuts")
+    expect ann.texts(css(".reminder")) == [
+      "Print your labels again, or write “peanuts” on the lids. Tell the group too, since the app sends no mail about this.",
+    ]
     ann.click("Labels")
     expect ann.texts(css(".labels b")) == ["Vegan · Contains peanuts", "Vegan · Contains peanuts"]
   })
@@ -104,7 +112,7 @@ test "a cook is offered what isn't listed, and nothing is added until they confi
     bob.click("Add")
     bob.set_network(each(:ok, :lost_request(1), :lost_reply(1)))
     bob.click("Add for good")
-    scenarios.wait(45s)
+    wait(45s)
     expect bob.is_visible("Contains dairy, eggs, and sesame") and bob.count(css("dialog")) == 0
 
     bob.click("Add an allergen")
@@ -151,7 +159,101 @@ test "a list of allergens that's full of repeats still has room for another" wit
     swap = open_curry_swap()
     swap.edit_curry(List.filled(Allergen.all.size, Allergen.soy))
     swap.close()
-    swap.ann.send(Server.dishes.add_allergens(swap.id, [:peanuts, :peanuts]))
+    add(swap, swap.ann, [:peanuts, :peanuts])
     expect allergens_of(swap, "Curry") == [:peanuts, :soy]
+  })
+}
+
+// ## Saying which were added late
+
+fn piles_on(tab: BrowserTab) -> List<Text> { tab.texts(css(".pile-text > *")) }
+
+test "every card and Bob's packing list say what's late, and the deal is as it would have been"
+    with scenarios, test_tabs {
+  play(() => {
+    swap = open_curry_swap()
+    swap.close()
+    add(swap, swap.ann, [:peanuts])
+    for person in [swap.hal, swap.ann, swap.bob, swap.cat] {
+      tab = swap.page_for(person, "dishes")
+      expect tab.texts(css(".dish:first-child .late")) == ["Added after closing: peanuts"]
+      expect tab.count(css(".late")) == 1
+    }
+
+    swap.deal()
+    expect [swap.ann, swap.bob, swap.cat].map(cook => piles_on(swap.page_for(cook, "box"))) == [
+      ["2 × Soup", "From Cat · No allergens listed"],
+      ["2 × Curry", "From Ann · Contains peanuts", "Added after closing: peanuts"],
+      ["2 × Chili", "From Bob · Contains dairy"],
+    ]
+  })
+}
+
+test "late allergens leave a packed box alone, and outlast a new deal and a restart"
+    with scenarios, test_tabs {
+  play(() => {
+    swap = open_curry_swap()
+    swap.close()
+    swap.deal()
+    bob = swap.page_for(swap.bob, "box")
+    bob.click("Packed Curry from Ann (dish 1)")
+    add(swap, swap.ann, [:peanuts])
+    add(swap, swap.ann, [:sesame])
+
+    with_both: List<Text> = [
+      "2 × Curry",
+      "From Ann · Contains peanuts and sesame",
+      "Added after closing: peanuts and sesame",
+    ]
+
+    bob.reload()
+    expect piles_on(bob) == with_both and bob.is_checked("Packed Curry from Ann (dish 1)")
+
+    swap.take_back()
+    swap.deal()
+    kill()
+    start([])
+    bob.reload()
+    expect piles_on(bob) == with_both
+  })
+}
+
+test "the spare table says what's late, even to someone who didn't tick the dish"
+    with scenarios, test_tabs {
+  play(() => {
+    swap = open_curry_swap()
+    swap.close()
+    swap.count_a_third_curry()
+    swap.deal()
+    add(swap, swap.ann, [:peanuts])
+    expect piles_on(swap.page_for(swap.cat, "spare"))
+      == ["1 × Curry", "From Ann · Contains peanuts", "Added after closing: peanuts"]
+  })
+}
+
+test "an allergen that's already listed doesn't become a late one" with scenarios, test_tabs {
+  play(() => {
+    swap = open_curry_swap()
+    swap.close()
+    chili = dish_named(swap.cat, swap.id, "Chili")
+    add(swap, swap.bob, [:dairy])
+    expect dish_named(swap.cat, swap.id, "Chili") == chili
+
+    add(swap, swap.bob, if each(false, true) { [:dairy, :soy] } else { [:soy] })
+    cat = swap.page_for(swap.cat, "dishes")
+    expect cat.is_visible("Contains dairy and soy")
+    expect cat.texts(css(".late")) == ["Added after closing: soy"]
+  })
+}
+
+test "an allergen that's added while the list is open loses the dish its ticks, and isn't late"
+    with scenarios, test_tabs {
+  play(() => {
+    swap = open_curry_swap()
+    swap.edit_curry([:peanuts])
+    expect dish_named(swap.bob, swap.id, "Curry").my_tick is :lapsed
+    swap.close()
+    bob = swap.page_for(swap.bob, "dishes")
+    expect bob.is_visible("Contains peanuts") and bob.count(css(".late")) == 0
   })
 }

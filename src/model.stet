@@ -31,6 +31,7 @@ pub data Cook {
   version: Text,  // An edit to the recipe renews this, so a tick can say which one it was for.
   ticks: Map<Text, Text> = Map(),  // the version that they ticked, by its cook's id
   joined_with: Text = "",  // the code in the link that they used, since a rule can't see a request
+  late_allergens: List<Allergen> = [],  // those of the recipe's that were added after closing
 }
 
 pub fn Cook.has_ticked(self, other: Cook) -> Bool { @ticks.get(other.id) == other.version }
@@ -38,10 +39,12 @@ pub fn Cook.has_ticked(self, other: Cook) -> Bool { @ticks.get(other.id) == othe
 // This is for a closed list. The version stays, so the dish keeps its ticks.
 pub fn Cook.add_late_allergens(edit self, found: [Allergen]) {
   listed = @batch.recipe.allergens
-  if found.all(it => listed.has(it)) { return }
+  added = Allergen.all.filter(it => found.has(it) and not listed.has(it))
+  if added.is_empty() { return }
+  @late_allergens += added
 
   // A saved list may have repeats, so appending to it could take it over its limit.
-  @batch.recipe.allergens = Allergen.all.filter(it => listed.has(it) or found.has(it))
+  @batch.recipe.allergens = Allergen.all.filter(it => listed.has(it) or added.has(it))
 }
 
 // A deal's seats are places in the swap's `cooks`, where nobody moves once it's closed.

@@ -127,6 +127,11 @@ pub State is saved_state.Stored {
       tx.keeps_rule("a closed list only changes by gaining allergens", stays_closed)
     proved require kept_stays_closed
 
+    marks_late = after.all_swaps(before, swap_rules.marks_late_allergens)
+    kept_marks_late =
+      tx.keeps_rule("an allergen is late just when it was added after closing", marks_late)
+    proved require kept_marks_late
+
     has_two = after.all_swaps(before, swap_rules.closes_with_two_cooks)
     kept_has_two = tx.keeps_rule("a list needs two cooks to close", has_two)
     proved require kept_has_two
@@ -166,6 +171,11 @@ pub State is saved_state.Stored {
     one_each = after.all_saved_swaps(before, swap_rules.has_one_dish_each)
     kept_one_each = checks.keeps_rule("a cook has one dish in a swap", one_each)
     proved require kept_one_each
+
+    lists_late = after.all_saved_swaps(before, swap_rules.lists_late_allergens)
+    kept_lists_late =
+      checks.keeps_rule("a late allergen is in its recipe, and an open list has none", lists_late)
+    proved require kept_lists_late
 
     is_fair = after.all_saved_swaps(before, swap_rules.is_dealt_fairly)
     kept_is_fair =

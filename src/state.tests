@@ -160,6 +160,27 @@ fn who_may_add_soy(was: Swap, make_edit: fn(edit Cook)) -> List<Text> {
   })
 }
 
+test "an allergen is late just when it was added after closing" {
+  var was = closed_swap()
+  was.cooks[1].batch.recipe.allergens = [:dairy]
+  expect who_may_add_soy(was, bo => { bo.late_allergens = [:soy] }) == ["bo"]
+  expect who_may_add_soy(was, bo => { bo.late_allergens = [] }).is_empty()
+  expect who_may_add_soy(was, bo => { bo.late_allergens = [:dairy, :soy] }).is_empty()
+
+  was.cooks[1].add_late_allergens([:soy])
+  expect who_may(was, swap => swap.cooks[1].late_allergens.clear()).is_empty()
+}
+
+test "a late allergen is in its recipe, and an open list has none" {
+  var was = open_swap()
+  was.cooks[1].batch.recipe.allergens = [:soy]
+  expect who_may(was, swap => swap.cooks[1].late_allergens.push(:soy)).is_empty()
+
+  var unlisted = closed_swap()
+  unlisted.cooks[1].late_allergens = [:soy]
+  expect not swap_rules.lists_late_allergens(unlisted)
+}
+
 test "a list needs two cooks to close" {
   cooks = each(0, 1, 2)
   var was = open_swap()

@@ -1,4 +1,5 @@
 // The rules about one swap, to which state.stet holds every change.
+import ../share/food { Allergen }
 import ./dealing
 import ./model { Cook, Swap, max_cooks }
 
@@ -48,9 +49,18 @@ pub fn closing_is_final(was: Swap, now: Swap) -> Bool {
 
 fn only_gains_allergens(was: Cook, now: Cook) -> Bool {
   (had, has) = (was.batch.recipe.allergens, now.batch.recipe.allergens)
-  var expected = copy was
+  var expected = Cook { ..was, late_allergens: now.late_allergens }
   expected.batch.recipe.allergens = has
   now == expected and had.all(it => has.has(it))
+}
+
+pub fn marks_late_allergens(was: Swap, now: Swap) -> Bool {
+  was.stage is :open or every seat, cook in now.cooks {
+    was.cooks.get(seat) is some(earlier) and Allergen.all.all(it => {
+      is_new = cook.batch.recipe.allergens.has(it) and not earlier.batch.recipe.allergens.has(it)
+      cook.late_allergens.has(it) == (is_new or earlier.late_allergens.has(it))
+    })
+  }
 }
 
 pub fn closes_with_two_cooks(was: Swap, now: Swap) -> Bool {
@@ -63,7 +73,8 @@ pub fn is_counted_in_time(was: Swap, now: Swap) -> Bool {
 
 // A tick is for one version, so this keeps it from carrying over to some other food.
 pub fn versions_keep_their_recipe(was: Swap, now: Swap) -> Bool {
-  if was.stage is not :open { return true }  // From then on, `closing_is_final` says what may change.
+  // From then on, `closing_is_final` says what may change.
+  if was.stage is not :open { return true }
   was.cooks.all(earlier => {
     now.cooks.all(cook => {
       cook.version != earlier.version or cook.batch.recipe.is_same_as(earlier.batch.recipe)
@@ -110,6 +121,12 @@ pub fn has_one_dish_each(swap: Swap) -> Bool {
   every seat, cook in swap.cooks {
     every earlier in 0..seat { swap.cooks[earlier].id != cook.id }
   }
+}
+
+pub fn lists_late_allergens(swap: Swap) -> Bool {
+  swap.cooks.all(cook => {
+    cook.late_allergens.all(it => swap.stage is not :open and cook.batch.recipe.allergens.has(it))
+  })
 }
 
 pub fn is_dealt_fairly(swap: Swap) -> Bool {

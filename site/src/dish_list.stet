@@ -7,7 +7,7 @@ import ../../share/food { Allergen, Recipe }
 import ../../src/dishes { ListedDish }
 import ../../src/swaps { Summary }
 import ./dish_forms { DishDialog }
-import ./late_allergens { AddAllergens }
+import ./late_allergens { AddAllergens, LateAllergens }
 import ./ticking { TickBox, TickSummary }
 import ./tub { Tub }
 
@@ -72,6 +72,7 @@ view DishCard(dish: ListedDish, children: view()) {
         {allergen_line(@recipe)}
       </span>
     </p>
+    <LateAllergens dish={dish}/>
     children()
   </li>
 }

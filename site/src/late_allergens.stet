@@ -7,9 +7,23 @@ import ../../src/dishes { ListedDish }
 import ./dish_forms { AllergenChoices }
 import ./dish_list { allergen_names }
 
+// Goes below a dish's allergens, which include these.
+pub view LateAllergens(dish: ListedDish) {
+  if not dish.late_allergens.is_empty() {
+    <strong class="late danger">
+      "Added after closing: {allergen_names(dish.late_allergens)}"
+    </strong>
+  }
+}
+
 pub view AddAllergens(swap_id: Str, dish: ListedDish) {
   var is_adding = false
 
+  if not dish.late_allergens.is_empty() {
+    <p class="alert warning reminder screen-only" role="alert">
+      "Print your labels again, or write “{allergen_names(dish.late_allergens)}” on the lids. Tell the group too, since the app sends no mail about this."
+    </p>
+  }
   if not unlisted(dish.batch.recipe).is_empty() {
     <div class="row screen-only">
       <button on.click={@is_adding = true}><Icon name={icons.plus}/>"Add an allergen"</button>

@@ -1,0 +1,1 @@
+.late, .reminder { font-size: .875rem }
