@@ -25,6 +25,7 @@ The brief doesn't settle these. Each says what the app does for now.
 - After closing, a dish changes only by gaining allergens, and only from its own cook.
 - Adding an allergen after closing moves no portion and clears no check mark, and a later deal gives the boxes that it would have given anyway.
 - An allergen is marked as late just when it was added after closing, and stays so.
+- Adding an allergen shows its cook nothing new about who ticked the dish or was dealt it.
 - Wherever a dish's allergens are shown, they include every one that its cook has added.
 - Nobody enters or changes a dish or a tick for someone else, not even the host.
 - A cook has one dish in a swap.
@@ -51,6 +52,7 @@ The brief doesn't settle these. Each says what the app does for now.
 - Closing is final, so the host is warned first about any box that would go home short.
 - After closing, before or after the deal, a cook adds allergens from their dish's card. They confirm first, since none can be taken off. Adding one that's listed changes nothing, and taking a deal back keeps them.
 - The dish's card, the packing lists and the spare table say which allergens were added after closing. Its cook's own card tells them to print their labels again or write on the lids, and to tell the group. No mail is sent.
+- Those who ticked a dish are warned of its late allergens at the top of the swap, in print too, and its card in "Your swaps" says "Allergen added". A tick that had lapsed doesn't count, and what they were dealt makes no difference. The host is warned of every dish, even their own. Nobody else is, and a warning stays for good.
 - A swap whose host has gone stays as it is. Nobody else can deal or delete it, and its cooks can't leave once it's closed.
 - A swap can't be set for a day that has passed everywhere on Earth. Nothing else depends on its date: the list stays open until the host closes it.
 - Counts are corrected between closing the list and dealing. A count of 0 is for a cook who didn't come, who then gets nothing.

@@ -81,6 +81,7 @@ test "a cook can't tell what another has ticked" with scenarios {
 }
 
 // The secret moves a portion of chili from Bo's box to Di's, and leaves the same spare table.
+// It's kept from Ann too, who cooks the chili and adds an allergen to it.
 test "a cook can't tell what's in another's box" with scenarios {
   set_time_limit(10m)
   two_worlds.run(play, worlds => {
@@ -88,7 +89,7 @@ test "a cook can't tell what's in another's box" with scenarios {
     (chili, pie) =
       (dish_named(sample.di, sample.id, "Chili"), dish_named(sample.di, sample.id, "Pie"))
     sample.bo.send(Server.dishes.set_tick(pie.version, sample.id, false))
-    _ = worlds.secretly(owner: sample.di, outsiders: [sample.cy], () => {
+    _ = worlds.secretly(owner: sample.di, outsiders: [sample.cy, sample.ann], () => {
       sample.bo.send(Server.dishes.set_tick(chili.version, sample.id, false))
       sample.di.post_call(Server.dishes.set_tick(chili.version, sample.id, true))
     })
@@ -99,6 +100,7 @@ test "a cook can't tell what's in another's box" with scenarios {
     }
 
     sample.hal.send(Server.hosting.deal(sample.id, sample.as_seen()))
+    sample.ann.send(Server.dishes.add_allergens(sample.id, [:peanuts]))
     expect piles_found_by_packing(sample, sample.cy) == ["1 Chili"]
     reset_a_password(sample.cy)
   })

@@ -21,6 +21,7 @@ pub data ListedDish {
   version: Text,
   is_mine: Bool,
   my_tick: Tick,
+  warns_me: Bool,  // of its late allergens
 }
 
 pub fn all_listed(db: State, user: User, swap: Swap) -> List<ListedDish> {
@@ -39,6 +40,7 @@ fn listed(db: State, user: User, swap: Swap, seat: Int) -> ListedDish {
     version: cook.version,
     is_mine: cook.id == user.id,
     my_tick: tick_for(swap, user.id, cook),
+    warns_me: access.is_warned_about(user, swap, cook),
   }
 }
 

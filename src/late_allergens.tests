@@ -1,11 +1,12 @@
 // Allergens that a cook adds after the list has closed.
 import calls { Edit }
 import test_tabs { BrowserTab, css }
-import server/scenarios { TestClient, kill, start, wait }
+import server/scenarios { TestClient, becomes_true, kill, start, wait }
 import ../share/food { Allergen, Batch, Recipe }
 import ./account { joined }
 import ./curry_swap { CurrySwap, open_curry_swap }
 import ./dishes
+import ./invitations { bring }
 import ./main { play }
 import ./sample_swap { dish_named, tick }
 
@@ -208,8 +209,10 @@ test "late allergens leave a packed box alone, and outlast a new deal and a rest
 
     bob.reload()
     expect piles_on(bob) == with_both and bob.is_checked("Packed Curry from Ann (dish 1)")
+    expect warnings_on(bob) == ["Curry from Ann (dish 1) contains peanuts and sesame."]
 
     swap.take_back()
+    expect who_is_warned(swap) == ["Hal", "Bob"]
     swap.deal()
     kill()
     start([])
@@ -237,12 +240,13 @@ test "an allergen that's already listed doesn't become a late one" with scenario
     swap.close()
     chili = dish_named(swap.cat, swap.id, "Chili")
     add(swap, swap.bob, [:dairy])
-    expect dish_named(swap.cat, swap.id, "Chili") == chili
+    expect dish_named(swap.cat, swap.id, "Chili") == chili and who_is_warned(swap) == []
 
     add(swap, swap.bob, if each(false, true) { [:dairy, :soy] } else { [:soy] })
     cat = swap.page_for(swap.cat, "dishes")
     expect cat.is_visible("Contains dairy and soy")
     expect cat.texts(css(".late")) == ["Added after closing: soy"]
+    expect warnings_on(cat) == ["Chili from Bob (dish 2) contains soy."]
   })
 }
 
@@ -255,5 +259,76 @@ test "an allergen that's added while the list is open loses the dish its ticks, 
     swap.close()
     bob = swap.page_for(swap.bob, "dishes")
     expect bob.is_visible("Contains peanuts") and bob.count(css(".late")) == 0
+    expect who_is_warned(swap) == []
+
+    // Bob's tick has lapsed, so a later allergen doesn't concern him.
+    add(swap, swap.ann, [:sesame])
+    expect who_is_warned(swap) == ["Hal"]
+  })
+}
+
+// ## Warnings
+
+fn warnings_on(tab: BrowserTab) -> List<Text> {
+  tab.texts(css(".allergen-warning")).map(text => {
+    Text(text.strip_prefix("Allergen added after closing: ") else panic("each begins that way"))
+  })
+}
+
+// Whoever has a warning in the swap has to have the badge in "Your swaps" too, and nobody else.
+fn who_is_warned(swap: CurrySwap) -> List<Text> {
+  var warned = List<Text>()
+  for (name, person) in [
+    ("Hal", swap.hal),
+    ("Ann", swap.ann),
+    ("Bob", swap.bob),
+    ("Cat", swap.cat),
+  ] {
+    tab = swap.page_for(person, "dishes")
+    is_warned = not warnings_on(tab).is_empty()
+    tab.visit("/")
+    expect tab.is_visible("Allergen added") == is_warned
+    tab.close()
+    if is_warned { warned.push(name) }
+  }
+
+  warned
+}
+
+test "the host and whoever ticked the dish are warned, in every part of the swap"
+    with scenarios, test_tabs {
+  play(() => {
+    swap = open_curry_swap()
+    swap.close()
+    (hal, bob) = (swap.page_for(swap.hal, "host"), swap.page_for(swap.bob, "labels"))
+    add(swap, swap.ann, [:peanuts])
+    warning = "Curry from Ann (dish 1) contains peanuts."
+    expect becomes_true(15s, () => warnings_on(hal) == [warning] and warnings_on(bob) == [warning])
+    expect who_is_warned(swap) == ["Hal", "Bob"]
+
+    hal.click("Deal the boxes")
+    bob.reload()
+    for pane in ["Your box", "Spare table", "Dishes", "Labels"] {
+      bob.click(pane)
+      expect warnings_on(bob) == [warning]
+    }
+
+    for tab in [hal, bob] { tab.close() }  // An open tab would run a week's timers.
+    wait(24h * 7)
+    expect warnings_on(swap.page_for(swap.bob, "box")) == [warning]
+    expect swap.bob.open_tab("/").texts(css(".past .badge")) == ["Boxes dealt", "Allergen added"]
+  })
+}
+
+test "a host who cooks is warned of every dish, even their own" with scenarios, test_tabs {
+  play(() => {
+    swap = open_curry_swap()
+    bring(swap.hal, swap.link, "Pie", 2)
+    swap.close()
+    add(swap, swap.hal, [:gluten])
+    add(swap, swap.cat, [:fish])
+    expect warnings_on(swap.page_for(swap.hal, "host"))
+      == ["Soup from Cat (dish 3) contains fish.", "Pie from Hal (dish 4) contains gluten."]
+    expect who_is_warned(swap) == ["Hal", "Ann"]
   })
 }

@@ -5,7 +5,7 @@ import ../share/food { Allergen, Batch, Recipe }
 import ./account { joined, signed_in }
 import ./invitations { bring }
 import ./main { play }
-import ./sample_swap { open_sample, seen_by }
+import ./sample_swap { dealt_sample, open_sample, seen_by }
 import ./swaps { Details, details_for }
 import ./dishes
 import ./hosting
@@ -17,6 +17,25 @@ test "a long name stays inside its dish's card" with scenarios, test_tabs {
     tab = sample.page_for(sample.ann)
     tab.resize(375, 800)
     expect not tab.overflows_horizontally(css(".dish"))
+  })
+}
+
+test "a late allergen is on every printout that lists allergens" with scenarios, test_tabs {
+  set_time_limit(2m)
+  play(() => {
+    sample = dealt_sample()
+    sample.di.send(Server.dishes.add_allergens(sample.id, [:peanuts]))
+    for pane in ["box", "spare", "dishes"] {
+      tab = sample.ann.open_tab("/swaps/{sample.id}?show={pane}")
+      tab.set_printing(true)
+      expect tab.has_text(css(".pane"), "Contains peanuts")
+      expect tab.is_visible("Added after closing: peanuts")
+      expect tab.is_visible(css(".allergen-warning"))
+    }
+
+    labels = sample.di.open_tab("/swaps/{sample.id}?show=labels")
+    labels.set_printing(true)
+    expect labels.count(css(".labels b", text: "Vegan · Contains peanuts")) == 6
   })
 }
 
@@ -35,7 +54,8 @@ test "every screen fits a phone and a laptop, whatever people have typed"
     link = host.send(Server.invitations.code(id))
     recipe = Recipe { name, diet: :vegetarian, ingredients: note, allergens: Allergen.all }
     joining = Server.invitations.accept(link, Batch { recipe, portions: 99, reheating: note })
-    _ = host.send(joining)
+    plain = Batch { recipe: Recipe { ..recipe, allergens: [] }, portions: 99, reheating: note }
+    _ = host.send(Server.invitations.accept(link, plain))  // The host's allergens all come late.
     var too_wide = screens_too_wide(cook, ["/join/{link}"])
 
     // Only the cook ticks, so there's a box, a forecast that names the host, and a spare table.
@@ -48,12 +68,13 @@ test "every screen fits a phone and a laptop, whatever people have typed"
     ] {
       too_wide += screens_too_wide(host, ["/swaps/{id}?show=host"])
       host.send(step)
+      host.send(Server.dishes.add_allergens(id, Allergen.all))
     }
 
-    too_wide += screens_too_wide(host, ["/swaps/{id}?show=host"])
+    too_wide += screens_too_wide(host, ["/", "/swaps/{id}?show=host", "/swaps/{id}?show=dishes"])
     too_wide += screens_too_wide(
       cook,
-      ["box", "spare", "labels"].map(pane => "/swaps/{id}?show={pane}"),
+      ["box", "spare", "dishes", "labels"].map(pane => "/swaps/{id}?show={pane}"),
     )
     too_wide += screens_too_wide(signed_in("admin"), ["/people"])
     expect too_wide == []
@@ -66,7 +87,7 @@ fn screens_too_wide(person: TestClient, addresses: List<Text>) -> List<Text> {
     tab = person.open_tab(address)
     for width in [375, 1100] {
       tab.resize(width, 800)
-      if tab.overflows_horizontally(css("html, .card, .labels li, :has(> table)")) {
+      if tab.overflows_horizontally(css("html, .card, .alert, .labels li, :has(> table)")) {
         found.push("{address} at {width}")
       }
     }

@@ -63,6 +63,7 @@ view SwapCard(swap: Summary) {
             {stage_name(swap.stage)}
           </span>
           if swap.needs_ticks { <span class="badge warning">"Needs your ticks"</span> }
+          if swap.has_allergen_warning { <span class="badge danger">"Allergen added"</span> }
         </div>
       </div>
     </a>

@@ -6,6 +6,17 @@ import ../../share/food { Allergen, Recipe }
 import ../../src/dishes { ListedDish }
 import ./dish_forms { AllergenChoices }
 import ./dish_list { allergen_names }
+import ./dish_names { full_name }
+
+pub view AllergenWarning(dish: ListedDish) {
+  <p class="alert danger allergen-warning" role="alert">
+    <Icon name={icons.triangle_alert}/>
+    <span>
+      <b>"Allergen added after closing: "</b>
+      "{full_name(dish)} contains {allergen_names(dish.late_allergens)}."
+    </span>
+  </p>
+}
 
 // Goes below a dish's allergens, which include these.
 pub view LateAllergens(dish: ListedDish) {

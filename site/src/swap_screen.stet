@@ -6,6 +6,7 @@ import ../../src/swaps { Summary }
 import ./dish_list { DishList }
 import ./host_desk { HostDesk }
 import ./labels { Labels }
+import ./late_allergens { AllergenWarning }
 import ./layout { Shell }
 import ./packing { SpareTable, YourBox }
 import ./swap_header { SwapHeader }
@@ -40,6 +41,7 @@ view SwapScreen(id: Text, edit show: Pane? = none) at "/swaps/{id}" in Shell {
 
   <title>{@swap.details.title}</title>
   <main class="flow">
+    for dish in @listed if dish.warns_me { <AllergenWarning dish={dish}/> }
     <SwapHeader swap={@swap}/>
     <tabs.Tabs
       id="panes"
