@@ -1,14 +1,16 @@
 // Allergens that a cook adds after the list has closed.
 import calls { Edit }
+import tasks
 import test_tabs { BrowserTab, css }
 import server/scenarios { TestClient, becomes_true, kill, start, wait }
 import ../share/food { Allergen, Batch, Recipe }
 import ./account { joined }
 import ./curry_swap { CurrySwap, open_curry_swap }
 import ./dishes
+import ./hosting
 import ./invitations { bring }
 import ./main { play }
-import ./sample_swap { dish_named, tick }
+import ./sample_swap { dish_named, seen_by, tick }
 
 fn add(swap: CurrySwap, cook: TestClient, allergens: List<Allergen>) {
   cook.send(Server.dishes.add_allergens(swap.id, allergens))
@@ -162,6 +164,28 @@ test "a list of allergens that's full of repeats still has room for another" wit
     swap.close()
     add(swap, swap.ann, [:peanuts, :peanuts])
     expect allergens_of(swap, "Curry") == [:peanuts, :soy]
+  })
+}
+
+test "allergens that are added at once, as the host deals, are all kept" with scenarios {
+  play(() => {
+    swap = open_curry_swap()
+    swap.close()
+    trial = seen_by(swap.hal, swap.id)
+    racers = [
+      (swap.hal, Server.hosting.deal(swap.id, trial)),
+      (swap.ann, Server.dishes.add_allergens(swap.id, [:peanuts])),
+      (swap.ann, Server.dishes.add_allergens(swap.id, [:sesame])),
+      (swap.bob, Server.dishes.add_allergens(swap.id, [:soy])),
+    ]
+
+    simulate(only: [], () => {
+      refused = tasks.map_index(racers.size, i => racers[i].0.send(racers[i].1) fails _)
+      expect not refused.has(true)
+      expect allergens_of(swap, "Curry") == [:peanuts, :sesame]
+      expect allergens_of(swap, "Chili") == [:dairy, :soy]
+      expect seen_by(swap.hal, swap.id).value == trial.value
+    })
   })
 }
 

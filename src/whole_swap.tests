@@ -3,17 +3,32 @@
 import calls { Edit, Seen }
 import random
 import server/scenarios { Reply, TestClient }
+import ../share/food { Allergen }
 import ./boxes { Pile }
-import ./dishes
+import ./dishes { ListedDish }
 import ./hosting
 import ./invitations { batch_of }
 import ./main { play }
 import ./sample_swap { Sample, open_sample }
+import ./swaps
 
 // People are known by their place in `Game.people`, where the host is last.
 const host = 4
 
-type Step = join | leave | remove | tick | untick | rename | close | count | deal | take_back | pack
+type Step =
+  | join
+  | leave
+  | remove
+  | tick
+  | untick
+  | rename
+  | close
+  | count
+  | deal
+  | take_back
+  | pack
+  | add_allergen
+
 type Stage = open | closed | dealt
 
 data PlainCook {
@@ -22,6 +37,8 @@ data PlainCook {
   brought: Int,
   ticked: List<Int> = [],
   packed: Set<Text> = Set(),
+  allergens: Set<Allergen> = Set(),
+  late: Set<Allergen> = Set(),
 }
 
 data Game { sample: Sample, people: List<TestClient>, cooks: List<PlainCook>, stage: Stage = :open }
@@ -74,6 +91,7 @@ fn Game.take_step(edit self, step: Step, who: Int, seat: Int, count: Int, name: 
   (id, hal, client) = (copy @sample.id, copy @sample.hal, copy @people[who])
   listed = hal.send(Server.dishes.list(id))
   (dish, owner) = (listed[seat], @cooks[seat].who)
+  allergen = Allergen.all[count % 3]  // There are few, so that one is often listed already.
   own_seat = @cooks.find_where(cook => cook.who == who)
   (is_cook, mine, is_open) = (own_seat is not none, own_seat else 0, @stage is :open)
   match step {
@@ -101,11 +119,24 @@ fn Game.take_step(edit self, step: Step, who: Int, seat: Int, count: Int, name: 
       }
     }
     :rename => {
-      renaming = Edit.of(listed[mine].batch, batch_of(name, count + 1))
+      var batch = batch_of(name, count + 1)
+      batch.recipe.allergens = [allergen]
+      renaming = Edit.of(listed[mine].batch, batch)
       if is_accepted(client.post_call(Server.dishes.update(id, renaming)), is_open and is_cook) {
         @cooks[mine] = PlainCook { ..@cooks[mine], dish: name, brought: count + 1 }
+        @cooks[mine].allergens = Set.of([allergen])
         @forget_ticks_for(who)
       }
+    }
+    :add_allergen => {
+      standings = hal.send(Server.hosting.standings(id))  // These have every box, or a trial deal.
+      reply = client.post_call(Server.dishes.add_allergens(id, [allergen]))
+      if is_accepted(reply, not is_open and is_cook) and not @cooks[mine].allergens.has(allergen) {
+        _ = @cooks[mine].allergens.add(allergen)
+        _ = @cooks[mine].late.add(allergen)
+      }
+
+      expect hal.send(Server.hosting.standings(id)) == standings
     }
     :close => {
       reply = client.post_call(Server.hosting.close(id, @sample.as_seen()))
@@ -152,7 +183,18 @@ fn Game.check_lists(self) {
     listed = @people[eater.who].send(Server.dishes.list(@sample.id))
     expect listed.map(it => (Text(it.batch.recipe.name), it.brought, it.my_tick is :ticked))
       == @cooks.map(cook => (copy cook.dish, cook.brought, eater.ticked.has(cook.who)))
+    expect listed.map(it => (Set.of(it.batch.recipe.allergens), Set.of(it.late_allergens)))
+      == @cooks.map(cook => (copy cook.allergens, copy cook.late))
+    @check_warnings(eater.who, eater.ticked, listed)
   }
+
+  @check_warnings(host, [], @sample.hal.send(Server.dishes.list(@sample.id)))
+}
+
+fn Game.check_warnings(self, who: Int, ticked: [Int], listed: [ListedDish]) {
+  expected = @cooks.map(cook => cook.late.size > 0 and (who == host or ticked.has(cook.who)))
+  expect listed.map(dish => dish.warns_me) == expected
+  expect @people[who].send(Server.swaps.mine())[0].has_allergen_warning == expected.has(true)
 }
 
 // The brief's rules, judged by what people asked for and are sent, and not by what's saved.

@@ -1,5 +1,6 @@
 #!/usr/bin/env python3
-"""Runs the largest swap through the built server: 30 cooks, 99 portions each, and every tick."""
+"""Runs the largest swap through the built server: 30 cooks, 99 portions each, every tick, and
+every allergen added after the deal."""
 import http.client
 import json
 import os
@@ -10,6 +11,7 @@ from concurrent.futures import ThreadPoolExecutor
 from pathlib import Path
 
 COOKS, PORTIONS = 30, 99
+ALLERGENS = "gluten dairy eggs peanuts tree_nuts soy sesame fish shellfish".split()
 LOG = Path("server.log")
 
 
@@ -66,10 +68,18 @@ def run_swap(pool):
         host.call(f"hosting/{step}", id=swap, seen=host.call("hosting/standings", id=swap))
         print(f"{step} took {time.monotonic() - began:.3f} s")
 
+    began = time.monotonic()
+    list(pool.map(lambda it: it.call("dishes/add_allergens", id=swap, allergens=ALLERGENS), cooks))
+    print(f"adding every allergen took {time.monotonic() - began:.3f} s")
+
     for cook in cooks:
         outcome = cook.call("boxes/outcome", id=swap)
         counts = sorted(pile["count"] for pile in outcome["packing_list"]["piles"])
         assert counts == [3] * 17 + [4] * 12 and outcome["spare"] == [], counts
+        for pile in outcome["packing_list"]["piles"]:
+            dish = pile["dish"]
+            assert dish["batch"]["recipe"]["allergens"] == dish["late_allergens"] == ALLERGENS
+            assert dish["warns_me"]
 
 
 with LOG.open("w") as log:
