@@ -12,6 +12,7 @@ spec fn are_labeled_right(piles: [Pile], swap: Swap) -> Bool {
       and 1 <= pile.dish.number <= swap.cooks.size
       and pile.dish.cook_id == swap.cooks[pile.dish.number - 1].id
       and pile.dish.batch == swap.cooks[pile.dish.number - 1].batch
+      and pile.dish.late_allergens == swap.cooks[pile.dish.number - 1].late_allergens
   }
 }
 

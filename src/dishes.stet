@@ -6,6 +6,7 @@ import ./access
 import ./account
 import ./model { Cook, Swap }
 import ./state { State }
+import ./swap_rules
 
 // A tick has lapsed if the dish has changed since.
 pub type Tick = unticked | ticked | lapsed
@@ -59,6 +60,7 @@ pub fn needs_ticks(swap: Swap, eater_id: Str) -> Bool {
 
 export query list(user: User, db: State, id: Text) -> List<ListedDish> {
   // Each version comes with its own recipe, and shows as ticked just when the deal would count it.
+  // Its late allergens are a warning to the host and to those who ticked it, and to nobody else.
   claim if succeeds and db.saved_swap(id) is some(saved) {
     result.size == saved.cooks.size and every seat, dish in result {
       cook = saved.cooks[seat]
@@ -67,6 +69,9 @@ export query list(user: User, db: State, id: Text) -> List<ListedDish> {
       dish.version == cook.version
         and dish.batch == cook.batch
         and (dish.my_tick is :ticked) == is_ticked
+        and dish.late_allergens == cook.late_allergens
+        and dish.warns_me
+          == (cook.late_allergens.size > 0 and (is_ticked or saved.host_id == user.id))
     }
   }
 
@@ -114,12 +119,33 @@ export mutation update(
 
 // The one change that a dish can have once the list is closed.
 export mutation add_allergens(user: User, edit db: State, id: Text, allergens: List<Allergen>) {
+  // Nothing stops a cook on a closed list from saying what's in their dish.
+  claim succeeds
+    == ((old db).saved_swap(id) is some(was) and was.stage is not :open and was.has_cook(user.id))
+
+  // Their dish gains just what they asked for.
+  claim if succeeds and (old db).saved_swap(id) is some(was) and was.seat_of(user.id) is some(own) {
+    db.saved_swap(id)?.cooks.get(own) is some(cook) and every allergen: Allergen {
+      cook.batch.recipe.allergens.has(allergen)
+        == (allergens.has(allergen) or was.cooks[own].batch.recipe.allergens.has(allergen))
+    }
+  }
+
+  // No portion moves, no check mark is cleared, and a later deal has the same to go by.
+  claim if succeeds and (old db).saved_swap(id) is some(was) {
+    db.saved_swap(id) is some(now)
+      and identical(now, Swap { ..was, cooks: now.cooks })
+      and now.entries() == was.entries()
+  }
+
   var (swap, seat) = access.as_cook(db, user, id)
   if swap.stage is :open {
     fail calls.invalid("The list is still open, so edit your dish instead.")
   }
 
+  spec before = swap
   swap.cooks[seat].add_late_allergens(allergens)
+  proof swap_rules.closed_list_keeps_its_entries(before, swap)
   db.save_swap(id, swap)
 }
 

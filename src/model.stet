@@ -38,6 +38,11 @@ pub fn Cook.has_ticked(self, other: Cook) -> Bool { @ticks.get(other.id) == othe
 
 // This is for a closed list. The version stays, so the dish keeps its ticks.
 pub fn Cook.add_late_allergens(edit self, found: [Allergen]) {
+  claim every allergen: Allergen {
+    @batch.recipe.allergens.has(allergen)
+      == (found.has(allergen) or (old @batch).recipe.allergens.has(allergen))
+  }
+
   listed = @batch.recipe.allergens
   added = Allergen.all.filter(it => found.has(it) and not listed.has(it))
   if added.is_empty() { return }
@@ -93,8 +98,12 @@ pub fn Swap.entries(self) -> List<Entry> {
   }
 
   seats = List.filled_by(@cooks.size, seat => Int(seat))
-  @cooks.map(cook => Entry {
-    brought: @brought_by(cook),
-    ticked: seats.filter(seat => cook.has_ticked(@cooks[seat])),
-  })
+  @cooks.map(cook => Entry { brought: @brought_by(cook), ticked: @ticked_by(cook, seats) })
+}
+
+pub fn Swap.ticked_by(self, cook: Cook, seats: [Int]) -> List<Int> {
+  proved require every seat in seats { 0 <= seat < @cooks.size }
+  claim never panics
+
+  seats.filter(seat => cook.has_ticked(@cooks[seat]))
 }

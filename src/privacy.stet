@@ -83,6 +83,7 @@ spec fn look_alike_to(cook_id: Str, a: Swap, b: Swap) -> Bool {
 spec fn cooks_look_alike_to(cook_id: Str, a: Cook, b: Cook) -> Bool {
   a.id == b.id
     and identical(a.batch, b.batch)
+    and identical(a.late_allergens, b.late_allergens)
     and a.version == b.version
     and (a.id != cook_id or identical(a.ticks, b.ticks))
 }

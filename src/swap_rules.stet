@@ -54,6 +54,37 @@ fn only_gains_allergens(was: Cook, now: Cook) -> Bool {
   now == expected and had.all(it => has.has(it))
 }
 
+// Only a new count can change what a deal goes by, once the list is closed.
+pub proof fn closed_list_keeps_its_entries(was: Swap, now: Swap) {
+  require was.stage is not :open and closing_is_final(was, now) and now.counts == was.counts
+  claim now.entries() == was.entries()
+
+  prove every seat, cook in now.cooks {
+    earlier = was.cooks[seat]
+    cook.id == earlier.id and cook.version == earlier.version and cook.ticks == earlier.ticks
+  }
+
+  prove every eater in 0..now.cooks.size {
+    every seat in 0..now.cooks.size {
+      was.cooks[eater].has_ticked(was.cooks[seat]) == now.cooks[eater].has_ticked(now.cooks[seat])
+    }
+  }
+
+  seats = List.filled_by(was.cooks.size, seat => Int(seat))
+  prove every eater, cook in now.cooks {
+    now.ticked_by(cook, seats) == was.ticked_by(was.cooks[eater], seats)
+  } by {
+    filter_same(
+      seats,
+      seat => was.cooks[eater].has_ticked(was.cooks[seat]),
+      seat => cook.has_ticked(now.cooks[seat]),
+    )
+  }
+
+  prove every eater, cook in now.cooks { now.entries()[eater].ticked == now.ticked_by(cook, seats) }
+  prove every eater, cook in was.cooks { was.entries()[eater].ticked == was.ticked_by(cook, seats) }
+}
+
 pub fn marks_late_allergens(was: Swap, now: Swap) -> Bool {
   was.stage is :open or every seat, cook in now.cooks {
     was.cooks.get(seat) is some(earlier) and Allergen.all.all(it => {

@@ -25,6 +25,12 @@ pub data Summary {
 }
 
 pub fn summarize(db: State, user: User, id: Str, swap: Swap) -> Summary {
+  claim result.has_allergen_warning == any cook in swap.cooks {
+    is_ticked =
+      swap.seat_of(user.id) is some(own) and swap.cooks[own].ticks.get(cook.id) == cook.version
+    cook.late_allergens.size > 0 and (is_ticked or swap.host_id == user.id)
+  }
+
   Summary {
     id,
     details: swap.details,
