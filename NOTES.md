@@ -4,6 +4,7 @@
 The brief doesn't settle these. Each says what the app does for now.
 
 - **May the app trade portions between boxes to shrink the spare table?** No. It deals in rounds, as the brief says, and never takes a portion back. So a box can go home short where some other deal would have filled it. That's common. In random swaps of 4 to 10 cooks, who each bring 6 to 12 portions and tick three dishes in four, nearly nine deals in ten leave more spare than they have to, by 3 portions on average. Trading would fill more boxes, but with less variety.
+- **Should a late allergen be able to correct a dish's diet?** It doesn't, since nothing else may change after closing. So a label can read "Vegan · Contains fish".
 
 ## Rules that always hold
 

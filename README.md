@@ -1,6 +1,6 @@
 # Freezer Meal Swap
 
-Home cooks each bring a batch of one dish, and take home a varied box of everyone else's. Anyone with an account can host a swap and send round its link. Cooks enter a dish and tick the others that their household would eat. The host closes the list, counts what arrives, and deals. Each cook gets a packing list and labels to print, and what couldn't be dealt goes on the spare table. [NOTES.md](NOTES.md) has the rules.
+Home cooks each bring a batch of one dish, and take home a varied box of everyone else's. Anyone with an account can host a swap and send round its link. Cooks enter a dish and tick the others that their household would eat. The host closes the list, counts what arrives, and deals. Each cook gets a packing list and labels to print, and what couldn't be dealt goes on the spare table. A cook who finds an allergen after closing can still add it, and the host and those who ticked the dish are warned. [NOTES.md](NOTES.md) has the rules.
 
     stet run --watch    # serves it at http://127.0.0.1:8081, and prints the mail that it would send
     stet test           # runs the tests. With --scripts, it also tries the built server
@@ -15,7 +15,8 @@ It's written in Stet, and the first two need Node 22.15 or later. Creating an ac
 - Every portion is in exactly one box, or on the spare table.
 - Nobody goes home short while a dish that they ticked is on the spare table.
 - The saved deal is the one that the dealing function gives for the closed list and its counts. It can't be altered, only taken back, which clears the check marks. Nothing is checked off without a deal.
-- Once the list is closed it stays closed, and no cook, dish or tick changes, though the host can still delete the whole swap. Closing takes two cooks, and counts only change between closing and dealing.
+- Once the list is closed it stays closed, and no cook or tick changes, though the host can still delete the whole swap. Closing takes two cooks, and counts only change between closing and dealing.
+- After closing, a dish changes only by gaining allergens, and only from its own cook. Just those that it gains then are marked as late, and they stay in its recipe and stay marked.
 - Nobody joins a swap that has 30 cooks. Cooks keep their order, and a newcomer goes last.
 - Nobody starts a swap while they host 200.
 - A newcomer is saved with the code of the swap's current link. That they really sent that code is proved of `invitations.accept`, the one mutation that adds a cook.
@@ -28,9 +29,12 @@ It's written in Stet, and the first two need Node 22.15 or later. Creating an ac
 
 **What people ask for.** When `dishes.set_tick` or `hosting.set_count` succeeds, that tick, untick or count is saved. That they leave the cook's other ticks, or the other counts, alone is only tested.
 
+`dishes.add_allergens` accepts every cook on a closed list, and nobody else. Their dish then has just the allergens that it had and those that they asked for. It leaves the saved deal, the counts, the check marks and all that a later deal goes by as they were.
+
 **What people are sent.**
-- In `dishes.list`, each dish has its saved recipe and version, and shows as ticked just when the deal would count the tick.
-- After a deal, each cook is sent a packing list of exactly their box, and everyone in the swap is sent exactly the spare table. Each pile has the right cook's name and recipe, and together they have every portion that arrived. The host's table has the same cooks, dishes, counts, boxes and spares.
+- In `dishes.list`, each dish has its saved recipe, late allergens and version, and shows as ticked just when the deal would count the tick.
+- A dish in that list is flagged as a warning just when it has a late allergen, and the person asking hosts the swap or has a tick for it that counts. A swap's summary is flagged just when one of its dishes is.
+- After a deal, each cook is sent a packing list of exactly their box, and everyone in the swap is sent exactly the spare table. Each pile has the right cook's name, recipe and late allergens, and together they have every portion that arrived. The host's table has the same cooks, dishes, counts, boxes and spares.
 - A link only opens the swap that has it now. Once the list is closed, someone who isn't in that swap gets a fixed refusal, with nothing of the swap in it.
 - Five queries take a swap's id, and src/privacy.stet lists them. They answer a stranger as if the swap didn't exist. What they tell a cook who isn't the host, refusals included, doesn't depend on the link, or on another cook's ticks, box or check marks. That takes the cook's own box and the spare table as given, and in a small swap they may guess some ticks from those.
 - A query can only look inside a swap through two functions, which give it just to its host, its cooks or someone with its link. Only the invitation and joining may use a link. Any code can read the indexes, which hold each swap's members and link.
@@ -38,7 +42,7 @@ It's written in Stet, and the first two need Node 22.15 or later. Creating an ac
 The proofs don't rule out a panic, say nothing of timing, stop at the server's reply, and take Stet's store and sign-in on trust. A deal that another release saved is tested at the start against the first three rules, but not against the rounds.
 
 ## What's checked on every write, and tested
-- A dish loses its ticks when it changes, and they never come back by themselves.
+- A dish loses its ticks when it changes before closing, and they never come back by themselves.
 - Removing a cook replaces the link.
 - Only staff set someone else's name.
 
@@ -47,10 +51,11 @@ The proofs don't rule out a panic, say nothing of timing, stop at the server's r
 - That a valid request is accepted, and that the other mutations save what was asked for, against a plain model of a whole swap.
 - That the mutations, the invitation and the list of your swaps give away nobody's ticks or box, and that only staff can tell a member's email address.
 - That each screen shows the right figures, and fits a phone and a laptop even with long, unbroken names.
+- That the page shows a late allergen on the dish's card, its labels, the packing lists and the spare table, draws the warnings, and has the cook confirm first.
 - That no two controls on a swap's screens have the same spoken name, even if dishes and cooks share theirs.
 - Screens that are out of date, races, lost replies, crashes and restarts, and a swap of the largest size.
 
-No test covers printing. The labels, a packing list and the host's table have been looked at as PDFs from Chromium, but not on paper.
+One test checks that late allergens show under the print styles, but none covers how a printout falls on its sheets. The labels, a packing list and the host's table have been looked at as PDFs from Chromium, but not on paper.
 
 ## The code
 Start with src/model.stet for the data, src/dealing.stet for the deal, src/swap_rules.stet and src/state.stet for the rules, and src/access.stet for who may see what. src/boxes_proof.stet and src/privacy.stet hold the proofs about replies. The screens are in site/src/.
@@ -64,7 +69,7 @@ For a hosting service, run `stet release --verify --target x86_64-linux-gnu` and
 - HOST=0.0.0.0 serves other machines, and PORT is 8080 by default. HOSTS lists the names that people call it by, separated by commas, such as notes.example.com or a router's nas.lan or nas.fritz.box. The server refuses any other, apart from an address or a local name such as localhost.
 - STET_BEHIND_PROXY=https says that a proxy in front of it handles TLS. With no proxy, as on a local network, set it to `none`. Passwords and cookies then travel unencrypted.
 - DATA is the folder that it saves in, which has to be on a disk that lasts. After the first start, set DATA_THERE=1, so that it won't start empty if that disk is missing. Back it up with `out/backup --from FOLDER --to NEW_FOLDER`, and never with cp.
-- Back up before each upgrade. A release that lacks a saved field won't start on data that has it, unless you tell it to drop the field, as its log explains.
+- Back up before each upgrade. A release that lacks a saved field won't start on data that has it, unless you tell it to drop the field, as its log explains. Dropping `late_allergens` keeps those allergens in their recipes, but loses the warnings about them.
 - ADMIN_EMAIL and ADMIN_PASSWORD add an admin. Use an address that's yours, since its mail can reset the password. If no admin can sign in, a new address adds another.
 - SMTP is the mail relay's HOST:PORT, and SMTP_LOGIN is user:password@HOST if it needs a login. MAIL_FROM is the sender's address, and SITE_URL is where a mail's links lead.
 
