@@ -109,8 +109,9 @@ pub fn hides_the_rest_from_a_cook(
   prove access.takes_part(user.id, a) == access.takes_part(user.id, b)
   prove a.has_cook(user.id) == b.has_cook(user.id)
   prove dishes.needs_ticks(a, user.id) == dishes.needs_ticks(b, user.id)
-  prove if a.seat_of(user.id) is some(seat) {
-    a.brought_by(a.cooks[seat]) == b.brought_by(b.cooks[seat])
+  prove every seat, cook in a.cooks {
+    a.brought_by(cook) == b.brought_by(b.cooks[seat])
+      and access.is_warned_about(user, a, cook) == access.is_warned_about(user, b, b.cooks[seat])
   }
 
   db.save_swap(id, a)
@@ -121,11 +122,10 @@ pub fn hides_the_rest_from_a_cook(
   (after, parts_after) = (replies_to(user, db, id), parts_of(db, user, id, b))
   prove identical(parts_before.summary, parts_after.summary)
   prove identical(parts_before.dishes, parts_after.dishes)
-  prove identical(parts_before.outcome?.spare, parts_after.outcome?.spare)
-  prove identical(
-    parts_before.outcome?.packing_list?.piles,
-    parts_after.outcome?.packing_list?.piles,
-  )
+  if a.stage is :dealt(one) and b.stage is :dealt(other) {
+    proof outcomes_look_alike(user.id, a, one, b, other, parts_before.dishes)
+  }
+
   prove identical(parts_before.outcome, parts_after.outcome)
   prove identical(before.summary, after.summary)
   prove identical(before.dishes, after.dishes)
@@ -146,5 +146,22 @@ fn parts_of(db: State, user: User, id: Str, swap: Swap) -> Parts {
       none
     },
     dishes: listed,
+  }
+}
+
+proof fn outcomes_look_alike(
+  cook_id: Str,
+  a: Swap,
+  one: Deal,
+  b: Swap,
+  other: Deal,
+  listed: [dishes.ListedDish],
+) {
+  require look_alike_to(cook_id, a, b) and deals_look_alike_from(a.seat_of(cook_id), one, other)
+  require a.seat_of(cook_id) == b.seat_of(cook_id)
+  require every seat, dish in listed { dish.number == seat + 1 }
+  claim if boxes.outcome_of(a, one, listed, cook_id) returns first
+      and boxes.outcome_of(b, other, listed, cook_id) returns second {
+    identical(first, second)
   }
 }
