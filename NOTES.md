@@ -1,10 +1,9 @@
 # Notes
 
 ## Open questions
-The brief doesn't settle these. Each says what the app does for now.
+The brief and the tickets don't settle this. It says what the app does for now.
 
-- **May the app trade portions between boxes to shrink the spare table?** No. It deals in rounds, as the brief says, and never takes a portion back. So a box can go home short where some other deal would have filled it. That's common. In random swaps of 4 to 10 cooks, who each bring 6 to 12 portions and tick three dishes in four, nearly nine deals in ten leave more spare than they have to, by 3 portions on average. Trading would fill more boxes, but with less variety.
-- **Should a late allergen be able to correct a dish's diet?** It doesn't, since nothing else may change after closing. So a label can read "Vegan · Contains fish".
+- **Should cooks see the chosen way before the deal?** They don't. The host can still change it, so they're only told which one was used.
 
 ## Rules that always hold
 
@@ -13,9 +12,15 @@ The brief doesn't settle these. Each says what the app does for now.
 - Nobody is dealt a dish that they didn't tick, as it was described when the list closed.
 - Nobody is dealt more portions than they brought.
 - Every portion is in exactly one box, or on the spare table.
-- At each turn, a cook gets a dish that they have the fewest of so far, out of those that they ticked and that haven't run out.
+- At each turn of the rounds, a cook gets a dish that they have the fewest of so far, out of those that they ticked and that haven't run out.
 - Nobody goes home short while a dish that they ticked is on the spare table.
-- The packing lists and the spare table that people see are exactly the saved deal.
+- Trading leaves no box smaller than the rounds did.
+- With Fullest boxes, no deal within the first four rules could put more portions in boxes.
+- With Varied boxes, a box that the rounds filled never has more of a dish than half its size, rounded up, or what the rounds gave it, if that's more.
+- The same ticks, counts and way always give the same boxes, so dealing again isn't a second roll of the dice.
+- The way doesn't change while there's a deal, or when one is taken back.
+- The packing lists and the spare table that people see are exactly the saved deal, after its trades.
+- A cook never learns whom they traded with, or sees what another box gained or exchanged, or the three forecasts.
 - A deal is never altered. It can only be taken back, and its check marks go with it.
 
 ### The list
@@ -30,7 +35,7 @@ The brief doesn't settle these. Each says what the app does for now.
 - Wherever a dish's allergens are shown, they include every one that its cook has added.
 - Nobody enters or changes a dish or a tick for someone else, not even the host.
 - A cook has one dish in a swap.
-- Only the host changes a swap's details or its link, removes another cook, closes the list, corrects a count, deals, takes a deal back or deletes the swap.
+- Only the host changes a swap's details or its link, removes another cook, closes the list, corrects a count, picks the way, deals, takes a deal back or deletes the swap.
 - Only its cook checks things off a packing list.
 
 ### Who sees what
@@ -39,19 +44,20 @@ The brief doesn't settle these. Each says what the app does for now.
 | A visitor | The sign-in screen | Creates an account |
 | Anyone signed in | The swaps that they host or cook for, and no others | Hosts a swap |
 | Anyone signed in who has an open swap's link | Its details, its host's name and the names of its dishes | Joins it, by entering a dish |
-| A cook | Every dish with its cook and count, the spare table, and their own ticks and box, but nobody else's | Changes their dish, ticks, leaves, adds allergens after closing, and checks off their packing list |
-| The host | All that, the link, how many ticks each cook has given and got, a trial deal and every box | Runs the swap, and may cook for it too |
+| A cook | Every dish with its cook and count, the spare table, the way that was used, and their own ticks and box, with what it gained and exchanged, but nobody else's | Changes their dish, ticks, leaves, adds allergens after closing, and checks off their packing list |
+| The host | All that, the link, how many ticks each cook has given and got, a forecast for each way, a trial deal and every box | Runs the swap, and may cook for it too |
 | The site's staff and admins | The list of accounts, but no more of any swap than anyone else | Invite and disable accounts. Admins give roles |
 
 ## Other rules that a user would notice
 - Anyone may create an account.
 - A batch is 1 to 99 portions.
 - While the list is open, a dish loses its ticks if its name, ingredients, diet or allergens change, even to mend a typo. New portions or reheating notes keep them.
-- The host may work out a cook's ticks, from the trial deal and the counts of ticks, and the page tells cooks so.
+- The host may work out a cook's ticks, from the trial deals and the counts of ticks, and the page tells cooks so.
 - A host who has 200 swaps deletes one to make room. There's no limit on how many someone cooks for.
 - A list needs two cooks before it can be closed.
-- Closing is final, so the host is warned first about any box that would go home short.
+- Closing is final, so the host is warned first about any box that would go home short by the chosen way.
 - After closing, before or after the deal, a cook adds allergens from their dish's card. They confirm first, since none can be taken off. Adding one that's listed changes nothing, and taking a deal back keeps them.
+- A late allergen doesn't change a dish's diet, so a label can read "Vegan · Contains fish".
 - The dish's card, the packing lists and the spare table say which allergens were added after closing. Its cook's own card tells them to print their labels again or write on the lids, and to tell the group. No mail is sent.
 - Those who ticked a dish are warned of its late allergens at the top of the swap, in print too, and its card in "Your swaps" says "Allergen added". A tick that had lapsed doesn't count, and what they were dealt makes no difference. The host is warned of every dish, even their own. Nobody else is, and a warning stays for good.
 - A swap whose host has gone stays as it is. Nobody else can deal or delete it, and its cooks can't leave once it's closed.
@@ -60,7 +66,14 @@ The brief doesn't settle these. Each says what the app does for now.
 - A correction is refused if the count has changed since the host's screen showed it, as from their other device.
 - Cooks take turns in the order that they joined, and each round starts one cook further on.
 - If a cook has equally few of several dishes, they get the one with the most portions left, and then the one that's next after their own on the list.
-- The same ticks and counts always give the same boxes, so dealing again isn't a second roll of the dice.
-- The host can take a deal back to correct a count. That clears what people had checked off.
+- Trades follow the rounds, as part of dealing. In a trade, a short cook takes a portion that they ticked from a helper's box. The helper gets a different dish that they ticked, from the spare table or from a further helper's box, and so on until the last gets a spare. A helper may be short too.
+- Trades are made one at a time, until none is possible. Each is for the short cook with the fewest portions, out of those whom a trade can help, and then the earliest on the list.
+- Of that cook's trades, the app takes the one with the fewest helpers, and then the one that leaves the fewest pairs of like portions over all the boxes. After that it takes the earliest on the list, comparing the dish that the short cook takes, its helper, the dish that the helper gets, and so on.
+- The host picks one of three ways to deal, whenever there's no deal. Rounds only makes no trades. Varied boxes only makes those in which each helper ends with no more of the dish that they get than half of what they brought, rounded up. The short cook has no such limit. Fullest boxes makes those trades first, and then goes on without the limit.
+- A new swap starts on Varied boxes. One from before there were trades is on Rounds only.
+- Until the deal, the host sees all three ways, each with the portions in boxes, the spares and who'd be short. The trial deal follows the chosen way.
+- Closing, dealing or taking a deal back is refused if the host's screen showed another way, even if the boxes would be the same.
+- A packing list, and the host's table, compare each box with what the rounds gave it. They say how many portions bigger it is (gained), and how many of those from the rounds it no longer has (exchanged). A figure of 0 is left out.
+- The host can take a deal back to correct a count or change the way. That clears what people had checked off.
 - Removing a cook also replaces the link, so that they can't come back by it. A cook who leaves by themselves can.
 - A control that's about one dish among several has the dish's number in its spoken name, as in "We'd eat Chili from Bob (dish 2)". So do the host's buttons for each cook.
