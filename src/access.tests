@@ -42,6 +42,7 @@ test "only the host can do the host's work, and the site's admin is a stranger" 
         Server.hosting.deal(id, seen),
         Server.hosting.take_back(id, seen),
         Server.hosting.set_count(cook_id, id, Seen.of(4), 9),
+        Server.hosting.set_way(id, :fullest),
         Server.hosting.remove_cook(id, cook_id),
         Server.invitations.renew(id),
         Server.swaps.delete(Seen.of(summary)),
@@ -80,12 +81,13 @@ test "a cook can't tell what another has ticked" with scenarios {
   })
 }
 
-// The secret moves a portion of chili from Bo's box to Di's, and leaves the same spare table.
-// It's kept from Ann too, who cooks the chili and adds an allergen to it.
+// The secret moves a portion of chili from Bo's box to Di's, and the rounds leave the same spare
+// table. It's kept from Ann too, who cooks the chili and adds an allergen to it.
 test "a cook can't tell what's in another's box" with scenarios {
   set_time_limit(10m)
   two_worlds.run(play, worlds => {
     sample = open_sample()
+    sample.hal.send(Server.hosting.set_way(sample.id, :rounds_only))
     (chili, pie) =
       (dish_named(sample.di, sample.id, "Chili"), dish_named(sample.di, sample.id, "Pie"))
     sample.bo.send(Server.dishes.set_tick(pie.version, sample.id, false))
@@ -179,6 +181,7 @@ fn play_a_whole_swap(host: TestClient, cook: TestClient, name: Str) {
   cook_id = dish_named(host, id, "{name} pie").cook_id
   host.send(Server.hosting.close(id, seen_by(host, id)))
   host.send(Server.hosting.set_count(cook_id, id, Seen.of(3), 2))
+  host.send(Server.hosting.set_way(id, :fullest))
   host.send(Server.hosting.deal(id, seen_by(host, id)))
   host.send(Server.boxes.set_packed(cook_id, id, 2, true))
   host.send(Server.dishes.add_allergens(id, [:soy]))

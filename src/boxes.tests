@@ -5,7 +5,7 @@ import ./hosting
 import ./main { play }
 import ./sample_swap { Sample, closed_sample, dealt_sample, dish_named, open_sample, tick }
 
-fn outcome_for(sample: Sample, person: TestClient) -> Outcome {
+pub fn outcome_for(sample: Sample, person: TestClient) -> Outcome {
   person.send(Server.boxes.outcome(sample.id)) else panic("it hasn't been dealt")
 }
 
@@ -14,7 +14,7 @@ fn describe(piles: [Pile]) -> Text {
 }
 
 // Ann's, Bo's, Cy's and Di's boxes, and then the spare table.
-fn all_portions(sample: Sample) -> List<Text> {
+pub fn all_portions(sample: Sample) -> List<Text> {
   cooks = [sample.ann, sample.bo, sample.cy, sample.di]
   boxes = cooks.map(cook => describe(outcome_for(sample, cook).packing_list?.piles else []))
   boxes + [describe(outcome_for(sample, sample.hal).spare)]

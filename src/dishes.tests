@@ -78,7 +78,7 @@ test "a cook is told that the host can work out their ticks" with scenarios, tes
     bring(sample.hal, sample.link, "Soup", 4)
 
     // Hal is a cook too, and his trial deal shows that Cy has ticked the chili and the dal.
-    trial_box = copy sample.hal.send(Server.hosting.standings(sample.id))[2].box
+    trial_box = copy sample.hal.send(Server.hosting.standings(sample.id)).cooks[2].box
     expect trial_box.map(count => count > 0) == [true, true, false, false, false]
     expect sample.page_for(sample.cy).has_text(css(".tick-summary"), "the host can work them out")
   })

@@ -2,12 +2,16 @@
 import calls { Seen }
 import fields
 import server/backend { Tx, User }
+import ../share/ways { Way }
 import ./access
 import ./account
 import ./dealing { Count }
 import ./model { Swap }
 import ./state { State }
 import ./swap_rules
+import ./trading
+
+const already_dealt = "The boxes have already been dealt."
 
 // How one cook stands. `box` and `spare` are from a trial deal, until there's a real one.
 pub data Standing {
@@ -25,10 +29,13 @@ pub data Standing {
 
 pub Standing is fields.Fields
 
-fn standings_of(db: State, swap: Swap) -> List<Standing> {
+// What the host's decisions go by. Two ways can give the same boxes, so the way is part of it.
+pub data Standings { way: Way, cooks: List<Standing> }
+
+fn standings_of(db: State, swap: Swap) -> Standings {
   entries = swap.entries()
-  dealt = if swap.stage is :dealt(saved) { saved } else { dealing.deal(entries) }
-  List.filled_by(swap.cooks.size, seat => {
+  dealt = if swap.stage is :dealt(saved) { saved } else { trading.deal(entries, swap.way) }
+  cooks = List.filled_by(swap.cooks.size, seat => {
     cook = swap.cooks[seat]
     Standing {
       cook_id: cook.id,
@@ -43,17 +50,20 @@ fn standings_of(db: State, swap: Swap) -> List<Standing> {
       spare: dealt.spare[seat],
     }
   })
+
+  Standings { way: swap.way, cooks }
 }
 
-export query standings(user: User, db: State, id: Text) -> List<Standing> {
+export query standings(user: User, db: State, id: Text) -> Standings {
   claim succeeds == (db.saved_swap(id)?.host_id == user.id)
+  claim if succeeds { db.saved_swap(id)?.way == result.way }
 
   // Once there's a deal, the host is sent its boxes and its spares.
   claim if succeeds
       and db.saved_swap(id) is some(saved)
       and saved.stage is :dealt(dealt)
       and swap_rules.is_dealt_fairly(saved) returns true {
-    result.size == saved.cooks.size and every seat, standing in result {
+    result.cooks.size == saved.cooks.size and every seat, standing in result.cooks {
       cook = saved.cooks[seat]
       standing.cook_id == cook.id
         and standing.cook == account.name_of(db, cook.id)
@@ -81,7 +91,7 @@ export mutation remove_cook(user: User, edit db: State, edit tx: Tx, id: Text, c
 }
 
 // Closing is final, so it's refused if the list isn't the one that the host was looking at.
-export mutation close(user: User, edit db: State, id: Text, seen: Seen<List<Standing>>) {
+export mutation close(user: User, edit db: State, id: Text, seen: Seen<Standings>) {
   var swap = access.as_host(db, user, id)
   swap.check_open()
   seen.check_unchanged(standings_of(db, swap))
@@ -115,16 +125,31 @@ export mutation set_count(
   db.save_swap(id, swap)
 }
 
-export mutation deal(user: User, edit db: State, id: Text, seen: Seen<List<Standing>>) {
+export mutation set_way(user: User, edit db: State, id: Text, way: Way) {
+  claim succeeds
+    == ((old db).saved_swap(id) is some(was)
+      and was.host_id == user.id
+      and was.stage is not :dealt(_))
+  claim if succeeds and (old db).saved_swap(id) is some(was) {
+    identical(db.saved_swap(id), some(Swap { ..was, way }))
+  }
+
+  var swap = access.as_host(db, user, id)
+  if swap.stage is :dealt(_) { fail calls.invalid(already_dealt) }
+  swap.way = way
+  db.save_swap(id, swap)
+}
+
+export mutation deal(user: User, edit db: State, id: Text, seen: Seen<Standings>) {
   var swap = access.as_host(db, user, id)
   check_counting(swap)
   seen.check_unchanged(standings_of(db, swap))
-  swap.stage = :dealt(dealing.deal(swap.entries()))
+  swap.stage = :dealt(trading.deal(swap.entries(), swap.way))
   db.save_swap(id, swap)
 }
 
 // Goes back to counting. The list stays closed.
-export mutation take_back(user: User, edit db: State, id: Text, seen: Seen<List<Standing>>) {
+export mutation take_back(user: User, edit db: State, id: Text, seen: Seen<Standings>) {
   var swap = access.as_host(db, user, id)
   if swap.stage is not :dealt(_) { fail calls.invalid("There's no deal to take back.") }
   seen.check_unchanged(standings_of(db, swap))
@@ -137,6 +162,6 @@ fn check_counting(swap: Swap) {
   match swap.stage {
     :open => fail calls.invalid("Close the list first.")
     :closed => {}
-    :dealt(_) => fail calls.invalid("The boxes have already been dealt.")
+    :dealt(_) => fail calls.invalid(already_dealt)
   }
 }

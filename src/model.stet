@@ -2,6 +2,7 @@
 import calls
 import time
 import ../share/food { Allergen, Batch, Note }
+import ../share/ways { Way }
 import ./dealing { Count, Deal, Entry }
 
 pub const max_cooks = 30
@@ -61,8 +62,9 @@ pub data Swap {
   invite_code: Text,
   cooks: List<Cook> = [],  // in the order that they joined
   stage: Stage = :open,
-  counts: Map<Text, Count> = Map(),       // the host's corrections, by cook's id
+  counts: Map<Text, Count> = Map(),  // the host's corrections, by cook's id
   packed: Map<Text, List<Text>> = Map(),  // whose dishes each cook has checked off their list
+  way: Way = :rounds_only,  // This default is for swaps that were saved before there were trades.
 }
 
 pub fn Swap.seat_of(self, cook_id: Str) -> Size? {

@@ -31,7 +31,7 @@ type Replies {
   summary: Reply<swaps.Summary>,
   dishes: Reply<List<dishes.ListedDish>>,
   outcome: Reply<boxes.Outcome?>,
-  standings: Reply<List<hosting.Standing>>,
+  standings: Reply<hosting.Standings>,
   link: Reply<Text>,
 }
 

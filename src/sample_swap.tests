@@ -10,7 +10,7 @@ import test_tabs { BrowserTab }
 import server/scenarios { TestClient }
 import ./account { joined }
 import ./dishes { ListedDish }
-import ./hosting { Standing }
+import ./hosting { Standings }
 import ./invitations { bring, hosted_by }
 
 pub data Sample {
@@ -24,17 +24,19 @@ pub data Sample {
 }
 
 pub fn open_sample() -> Sample {
+  sample_of([5, 4, 3, 6], [["Dal", "Pie", "Stew"], ["Chili", "Pie"], ["Chili", "Dal"], ["Dal"]])
+}
+
+// The same people and dishes, with other portions and ticks.
+pub fn sample_of(portions: [Int], ticks: List<List<Text>>) -> Sample {
   hal = joined("hal")
   (id, link) = hosted_by(hal)
   (ann, bo, cy, di) = (joined("ann"), joined("bo"), joined("cy"), joined("di"))
-  bring(ann, link, "Chili", 5)
-  bring(bo, link, "Dal", 4)
-  bring(cy, link, "Pie", 3)
-  bring(di, link, "Stew", 6)
-  tick(ann, id, ["Dal", "Pie", "Stew"])
-  tick(bo, id, ["Chili", "Pie"])
-  tick(cy, id, ["Chili", "Dal"])
-  tick(di, id, ["Dal"])
+  bring(ann, link, "Chili", portions[0])
+  bring(bo, link, "Dal", portions[1])
+  bring(cy, link, "Pie", portions[2])
+  bring(di, link, "Stew", portions[3])
+  for seat, cook in [ann, bo, cy, di] { tick(cook, id, ticks[seat].map(name => name[..])) }
   Sample { id, link, hal, ann, bo, cy, di }
 }
 
@@ -50,6 +52,7 @@ pub fn closed_sample() -> Sample {
 //   3  Cy: Chili  Di: Dal    Ann: Stew  Bo: Chili
 //   4  Ann: Pie   Bo: Chili
 //   5  Ann: Stew
+// Varied boxes allows no trade after that.
 pub fn dealt_sample() -> Sample {
   sample = closed_sample()
   sample.hal.send(Server.hosting.deal(sample.id, sample.as_seen()))
@@ -57,11 +60,11 @@ pub fn dealt_sample() -> Sample {
 }
 
 // What the host's screen would show now.
-pub fn seen_by(host: TestClient, id: Str) -> Seen<List<Standing>> {
+pub fn seen_by(host: TestClient, id: Str) -> Seen<Standings> {
   Seen.of(host.send(Server.hosting.standings(id)))
 }
 
-pub fn Sample.as_seen(self) -> Seen<List<Standing>> { seen_by(@hal, @id) }
+pub fn Sample.as_seen(self) -> Seen<Standings> { seen_by(@hal, @id) }
 
 pub fn Sample.correct(self, dish: Str, count: Int) {
   listed = dish_named(@hal, @id, dish)

@@ -160,10 +160,14 @@ pub State is saved_state.Stored {
     kept_has_deal = tx.keeps_rule("nothing is checked off until there's a deal", has_deal)
     proved require kept_has_deal
 
-    in_rounds = after.all_swaps(before, swap_rules.is_dealt_in_rounds)
-    kept_in_rounds =
-      tx.keeps_rule("a closed list is dealt in rounds, and a deal is never altered", in_rounds)
-    proved require kept_in_rounds
+    same_way = after.all_swaps(before, swap_rules.deal_keeps_its_way)
+    kept_same_way = tx.keeps_rule("the way only changes while there's no deal", same_way)
+    proved require kept_same_way
+
+    by_its_way = after.all_swaps(before, swap_rules.is_dealt_by_its_way)
+    kept_by_its_way =
+      tx.keeps_rule("a closed list is dealt by its way, and a deal is never altered", by_its_way)
+    proved require kept_by_its_way
   }
 
   // These are also tested on every saved row, when a release that changes them starts.
@@ -194,7 +198,15 @@ fn State.all_swaps(self, before: State, rule: fn(Swap, Swap) -> Bool) -> Bool {
   @swaps.all_changes(before.swaps, (_, old_row, new_row) => {
     now = opened(new_row else return true)
     if old_row is some(was) { return rule(opened(was), now) }
-    rule(Swap { host_id: now.host_id, details: now.details, invite_code: now.invite_code }, now)
+    rule(
+      Swap {
+        host_id: now.host_id,
+        details: now.details,
+        invite_code: now.invite_code,
+        way: now.way,
+      },
+      now,
+    )
   })
 }
 

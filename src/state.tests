@@ -1,9 +1,11 @@
 // These tests break each rule in `State.rules` on purpose. The mutations never do, so nothing else
 // would notice if a rule were weakened or removed.
+import ../share/ways { Way }
 import ./dealing { Deal }
 import ./invitations { batch_of }
 import ./model { Cook }
 import ./swaps { details_for }
+import ./trading
 
 fn allows(before: State, after: State, user_id: Str, role: Int = 0) -> Bool {
   var tx = saved_state.fake_tx(user_id, Moment.epoch(), role)
@@ -90,6 +92,7 @@ test "only its host runs a swap" {
   expect who_may(open_swap(), swap => { swap.invite_code = "other" }) == ["host"]
   expect who_may(open_swap(), swap => { swap.stage = :closed }) == ["host"]
   expect who_may(closed_swap(), swap => { swap.counts["ann"] = 9 }) == ["host"]
+  expect who_may(open_swap(), swap => { swap.way = :fullest }) == ["host"]
   expect who_may(open_swap(), swap => { swap.host_id = "ann" }).is_empty()
 }
 
@@ -278,4 +281,26 @@ test "a closed list is dealt in rounds, and a deal is never altered" {
   var dealt = Swap { ..closed, stage: :dealt(one_each) }
   dealt.packed["bo"] = ["cy"]
   expect who_may(dealt, swap => { swap.stage = :dealt(both_to_ann) }).is_empty()
+}
+
+test "the way only changes while there's no deal" {
+  expect who_may(closed_swap(), swap => { swap.way = :varied }) == ["host"]
+  expect who_may(dealt_swap(), swap => { swap.way = :varied }).is_empty()
+  expect who_may(dealt_swap(), swap => {
+    swap = Swap { ..swap, stage: :closed, packed: Map(), way: :varied }
+  }).is_empty()
+}
+
+test "a deal has the trades of the swap's way, and no others" {
+  // The rounds give Ann one of Bo's portions and one of Cy's, so Cy is short until she trades.
+  var closed = closed_swap()
+  closed.cooks.push(cook_called("cy"))
+  for (seat, cook_id) in [(0, "bo"), (0, "cy"), (2, "bo")] {
+    closed.cooks[seat].ticks[cook_id] = "{cook_id}-1"
+  }
+
+  (way, dealt_by) = (each(Way.rounds_only, Way.fullest), each(Way.rounds_only, Way.fullest))
+  deal = trading.deal(closed.entries(), dealt_by)
+  expect who_may(Swap { ..closed, way }, swap => { swap.stage = :dealt(deal) }).has("host")
+    == (dealt_by == way)
 }

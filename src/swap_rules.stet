@@ -2,6 +2,7 @@
 import ../share/food { Allergen }
 import ./dealing
 import ./model { Cook, Swap, max_cooks }
+import ./trading
 
 pub fn only_host_runs_it(was: Swap, now: Swap, user_id: Str) -> Bool {
   if now.host_id != was.host_id { return false }
@@ -10,6 +11,7 @@ pub fn only_host_runs_it(was: Swap, now: Swap, user_id: Str) -> Bool {
       and now.invite_code == was.invite_code
       and now.stage == was.stage
       and now.counts == was.counts
+      and now.way == was.way
       and was.cooks.all(cook => cook.id == user_id or now.cooks.has(cook)))
 }
 
@@ -102,6 +104,11 @@ pub fn is_counted_in_time(was: Swap, now: Swap) -> Bool {
   was.stage is :closed or now.counts == was.counts
 }
 
+// This covers the change that takes a deal back, too.
+pub fn deal_keeps_its_way(was: Swap, now: Swap) -> Bool {
+  was.stage is not :dealt(_) or now.way == was.way
+}
+
 // A tick is for one version, so this keeps it from carrying over to some other food.
 pub fn versions_keep_their_recipe(was: Swap, now: Swap) -> Bool {
   // From then on, `closing_is_final` says what may change.
@@ -138,12 +145,12 @@ pub fn is_packed_after_dealing(was: Swap, now: Swap) -> Bool {
   was.stage is :dealt(_) or now.packed == was.packed
 }
 
-// This carries all that's proved of `dealing.deal` over to the deal that's saved.
-pub fn is_dealt_in_rounds(was: Swap, now: Swap) -> Bool {
+// This carries all that's proved of `trading.deal` over to the deal that's saved.
+pub fn is_dealt_by_its_way(was: Swap, now: Swap) -> Bool {
   :dealt(deal) = now.stage else return true
   match was.stage {
     :open => false
-    :closed => deal == dealing.deal(now.entries())
+    :closed => deal == trading.deal(now.entries(), now.way)
     :dealt(earlier) => deal == earlier
   }
 }

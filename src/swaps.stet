@@ -59,6 +59,8 @@ export query one(user: User, db: State, id: Text) -> Summary {
 }
 
 export mutation start(user: User, edit db: State, edit tx: Tx, details: Details) -> Text {
+  claim if succeeds { db.saved_swap(result)?.way == :varied }
+
   check_not_past(details.day, tx.now)
   if db.swaps.count_by(it => it.host, user.id) >= max_swaps_per_host {
     fail calls.invalid(
@@ -67,7 +69,7 @@ export mutation start(user: User, edit db: State, edit tx: Tx, details: Details)
   }
 
   id = tx.new_id()
-  db.add_swap(id, Swap { host_id: user.id, details, invite_code: tx.new_id() })
+  db.add_swap(id, Swap { host_id: user.id, details, invite_code: tx.new_id(), way: :varied })
   id
 }
 

@@ -3,7 +3,7 @@ import calls
 import icons { Icon }
 import locale
 import widgets/dialog
-import ../../src/hosting { Standing }
+import ../../src/hosting { Standings }
 import ../../src/swaps { Summary }
 import ./cooks_table { CooksTable }
 import ./invite_panel { InvitePanel }
@@ -18,11 +18,11 @@ pub view HostDesk(swap: Summary, is_cooking: Bool) {
       :closed => <Counting swap_id={swap.id} standings={standings}/>
       :dealt => <Dealt swap_id={swap.id} standings={standings}/>
     }
-    <CooksTable key={swap.stage} swap={swap} standings={standings}/>
+    <CooksTable key={swap.stage} swap={swap} standings={standings.cooks}/>
   }
 }
 
-view Closing(swap_id: Str, standings: List<Standing>) {
+view Closing(swap_id: Str, standings: Standings) {
   live decision = calls.deciding_on(standings)
 
   fn close() {
@@ -36,20 +36,20 @@ view Closing(swap_id: Str, standings: List<Standing>) {
     <hgroup>
       <h2>"Is everyone ready?"</h2>
       <p class="forecast">
-        if standings.size < 2 {
+        if standings.cooks.size < 2 {
           "It takes at least two cooks to swap."
         } else {
           {forecast(standings)}
         }
       </p>
     </hgroup>
-    <button class="primary" disabled={standings.size < 2} on.click={await close()}>
+    <button class="primary" disabled={standings.cooks.size < 2} on.click={await close()}>
       <Icon name={icons.lock}/>"Close the list"
     </button>
   </div>
 }
 
-view Counting(swap_id: Str, standings: List<Standing>) {
+view Counting(swap_id: Str, standings: Standings) {
   live decision = calls.deciding_on(standings)
   live is_saving = not Server.hosting.set_count.pending.is_empty()
 
@@ -68,11 +68,11 @@ view Counting(swap_id: Str, standings: List<Standing>) {
   </div>
 }
 
-view Dealt(swap_id: Str, standings: List<Standing>) {
+view Dealt(swap_id: Str, standings: Standings) {
   live decision = calls.deciding_on(standings)
-  live brought = standings.sum(it => it.brought).with_noun("portion", "portions")
-  live boxed = standings.sum(it => it.box.sum())
-  live spare = standings.sum(it => it.spare)
+  live brought = standings.cooks.sum(it => it.brought).with_noun("portion", "portions")
+  live boxed = standings.cooks.sum(it => it.box.sum())
+  live spare = standings.cooks.sum(it => it.spare)
 
   fn take_back() {
     detail =
@@ -96,9 +96,9 @@ view Dealt(swap_id: Str, standings: List<Standing>) {
   </div>
 }
 
-fn forecast(standings: [Standing]) -> Text {
-  short = standings.filter(it => it.box.sum() < it.brought).map(it => copy it.cook)
+fn forecast(standings: Standings) -> Text {
+  short = standings.cooks.filter(it => it.box.sum() < it.brought).map(it => copy it.cook)
   if short.is_empty() { return "As things stand, every box will be full." }
-  spare = standings.sum(it => it.spare).with_noun("portion", "portions")
+  spare = standings.cooks.sum(it => it.spare).with_noun("portion", "portions")
   "As things stand, {locale.list(short)} will go home short, with {spare} left on the spare table."
 }
