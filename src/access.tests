@@ -51,6 +51,7 @@ test "only the host can do the host's work, and the site's admin is a stranger" 
       }
 
       expect caller.send(Server.hosting.standings(id)) fails e and e.message == refusal
+      expect caller.send(Server.hosting.forecasts(id)) fails e and e.message == refusal
       renaming = Server.swaps.update(id, Edit.of(summary.details, details_for("Mine")))
       expect caller.send(renaming) fails e and e.message == refusal
     }

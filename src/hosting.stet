@@ -80,6 +80,25 @@ export query standings(user: User, db: State, id: Text) -> Standings {
   standings_of(db, access.as_host(db, user, id))
 }
 
+// What one way would come to. `short` has the names of those who'd go home short, in list order.
+pub data Forecast { way: Way, boxed: Int, spare: Int, short: List<Text> }
+
+export query forecasts(user: User, db: State, id: Text) -> List<Forecast> {
+  claim if succeeds { db.saved_swap(id)?.host_id == user.id }
+
+  swap = access.as_host(db, user, id)
+  entries = swap.entries()
+  Way.all.map(way => {
+    dealt = trading.deal(entries, way)
+    var short = List<Text>()
+    for seat, cook in swap.cooks {
+      if dealt.boxes[seat].size < entries[seat].brought { short.push(account.name_of(db, cook.id)) }
+    }
+
+    Forecast { way, boxed: dealt.boxes.sum(box => Int(box.size)), spare: dealt.spare.sum(), short }
+  })
+}
+
 // The link is replaced too, or they could come straight back by it.
 export mutation remove_cook(user: User, edit db: State, edit tx: Tx, id: Text, cook_id: Text) {
   var swap = access.as_host(db, user, id)

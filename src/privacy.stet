@@ -32,6 +32,7 @@ type Replies {
   dishes: Reply<List<dishes.ListedDish>>,
   outcome: Reply<boxes.Outcome?>,
   standings: Reply<hosting.Standings>,
+  forecasts: Reply<List<hosting.Forecast>>,
   link: Reply<Text>,
 }
 
@@ -41,6 +42,7 @@ fn replies_to(user: User, db: State, id: Text) -> Replies {
     dishes: reply_of(() => dishes.list(user, db, id)),
     outcome: reply_of(() => boxes.outcome(user, db, id)),
     standings: reply_of(() => hosting.standings(user, db, id)),
+    forecasts: reply_of(() => hosting.forecasts(user, db, id)),
     link: reply_of(() => invitations.code(user, db, id)),
   }
 }

@@ -1,6 +1,7 @@
 // The host's choice of a way to deal, and what people see of the trades.
 import tasks
-import server/scenarios { kill, start }
+import test_tabs { BrowserTab, css }
+import server/scenarios { becomes_true, kill, start, wait }
 import ../share/ways { Way }
 import ./boxes { all_portions, outcome_for }
 import ./dishes
@@ -105,5 +106,103 @@ test "when the host deals on one device and picks a way on another, just one suc
       expect chosen_way(sample) == if won[0] { Way.varied } else { Way.fullest }
       if won[0] { expect all_portions(sample) == pairs_dealt_by(:varied) }
     })
+  })
+}
+
+// ## Picking a way on the page
+
+fn forecasts_on(desk: BrowserTab) -> List<Text> {
+  [1, 2, 3].map(
+    place => desk.texts(css(".way:nth-of-type({place}) :is(b, .figures, .verdict)")).join(" / ")
+  )
+}
+
+fn checked_on(desk: BrowserTab) -> List<Way> { Way.all.filter(way => desk.is_checked(way.label)) }
+
+test "the host compares the ways, and the trial deal and the warning follow the chosen one"
+    with scenarios, test_tabs {
+  play(() => {
+    sample = open_pairs()
+    desk = sample.page_for(sample.hal)
+    all_three: List<Text> = [
+      "Rounds only / 6 in boxes, 2 spare / Short: ann and cy",
+      "Varied boxes / 7 in boxes, 1 spare / Short: cy",
+      "Fullest boxes / 8 in boxes, 0 spare / Nobody short",
+    ]
+
+    expect checked_on(desk) == [:varied] and forecasts_on(desk) == all_three
+    expect desk.texts(css(".takes")) == ["2 of 2", "2 of 2", "1 of 2", "2 of 2"]
+    desk.click("Close the list")
+    expect desk.has_text(
+      css("dialog"),
+      "As things stand, cy will go home short, with 1 portion left",
+    )
+    desk.click("Close it")
+
+    desk.click("Rounds only")
+    expect checked_on(desk) == [:rounds_only] and forecasts_on(desk) == all_three
+    expect desk.texts(css(".takes")) == ["1 of 2", "2 of 2", "1 of 2", "2 of 2"]
+    expect desk.has_text(css(".forecast"), "ann and cy will go home short, with 2 portions left")
+    desk.click("Deal the boxes")
+    expect all_portions(sample) == pairs_dealt_by(:rounds_only) and desk.count(css(".way")) == 0
+
+    desk.click("Correct a count or change the way")
+    desk.click("Take it back")
+    expect checked_on(desk) == [:rounds_only]
+    desk.click("Mark cy (dish 3) absent")  // Bo then gets both stews, and Di the second dal.
+    expect forecasts_on(desk)[0] == "Rounds only / 5 in boxes, 1 spare / Short: ann"
+    expect sample.page_for(sample.ann).count(css(".way")) == 0
+  })
+}
+
+test "the host can't close or deal until the way that they picked is saved"
+    with scenarios, test_tabs {
+  play(() => {
+    is_open = each(true, false)
+    sample = if is_open { open_pairs() } else { closed_pairs() }
+    (desk, button) =
+      (sample.page_for(sample.hal), if is_open { "Close the list" } else { "Deal the boxes" })
+    desk.set_network(:late_request(2s))
+    for way in ["Rounds only", "Fullest boxes"] { desk.click(way) }
+    expect checked_on(desk) == [:fullest] and desk.is_disabled(button)
+    wait(30s)
+    expect chosen_way(sample) == :fullest and not desk.is_disabled(button)
+    expect desk.is_visible("As things stand, every box will be full.")
+  })
+}
+
+test "a laptop that showed Varied boxes doesn't deal once the phone has picked Rounds only"
+    with scenarios, test_tabs {
+  play(() => {
+    sample = closed_sample()
+    (laptop, is_behind) = (sample.page_for(sample.hal), each(true, false))
+    if is_behind { laptop.set_network(:offline) }
+    sample.hal.send(Server.hosting.set_way(sample.id, :rounds_only))
+    if not is_behind {
+      expect becomes_true(15s, () => laptop.is_checked("Rounds only"))
+    }
+
+    laptop.click("Deal the boxes")
+    laptop.set_network(:ok)
+    wait(15s)
+    expect laptop.has_text(css("body"), "has changed since")
+      and checked_on(laptop) == [:rounds_only]
+    expect sample.ann.send(Server.boxes.outcome(sample.id)) is none
+    laptop.click("Deal the boxes")
+    expect sample.ann.send(Server.boxes.outcome(sample.id)) is not none
+  })
+}
+
+test "a way that's picked too late goes back, and the host is told" with scenarios, test_tabs {
+  play(() => {
+    sample = closed_pairs()
+    laptop = sample.page_for(sample.hal)
+    laptop.set_network(:offline)
+    deal_by(sample, :varied)
+    laptop.click("Fullest boxes")
+    laptop.set_network(:ok)
+    wait(15s)
+    expect laptop.has_text(css("body"), "The boxes have already been dealt.")
+    expect chosen_way(sample) == :varied
   })
 }

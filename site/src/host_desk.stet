@@ -7,6 +7,7 @@ import ../../src/hosting { Standings }
 import ../../src/swaps { Summary }
 import ./cooks_table { CooksTable }
 import ./invite_panel { InvitePanel }
+import ./way_picker { WayPicker }
 
 pub view HostDesk(swap: Summary, is_cooking: Bool) {
   live standings = Server.hosting.standings(swap.id)
@@ -18,12 +19,14 @@ pub view HostDesk(swap: Summary, is_cooking: Bool) {
       :closed => <Counting swap_id={swap.id} standings={standings}/>
       :dealt => <Dealt swap_id={swap.id} standings={standings}/>
     }
+    if swap.stage is not :dealt { <WayPicker swap_id={swap.id} saved={standings.way}/> }
     <CooksTable key={swap.stage} swap={swap} standings={standings.cooks}/>
   }
 }
 
 view Closing(swap_id: Str, standings: Standings) {
   live decision = calls.deciding_on(standings)
+  live is_saving = not Server.hosting.set_way.pending.is_empty()
 
   fn close() {
     detail = "{forecast(standings)} Nobody can join, or change a dish or a tick, once it's closed, except to add an allergen. You can't reopen it."
@@ -43,7 +46,7 @@ view Closing(swap_id: Str, standings: Standings) {
         }
       </p>
     </hgroup>
-    <button class="primary" disabled={standings.cooks.size < 2} on.click={await close()}>
+    <button class="primary" disabled={standings.cooks.size < 2 or @is_saving} on.click={await close()}>
       <Icon name={icons.lock}/>"Close the list"
     </button>
   </div>
@@ -51,7 +54,7 @@ view Closing(swap_id: Str, standings: Standings) {
 
 view Counting(swap_id: Str, standings: Standings) {
   live decision = calls.deciding_on(standings)
-  live is_saving = not Server.hosting.set_count.pending.is_empty()
+  live is_saving = not (Server.hosting.set_count.pending.is_empty() and Server.hosting.set_way.pending.is_empty())
 
   <div class="heading">
     <hgroup>
@@ -76,7 +79,7 @@ view Dealt(swap_id: Str, standings: Standings) {
 
   fn take_back() {
     detail =
-      "Everyone's packing list goes until you deal again, and one new count can change any box."
+      "Everyone's packing list goes until you deal again, and one new count, or another way, can change any box."
     if await dialog.confirm("Take the deal back?", detail: detail, accept: "Take it back") {
       await Server.hosting.take_back(swap_id, @decision.seen)
     }
@@ -89,7 +92,7 @@ view Dealt(swap_id: Str, standings: Standings) {
     </hgroup>
     <div class="row screen-only">
       <button class="ghost" on.click={await take_back()}>
-        <Icon name={icons.undo_2}/>"Correct a count"
+        <Icon name={icons.undo_2}/>"Correct a count or change the way"
       </button>
       <button on.click={Window.print()}><Icon name={icons.printer}/>"Print"</button>
     </div>
