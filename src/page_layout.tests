@@ -1,11 +1,11 @@
 // These scenes measure the page, so they run in Chromium.
-import test_tabs { css }
+import test_tabs { BoundingBox, css }
 import server/scenarios { TestClient }
 import ../share/food { Allergen, Batch, Recipe }
 import ./account { joined, signed_in }
 import ./invitations { bring }
 import ./main { play }
-import ./sample_swap { dealt_sample, open_sample, seen_by }
+import ./sample_swap { closed_sample, dealt_sample, open_sample, seen_by }
 import ./swaps { Details, details_for }
 import ./dishes
 import ./hosting
@@ -19,6 +19,30 @@ test "a long name stays inside its dish's card" with scenarios, test_tabs {
     expect not tab.overflows_horizontally(css(".dish"))
   })
 }
+
+test "on a phone, the counting rows have their figures in one column" with scenarios, test_tabs {
+  set_time_limit(2m)
+  play(() => {
+    sample = closed_sample()
+    sample.correct("Pie", 0)
+    sample.correct("Stew", 99)
+    desk = sample.page_for(sample.hal)
+    for width in [320, 375, 414, 640, 768] {
+      desk.resize(width, 800)
+      figures = desk.bounding_boxes(css("td:nth-child(2) > *, output, .takes"))
+      lines = desk.bounding_boxes(css("td:not(:first-child)"))  // Each has a label and a figure.
+      expect figures.size == 12 and lines.size == 12
+      for i, figure in figures {
+        expect (middle_of(figure).0 - middle_of(figures[0]).0).abs() < 1.0
+        expect (middle_of(figure).1 - middle_of(lines[i]).1).abs() < 1.0
+      }
+
+      expect not desk.overflows_horizontally(css("html, td, .counter > button"))
+    }
+  })
+}
+
+fn middle_of(box: BoundingBox) -> (F64, F64) { (box.x + box.width / 2.0, box.y + box.height / 2.0) }
 
 test "a late allergen is on every printout that lists allergens" with scenarios, test_tabs {
   set_time_limit(2m)

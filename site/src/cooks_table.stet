@@ -43,9 +43,10 @@ pub view CooksTable(swap: Summary, standings: List<Standing>) {
         "cook" => <CookCell standing={standing}/>
         "ticks_given" => "{standing.ticks_given.with_noun("dish", "dishes")}"
         "ticks_got" => "{standing.ticks_got.with_noun("cook", "cooks")}"
+        "promised" => <span class="figure">"{standing.promised}"</span>
         "brought" => <Counter swap_id={swap.id} standing={standing}/>
         "piles" => <BoxContents box={standing.box} standings={standings}/>
-        "takes" => <TakesHome standing={standing}/>
+        "takes" => <span class="figure"><TakesHome standing={standing}/></span>
         "actions" => <RemoveButton swap_id={swap.id} standing={standing}/>
         else => "{@table.cell_text(standing, field)}"
       }
@@ -124,7 +125,7 @@ view Counter(swap_id: Str, standing: Standing) {
         "Mark absent"
       </button>
     }
-    <div class="stepper">
+    <div class="stepper figure">
       <button
         class="icon"
         aria-label="One fewer from {spoken_name(standing)}"
