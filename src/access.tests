@@ -1,13 +1,13 @@
 import calls { Edit, Seen }
 import time
 import server/access_test { Customer }
-import server/scenarios { TestClient, anonymous, checkpoint }
+import server/scenarios { Reply, TestClient, anonymous, checkpoint }
 import server/two_worlds
 import ./account { joined, mailed_code, signed_in }
 import ./invitations { batch_of, bring }
 import ./main { play }
 import ./people { invited }
-import ./sample_swap { Sample, dish_named, open_sample, seen_by, tick }
+import ./sample_swap { Sample, dish_named, open_sample, sample_of, seen_by, tick }
 import ./swaps { details_for }
 import ./hosting
 import ./dishes
@@ -107,6 +107,34 @@ test "a cook can't tell what's in another's box" with scenarios {
     expect piles_found_by_packing(sample, sample.cy) == ["1 Chili"]
     reset_a_password(sample.cy)
   })
+}
+
+// The rounds give the pie to Bo in one world, and to Ann in the other. Di then takes it in a trade,
+// and its helper gets the spare stew.
+test "a cook can't tell whom they traded with" with scenarios {
+  set_time_limit(10m)
+  two_worlds.run(play, worlds => {
+    sample = sample_of([1, 1, 1, 1], [[], [], [], ["Pie"]])
+    _ = worlds.secretly_either(
+      owner: sample.cy,
+      outsiders: [sample.di],
+      () => tick_in_secret(sample, ["Dal"], ["Pie", "Stew"], "Chili"),
+      () => tick_in_secret(sample, ["Pie", "Stew"], ["Chili"], "Dal"),
+    )
+
+    sample.hal.send(Server.hosting.close(sample.id, sample.as_seen()))
+    sample.hal.send(Server.hosting.deal(sample.id, sample.as_seen()))
+    expect sample.di.send(Server.boxes.outcome(sample.id))?.packing_list?.traded.gained == 1
+    expect piles_found_by_packing(sample, sample.di) == ["1 Pie"]
+    reset_a_password(sample.di)
+  })
+}
+
+fn tick_in_secret(sample: Sample, anns: [Str], bos: [Str], cys: Str) -> Reply {
+  tick(sample.ann, sample.id, anns)
+  tick(sample.bo, sample.id, bos)
+  version = dish_named(sample.cy, sample.id, cys).version
+  sample.cy.post_call(Server.dishes.set_tick(version, sample.id, true))
 }
 
 test "only staff can tell what a member's email address is" with scenarios {

@@ -3,9 +3,10 @@ part boxes_proof
 
 import calls
 import server/backend { User }
+import ../share/ways { Way }
 import ./access
 import ./account
-import ./dealing { Deal }
+import ./dealing { Deal, Traded }
 import ./dishes { ListedDish }
 import ./model { Swap }
 import ./state { State }
@@ -13,12 +14,16 @@ import ./swap_rules
 
 pub data Pile { dish: ListedDish, count: Int }
 
-// `rounds` has the number of the dish that they got in each round, and `packed` has the cooks' ids
-// for the piles that they've checked off.
-pub data PackingList { brought: Int, piles: List<Pile>, rounds: List<Int>, packed: List<Text> }
+pub data PackingList {
+  brought: Int,
+  piles: List<Pile>,
+  portions: List<Int>,  // each one's dish number, in the order that they were dealt
+  traded: Traded,
+  packed: List<Text>,  // the cooks' ids for the piles that they've checked off
+}
 
 // A host who didn't cook has no packing list.
-pub data Outcome { packing_list: PackingList?, spare: List<Pile> }
+pub data Outcome { way: Way, packing_list: PackingList?, spare: List<Pile> }
 
 // Returns none until the boxes have been dealt.
 export query outcome(user: User, db: State, id: Text) -> Outcome? {
@@ -47,10 +52,12 @@ pub fn outcome_of(swap: Swap, deal: Deal, listed: [ListedDish], user_id: Str) ->
   proved require every seat, dish in listed { dish.number == seat + 1 }
 
   Outcome {
+    way: swap.way,
     packing_list: swap.seat_of(user_id).map(seat => PackingList {
       brought: swap.brought_by(swap.cooks[seat]),
       piles: piles_of(listed, deal.counts_in_box(seat)),
-      rounds: deal.boxes[seat].map(dish => dish + 1),
+      portions: deal.boxes[seat].map(dish => dish + 1),
+      traded: deal.traded_by(seat),
       packed: swap.packed.get(user_id) else [],
     }),
     spare: piles_of(listed, deal.spare),

@@ -22,7 +22,7 @@ spec fn are_named_right(piles: [Pile], db: State) -> Bool {
 
 spec fn lists_the_box(list: PackingList, swap: Swap, box: [Int]) -> Bool {
   are_labeled_right(list.piles, swap)
-    and list.rounds == box.map(dish => dish + 1)
+    and list.portions == box.map(dish => dish + 1)
     and every dish in 0..swap.cooks.size {
       portions_in(list.piles, dish) == box.count(it => it == dish)
     }
@@ -32,12 +32,14 @@ spec fn is_outcome_for(user_id: Str, swap: Swap, dealt: Deal, sent: Outcome) -> 
   has_their_box = match (swap.seat_of(user_id), sent.packing_list) {
     (some(seat), some(list)) => dealt.boxes.get(seat) is some(box)
       and lists_the_box(list, swap, box)
+      and list.traded == (dealt.traded.get(seat) else Traded {})
       and list.brought == swap.brought_by(swap.cooks[seat])
     (none, none) => true
     else => false
   }
 
   has_their_box
+    and sent.way == swap.way
     and are_labeled_right(sent.spare, swap)
     and every dish, left in dealt.spare { portions_in(sent.spare, dish) == left }
 }

@@ -8,9 +8,19 @@ pub type Count = Int where 0 <= it <= max_portions, "Enter a number from 0 to 99
 pub data Entry { brought: Count, ticked: List<Int> }
 
 // There's a box and a spare count for each seat. A box has a dish's seat for each portion, in the
-// order that they were dealt. Nobody gets a portion after missing a round, so the first is from
-// round 1, the second from round 2, and so on.
-pub data Deal { boxes: List<List<Int>>, spare: List<Int> }
+// order that they were dealt. Nobody gets a portion after missing a round, so until there are
+// trades, the first is from round 1, the second from round 2, and so on.
+pub data Deal {
+  boxes: List<List<Int>>,
+  spare: List<Int>,
+  traded: List<Traded> = [],  // for each seat, or empty if it was dealt by the rounds alone
+}
+
+// How a box compares with what the rounds gave it: how many more portions it has, and how many of
+// those from the rounds it no longer has.
+pub data Traded { gained: Int = 0, exchanged: Int = 0 }
+
+pub fn Deal.traded_by(self, seat: Int) -> Traded { @traded.get(seat) else Traded {} }
 
 // How many of each dish are in this seat's box.
 pub fn Deal.counts_in_box(self, seat: Int) -> List<Int> {

@@ -5,7 +5,7 @@ import server/backend { Tx, User }
 import ../share/ways { Way }
 import ./access
 import ./account
-import ./dealing { Count }
+import ./dealing { Count, Traded }
 import ./model { Swap }
 import ./state { State }
 import ./swap_rules
@@ -13,7 +13,7 @@ import ./trading
 
 const already_dealt = "The boxes have already been dealt."
 
-// How one cook stands. `box` and `spare` are from a trial deal, until there's a real one.
+// How one cook stands. `box`, `traded` and `spare` are from a trial deal, until there's a real one.
 pub data Standing {
   key cook_id: Text,
   number: Int,
@@ -24,7 +24,8 @@ pub data Standing {
   ticks_given: Int,
   ticks_got: Int,
   box: List<Int>,  // how many they get of each dish on the list
-  spare: Int,      // how many of their own dish are left over
+  traded: Traded,
+  spare: Int,  // how many of their own dish are left over
 }
 
 pub Standing is fields.Fields
@@ -47,6 +48,7 @@ fn standings_of(db: State, swap: Swap) -> Standings {
       ticks_given: entries[seat].ticked.size,
       ticks_got: entries.count(entry => entry.ticked.has(seat)),
       box: dealt.counts_in_box(seat),
+      traded: dealt.traded_by(seat),
       spare: dealt.spare[seat],
     }
   })
@@ -58,7 +60,7 @@ export query standings(user: User, db: State, id: Text) -> Standings {
   claim succeeds == (db.saved_swap(id)?.host_id == user.id)
   claim if succeeds { db.saved_swap(id)?.way == result.way }
 
-  // Once there's a deal, the host is sent its boxes and its spares.
+  // Once there's a deal, the host is sent its boxes, their trades and its spares.
   claim if succeeds
       and db.saved_swap(id) is some(saved)
       and saved.stage is :dealt(dealt)
@@ -71,6 +73,7 @@ export query standings(user: User, db: State, id: Text) -> Standings {
         and standing.dish == cook.batch.recipe.name
         and standing.brought == (saved.counts.get(cook.id) else cook.batch.portions)
         and dealt.spare.get(seat) == standing.spare
+        and standing.traded == (dealt.traded.get(seat) else Traded {})
         and standing.box.size == dealt.boxes.size
         and dealt.boxes.get(seat) is some(box)
         and every dish, count in standing.box { count == box.count(it => it == dish) }

@@ -209,7 +209,7 @@ test "the host deals once whatever the network does, and can take it back"
     expect boxes == ["2 × Pie, 3 × Stew", "3 × Chili, 1 × Pie", "2 × Chili, 1 × Dal", "3 × Dal"]
     expect column(desk, 3) == ["5 of 5", "4 of 4", "3 of 3", "3 of 6"]
 
-    desk.click("Correct a count or change the way")
+    desk.click("Take the deal back")
     desk.click("Take it back")
     for _ in 0..3 { desk.click("One fewer from di (dish 4)") }
     desk.click("Deal the boxes")

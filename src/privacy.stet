@@ -67,8 +67,8 @@ pub fn hides_a_swap_from_strangers(
   proof_only(identical(before, after))
 }
 
-// The two swaps agree on all that this cook may see. That leaves out the link, and the other cooks'
-// ticks, boxes and check marks.
+// The two swaps agree on all that this cook may see. That leaves out the link, the way until
+// there's a deal, and the other cooks' ticks, boxes, trades and check marks.
 spec fn look_alike_to(cook_id: Str, a: Swap, b: Swap) -> Bool {
   a.host_id == b.host_id
     and identical(a.details, b.details)
@@ -77,7 +77,8 @@ spec fn look_alike_to(cook_id: Str, a: Swap, b: Swap) -> Bool {
     and a.cooks.size == b.cooks.size
     and (every seat, cook in a.cooks { cooks_look_alike_to(cook_id, cook, b.cooks[seat]) })
     and match (a.stage, b.stage) {
-      (:dealt(one), :dealt(other)) => deals_look_alike_from(a.seat_of(cook_id), one, other)
+      (:dealt(one), :dealt(other)) =>
+        a.way == b.way and deals_look_alike_from(a.seat_of(cook_id), one, other)
       else => a.stage == b.stage
     }
 }
@@ -93,7 +94,8 @@ spec fn cooks_look_alike_to(cook_id: Str, a: Cook, b: Cook) -> Bool {
 spec fn deals_look_alike_from(own_seat: Size?, a: Deal, b: Deal) -> Bool {
   a.spare == b.spare
     and a.boxes.size == b.boxes.size
-    and (own_seat is not some(seat) or a.boxes.get(seat) == b.boxes.get(seat))
+    and (own_seat is not some(seat)
+      or (a.boxes.get(seat) == b.boxes.get(seat) and a.traded.get(seat) == b.traded.get(seat)))
 }
 
 // A cook who isn't the host gets the same replies about any two swaps that look alike to them.
@@ -160,7 +162,7 @@ proof fn outcomes_look_alike(
   listed: [dishes.ListedDish],
 ) {
   require look_alike_to(cook_id, a, b) and deals_look_alike_from(a.seat_of(cook_id), one, other)
-  require a.seat_of(cook_id) == b.seat_of(cook_id)
+  require a.seat_of(cook_id) == b.seat_of(cook_id) and a.way == b.way
   require every seat, dish in listed { dish.number == seat + 1 }
   claim if boxes.outcome_of(a, one, listed, cook_id) returns first
       and boxes.outcome_of(b, other, listed, cook_id) returns second {

@@ -2,15 +2,28 @@
 // portion from a helper's box, who takes another from a further helper's, and so on until the last
 // helper takes a spare.
 import ../share/ways { Way }
-import ./dealing { Deal, Entry }
+import ./dealing { Deal, Entry, Traded }
 
 // The whole deal: the rounds, and then the trades that this way allows.
 pub fn deal(entries: [Entry], way: Way) -> Deal {
-  var dealt = dealing.deal(entries)
-  if way is :rounds_only { return dealt }
+  rounds = dealing.deal(entries)
+  if way is :rounds_only { return rounds }
+  var dealt = copy rounds
   make_trades(edit dealt, entries, true)
   if way is :fullest { make_trades(edit dealt, entries, false) }
+  dealt.traded = List.filled_by(
+    entries.size,
+    seat => compare(rounds.boxes[seat], dealt.boxes[seat], entries.size),
+  )
   dealt
+}
+
+fn compare(before: [Int], after: [Int], dish_count: Size) -> Traded {
+  lost = List.filled_by(dish_count, dish => {
+    max(0, Int(before.count(it => it == dish)) - after.count(it => it == dish))
+  })
+
+  Traded { gained: Int(after.size) - before.size, exchanged: lost.sum() }
 }
 
 // Where a portion of a dish can be had. A helper who gives one up `gets` another dish for it.

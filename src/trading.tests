@@ -78,8 +78,29 @@ test "an empty list, a cook alone, and ticks that don't count leave nothing to t
     [cook(2, [0, 1, 1, 7, -1]), cook(1, [0])],
     [cook(0, [1, 2]), cook(3, []), cook(2, [0, 1])],
   ] {
-    expect deal(entries, way) == dealing.deal(entries)
+    (dealt, rounds) = (deal(entries, way), dealing.deal(entries))
+    expect dealt.boxes == rounds.boxes and dealt.spare == rounds.spare
+    expect figures(entries, way).all(it => it == (0, 0))
   }
+}
+
+test "a box's figures compare it with the rounds, whatever came between" {
+  pairs = [cook(2, [dal, stew]), cook(2, [pie, stew]), cook(2, [stew]), cook(2, [chili, dal, pie])]
+  expect figures(pairs, :rounds_only) == [(0, 0), (0, 0), (0, 0), (0, 0)]
+  expect figures(pairs, :varied) == [(1, 0), (0, 0), (0, 0), (0, 1)]
+  expect figures(pairs, :fullest) == [(1, 0), (0, 1), (1, 0), (0, 1)]  // Di helps twice.
+
+  ann_stays_short = [cook(2, [pie, stew]), cook(1, [chili]), cook(1, [dal, stew]), cook(1, [pie])]
+  expect figures(ann_stays_short, each(Way.varied, Way.fullest)) == [(0, 1), (0, 0), (0, 1), (1, 0)]
+}
+
+// What each box gained and exchanged.
+fn figures(entries: [Entry], way: Way) -> List<(Int, Int)> {
+  dealt = deal(entries, way)
+  List.filled_by(
+    entries.size,
+    seat => (dealt.traded_by(seat).gained, dealt.traded_by(seat).exchanged),
+  )
 }
 
 // Few ticks make for long trades, and small batches for ties.
@@ -110,7 +131,26 @@ test "it matches a plain model, which tries every trade" (seed: u32) {
     expect table_of(deal(entries, :varied)) == plain
     while best_trade(entries, plain, false) is some(after) { plain = after }
     expect table_of(deal(entries, :fullest)) == plain
+    for way in Way.all {
+      expect figures(entries, way) == figures_by_hand(entries, way)
+    }
   }
+}
+
+// Each portion that's in the box now is crossed off the list of what the rounds gave it.
+fn figures_by_hand(entries: [Entry], way: Way) -> List<(Int, Int)> {
+  var found = List<(Int, Int)>()
+  rounds = dealing.deal(entries)
+  for seat, box in deal(entries, way).boxes {
+    var missing = copy rounds.boxes[seat], new = 0
+    for dish in box {
+      if missing.find(dish) is some(at) { _ = missing.remove(at) } else { new += 1 }
+    }
+
+    found.push((new - missing.size, missing.size))
+  }
+
+  found
 }
 
 // How many of each dish are in each box, and on the spare table.

@@ -146,7 +146,7 @@ test "the host compares the ways, and the trial deal and the warning follow the 
     desk.click("Deal the boxes")
     expect all_portions(sample) == pairs_dealt_by(:rounds_only) and desk.count(css(".way")) == 0
 
-    desk.click("Correct a count or change the way")
+    desk.click("Take the deal back")
     desk.click("Take it back")
     expect checked_on(desk) == [:rounds_only]
     desk.click("Mark cy (dish 3) absent")  // Bo then gets both stews, and Di the second dal.
@@ -204,5 +204,65 @@ test "a way that's picked too late goes back, and the host is told" with scenari
     wait(15s)
     expect laptop.has_text(css("body"), "The boxes have already been dealt.")
     expect chosen_way(sample) == :varied
+  })
+}
+
+// ## What people see after the deal
+
+const gained_one = "Your box gained 1 portion through trades."
+const exchanged_one = "You exchanged 1 portion from the rounds to help others."
+
+// What each cook's packing list says of trades, and then what the host's table says of their box.
+fn trades_shown(sample: Sample) -> List<Text> {
+  var shown = List<Text>()
+  desk = sample.page_for(sample.hal)
+  for seat, cook in [sample.ann, sample.bo, sample.cy, sample.di] {
+    notes = sample.page_for(cook).texts(css(".traded"))
+      + desk.texts(css("tbody tr:nth-child({seat + 1}) .traded"))
+    shown.push(notes.join(" / "))
+  }
+
+  shown
+}
+
+test "everyone sees the way, and each box says what it gained and exchanged"
+    with scenarios, test_tabs {
+  play(() => {
+    (sample, way) = (closed_pairs(), each(Way.rounds_only, Way.varied, Way.fullest))
+    expect not sample.page_for(sample.ann).has_text(css("main"), "Dealt with")
+    deal_by(sample, way)
+    (gained, exchanged) =
+      ("{gained_one} / Gained 1", "{exchanged_one} / Exchanged 1 to help others")
+    expected: List<Text> = match way {
+      :rounds_only => ["", "", "", ""]
+      :varied => [gained, "", "", exchanged]
+      :fullest => [gained, exchanged, gained, exchanged]
+    }
+
+    expect trades_shown(sample) == expected
+    (desk, di) = (sample.page_for(sample.hal), sample.page_for(sample.di))
+    for tab in [desk, di] { expect tab.is_visible("Dealt with {way.label}") }
+
+    boxes = pairs_dealt_by(way)
+    expect piles_on(desk, ".piles span") == boxes[..4].join(", ")
+    expect piles_on(di, ".pile b") == boxes[3]
+    di.click("Spare table")
+    expect piles_on(di, ".pile b") == boxes[4]
+  })
+}
+
+fn piles_on(tab: BrowserTab, selector: Str) -> Text {
+  tab.texts(css(selector)).join(", ").replace(" ×", "")
+}
+
+test "a cook who helps can still be short, and is told both" with scenarios, test_tabs {
+  play(() => {
+    sample = sample_of([2, 1, 1, 1], [["Pie", "Stew"], ["Chili"], ["Dal", "Stew"], ["Pie"]])
+    sample.hal.send(Server.hosting.close(sample.id, sample.as_seen()))
+    deal_by(sample, :varied)
+    expect sample.page_for(sample.ann).texts(css(".heading p")) == [
+      "You brought 2, and take home 1 portion of 1 dish. The dishes that you ticked ran out.",
+      exchanged_one,
+    ]
   })
 }

@@ -5,6 +5,7 @@
 .stepper output { width: 2.5rem; text-align: center; font-size: 1.15rem; font-weight: 700 }
 .piles { display: flex; flex-wrap: wrap; gap: .35rem 1.25rem; margin: 0; padding: .5rem 0; --tub-width: 1.5rem }
 .piles li { display: flex; align-items: center; gap: .4rem; margin: 0; text-align: start }
+.traded { flex-basis: 100%; font-size: .9rem }
 @media print { :global(tr):has(.piles) { break-inside: avoid } }
 
 /* At this width the rows are cards. While counting, each figure is level with its label, and the three make one column. */

@@ -45,7 +45,7 @@ pub view CooksTable(swap: Summary, standings: List<Standing>) {
         "ticks_got" => "{standing.ticks_got.with_noun("cook", "cooks")}"
         "promised" => <span class="figure">"{standing.promised}"</span>
         "brought" => <Counter swap_id={swap.id} standing={standing}/>
-        "piles" => <BoxContents box={standing.box} standings={standings}/>
+        "piles" => <BoxContents standing={standing} standings={standings}/>
         "takes" => <span class="figure"><TakesHome standing={standing}/></span>
         "actions" => <RemoveButton swap_id={swap.id} standing={standing}/>
         else => "{@table.cell_text(standing, field)}"
@@ -54,10 +54,16 @@ pub view CooksTable(swap: Summary, standings: List<Standing>) {
   </data_table.Table>
 }
 
-view BoxContents(box: List<Int>, standings: List<Standing>) {
+view BoxContents(standing: Standing, standings: List<Standing>) {
   <ul class="piles">
-    for seat, count in box if count > 0 key seat {
+    for seat, count in standing.box if count > 0 key seat {
       <li><Tub number={seat + 1}/><span class="typed">"{count} × {standings[seat].dish}"</span></li>
+    }
+    if standing.traded.gained > 0 {
+      <li class="traded muted">"Gained {standing.traded.gained}"</li>
+    }
+    if standing.traded.exchanged > 0 {
+      <li class="traded muted">"Exchanged {standing.traded.exchanged} to help others"</li>
     }
   </ul>
 }

@@ -46,7 +46,11 @@ view Closing(swap_id: Str, standings: Standings) {
         }
       </p>
     </hgroup>
-    <button class="primary" disabled={standings.cooks.size < 2 or @is_saving} on.click={await close()}>
+    <button
+      class="primary"
+      disabled={standings.cooks.size < 2 or @is_saving}
+      on.click={await close()}
+    >
       <Icon name={icons.lock}/>"Close the list"
     </button>
   </div>
@@ -54,7 +58,8 @@ view Closing(swap_id: Str, standings: Standings) {
 
 view Counting(swap_id: Str, standings: Standings) {
   live decision = calls.deciding_on(standings)
-  live is_saving = not (Server.hosting.set_count.pending.is_empty() and Server.hosting.set_way.pending.is_empty())
+  live is_saving =
+    not (Server.hosting.set_count.pending.is_empty() and Server.hosting.set_way.pending.is_empty())
 
   <div class="heading">
     <hgroup>
@@ -78,8 +83,7 @@ view Dealt(swap_id: Str, standings: Standings) {
   live spare = standings.cooks.sum(it => it.spare)
 
   fn take_back() {
-    detail =
-      "Everyone's packing list goes until you deal again, and one new count, or another way, can change any box."
+    detail = "Everyone's packing list goes until you deal again, and one new count, or another way, can change any box."
     if await dialog.confirm("Take the deal back?", detail: detail, accept: "Take it back") {
       await Server.hosting.take_back(swap_id, @decision.seen)
     }
@@ -92,7 +96,7 @@ view Dealt(swap_id: Str, standings: Standings) {
     </hgroup>
     <div class="row screen-only">
       <button class="ghost" on.click={await take_back()}>
-        <Icon name={icons.undo_2}/>"Correct a count or change the way"
+        <Icon name={icons.undo_2}/>"Take the deal back"
       </button>
       <button on.click={Window.print()}><Icon name={icons.printer}/>"Print"</button>
     </div>

@@ -7,12 +7,22 @@ import ./late_allergens { LateAllergens }
 import ./tub { Tub }
 
 pub view YourBox(swap_id: Str, list: PackingList) {
-  live total = list.rounds.size
+  live total = list.portions.size
 
   <div class="heading">
     <hgroup>
       <h2>"Your packing list"</h2>
       <p class="box-summary">{describe(list)}</p>
+      if list.traded.gained > 0 {
+        <p class="traded">
+          "Your box gained {list.traded.gained.with_noun("portion", "portions")} through trades."
+        </p>
+      }
+      if list.traded.exchanged > 0 {
+        <p class="traded">
+          "You exchanged {list.traded.exchanged.with_noun("portion", "portions")} from the rounds to help others."
+        </p>
+      }
     </hgroup>
     if @total > 0 {
       <button class="screen-only" on.click={Window.print()}>
@@ -41,9 +51,16 @@ fn describe(list: PackingList) -> Text {
     return "Your box is empty, since there was nothing to deal that you'd ticked."
   }
 
-  (portions, dishes) =
-    (list.rounds.size.with_noun("portion", "portions"), list.piles.size.with_noun("dish", "dishes"))
-  reason = if list.rounds.size < list.brought { " The dishes that you ticked ran out." } else { "" }
+  (portions, dishes) = (
+    list.portions.size.with_noun("portion", "portions"),
+    list.piles.size.with_noun("dish", "dishes"),
+  )
+  reason = if list.portions.size < list.brought {
+    " The dishes that you ticked ran out."
+  } else {
+    ""
+  }
+
   "You brought {list.brought}, and take home {portions} of {dishes}.{reason}"
 }
 
@@ -83,15 +100,15 @@ view BoxPicture(list: PackingList) {
 
   <figure class="frosted box screen-only">
     <div class="tubs">
-      for round, number in list.rounds key round { <Tub number={number}/> }
-      for _round in list.rounds.size..list.brought { <span class="gap"></span> }
+      for place, number in list.portions key place { <Tub number={number}/> }
+      for _place in list.portions.size..list.brought { <span class="gap"></span> }
     </div>
-    <progress aria-label="Portions packed" max={list.rounds.size} value={@packed}></progress>
+    <progress aria-label="Portions packed" max={list.portions.size} value={@packed}></progress>
     <figcaption>
-      if @packed == list.rounds.size {
+      if @packed == list.portions.size {
         "All packed. Straight to the freezer!"
       } else {
-        "{@packed} of {list.rounds.size} packed"
+        "{@packed} of {list.portions.size} packed"
       }
     </figcaption>
   </figure>

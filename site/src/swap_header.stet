@@ -5,14 +5,19 @@ import locale
 import router
 import widgets/dialog
 import widgets/menus
+import ../../share/ways { Way }
 import ../../src/swaps { Details, Stage, Summary }
 import ./swap_forms { DetailsDialog }
 
-pub view SwapHeader(swap: Summary) {
+pub view SwapHeader(swap: Summary, dealt_by: Way?) {
   <header class="swap-header">
     <h1>{swap.details.title}</h1>
     if swap.is_host { <ManageMenu swap={swap}/> }
-    <Facts details={swap.details} host={if swap.is_host { "you" } else { swap.host }}/>
+    <Facts
+      details={swap.details}
+      host={if swap.is_host { "you" } else { swap.host }}
+      dealt_by={dealt_by}
+    />
     <ol class="stages screen-only" aria-label="Progress">
       for stage in Stage.all key stage {
         <li
@@ -32,7 +37,7 @@ pub table stage_name(stage: Stage) -> Str {
   :dealt  => "Boxes dealt"
 }
 
-pub view Facts(details: Details, host: Str) {
+pub view Facts(details: Details, host: Str, dealt_by: Way? = none) {
   <div class="facts">
     <ul>
       <li>
@@ -42,6 +47,9 @@ pub view Facts(details: Details, host: Str) {
       </li>
       if not details.place.is_blank() { <li><Icon name={icons.map_pin}/>{details.place}</li> }
       <li><Icon name={icons.house}/>"Hosted by {host}"</li>
+      if dealt_by is some(way) {
+        <li><Icon name={icons.package_open}/>"Dealt with {way.label}"</li>
+      }
     </ul>
     if not details.note.is_blank() { <p class="typed screen-only">{details.note}</p> }
   </div>

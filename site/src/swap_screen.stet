@@ -42,7 +42,7 @@ view SwapScreen(id: Text, edit show: Pane? = none) at "/swaps/{id}" in Shell {
   <title>{@swap.details.title}</title>
   <main class="flow">
     for dish in @listed if dish.warns_me { <AllergenWarning dish={dish}/> }
-    <SwapHeader swap={@swap}/>
+    <SwapHeader swap={@swap} dealt_by={@outcome?.way}/>
     <tabs.Tabs
       id="panes"
       class="screen-only"
