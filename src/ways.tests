@@ -4,10 +4,14 @@ import test_tabs { BrowserTab, css }
 import server/scenarios { becomes_true, kill, start, wait }
 import ../share/ways { Way }
 import ./boxes { all_portions, outcome_for }
-import ./dishes
+import ./dealing { Deal, Traded }
+import ./dishes { ListedDish }
 import ./hosting
+import ./invitations { batch_of }
 import ./main { play }
+import ./model { Cook, Swap }
 import ./sample_swap { Sample, closed_sample, dish_named, sample_of }
+import ./swaps { details_for }
 
 // Each way deals this swap differently.
 fn open_pairs() -> Sample {
@@ -265,4 +269,37 @@ test "a cook who helps can still be short, and is told both" with scenarios, tes
       exchanged_one,
     ]
   })
+}
+
+test "a swap that was saved without a way or trades is sent as it was, on Rounds only" {
+  rounds = Deal { boxes: [[1], [2, 3], [3], [0, 1]], spare: [1, 0, 1, 0] }
+  var swap = Swap {
+    host_id: "hal",
+    details: details_for("Old"),
+    invite_code: "",
+    stage: :dealt(rounds),
+  }
+
+  for id in ["ann", "bo", "cy", "di"] {
+    swap.cooks.push(Cook { id, version: id, batch: batch_of("Soup", 2) })
+  }
+
+  swap.packed["di"] = ["bo"]
+  listed = List.filled_by(4, seat => ListedDish {
+    cook_id: swap.cooks[seat].id,
+    number: seat + 1,
+    cook: "",
+    batch: swap.cooks[seat].batch,
+    late_allergens: [],
+    brought: 2,
+    version: "",
+    is_mine: seat == 3,
+    my_tick: :unticked,
+    warns_me: false,
+  })
+
+  sent = boxes.outcome_of(swap, rounds, listed, "di")
+  list = sent.packing_list else panic("she cooked")
+  expect sent.way == :rounds_only and list.traded == Traded {}
+  expect list.portions == [1, 2] and list.packed == ["bo"]
 }

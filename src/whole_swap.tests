@@ -4,13 +4,16 @@ import calls { Edit, Seen }
 import random
 import server/scenarios { Reply, TestClient }
 import ../share/food { Allergen }
+import ../share/ways { Way }
 import ./boxes { Pile }
+import ./dealing { Count, Entry }
 import ./dishes { ListedDish }
 import ./hosting
 import ./invitations { batch_of }
 import ./main { play }
 import ./sample_swap { Sample, open_sample }
 import ./swaps
+import ./trading
 
 // People are known by their place in `Game.people`, where the host is last.
 const host = 4
@@ -24,6 +27,7 @@ type Step =
   | rename
   | close
   | count
+  | pick_way
   | deal
   | take_back
   | pack
@@ -41,7 +45,13 @@ data PlainCook {
   late: Set<Allergen> = Set(),
 }
 
-data Game { sample: Sample, people: List<TestClient>, cooks: List<PlainCook>, stage: Stage = :open }
+data Game {
+  sample: Sample,
+  people: List<TestClient>,
+  cooks: List<PlainCook>,
+  stage: Stage = :open,
+  way: Way = :varied,
+}
 
 test "the server agrees with a plain model of a swap" (seed: u32) with scenarios {
   set_time_limit(2m)
@@ -51,11 +61,12 @@ test "the server agrees with a plain model of a swap" (seed: u32) with scenarios
       // Closing is final, so it waits until halfway.
       step = if number == 25 { Step.close } else { Step.all[rng.below(Step.all.size)] }
       if step is :close and number < 25 { continue }
-      is_for_host = step is :remove | :close | :count | :deal | :take_back
+      is_for_host = step is :remove | :close | :count | :pick_way | :deal | :take_back
       who = if is_for_host and rng.below(5) > 0 { host } else { Int(rng.below(5)) }
       if game.cooks.is_empty() { return }
       game.take_step(step, who, rng.below(game.cooks.size), rng.below(5), "Dish {number}")
       game.check_lists()
+      game.check_forecasts()
       if game.stage is :dealt {
         // A lone step seldom names a real pile, so someone also tries every dish.
         packer = rng.below(5)
@@ -147,6 +158,11 @@ fn Game.take_step(edit self, step: Step, who: Int, seat: Int, count: Int, name: 
         client.post_call(Server.hosting.set_count(dish.cook_id, id, Seen.of(dish.brought), count))
       if is_accepted(reply, @stage is :closed and who == host) { @cooks[seat].brought = count }
     }
+    :pick_way => {
+      way = Way.all[count % 3]
+      reply = client.post_call(Server.hosting.set_way(id, way))
+      if is_accepted(reply, @stage is not :dealt and who == host) { @way = way }
+    }
     :deal => {
       reply = client.post_call(Server.hosting.deal(id, @sample.as_seen()))
       if is_accepted(reply, @stage is :closed and who == host) { @stage = :dealt }
@@ -197,15 +213,53 @@ fn Game.check_warnings(self, who: Int, ticked: [Int], listed: [ListedDish]) {
   expect @people[who].send(Server.swaps.mine())[0].has_allergen_warning == expected.has(true)
 }
 
+// trading.tests checks the deal itself. This checks that it's given what people asked for.
+fn Game.deal_by(self, way: Way) -> dealing.Deal {
+  entries = @cooks.map(eater => {
+    seats = List.filled_by(@cooks.size, seat => Int(seat))
+    Entry {
+      brought: Count(eater.brought),
+      ticked: seats.filter(seat => eater.ticked.has(@cooks[seat].who)),
+    }
+  })
+
+  trading.deal(entries, way)
+}
+
+fn Game.check_forecasts(self) {
+  (standings, chosen) = (@sample.as_seen().value, @deal_by(@way))
+  expect standings.way == @way
+  expect standings.cooks.map(it => copy it.box)
+    == List.filled_by(@cooks.size, seat => chosen.counts_in_box(seat))
+
+  forecasts = @sample.hal.send(Server.hosting.forecasts(@sample.id))
+  expect forecasts.map(it => it.way) == Way.all
+  for forecast in forecasts {
+    dealt = @deal_by(forecast.way)
+    var short = List<Text>()
+    for seat, cook in @cooks {
+      if dealt.boxes[seat].size < cook.brought {
+        short.push(["ann", "bo", "cy", "di", "hal"][cook.who])
+      }
+    }
+
+    expect forecast.short == short and forecast.spare == dealt.spare.sum()
+    expect forecast.boxed + forecast.spare == @cooks.sum(cook => cook.brought)
+  }
+}
+
 // The brief's rules, judged by what people asked for and are sent, and not by what's saved.
 fn Game.check_boxes(self) {
   var piles: List<Pile> = @sample.hal.send(Server.boxes.outcome(@sample.id))?.spare else []
-  for eater in @cooks {
+  dealt = @deal_by(@way)
+  for seat, eater in @cooks {
     outcome = @people[eater.who].send(Server.boxes.outcome(@sample.id))
     list = outcome?.packing_list else panic("every cook has a packing list")
     expect list.brought == eater.brought and Set.of(list.packed) == eater.packed
     expect list.piles.sum(pile => pile.count) <= eater.brought
     expect @cooks.all(cook => eater.ticked.has(cook.who) or portions_of(cook.dish, list.piles) == 0)
+    expect outcome?.way == @way and list.traded == dealt.traded_by(seat)
+    expect list.portions == dealt.boxes[seat].map(dish => dish + 1)
     piles.extend(list.piles)
   }
 

@@ -1,6 +1,6 @@
 #!/usr/bin/env python3
 """Runs the largest swap through the built server: 30 cooks, 99 portions each, every tick, and
-every allergen added after the deal."""
+every allergen added after the deal. Then the same cooks tick so as to need hundreds of trades."""
 import http.client
 import json
 import os
@@ -46,14 +46,13 @@ class Cook:
             self.cookie = "; ".join(cookie.split(";")[0] for cookie in cookies)
         return json.loads(body or "null")
 
-    def tick_everything(self, swap):
-        for dish in self.call("dishes/list", id=swap):
-            if not dish["is_mine"]:
+    def tick(self, swap, seats):
+        for seat, dish in enumerate(self.call("dishes/list", id=swap)):
+            if seat in seats and not dish["is_mine"]:
                 self.call("dishes/set_tick", version=dish["version"], id=swap, is_ticked=True)
 
 
-def run_swap(pool):
-    cooks = list(pool.map(Cook, range(COOKS)))
+def start_swap(pool, cooks, ticks_of):
     host = cooks[0]
     swap = host.call("swaps/start", details=dict(title="Everyone", day="2999-01-01"))
     code = host.call("invitations/code", id=swap)
@@ -61,12 +60,20 @@ def run_swap(pool):
     batch = dict(recipe=recipe, portions=PORTIONS, reheating="🔥" * 400)
     for cook in cooks:
         cook.call("invitations/accept", code=code, batch=batch)
-    list(pool.map(lambda cook: cook.tick_everything(swap), cooks))
+    list(pool.map(lambda seat: cooks[seat].tick(swap, ticks_of(seat)), range(COOKS)))
+    return swap
 
+
+def close_and_deal(host, swap):
     for step in ["close", "deal"]:
         began = time.monotonic()
         host.call(f"hosting/{step}", id=swap, seen=host.call("hosting/standings", id=swap))
         print(f"{step} took {time.monotonic() - began:.3f} s")
+
+
+def run_swap(pool, cooks):
+    swap = start_swap(pool, cooks, lambda seat: range(COOKS))
+    close_and_deal(cooks[0], swap)
 
     began = time.monotonic()
     list(pool.map(lambda it: it.call("dishes/add_allergens", id=swap, allergens=ALLERGENS), cooks))
@@ -82,13 +89,33 @@ def run_swap(pool):
             assert dish["warns_me"]
 
 
+def run_trades(pool, cooks):
+    # Everyone ticks the first half of the dishes, whose cooks each tick one of the rest too. Every
+    # box is full just when those cooks take nothing but that one.
+    host, half = cooks[0], COOKS // 2
+    swap = start_swap(pool, cooks, lambda seat: [*range(half), seat + half])
+    began = time.monotonic()
+    rounds, varied, fullest = host.call("hosting/forecasts", id=swap)
+    print(f"forecasting {rounds['spare']} trades took {time.monotonic() - began:.3f} s")
+    assert rounds["spare"] > 600 and rounds["spare"] >= varied["spare"] > fullest["spare"] == 0
+
+    host.call("hosting/set_way", id=swap, way="fullest")
+    close_and_deal(host, swap)
+    lists = [cook.call("boxes/outcome", id=swap)["packing_list"] for cook in cooks]
+    assert all(len(it["portions"]) == PORTIONS for it in lists)
+    assert all(set(lists[seat]["portions"]) == {seat + half + 1} for seat in range(half))
+    assert sum(it["traded"]["gained"] for it in lists) == rounds["spare"]
+
+
 with LOG.open("w") as log:
     settings = dict(os.environ, SMTP="log")
     program = subprocess.Popen(os.environ["PROGRAM"], env=settings, stdout=log, stderr=log)
 try:
     wait_for_log("^ready")
     with ThreadPoolExecutor(4) as pool:
-        run_swap(pool)
+        cooks = list(pool.map(Cook, range(COOKS)))
+        run_swap(pool, cooks)
+        run_trades(pool, cooks)
 finally:
     program.terminate()
     program.wait()
