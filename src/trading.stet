@@ -1,11 +1,23 @@
 // Trades portions after the rounds, to fill the boxes that they left short. A short cook takes a
 // portion from a helper's box, who takes another from a further helper's, and so on until the last
 // helper takes a spare.
+part trading_proof
+
 import ../share/ways { Way }
-import ./dealing { Deal, Entry, Traded }
+import ./dealing { Deal, Entry, Traded, is_complete, is_fair }
 
 // The whole deal: the rounds, and then the trades that this way allows.
 pub fn deal(entries: [Entry], way: Way) -> Deal {
+  claim is_fair(entries, result)
+  claim is_complete(entries, result)
+  claim terminates
+  claim has_right_figures(dealing.deal(entries), result)
+  claim if way is :rounds_only { result == dealing.deal(entries) }
+  claim no_box_shrinks(dealing.deal(entries), result)
+  claim if way is :varied {
+    full_boxes_stay_varied(entries, dealing.deal(entries), result)
+  }
+
   rounds = dealing.deal(entries)
   if way is :rounds_only { return rounds }
   var dealt = copy rounds
@@ -37,35 +49,111 @@ data Route { source: Source, helpers: Int, pairs: Int }
 data Pick { dish: Int, helpers: Int, pairs: Int }
 
 fn make_trades(edit dealt: Deal, entries: [Entry], keeps_variety: Bool) {
+  proved require is_fair(entries, dealt) and is_complete(entries, dealt)
+  claim is_fair(entries, dealt) and is_complete(entries, dealt)
+  claim no_box_shrinks(old dealt, dealt)
+  claim if keeps_variety { full_boxes_stay_varied(entries, old dealt, dealt) }
+
   loop {
-    held = List.filled_by(entries.size, seat => dealt.counts_in_box(seat))
-    routes = find_routes(entries, held, dealt.spare, keeps_variety)
-    (short, dish) = next_to_help(entries, dealt, held, routes) else return
-    make_trade(edit dealt, routes, short, dish)
+    decreases dealt.spare.sum()
+    invariant is_fair(entries, dealt) and is_complete(entries, dealt)
+    invariant no_box_shrinks(old dealt, dealt)
+    invariant if keeps_variety { full_boxes_stay_varied(entries, old dealt, dealt) }
+
+    if not make_trade(edit dealt, entries, keeps_variety) { return }
   }
+}
+
+// Returns false if no trade is possible.
+fn make_trade(edit dealt: Deal, entries: [Entry], keeps_variety: Bool) -> Bool {
+  proved require is_fair(entries, dealt) and is_complete(entries, dealt)
+  claim is_fair(entries, dealt) and is_complete(entries, dealt)
+  claim no_box_shrinks(old dealt, dealt)
+  claim if keeps_variety { full_boxes_stay_varied(entries, old dealt, dealt) }
+  claim dealt.spare.sum() == (old dealt.spare).sum() - Int(result)
+
+  held = List.filled_by(entries.size, seat => dealt.counts_in_box(seat))
+  routes = find_routes(entries, held, dealt.spare, keeps_variety)
+  (short, first_dish) = next_to_help(entries, dealt, held, routes) else return false
+
+  var taker = short, dish = first_dish
+  while routes[dish]?.source is some(:box(helper, gets)) {
+    decreases routes[dish]?.helpers else 0
+    invariant is_fair(entries, dealt) and dealt.spare == old dealt.spare
+    invariant 0 <= taker < entries.size and 0 <= dish < entries.size and routes[dish] is not none
+    invariant would_eat(taker, entries[taker], dish)
+    invariant every seat, box in dealt.boxes {
+      box.size == (old dealt.boxes)[seat].size + Int(seat == short) - Int(seat == taker)
+    }
+
+    // The dishes that are still to move are where they were.
+    invariant every seat, box in dealt.boxes {
+      every other in 0..entries.size {
+        if other == dish or is_nearer(routes, other, dish) {
+          box.count(it => it == other) == held[seat][other]
+        }
+      }
+    }
+
+    invariant if keeps_variety {
+      full_boxes_stay_varied(entries, old dealt, dealt)
+        and (taker == short or is_under_half(entries[taker], held[taker][dish]))
+    }
+
+    put_back(edit dealt, entries, helper, dish)
+    take_spare(edit dealt, entries, taker, dish)
+    (taker, dish) = (helper, gets)
+  }
+
+  take_spare(edit dealt, entries, taker, dish)
+  true
+}
+
+// A portion goes from box to box by way of the spare table, so it's always in one place.
+fn put_back(edit dealt: Deal, entries: [Entry], seat: Int, dish: Int) {
+  proved require is_fair(entries, dealt) and 0 <= seat < entries.size
+  proved require 0 <= dish < entries.size and dealt.boxes[seat].count(it => it == dish) > 0
+  claim is_fair(entries, dealt) and has_moved(old dealt, dealt, seat, dish, -1)
+
+  at = dealt.boxes[seat].find_last_where(it => it == dish) else panic("the dish is in that box")
+  _ = dealt.boxes[seat].remove(at)
+  dealt.spare[dish] += 1
+}
+
+fn take_spare(edit dealt: Deal, entries: [Entry], seat: Int, dish: Int) {
+  proved require is_fair(entries, dealt) and 0 <= seat < entries.size
+  proved require dealt.boxes[seat].size < entries[seat].brought
+  proved require 0 <= dish < entries.size
+    and dealt.spare[dish] > 0
+    and would_eat(seat, entries[seat], dish)
+  claim is_fair(entries, dealt) and has_moved(old dealt, dealt, seat, dish, 1)
+
+  dealt.boxes[seat].push(dish)
+  dealt.spare[dish] -= 1
 }
 
 // The short cook with the fewest portions, of those whom a trade can help, and the dish they take.
 fn next_to_help(entries: [Entry], dealt: Deal, held: [List<Int>], routes: [Route?]) -> (Int, Int)? {
+  proved require counts_the_boxes(held, dealt) and held.size == entries.size == routes.size
+  claim if result is some((seat, dish)) {
+    0 <= seat < entries.size
+      and dealt.boxes[seat].size < entries[seat].brought
+      and 0 <= dish < entries.size
+      and routes[dish] is not none
+      and would_eat(seat, entries[seat], dish)
+  } else {
+    every seat, entry in entries {
+      dealt.boxes[seat].size >= entry.brought
+        or every dish, route in routes { route is none or not would_eat(seat, entry, dish) }
+    }
+  }
+
   picks = List.filled_by(entries.size, seat => pick(seat, entries[seat], held[seat], routes, false))
   seats = List.filled_by(entries.size, seat => Int(seat))
   waiting =
     seats.filter(seat => dealt.boxes[seat].size < entries[seat].brought and picks[seat] is not none)
   short = try waiting.min_by(seat => (dealt.boxes[seat].size, seat))
   (short, try picks[short]?.dish)
-}
-
-fn make_trade(edit dealt: Deal, routes: [Route?], short: Int, first_dish: Int) {
-  var taker = short, dish = first_dish
-  while routes[dish]?.source is some(:box(helper, gets)) {
-    at = dealt.boxes[helper].find_last_where(it => it == dish) else panic("a helper has the dish")
-    _ = dealt.boxes[helper].remove(at)
-    dealt.boxes[taker].push(dish)
-    (taker, dish) = (helper, gets)
-  }
-
-  dealt.boxes[taker].push(dish)
-  dealt.spare[dish] -= 1
 }
 
 // Works back from the spare table, and each pass finds the dishes that take one more helper. Nobody
@@ -77,11 +165,19 @@ fn find_routes(
   spare: [Int],
   keeps_variety: Bool,
 ) -> List<Route?> {
+  proved require held.size == entries.size == spare.size
+  proved require every counts in held { counts.size == held.size and counts.all(it => it >= 0) }
+  claim lead_to_spares(result, entries, held, spare, keeps_variety)
+  claim miss_no_dish(result, entries, held, keeps_variety)
+
   var routes = spare.map(left => {
     if left > 0 { some(Route { source: :spare, helpers: 0, pairs: 0 }) } else { none }
   })
 
   loop {
+    decreases routes.count(it => it is none)
+    invariant lead_to_spares(routes, entries, held, spare, keeps_variety)
+
     picks = List.filled_by(
       entries.size,
       seat => pick(seat, entries[seat], held[seat], routes, keeps_variety),
@@ -97,6 +193,15 @@ fn find_routes(
 
 // The best of the dishes that this cook ticked and that have a route. `held` counts their box.
 fn pick(seat: Int, entry: Entry, held: [Int], routes: [Route?], keeps_variety: Bool) -> Pick? {
+  proved require held.size == routes.size
+  claim if result is some(it) {
+    may_take(seat, entry, held, it.dish, keeps_variety) and routes[it.dish]?.helpers == it.helpers
+  } else {
+    every dish, route in routes {
+      route is none or not may_take(seat, entry, held, dish, keeps_variety)
+    }
+  }
+
   var best: Pick? = none
   for dish, route in routes {
     found = route else continue
@@ -113,6 +218,17 @@ fn pick(seat: Int, entry: Entry, held: [Int], routes: [Route?], keeps_variety: B
 
 // The best of the cooks who have this dish, and could take their pick in its place.
 fn route_by_helper(dish: Int, held: [List<Int>], picks: [Pick?]) -> Route? {
+  proved require held.size == picks.size and every counts in held { 0 <= dish < counts.size }
+  claim if result is some(route) {
+    route.source is :box(helper, gets)
+      and picks.get(helper) is some(some(it))
+      and held[helper][dish] != 0
+      and gets == it.dish
+      and route.helpers > it.helpers
+  } else {
+    every helper, picked in picks { picked is none or held[helper][dish] == 0 }
+  }
+
   var best: Route? = none
   for helper, picked in picks {
     gets = picked else continue
