@@ -18,6 +18,8 @@ pub fn deal(entries: [Entry], way: Way) -> Deal {
     full_boxes_stay_varied(entries, dealing.deal(entries), result)
   }
 
+  claim if way is :fullest { is_fullest(entries, result) }
+
   rounds = dealing.deal(entries)
   if way is :rounds_only { return rounds }
   var dealt = copy rounds
@@ -53,6 +55,7 @@ fn make_trades(edit dealt: Deal, entries: [Entry], keeps_variety: Bool) {
   claim is_fair(entries, dealt) and is_complete(entries, dealt)
   claim no_box_shrinks(old dealt, dealt)
   claim if keeps_variety { full_boxes_stay_varied(entries, old dealt, dealt) }
+  claim if not keeps_variety { is_fullest(entries, dealt) }
 
   loop {
     decreases dealt.spare.sum()
@@ -71,10 +74,17 @@ fn make_trade(edit dealt: Deal, entries: [Entry], keeps_variety: Bool) -> Bool {
   claim no_box_shrinks(old dealt, dealt)
   claim if keeps_variety { full_boxes_stay_varied(entries, old dealt, dealt) }
   claim dealt.spare.sum() == (old dealt.spare).sum() - Int(result)
+  claim if not (result or keeps_variety) { is_fullest(entries, dealt) }
 
   held = List.filled_by(entries.size, seat => dealt.counts_in_box(seat))
   routes = find_routes(entries, held, dealt.spare, keeps_variety)
-  (short, first_dish) = next_to_help(entries, dealt, held, routes) else return false
+  (short, first_dish) = next_to_help(entries, dealt, held, routes) else {
+    if not keeps_variety {
+      proof no_deal_is_fuller(entries, dealt, routes)
+    }
+
+    return false
+  }
 
   var taker = short, dish = first_dish
   while routes[dish]?.source is some(:box(helper, gets)) {
