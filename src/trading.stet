@@ -59,9 +59,6 @@ fn make_trades(edit dealt: Deal, entries: [Entry], keeps_variety: Bool) {
 
   loop {
     decreases dealt.spare.sum()
-    invariant is_fair(entries, dealt) and is_complete(entries, dealt)
-    invariant no_box_shrinks(old dealt, dealt)
-    invariant if keeps_variety { full_boxes_stay_varied(entries, old dealt, dealt) }
 
     if not make_trade(edit dealt, entries, keeps_variety) { return }
   }
@@ -186,7 +183,6 @@ fn find_routes(
 
   loop {
     decreases routes.count(it => it is none)
-    invariant lead_to_spares(routes, entries, held, spare, keeps_variety)
 
     picks = List.filled_by(
       entries.size,

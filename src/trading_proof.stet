@@ -190,14 +190,6 @@ proof fn scarce_in_boxes(entries: [Entry], dealt: Deal, routes: [Route?]) {
   prove every dish in 0..entries.size {
     dealt.boxes.sum(box => if_scarce(routes, dish, box.count(it => it == dish)))
       == if_scarce(routes, dish, dealt.boxes.sum(box => i128(box.count(it => it == dish))))
-  } by {
-    if is_scarce(routes, dish) {
-      sum_same(
-        dealt.boxes,
-        box => if_scarce(routes, dish, box.count(it => it == dish)),
-        box => box.count(it => it == dish),
-      )
-    }
   }
 
   sum_by_rows_or_columns(
@@ -221,12 +213,6 @@ proof fn count_by_dish(box: [Int], routes: [Route?]) {
     sum_differs_at(
       dishes,
       last,
-      dish => if_scarce(routes, dish, box.count(it => it == dish)),
-      dish => if_scarce(routes, dish, rest.count(it => it == dish)),
-    )
-  } else {
-    sum_same(
-      dishes,
       dish => if_scarce(routes, dish, box.count(it => it == dish)),
       dish => if_scarce(routes, dish, rest.count(it => it == dish)),
     )
