@@ -163,6 +163,9 @@ export mutation set_way(user: User, edit db: State, id: Text, way: Way) {
 }
 
 export mutation deal(user: User, edit db: State, id: Text, seen: Seen<Standings>) {
+  // The rule goes by the way that's saved, and this goes by the one that the host's screen showed.
+  claim if succeeds { db.saved_swap(id)?.way == seen.value.way }
+
   var swap = access.as_host(db, user, id)
   check_counting(swap)
   seen.check_unchanged(standings_of(db, swap))

@@ -197,7 +197,21 @@ test "a laptop that showed Varied boxes doesn't deal once the phone has picked R
   })
 }
 
-test "a way that's picked too late goes back, and the host is told" with scenarios, test_tabs {
+test "a pick that can't be saved goes back" with scenarios, test_tabs {
+  play(() => {
+    sample = closed_pairs()
+    desk = sample.page_for(sample.hal)
+    desk.set_network(:offline)
+    desk.click("Fullest boxes")
+    wait(45s)
+    expect checked_on(desk) == [:varied]
+    desk.set_network(:ok)
+    wait(45s)
+    expect checked_on(desk) == [:varied] and chosen_way(sample) == :varied
+  })
+}
+
+test "the host is told if they pick a way too late" with scenarios, test_tabs {
   play(() => {
     sample = closed_pairs()
     laptop = sample.page_for(sample.hal)
