@@ -197,7 +197,8 @@ fn find_routes(
   }
 }
 
-// The best of the dishes that this cook ticked and that have a route. `held` counts their box.
+// The best of the dishes that this cook ticked and that have a route, or the earliest if they tie.
+// `held` counts their box.
 fn pick(seat: Int, entry: Entry, held: [Int], routes: [Route?], keeps_variety: Bool) -> Pick? {
   proved require held.size == routes.size
   claim if result is some(it) {
@@ -222,7 +223,8 @@ fn pick(seat: Int, entry: Entry, held: [Int], routes: [Route?], keeps_variety: B
   best
 }
 
-// The best of the cooks who have this dish, and could take their pick in its place.
+// The best of the cooks who have this dish, and could take their pick in its place. A tie goes to
+// the earliest.
 fn route_by_helper(dish: Int, held: [List<Int>], picks: [Pick?]) -> Route? {
   proved require held.size == picks.size and every counts in held { 0 <= dish < counts.size }
   claim if result is some(route) {
