@@ -1,4 +1,6 @@
+import codec
 import random
+import sha256
 import ./dealing { Count }
 
 const chili = 0
@@ -216,4 +218,23 @@ fn go_on_with(begun: [Trade], entries: [Entry], has_limit: Bool) -> (List<Trade>
 
 fn pairs_in(table: Table) -> Int {
   table.boxes.sum(box => box.sum(count => count * (count - 1) / 2))
+}
+
+// The digests were taken from the release before cooks could give a number.
+test "lists on which nobody gives a number are dealt as they always were" {
+  var digests = List<Text>()
+  for way in Way.all {
+    var rng = random.new(1), deals = ""
+    for _ in 0..300 {
+      dealt = deal(random_entries(edit rng), way)
+      for seat, box in dealt.boxes {
+        (order, traded) = (box.map(dish => "{dish}").join(" "), dealt.traded_by(seat))
+        deals.add("{order}, {dealt.spare[seat]}, {traded.gained}, {traded.exchanged}\n")
+      }
+    }
+
+    digests.push(codec.hex(sha256.sha256(deals)[..8]))
+  }
+
+  expect digests == ["4b6459c877cc500c", "daee875ed53c6788", "0f0d6b5af52db640"]
 }
