@@ -8,6 +8,10 @@ pub type DishName = Text
 pub type Note = Text where it.char_count() <= 400, "Keep this to 400 characters."
 pub type Portions = Int where 1 <= it <= max_portions, "Bring from 1 to 99 portions."
 
+// How many portions a cook has room for in their freezer.
+pub type Room = Int
+  where 1 <= it <= max_portions, "Enter a whole number, from 1 up to the portions that you bring."
+
 pub table Diet | label: Str {
   meat         | "Meat"
   fish         | "Fish"
@@ -50,3 +54,12 @@ pub fn Recipe.is_same_as(self, other: Recipe) -> Bool {
 }
 
 pub data Batch { recipe: Recipe, portions: Portions, reheating: Note = "" }
+
+// How many portions fill a cook's box. The host may count fewer than they have room for, and nobody
+// takes home more than they brought.
+pub fn box_size(brought: Int, room: Room?) -> Int {
+  // The deal, its rules and the page all call this, so only this claim would notice a slip.
+  claim result == if room is some(most) and most < brought { Int(most) } else { brought }
+
+  min(brought, room else return brought)
+}

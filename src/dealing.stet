@@ -1,11 +1,13 @@
 // Deals portions into boxes. A cook and their dish are both known by their seat, which is their
 // place on the list.
-import ../share/food { max_portions }
+import ../share/food { Room, max_portions }
 
 pub type Count = Int where 0 <= it <= max_portions, "Enter a number from 0 to 99."
 
 // `ticked` has the seats of the dishes that this cook would eat.
-pub data Entry { brought: Count, ticked: List<Int> }
+pub data Entry { brought: Count, ticked: List<Int>, room: Room? = none }
+
+pub fn Entry.box_size(self) -> Int { food.box_size(@brought, @room) }
 
 // There's a box and a spare count for each seat. A box has a dish's seat for each portion, in the
 // order that they were dealt. Nobody gets a portion after missing a round, so until there are
@@ -81,7 +83,7 @@ fn Deal.take_turn(edit self, entries: [Entry], seat: Int) {
     }
   }
 
-  if @boxes[seat].size >= entries[seat].brought { return }
+  if @boxes[seat].size >= entries[seat].box_size() { return }
   dish = choose(seat, entries[seat].ticked, @boxes[seat], @spare) else return
   @boxes[seat].push(dish)
   @spare[dish] -= 1
@@ -108,6 +110,7 @@ pub fn is_fair(entries: [Entry], dealt: Deal) -> Bool {
     and dealt.spare.size == entries.size
     and every seat, entry in entries {
       dealt.boxes[seat].size <= entry.brought
+        and (entry.room is not some(room) or dealt.boxes[seat].size <= room)
         and dealt.boxes[seat].all(
           dish => 0 <= dish < entries.size and dish != seat and entry.ticked.has(dish)
         )
@@ -122,7 +125,7 @@ pub fn is_complete(entries: [Entry], dealt: Deal) -> Bool {
   dealt.boxes.size == entries.size
     and dealt.spare.size == entries.size
     and every seat, entry in entries {
-      dealt.boxes[seat].size == entry.brought or every dish, left in dealt.spare {
+      dealt.boxes[seat].size == entry.box_size() or every dish, left in dealt.spare {
         left == 0 or dish == seat or not entry.ticked.has(dish)
       }
     }
@@ -134,7 +137,7 @@ spec fn is_on_offer(seat: Int, ticked: [Int], left: [Int], dish: Int) -> Bool {
 
 // This cook's box is full, or there's nothing left that they'd eat.
 spec fn is_finished(entries: [Entry], dealt: Deal, seat: Int) -> Bool {
-  dealt.boxes[seat].size == entries[seat].brought or every dish in 0..entries.size {
+  dealt.boxes[seat].size == entries[seat].box_size() or every dish in 0..entries.size {
     not is_on_offer(seat, entries[seat].ticked, dealt.spare, dish)
   }
 }
@@ -188,7 +191,7 @@ spec fn is_fewest_first(entries: [Entry], dealt: Deal) -> Bool {
 // If a box stops short, nothing that its cook ticked is dealt after the turn that they missed.
 spec fn misses_no_turn(entries: [Entry], dealt: Deal) -> Bool {
   every seat, box in dealt.boxes {
-    box.size == entries[seat].brought or every dish in 0..entries.size {
+    box.size == entries[seat].box_size() or every dish in 0..entries.size {
       if dish != seat and entries[seat].ticked.has(dish) {
         not is_dealt_after(dealt, dish, Turn { round: box.size, seat })
       }

@@ -28,6 +28,16 @@ test "a dish that runs out is shared, and the first pick moves on each round" {
   expect deal(entries) == dealt_as([[2], [2, 2], []], [9, 9, 0])
 }
 
+test "a box stops at its cook's room, and their whole batch is still dealt out" {
+  entries = [Entry { ..cook(5, [1]), room: 2 }, cook(6, [0])]
+  expect deal(entries) == dealt_as([[1, 1], [0, 0, 0, 0, 0]], [0, 4])
+}
+
+test "room for more than a cook brought doesn't make their box bigger" {
+  expect deal([Entry { ..cook(2, [1]), room: 5 }, cook(6, [])]) == dealt_as([[1, 1], []], [2, 4])
+  expect deal([Entry { ..cook(0, [1]), room: 5 }, cook(6, [])]) == dealt_as([[], []], [0, 6])
+}
+
 test "equal batches that everyone ticks fill every box" {
   (cooks, batch) = (each(2, 3, 4, 5, 8, 30), Count(each(1, 2, 7, 12, 99)))
   everything = List.filled_by(cooks, seat => Int(seat))
@@ -43,8 +53,21 @@ test "it matches a plain model" (seed: u32) {
     entries.push(cook(Count(rng.below(14)), ticked))
   }
 
-  expect deal(entries) == deal_by_hand(entries)
-  expect is_fair(entries, deal(entries))
+  with_rooms = give_some_rooms(entries, edit rng)
+  for list in [entries, with_rooms] {
+    expect deal(list) == deal_by_hand(list)
+    expect is_fair(list, deal(list))
+  }
+}
+
+// Half of the cooks give a number. Some are over what they brought, as when the host counts fewer.
+pub fn give_some_rooms(entries: [Entry], edit rng: random.Rng) -> List<Entry> {
+  var changed = entries.list()
+  for edit entry in changed {
+    if rng.chance(0.5) { entry.room = Room(rng.between(1, entry.brought + 2)) }
+  }
+
+  changed
 }
 
 // The cooks stand in a queue, whose first goes to the back after each round. Each walks once round
@@ -57,6 +80,7 @@ fn deal_by_hand(entries: [Entry]) -> Deal {
     on_table = spare.sum()
     for seat in queue {
       if boxes[seat].size == entries[seat].brought { continue }
+      if entries[seat].room is some(room) and boxes[seat].size == room { continue }
       var best: Int? = none
       for step in 1..entries.size {
         dish = (seat + step) % entries.size
@@ -90,6 +114,15 @@ test "each kind of unfair deal is noticed" {
   expect not is_fair(entries, dealt_as([[1], [0], []], [0, 0, 1]))     // a portion lost
   expect not is_fair(entries, dealt_as([[1], [0], []], [1, 1, 1]))     // a portion in two places
   expect not is_fair(entries, dealt_as([[], [0, 0], []], [-1, 2, 1]))  // one that isn't there
+}
+
+test "a box is judged by its cook's room, and by what they brought" {
+  entries = [Entry { ..cook(3, [1]), room: 2 }, Entry { ..cook(3, [0]), room: 4 }]
+  full = dealt_as([[1, 1], [0, 0, 0]], [0, 1])
+  expect is_fair(entries, full) and is_complete(entries, full)
+  expect not is_fair(entries, dealt_as([[1, 1, 1], [0, 0, 0]], [0, 0]))
+  expect not is_complete(entries, dealt_as([[1], [0, 0, 0]], [0, 2]))
+  expect not is_fair([cook(4, []), entries[1]], dealt_as([[], [0, 0, 0, 0]], [0, 3]))
 }
 
 test "a wrong pick is noticed, even if the boxes end up the same and nothing is spare" {

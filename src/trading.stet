@@ -129,7 +129,7 @@ fn put_back(edit dealt: Deal, entries: [Entry], seat: Int, dish: Int) {
 
 fn take_spare(edit dealt: Deal, entries: [Entry], seat: Int, dish: Int) {
   proved require is_fair(entries, dealt) and 0 <= seat < entries.size
-  proved require dealt.boxes[seat].size < entries[seat].brought
+  proved require dealt.boxes[seat].size < entries[seat].box_size()
   proved require 0 <= dish < entries.size
     and dealt.spare[dish] > 0
     and would_eat(seat, entries[seat], dish)
@@ -144,21 +144,22 @@ fn next_to_help(entries: [Entry], dealt: Deal, held: [List<Int>], routes: [Route
   proved require counts_the_boxes(held, dealt) and held.size == entries.size == routes.size
   claim if result is some((seat, dish)) {
     0 <= seat < entries.size
-      and dealt.boxes[seat].size < entries[seat].brought
+      and dealt.boxes[seat].size < entries[seat].box_size()
       and 0 <= dish < entries.size
       and routes[dish] is not none
       and would_eat(seat, entries[seat], dish)
   } else {
     every seat, entry in entries {
-      dealt.boxes[seat].size >= entry.brought
+      dealt.boxes[seat].size >= entry.box_size()
         or every dish, route in routes { route is none or not would_eat(seat, entry, dish) }
     }
   }
 
   picks = List.filled_by(entries.size, seat => pick(seat, entries[seat], held[seat], routes, false))
   seats = List.filled_by(entries.size, seat => Int(seat))
-  waiting =
-    seats.filter(seat => dealt.boxes[seat].size < entries[seat].brought and picks[seat] is not none)
+  waiting = seats.filter(
+    seat => dealt.boxes[seat].size < entries[seat].box_size() and picks[seat] is not none
+  )
   short = try waiting.min_by(seat => (dealt.boxes[seat].size, seat))
   (short, try picks[short]?.dish)
 }
@@ -213,7 +214,7 @@ fn pick(seat: Int, entry: Entry, held: [Int], routes: [Route?], keeps_variety: B
   for dish, route in routes {
     found = route else continue
     if dish == seat or not entry.ticked.has(dish) { continue }
-    if keeps_variety and held[dish] >= (entry.brought + 1) / 2 { continue }
+    if keeps_variety and held[dish] >= (entry.box_size() + 1) / 2 { continue }
     pairs = found.pairs + held[dish]
     if best is not some(earlier) or (found.helpers, pairs) < (earlier.helpers, earlier.pairs) {
       best = Pick { dish, helpers: found.helpers, pairs }

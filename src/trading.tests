@@ -1,7 +1,8 @@
 import codec
 import random
 import sha256
-import ./dealing { Count }
+import ../share/food { Room }
+import ./dealing { Count, give_some_rooms }
 
 const chili = 0
 const dal = 1
@@ -73,6 +74,16 @@ test "a trade that would take a helper over half is only made for the fullest bo
     == ["1 Pie, 4 Stew", "2 Chili, 2 Pie", "3 Chili", "4 Dal", "2 Stew"]
 }
 
+test "a helper's limit is half of their room, or of what they brought if that's less" {
+  // In the second, the host has counted fewer than Ann has room for.
+  (brought, room) = each((3, 2), (2, 3))
+  ann = Entry { brought: Count(brought), ticked: [pie, stew], room: Room(room) }
+  entries = [ann, cook(2, [pie]), cook(2, [chili]), cook(2, [dal])]
+  expect portions(entries, each(Way.rounds_only, Way.varied))[..4]
+    == ["1 Pie, 1 Stew", "1 Pie", "2 Chili", "2 Dal"]
+  expect portions(entries, :fullest)[..4] == ["2 Stew", "2 Pie", "2 Chili", "2 Dal"]
+}
+
 test "an empty list, a cook alone, and ticks that don't count leave nothing to trade" (way: Way) {
   for entries in [
     List<Entry>(),
@@ -127,16 +138,25 @@ test "it matches a plain model, which tries every trade" (seed: u32) {
   var rng = random.new(seed)
   for _ in 0..10 {
     entries = random_entries(edit rng)
-    var plain = table_of(dealing.deal(entries))
-    expect table_of(deal(entries, :rounds_only)) == plain
-    while best_trade(entries, plain, true) is some(after) { plain = after }
-    expect table_of(deal(entries, :varied)) == plain
-    while best_trade(entries, plain, false) is some(after) { plain = after }
-    expect table_of(deal(entries, :fullest)) == plain
-    for way in Way.all {
-      expect figures(entries, way) == figures_by_hand(entries, way)
-    }
+    compare_with_the_model(entries)
+    compare_with_the_model(give_some_rooms(entries, edit rng))
   }
+}
+
+fn compare_with_the_model(entries: [Entry]) {
+  var plain = table_of(dealing.deal(entries))
+  expect table_of(deal(entries, :rounds_only)) == plain
+  while best_trade(entries, plain, true) is some(after) { plain = after }
+  expect table_of(deal(entries, :varied)) == plain
+  while best_trade(entries, plain, false) is some(after) { plain = after }
+  expect table_of(deal(entries, :fullest)) == plain
+  for way in Way.all {
+    expect figures(entries, way) == figures_by_hand(entries, way)
+  }
+}
+
+fn size_of_box(entry: Entry) -> Int {
+  if entry.room is some(room) and room <= entry.brought { room } else { entry.brought }
 }
 
 // Each portion that's in the box now is crossed off the list of what the rounds gave it.
@@ -169,7 +189,7 @@ data Trade { steps: List<Int>, cooks: List<Int>, after: Table }
 fn best_trade(entries: [Entry], before: Table, has_limit: Bool) -> Table? {
   seats = List.filled_by(entries.size, seat => Int(seat))
   for short in seats.sorted_by(seat => before.boxes[seat].sum()) {
-    if before.boxes[short].sum() == entries[short].brought { continue }
+    if before.boxes[short].sum() == size_of_box(entries[short]) { continue }
     var begun = [Trade { steps: [], cooks: [short], after: before }].list()
     while not begun.is_empty() {
       (finished, longer) = go_on_with(begun, entries, has_limit)
@@ -194,7 +214,7 @@ fn go_on_with(begun: [Trade], entries: [Entry], has_limit: Bool) -> (List<Trade>
       var taken = copy trade
       taken.steps.push(dish)
       taken.after.boxes[taker][dish] += 1
-      is_over_half = taken.after.boxes[taker][dish] > Int(entries[taker].brought).ceil_div(2)
+      is_over_half = taken.after.boxes[taker][dish] > size_of_box(entries[taker]).ceil_div(2)
       if has_limit and is_helper and is_over_half { continue }
 
       for helper, box in trade.after.boxes {

@@ -5,8 +5,8 @@ spec fn would_eat(seat: Int, entry: Entry, dish: Int) -> Bool {
   dish != seat and entry.ticked.has(dish)
 }
 
-// One more of this dish wouldn't take the cook over half of what they brought, rounded up.
-spec fn is_under_half(entry: Entry, count: Int) -> Bool { 2 * count < entry.brought }
+// One more of this dish wouldn't take the cook over half the size of their box, rounded up.
+spec fn is_under_half(entry: Entry, count: Int) -> Bool { 2 * count < entry.box_size() }
 
 spec fn may_take(seat: Int, entry: Entry, held: [Int], dish: Int, keeps_variety: Bool) -> Bool {
   0 <= dish < held.size
@@ -80,7 +80,7 @@ spec fn no_box_shrinks(before: Deal, after: Deal) -> Bool {
 // A box that was full has no more of a dish than half its size, rounded up, or than it had before.
 spec fn full_boxes_stay_varied(entries: [Entry], before: Deal, after: Deal) -> Bool {
   every seat, box in before.boxes {
-    box.size < entries[seat].brought or every dish in 0..entries.size {
+    box.size < entries[seat].box_size() or every dish in 0..entries.size {
       after.boxes[seat].count(it => it == dish)
         <= max((box.size + 1) / 2, box.count(it => it == dish))
     }
@@ -130,7 +130,7 @@ spec fn leaves_no_trade(routes: [Route?], entries: [Entry], dealt: Deal) -> Bool
     } else {
       every seat, box in dealt.boxes {
         if would_eat(seat, entries[seat], dish) {
-          box.size == entries[seat].brought and scarce_in(box, routes) == 0
+          box.size == entries[seat].box_size() and scarce_in(box, routes) == 0
         }
       }
     }
