@@ -7,7 +7,7 @@ import ./account { joined, mailed_code, signed_in }
 import ./invitations { batch_of, bring }
 import ./main { play }
 import ./people { invited }
-import ./sample_swap { Sample, dish_named, open_sample, sample_of, seen_by, tick }
+import ./sample_swap { Sample, dish_named, open_sample, sample_of, seen_by, set_room, tick }
 import ./swaps { details_for }
 import ./hosting
 import ./dishes
@@ -206,6 +206,7 @@ fn play_a_whole_swap(host: TestClient, cook: TestClient, name: Str) {
   bring(host, link, "{name} soup", 2)
   bring(cook, link, "{name} pie", 3)
   tick(host, id, ["{name} pie"])
+  set_room(host, id, 2)
 
   cook_id = dish_named(host, id, "{name} pie").cook_id
   host.send(Server.hosting.close(id, seen_by(host, id)))

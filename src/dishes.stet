@@ -1,7 +1,7 @@
 // The dishes on a swap's list, and what each cook chooses.
 import calls { Edit }
 import server/backend { Tx, User }
-import ../share/food { Allergen, Batch }
+import ../share/food { Allergen, Batch, Room }
 import ./access
 import ./account
 import ./model { Cook, Swap }
@@ -21,6 +21,7 @@ pub data ListedDish {
   brought: Int,
   version: Text,
   is_mine: Bool,
+  my_room: Room?,  // only on their own dish
   my_tick: Tick,
   warns_me: Bool,  // of its late allergens
 }
@@ -40,6 +41,7 @@ fn listed(db: State, user: User, swap: Swap, seat: Int) -> ListedDish {
     brought: swap.brought_by(cook),
     version: cook.version,
     is_mine: cook.id == user.id,
+    my_room: if cook.id == user.id { cook.room } else { none },
     my_tick: tick_for(swap, user.id, cook),
     warns_me: access.is_warned_about(user, swap, cook),
   }
@@ -68,6 +70,7 @@ export query list(user: User, db: State, id: Text) -> List<ListedDish> {
         saved.seat_of(user.id) is some(own) and saved.cooks[own].ticks.get(cook.id) == cook.version
       dish.version == cook.version
         and dish.batch == cook.batch
+        and dish.my_room == (if cook.id == user.id { cook.room } else { none })
         and (dish.my_tick is :ticked) == is_ticked
         and dish.late_allergens == cook.late_allergens
         and dish.warns_me
@@ -100,6 +103,24 @@ export mutation set_tick(user: User, edit db: State, version: Text, id: Text, is
   db.save_swap(id, swap)
 }
 
+// None clears the number.
+export mutation set_room(user: User, edit db: State, id: Text, change: Edit<Room?>) -> Room? {
+  var (swap, seat) = access.as_cook(db, user, id)
+  if swap.stage is not :open {
+    fail calls.invalid("The host has closed the list, so what you have room for can't change.")
+  }
+
+  edit cook = swap.cooks[seat]
+  room = change.over(cook.room)
+  if room is some(most) and most > cook.batch.portions {
+    fail calls.invalid("That's more than the {cook.batch.portions} that you're bringing.")
+  }
+
+  cook.room = room
+  db.save_swap(id, swap)
+  room
+}
+
 export mutation update(
   user: User,
   edit db: State,
@@ -111,6 +132,13 @@ export mutation update(
   swap.check_open()
   edit cook = swap.cooks[seat]
   batch = change.over(cook.batch)
+  if cook.room is some(room) and room > batch.portions {
+    fail calls.invalid(
+      "You've said that you have room for {room}. To bring fewer, lower or clear that first.",
+      field: "portions",
+    )
+  }
+
   if not batch.recipe.is_same_as(cook.batch.recipe) { cook.version = tx.new_id() }
   cook.batch = batch
   db.save_swap(id, swap)

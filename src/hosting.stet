@@ -2,6 +2,7 @@
 import calls { Seen }
 import fields
 import server/backend { Tx, User }
+import ../share/food { Room }
 import ../share/ways { Way }
 import ./access
 import ./account
@@ -21,6 +22,7 @@ pub data Standing {
   dish: Text,
   promised: Int,
   brought: Int,
+  room: Room?,
   ticks_given: Int,
   ticks_got: Int,
   box: List<Int>,  // how many they get of each dish on the list
@@ -45,6 +47,7 @@ fn standings_of(db: State, swap: Swap) -> Standings {
       dish: cook.batch.recipe.name,
       promised: cook.batch.portions,
       brought: entries[seat].brought,
+      room: cook.room,
       ticks_given: entries[seat].ticked.size,
       ticks_got: entries.count(entry => entry.ticked.has(seat)),
       box: dealt.counts_in_box(seat),
@@ -59,6 +62,12 @@ fn standings_of(db: State, swap: Swap) -> Standings {
 export query standings(user: User, db: State, id: Text) -> Standings {
   claim succeeds == (db.saved_swap(id)?.host_id == user.id)
   claim if succeeds { db.saved_swap(id)?.way == result.way }
+
+  // The host is sent each cook's room at every stage.
+  claim if succeeds and db.saved_swap(id) is some(saved) {
+    result.cooks.size == saved.cooks.size
+      and every seat, standing in result.cooks { standing.room == saved.cooks[seat].room }
+  }
 
   // Once there's a deal, the host is sent its boxes, their trades and its spares.
   claim if succeeds
@@ -95,7 +104,9 @@ export query forecasts(user: User, db: State, id: Text) -> List<Forecast> {
     dealt = trading.deal(entries, way)
     var short = List<Text>()
     for seat, cook in swap.cooks {
-      if dealt.boxes[seat].size < entries[seat].brought { short.push(account.name_of(db, cook.id)) }
+      if dealt.boxes[seat].size < entries[seat].box_size() {
+        short.push(account.name_of(db, cook.id))
+      }
     }
 
     Forecast { way, boxed: dealt.boxes.sum(box => Int(box.size)), spare: dealt.spare.sum(), short }

@@ -1,7 +1,7 @@
 // A swap as it's saved. All of it is one row, so that a rule can see the whole of any change.
 import calls
 import time
-import ../share/food { Allergen, Batch, Note }
+import ../share/food { Allergen, Batch, Note, Room }
 import ../share/ways { Way }
 import ./dealing { Count, Deal, Entry }
 
@@ -33,6 +33,7 @@ pub data Cook {
   ticks: Map<Text, Text> = Map(),  // the version that they ticked, by its cook's id
   joined_with: Text = "",  // the code in the link that they used, since a rule can't see a request
   late_allergens: List<Allergen> = [],  // those of the recipe's that were added after closing
+  room: Room? = none,  // what they have room for, if they've said
 }
 
 pub fn Cook.has_ticked(self, other: Cook) -> Bool { @ticks.get(other.id) == other.version }
@@ -94,13 +95,18 @@ pub fn Swap.entries(self) -> List<Entry> {
   claim result.size == @cooks.size
   claim every seat, cook in @cooks {
     result[seat].brought == (@counts.get(cook.id) else cook.batch.portions)
+      and result[seat].room == cook.room
       and every dish, other in @cooks {
         result[seat].ticked.has(dish) == (cook.ticks.get(other.id) == other.version)
       }
   }
 
   seats = List.filled_by(@cooks.size, seat => Int(seat))
-  @cooks.map(cook => Entry { brought: @brought_by(cook), ticked: @ticked_by(cook, seats) })
+  @cooks.map(cook => Entry {
+    brought: @brought_by(cook),
+    ticked: @ticked_by(cook, seats),
+    room: cook.room,
+  })
 }
 
 pub fn Swap.ticked_by(self, cook: Cook, seats: [Int]) -> List<Int> {

@@ -68,7 +68,7 @@ pub fn hides_a_swap_from_strangers(
 }
 
 // The two swaps agree on all that this cook may see. That leaves out the link, the way until
-// there's a deal, and the other cooks' ticks, boxes, trades and check marks.
+// there's a deal, and the other cooks' ticks, room, boxes, trades and check marks.
 spec fn look_alike_to(cook_id: Str, a: Swap, b: Swap) -> Bool {
   a.host_id == b.host_id
     and identical(a.details, b.details)
@@ -88,7 +88,7 @@ spec fn cooks_look_alike_to(cook_id: Str, a: Cook, b: Cook) -> Bool {
     and identical(a.batch, b.batch)
     and identical(a.late_allergens, b.late_allergens)
     and a.version == b.version
-    and (a.id != cook_id or identical(a.ticks, b.ticks))
+    and (a.id != cook_id or (identical(a.ticks, b.ticks) and a.room == b.room))
 }
 
 spec fn deals_look_alike_from(own_seat: Size?, a: Deal, b: Deal) -> Bool {

@@ -5,9 +5,10 @@
 //   Bo    Dal    4         Chili, Pie
 //   Cy    Pie    3         Chili, Dal
 //   Di    Stew   6         Dal
-import calls { Seen }
+import calls { Edit, Seen }
 import test_tabs { BrowserTab }
 import server/scenarios { TestClient }
+import ../share/food { Room }
 import ./account { joined }
 import ./dishes { ListedDish }
 import ./hosting { Standings }
@@ -80,6 +81,14 @@ pub fn tick(cook: TestClient, id: Str, names: [Str]) {
   for name in names {
     cook.send(Server.dishes.set_tick(dish_named(cook, id, name).version, id, true))
   }
+}
+
+pub fn room_of(cook: TestClient, id: Str) -> Room? {
+  cook.send(Server.dishes.list(id)).first_where(dish => dish.is_mine)?.my_room
+}
+
+pub fn set_room(cook: TestClient, id: Str, room: Room?) {
+  _ = cook.send(Server.dishes.set_room(id, Edit.of(room_of(cook, id), room)))
 }
 
 pub fn Sample.page_for(self, person: TestClient) -> BrowserTab { person.open_tab("/swaps/{@id}") }

@@ -181,6 +181,10 @@ pub State is saved_state.Stored {
       checks.keeps_rule("a late allergen is in its recipe, and an open list has none", lists_late)
     proved require kept_lists_late
 
+    rooms_fit = after.all_saved_swaps(before, swap_rules.rooms_are_within_promises)
+    kept_rooms_fit = checks.keeps_rule("nobody has room for more than they promise", rooms_fit)
+    proved require kept_rooms_fit
+
     is_fair = after.all_saved_swaps(before, swap_rules.is_dealt_fairly)
     kept_is_fair =
       checks.keeps_rule("a deal follows the ticks and the counts, and loses no portion", is_fair)

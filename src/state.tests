@@ -1,5 +1,6 @@
 // These tests break each rule in `State.rules` on purpose. The mutations never do, so nothing else
 // would notice if a rule were weakened or removed.
+import ../share/food { Room }
 import ../share/ways { Way }
 import ./dealing { Deal }
 import ./invitations { batch_of }
@@ -101,6 +102,23 @@ test "nobody enters or changes a dish or a tick for someone else" {
   expect who_may(open_swap(), swap => { swap.cooks[1].batch.portions = 9 }) == ["bo"]
   expect who_may(open_swap(), swap => { swap.cooks[1].ticks["ann"] = "ann-1" }) == ["bo"]
   expect not allows(State {}, holding(open_swap()), "host")
+}
+
+test "only its cook changes a number, and only while the list is open" {
+  (was, now) = each((none, some(1)), (some(1), some(2)), (some(1), none))
+  var swap = open_swap()
+  swap.cooks[1].room = was.map(it => Room(it))
+  room = now.map(it => Room(it))
+  expect who_may(swap, it => { it.cooks[1].room = room }) == ["bo"]
+  expect who_may(Swap { ..swap, stage: :closed }, it => { it.cooks[1].room = room }).is_empty()
+}
+
+test "nobody has room for more than they promise" {
+  var was = open_swap()
+  was.cooks[1].room = 2
+  expect who_may(was, swap => { swap.cooks[1].room = 3 }).is_empty()
+  expect who_may(was, swap => { swap.cooks[1].batch.portions = 1 }).is_empty()
+  expect who_may(Swap { ..was, stage: :closed }, swap => { swap.counts["bo"] = 1 }) == ["host"]
 }
 
 test "nobody joins without the swap's current link" {
@@ -249,6 +267,10 @@ test "a deal follows the ticks and the counts, and loses no portion" {
   // Other rules refuse those changes too, but a start tests the stored swaps without them.
   expect swap_rules.is_dealt_fairly(dealt_swap())
   expect not swap_rules.is_dealt_fairly(Swap { ..dealt_swap(), stage: :dealt(unticked) })
+
+  var overfull = dealt_swap()
+  overfull.cooks[0].room = 1
+  expect not swap_rules.is_dealt_fairly(overfull)
 }
 
 fn with_empty_boxes() -> Deal { Deal { boxes: [[], []], spare: [2, 2] } }

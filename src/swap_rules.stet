@@ -167,6 +167,10 @@ pub fn lists_late_allergens(swap: Swap) -> Bool {
   })
 }
 
+pub fn rooms_are_within_promises(swap: Swap) -> Bool {
+  swap.cooks.all(cook => cook.room is not some(room) or room <= cook.batch.portions)
+}
+
 pub fn is_dealt_fairly(swap: Swap) -> Bool {
   swap.stage is not :dealt(deal) or dealing.is_fair(swap.entries(), deal)
 }

@@ -308,6 +308,7 @@ test "a swap that was saved without a way or trades is sent as it was, on Rounds
     brought: 2,
     version: "",
     is_mine: seat == 3,
+    my_room: none,
     my_tick: :unticked,
     warns_me: false,
   })

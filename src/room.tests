@@ -1,0 +1,199 @@
+// What a cook has room for in their freezer.
+import calls { Edit }
+import tasks
+import server/scenarios { kill, start }
+import ../share/food { Room }
+import ../share/ways { Way }
+import ./boxes { all_portions }
+import ./dishes
+import ./hosting
+import ./invitations { batch_of, bring }
+import ./main { play }
+import ./sample_swap { Sample, dish_named, open_sample, room_of, sample_of, set_room }
+
+fn di_has_room_for(room: Room) -> Sample {
+  sample = open_sample()
+  set_room(sample.di, sample.id, room)
+  sample
+}
+
+fn close(sample: Sample) {
+  sample.hal.send(Server.hosting.close(sample.id, sample.as_seen()))
+}
+
+fn deal(sample: Sample) {
+  sample.hal.send(Server.hosting.deal(sample.id, sample.as_seen()))
+}
+
+fn take_back(sample: Sample) {
+  sample.hal.send(Server.hosting.take_back(sample.id, sample.as_seen()))
+}
+
+fn close_and_deal(sample: Sample, way: Way) {
+  sample.hal.send(Server.hosting.set_way(sample.id, way))
+  close(sample)
+  deal(sample)
+}
+
+fn forecasts(sample: Sample) -> List<Text> {
+  sample.hal.send(Server.hosting.forecasts(sample.id))
+    .map(it => "{it.boxed} boxed, {it.spare} spare, short: {it.short.join(" ")}")
+}
+
+// What each box gained and exchanged.
+fn trades(sample: Sample) -> List<(Int, Int)> {
+  sample.as_seen().value.cooks.map(it => (it.traded.gained, it.traded.exchanged))
+}
+
+const with_room_for_two: List<Text> = [
+  "1 Dal, 1 Pie, 3 Stew",
+  "2 Chili, 2 Pie",
+  "2 Chili, 1 Dal",
+  "2 Dal",
+]
+
+test "Di has room for 2, so the others get the dal that she'd have left" with scenarios {
+  play(() => {
+    sample = di_has_room_for(2)
+    kill()
+    start([])
+    expect dish_named(sample.ann, sample.id, "Stew").my_tick is :ticked
+    expect forecasts(sample) == List.filled(3, "14 boxed, 4 spare, short: ")
+    close_and_deal(sample, :varied)
+    expect all_portions(sample) == with_room_for_two + ["1 Chili, 3 Stew"]
+    expect sample.as_seen().value.cooks.map(it => it.room) == [none, none, none, 2]
+    expect sample.ann.send(Server.dishes.list(sample.id)).all(dish => dish.my_room is none)
+  })
+}
+
+test "a higher count doesn't make her box bigger, and nor does dealing again" with scenarios {
+  play(() => {
+    sample = di_has_room_for(2)
+    close(sample)
+    sample.correct("Stew", 8)
+    for _ in 0..2 {
+      deal(sample)
+      expect all_portions(sample) == with_room_for_two + ["1 Chili, 5 Stew"]
+      take_back(sample)
+    }
+  })
+}
+
+test "a count below her number is the size of her box, and her number stays" with scenarios {
+  play(() => {
+    sample = di_has_room_for(2)
+    close(sample)
+    for (count, box) in [(1, "1 Dal"), (0, ""), (6, "2 Dal")] {
+      sample.correct("Stew", count)
+      expect forecasts(sample).all(it => not it.contains("di"))
+      deal(sample)
+      expect all_portions(sample)[3] == box and room_of(sample.di, sample.id) == 2
+      take_back(sample)
+    }
+  })
+}
+
+test "Ann has room for 2, and Fullest boxes leaves only Di short" with scenarios {
+  play(() => {
+    sample = open_sample()
+    set_room(sample.ann, sample.id, 2)
+    expect forecasts(sample)[2] == "13 boxed, 5 spare, short: di"
+    close_and_deal(sample, :fullest)
+    expect all_portions(sample) == ["1 Pie, 1 Stew", "2 Chili, 2 Pie", "3 Chili", "4 Dal", "5 Stew"]
+    expect trades(sample) == [(0, 0), (0, 0), (0, 1), (1, 0)]
+  })
+}
+
+test "a helper's limit is half of their number" with scenarios {
+  play(() => {
+    sample = sample_of([3, 2, 2, 2], [["Pie", "Stew"], ["Pie"], ["Chili"], ["Dal"]])
+    set_room(sample.ann, sample.id, 2)
+    way = each(Way.rounds_only, Way.varied, Way.fullest)
+    close_and_deal(sample, way)
+    if way is :fullest {
+      expect all_portions(sample) == ["2 Stew", "2 Pie", "2 Chili", "2 Dal", "1 Chili"]
+      expect trades(sample) == [(0, 1), (1, 0), (0, 0), (0, 0)]
+    } else {
+      expect all_portions(sample)
+        == ["1 Pie, 1 Stew", "1 Pie", "2 Chili", "2 Dal", "1 Chili, 1 Stew"]
+      expect trades(sample).all(it => it == (0, 0))
+    }
+  })
+}
+
+// ## What's refused
+
+test "a number is whole, and from 1 up to what's promised" with scenarios {
+  play(() => {
+    sample = di_has_room_for(2)
+    for (number, is_accepted) in [
+      ("0", false), ("7", false), ("2.5", false), ("-1", false), ("6", true),
+    ] {
+      expect room_of(sample.di, sample.id) == 2
+      reply = sample.di.post(
+        "/_calls/dishes/set_room",
+        `{"id":"` + sample.id + `","change":{"was":2,"now":` + number + "}}",
+      )
+      expect reply.status() / 100 == if is_accepted { 2 } else { 4 }
+    }
+
+    expect room_of(sample.di, sample.id) == 6
+  })
+}
+
+test "the host can't change her number, and nor can she once the list is closed" with scenarios {
+  play(() => {
+    sample = di_has_room_for(2)
+    expect sample.hal.send(Server.dishes.set_room(sample.id, Edit.of(2, 3))) fails e
+      and e.message == "You haven't got a dish in this swap."
+    close(sample)
+    for is_dealt in [false, true] {
+      if is_dealt { deal(sample) }
+      for room in [some(Room(3)), none] {
+        expect set_room(sample.di, sample.id, room) fails e
+          and e.message == "The host has closed the list, so what you have room for can't change."
+      }
+    }
+
+    expect room_of(sample.di, sample.id) == 2
+  })
+}
+
+test "her number lasts through edits to her dish, but not through leaving" with scenarios {
+  play(() => {
+    sample = di_has_room_for(5)
+    (stew, soup) = (batch_of("Stew", 6), batch_of("Soup", 5))
+    expect sample.di.send(
+      Server.dishes.update(sample.id, Edit.of(stew, batch_of("Soup", 4)))
+    ) fails e and e.message.starts_with("You've said that you have room for 5.")
+    _ = sample.di.send(Server.dishes.update(sample.id, Edit.of(stew, soup)))
+    expect room_of(sample.di, sample.id) == 5
+
+    sample.di.send(Server.dishes.withdraw(sample.id))
+    bring(sample.di, sample.link, "Stew", 6)
+    expect room_of(sample.di, sample.id) is none
+  })
+}
+
+test "when she gives a number as the host closes, or as she brings fewer, just one succeeds"
+    with scenarios {
+  play(() => {
+    sample = open_sample()
+    (id, seen, is_closing) = (sample.id, sample.as_seen(), each(true, false))
+    fewer = Edit.of(batch_of("Stew", 6), batch_of("Stew", 4))
+    simulate(only: [], () => {
+      statuses = tasks.map_index(2, i => {
+        if i == 0 {
+          sample.di.post_call(Server.dishes.set_room(id, Edit.of(none, 5))).status() / 100
+        } else if is_closing {
+          sample.hal.post_call(Server.hosting.close(id, seen)).status() / 100
+        } else {
+          sample.di.post_call(Server.dishes.update(id, fewer)).status() / 100
+        }
+      })
+
+      expect statuses.sorted() == [2, 4]
+      expect (room_of(sample.di, id) == 5) == (statuses[0] == 2)
+    })
+  })
+}
