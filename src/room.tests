@@ -1,7 +1,8 @@
 // What a cook has room for in their freezer.
 import calls { Edit }
 import tasks
-import server/scenarios { kill, start }
+import test_tabs { BrowserTab, css }
+import server/scenarios { becomes_true, kill, start, wait }
 import ../share/food { Room }
 import ../share/ways { Way }
 import ./boxes { all_portions }
@@ -195,5 +196,92 @@ test "when she gives a number as the host closes, or as she brings fewer, just o
       expect statuses.sorted() == [2, 4]
       expect (room_of(sample.di, id) == 5) == (statuses[0] == 2)
     })
+  })
+}
+
+// ## Giving a number on the page
+
+const field = "We have room for"
+
+fn enter_room(tab: BrowserTab, typed: Str) {
+  tab.type(field, typed)
+  tab.click("Save what we have room for")
+}
+
+fn tick_warnings(tab: BrowserTab) -> List<Text> { tab.texts(css(".tick-summary .warning")) }
+
+test "Di sets, changes and clears her number, and the warning goes by it"
+    with scenarios, test_tabs {
+  play(() => {
+    sample = open_sample()
+    tab = sample.page_for(sample.di)
+    expect tab.value(field) == ""
+    expect tick_warnings(tab) == ["That's only 4 portions, and your box holds 6."]
+
+    enter_room(tab, "5")
+    expect tick_warnings(tab) == ["That's only 4 portions, and your box holds 5."]
+    for typed in ["4", "2"] {
+      enter_room(tab, typed)
+      expect tick_warnings(tab).is_empty()
+      expect tab.has_text(css(".room"), "You'll take home up to {typed},")
+    }
+
+    tab.reload()
+    expect tab.value(field) == "2" and sample.page_for(sample.ann).value(field) == ""
+    expect not sample.hal.open_tab("/swaps/{sample.id}?show=dishes").is_visible(field)
+
+    enter_room(tab, "")
+    expect room_of(sample.di, sample.id) is none
+    expect tick_warnings(tab) == ["That's only 4 portions, and your box holds 6."]
+    close_and_deal(sample, :varied)
+    expect all_portions(sample)
+      == ["2 Pie, 3 Stew", "3 Chili, 1 Pie", "2 Chili, 1 Dal", "3 Dal", "3 Stew"]
+    expect sample.page_for(sample.hal).texts(css(".takes"))[3] == "3 of 6"
+  })
+}
+
+test "the page says why a number is refused, and the saved one stays" with scenarios, test_tabs {
+  play(() => {
+    sample = di_has_room_for(2)
+    tab = sample.page_for(sample.di)
+    for (typed, reason) in [
+      ("0", "Enter a whole number, from 1 up to the portions that you bring."),
+      ("7", "That's more than the 6 that you're bringing."),
+      ("2.5", "Enter a whole number."),
+      ("two", "Enter a whole number."),
+    ] {
+      enter_room(tab, typed)
+      expect tab.is_visible(reason) and room_of(sample.di, sample.id) == 2
+    }
+
+    tab.click("Edit your dish")
+    tab.type("Portions", "1")
+    tab.click("Save")
+    expect tab.texts(css("dialog .field-error"))
+      == ["You've said that you have room for 2. To bring fewer, lower or clear that first."]
+  })
+}
+
+test "a screen that's behind doesn't undo a newer number" with scenarios, test_tabs {
+  play(() => {
+    sample = di_has_room_for(5)
+    laptop = sample.page_for(sample.di)
+    laptop.set_network(:offline)
+    set_room(sample.di, sample.id, 2)  // on her phone
+    enter_room(laptop, each("", "4"))
+    laptop.set_network(:ok)
+    wait(15s)
+    expect room_of(sample.di, sample.id) == 2 and laptop.has_text(css(".room"), "up to 2,")
+  })
+}
+
+test "once the list is closed, her number is shown and can't be edited" with scenarios, test_tabs {
+  play(() => {
+    sample = di_has_room_for(2)
+    tab = sample.page_for(sample.di)
+    close(sample)
+    expect becomes_true(15s, () => tab.is_visible("You said that you have room for 2."))
+    expect not tab.is_visible(field)
+    expect not sample.page_for(sample.ann).has_text(css("main"), "room for")
   })
 }

@@ -3,12 +3,12 @@ import icons { Icon }
 import locale
 import router
 import widgets/dialog
-import ../../share/food { Allergen, Recipe }
+import ../../share/food { Allergen, Recipe, box_size }
 import ../../src/dishes { ListedDish }
 import ../../src/swaps { Summary }
 import ./dish_forms { DishDialog }
 import ./late_allergens { AddAllergens, LateAllergens }
-import ./ticking { TickBox, TickSummary }
+import ./ticking { RoomForm, TickBox, TickSummary }
 import ./tub { Tub }
 
 pub view DishList(swap: Summary, dishes: List<ListedDish>) {
@@ -23,9 +23,11 @@ pub view DishList(swap: Summary, dishes: List<ListedDish>) {
           " On the day, the host counts what arrives and deals the boxes."
         }
       </p>
+      if @own?.my_room is some(room) { <p>"You said that you have room for {room}."</p> }
     </hgroup>
   } else if @own is some(own) {
-    <TickSummary dishes={dishes} brought={own.batch.portions}/>
+    <TickSummary dishes={dishes} box_size={box_size(own.brought, own.my_room)}/>
+    <RoomForm swap_id={swap.id} room={own.my_room}/>
   }
   if dishes.is_empty() {
     <div class="empty">

@@ -7,3 +7,7 @@
 }
 .tick:has(:checked) { background: var(--frost); color: var(--primary-text) }
 .lapsed, .lapsed button { font-size: .875rem }
+.room { max-width: none; gap: .35rem }
+.room label { width: auto; margin: 0 }
+.room input { width: 4.5rem }
+.room :global(.field-error) { order: 1; flex-basis: 100% }

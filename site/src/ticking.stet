@@ -1,9 +1,11 @@
-// Ticking the dishes that a household would eat.
+// Ticking the dishes that a household would eat, and saying how many portions it has room for.
+import editing { Draft }
+import ../../share/food { Room }
 import ../../src/dishes { ListedDish }
 import ../../src/swaps { Summary }
 import ./dish_names { full_name }
 
-pub view TickSummary(dishes: List<ListedDish>, brought: Int) {
+pub view TickSummary(dishes: List<ListedDish>, box_size: Int) {
   live ticked = dishes.filter(dish => dish.my_tick is :ticked)
   live on_offer = @ticked.sum(dish => Int(dish.batch.portions))
 
@@ -16,9 +18,9 @@ pub view TickSummary(dishes: List<ListedDish>, brought: Int) {
         "You've ticked {@ticked.size} of {(dishes.size - 1).with_noun("dish", "dishes")}. "
         if @ticked.is_empty() {
           <b class="warning">"Without a tick, your box will be empty."</b>
-        } else if @on_offer < brought {
+        } else if @on_offer < box_size {
           <b class="warning">
-            "That's only {@on_offer.with_noun("portion", "portions")}, and your box holds {brought}."
+            "That's only {@on_offer.with_noun("portion", "portions")}, and your box holds {box_size}."
           </b>
         } else {
           "Your ticks aren't shown to the other cooks, but the host can work them out."
@@ -26,6 +28,33 @@ pub view TickSummary(dishes: List<ListedDish>, brought: Int) {
       }
     </p>
   </hgroup>
+}
+
+pub view RoomForm(swap_id: Str, room: Room?) {
+  var draft = Draft.of(room)
+
+  <form
+    class="room"
+    edits={edit @draft}
+    key={swap_id}
+    on.submit={await Server.dishes.set_room(swap_id, form)}
+  >
+    <div class="row">
+      <label for="room">"We have room for"</label>
+      <input id="room" inputmode="numeric" aria-describedby="about-room" value={edit @draft}/>
+      <span>
+        {if @draft.text() == "1" { "portion" } else { "portions" }}
+      </span>
+      <button aria-label="Save what we have room for">"Save"</button>
+    </div>
+    <small id="about-room" class="muted" role="status">
+      if room is some(most) {
+        "You'll take home up to {most}, and your whole batch is still dealt out. Clear this if you have room for as many as you bring."
+      } else {
+        "Optional. If your freezer is small, take home fewer portions than you bring. Only you and the host see this number."
+      }
+    </small>
+  </form>
 }
 
 pub view TickBox(swap: Summary, dish: ListedDish) {
