@@ -3,6 +3,7 @@ part boxes_proof
 
 import calls
 import server/backend { User }
+import ../share/food { Room }
 import ../share/ways { Way }
 import ./access
 import ./account
@@ -16,6 +17,7 @@ pub data Pile { dish: ListedDish, count: Int }
 
 pub data PackingList {
   brought: Int,
+  room: Room?,
   piles: List<Pile>,
   portions: List<Int>,  // each one's dish number, in the order that they were dealt
   traded: Traded,
@@ -55,6 +57,7 @@ pub fn outcome_of(swap: Swap, deal: Deal, listed: [ListedDish], user_id: Str) ->
     way: swap.way,
     packing_list: swap.seat_of(user_id).map(seat => PackingList {
       brought: swap.brought_by(swap.cooks[seat]),
+      room: swap.cooks[seat].room,
       piles: piles_of(listed, deal.counts_in_box(seat)),
       portions: deal.boxes[seat].map(dish => dish + 1),
       traded: deal.traded_by(seat),

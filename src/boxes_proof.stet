@@ -34,6 +34,7 @@ spec fn is_outcome_for(user_id: Str, swap: Swap, dealt: Deal, sent: Outcome) -> 
       and lists_the_box(list, swap, box)
       and list.traded == (dealt.traded.get(seat) else Traded {})
       and list.brought == swap.brought_by(swap.cooks[seat])
+      and list.room == swap.cooks[seat].room
     (none, none) => true
     else => false
   }

@@ -5,7 +5,7 @@ import ../share/food { Allergen, Batch, Recipe }
 import ./account { joined, signed_in }
 import ./invitations { bring }
 import ./main { play }
-import ./sample_swap { closed_sample, dealt_sample, open_sample, seen_by }
+import ./sample_swap { closed_sample, dealt_sample, open_sample, seen_by, set_room }
 import ./swaps { Details, details_for }
 import ./dishes
 import ./hosting
@@ -85,6 +85,7 @@ test "every screen fits a phone and a laptop, whatever people have typed"
     // Only the cook ticks, so there's a box, a forecast that names the host, and a spare table.
     _ = cook.send(joining)
     cook.send(Server.dishes.set_tick(cook.send(Server.dishes.list(id))[0].version, id, true))
+    set_room(cook, id, 98)
     too_wide += screens_too_wide(cook, ["/", "/swaps/{id}?show=dishes"])
     for step in [
       Server.hosting.close(id, seen_by(host, id)),

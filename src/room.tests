@@ -285,3 +285,80 @@ test "once the list is closed, her number is shown and can't be edited" with sce
     expect not sample.page_for(sample.ann).has_text(css("main"), "room for")
   })
 }
+
+// ## The packing list and the host's table
+
+// What a packing list says at its top, and how many gaps its picture has.
+fn box_on(tab: BrowserTab) -> (Text, Int) {
+  (tab.texts(css(".box-summary")).join(" "), tab.count(css(".gap")))
+}
+
+// Each number in the host's table, with its row.
+fn rooms_on(desk: BrowserTab) -> List<Text> {
+  [1, 2, 3, 4].map(row => desk.texts(css("tbody tr:nth-child({row}) .room")).join(" "))
+}
+
+test "with room for 2, Di's box is full, and the host sees her number at every stage"
+    with scenarios, test_tabs {
+  play(() => {
+    sample = di_has_room_for(2)
+    desk = sample.page_for(sample.hal)
+    expect desk.is_visible("As things stand, every box will be full.")
+    steps: List<List<Text>> = [[], ["Close the list", "Close it"], ["Deal the boxes"]]
+    for buttons in steps {
+      for button in buttons { desk.click(button) }
+      expect rooms_on(desk) == ["", "", "", "Has room for 2"]
+      expect desk.texts(css(".takes.success")) == ["5 of 5", "4 of 4", "3 of 3", "2 of 2"]
+      expect desk.count(css(".takes.warning")) == 0
+    }
+
+    expect desk.is_visible("18 portions arrived: 14 in boxes, and 4 on the spare table.")
+    di = sample.page_for(sample.di)
+    expect box_on(di)
+      == ("You brought 6, and have room for 2. You take home 2 portions of 1 dish.", 0)
+    di.click("Labels")
+    expect di.count(css(".labels li")) == 6
+    expect box_on(sample.page_for(sample.ann))
+      == ("You brought 5, and take home 5 portions of 3 dishes.", 0)
+  })
+}
+
+test "with room for 5, Di is short of 5 and not of 6" with scenarios, test_tabs {
+  play(() => {
+    sample = di_has_room_for(5)
+    desk = sample.page_for(sample.hal)
+    desk.click("Close the list")
+    expect desk.has_text(css("dialog"), "As things stand, di will go home short,")
+    desk.click("Close it")
+
+    (way, count, gaps) = each((Way.varied, 3, 2), (Way.fullest, 4, 1))
+    desk.click(way.label)
+    desk.click("Deal the boxes")
+    expect all_portions(sample)[3] == "{count} Dal" and trades(sample)[3] == (count - 3, 0)
+    expect desk.texts(css(".takes.warning")) == ["{count} of 5"]
+    taken = "You take home {count} portions of 1 dish. The dishes that you ticked ran out."
+    expect box_on(sample.page_for(sample.di))
+      == ("You brought 6, and have room for 5. {taken}", gaps)
+  })
+}
+
+test "a box that a low count made small isn't short, and an empty one still gives her number"
+    with scenarios, test_tabs {
+  play(() => {
+    (dal, stew, takes, said) = each(
+      (4, 1, "1 of 1", "You take home 1 portion of 1 dish."),
+      (4, 0, "0 of 0", "The host counted no portions from you, so you have no box this time."),
+      (0, 6, "0 of 2", "Your box is empty, since there was nothing to deal that you'd ticked."),
+    )
+
+    sample = di_has_room_for(2)
+    close(sample)
+    sample.correct("Dal", dal)
+    sample.correct("Stew", stew)
+    deal(sample)
+    expect box_on(sample.page_for(sample.di))
+      == ("You brought {stew}, and have room for 2. {said}", 0)
+    desk = sample.page_for(sample.hal)
+    expect desk.texts(css(".takes"))[3] == takes and rooms_on(desk)[3] == "Has room for 2"
+  })
+}

@@ -1,5 +1,6 @@
 .cook { display: flex; align-items: center; gap: .75rem; min-width: 10rem; padding-block: .3rem; --tub-width: 2.25rem }
 .cook small { display: block; font-weight: 400 }
+.cook .room { color: var(--primary-text); font-weight: 600 }
 .counter { display: flex; flex-wrap: wrap-reverse; justify-content: end; align-items: center; gap: .25rem .75rem }
 .stepper { display: flex; align-items: center }
 .stepper output { width: 2.5rem; text-align: center; font-size: 1.15rem; font-weight: 700 }

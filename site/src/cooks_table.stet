@@ -3,7 +3,7 @@ import calls { Seen }
 import icons { Icon }
 import extra/data_table { Column, Query, column }
 import widgets/dialog
-import ../../share/food { max_portions }
+import ../../share/food { box_size, max_portions }
 import ../../src/hosting { Standing }
 import ../../src/swaps { Stage, Summary }
 import ./tub { Tub }
@@ -71,19 +71,24 @@ view BoxContents(standing: Standing, standings: List<Standing>) {
 view CookCell(standing: Standing) {
   <div class="cook">
     <Tub number={standing.number}/>
-    <div class="typed"><b>{standing.cook}</b><small class="muted">{standing.dish}</small></div>
+    <div class="typed">
+      <b>{standing.cook}</b>
+      <small class="muted">{standing.dish}</small>
+      if standing.room is some(room) { <small class="room">"Has room for {room}"</small> }
+    </div>
   </div>
 }
 
 view TakesHome(standing: Standing) {
   live total = standing.box.sum()
+  live size = box_size(standing.brought, standing.room)
 
   <span
     class="badge takes"
-    class.warning={@total < standing.brought}
-    class.success={0 < @total and @total == standing.brought}
+    class.warning={@total < @size}
+    class.success={0 < @total and @total == @size}
   >
-    "{@total} of {standing.brought}"
+    "{@total} of {@size}"
   </span>
 }
 

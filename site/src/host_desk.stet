@@ -3,6 +3,7 @@ import calls
 import icons { Icon }
 import locale
 import widgets/dialog
+import ../../share/food { box_size }
 import ../../src/hosting { Standings }
 import ../../src/swaps { Summary }
 import ./cooks_table { CooksTable }
@@ -104,7 +105,9 @@ view Dealt(swap_id: Str, standings: Standings) {
 }
 
 fn forecast(standings: Standings) -> Text {
-  short = standings.cooks.filter(it => it.box.sum() < it.brought).map(it => copy it.cook)
+  short = standings.cooks
+    .filter(it => it.box.sum() < box_size(it.brought, it.room))
+    .map(it => copy it.cook)
   if short.is_empty() { return "As things stand, every box will be full." }
   spare = standings.cooks.sum(it => it.spare).with_noun("portion", "portions")
   "As things stand, {locale.list(short)} will go home short, with {spare} left on the spare table."

@@ -1,5 +1,6 @@
 // A cook's packing list, and the spare table.
 import icons { Icon }
+import ../../share/food { box_size }
 import ../../src/boxes { PackingList, Pile }
 import ./dish_list { allergen_line }
 import ./dish_names { full_name }
@@ -43,25 +44,33 @@ pub view YourBox(swap_id: Str, list: PackingList) {
 }
 
 fn describe(list: PackingList) -> Text {
+  // If they gave a number, this comes first, even when their box is empty.
+  opening = if list.room is some(room) {
+    "You brought {list.brought}, and have room for {room}. "
+  } else {
+    ""
+  }
+
   if list.brought == 0 {
-    return "The host counted no portions from you, so you have no box this time."
+    return "{opening}The host counted no portions from you, so you have no box this time."
   }
 
   if list.piles.is_empty() {
-    return "Your box is empty, since there was nothing to deal that you'd ticked."
+    return "{opening}Your box is empty, since there was nothing to deal that you'd ticked."
   }
 
   (portions, dishes) = (
     list.portions.size.with_noun("portion", "portions"),
     list.piles.size.with_noun("dish", "dishes"),
   )
-  reason = if list.portions.size < list.brought {
+  reason = if list.portions.size < box_size(list.brought, list.room) {
     " The dishes that you ticked ran out."
   } else {
     ""
   }
 
-  "You brought {list.brought}, and take home {portions} of {dishes}.{reason}"
+  subject = if list.room is none { "You brought {list.brought}, and" } else { "{opening}You" }
+  "{subject} take home {portions} of {dishes}.{reason}"
 }
 
 view PileToPack(swap_id: Str, pile: Pile, is_saved: Bool) {
@@ -101,7 +110,9 @@ view BoxPicture(list: PackingList) {
   <figure class="frosted box screen-only">
     <div class="tubs">
       for place, number in list.portions key place { <Tub number={number}/> }
-      for _place in list.portions.size..list.brought { <span class="gap"></span> }
+      for _place in list.portions.size..box_size(list.brought, list.room) {
+        <span class="gap"></span>
+      }
     </div>
     <progress aria-label="Portions packed" max={list.portions.size} value={@packed}></progress>
     <figcaption>

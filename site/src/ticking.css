@@ -9,5 +9,5 @@
 .lapsed, .lapsed button { font-size: .875rem }
 .room { max-width: none; gap: .35rem }
 .room label { width: auto; margin: 0 }
-.room input { width: 4.5rem }
+.room input { width: 3.25rem }
 .room :global(.field-error) { order: 1; flex-basis: 100% }
