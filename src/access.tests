@@ -109,6 +109,22 @@ test "a cook can't tell what's in another's box" with scenarios {
   })
 }
 
+// Di gets the last two portions of dal in either world, so only her number differs.
+test "a cook can't tell what another has room for" with scenarios {
+  set_time_limit(10m)
+  two_worlds.run(play, worlds => {
+    sample = sample_of([1, 3, 1, 6], [["Dal"], [], [], ["Dal"]])
+    _ = worlds.secretly(owner: sample.di, outsiders: [sample.ann], () => {
+      sample.di.post_call(Server.dishes.set_room(sample.id, Edit.of(none, 2)))
+    })
+
+    sample.hal.send(Server.hosting.close(sample.id, sample.as_seen()))
+    sample.hal.send(Server.hosting.deal(sample.id, sample.as_seen()))
+    expect piles_found_by_packing(sample, sample.ann) == ["1 Dal"]
+    reset_a_password(sample.ann)
+  })
+}
+
 // The rounds give the pie to Bo in one world, and to Ann in the other. Di then takes it in a trade,
 // and its helper gets the spare stew.
 test "a cook can't tell whom they traded with" with scenarios {

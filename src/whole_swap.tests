@@ -3,7 +3,7 @@
 import calls { Edit, Seen }
 import random
 import server/scenarios { Reply, TestClient }
-import ../share/food { Allergen }
+import ../share/food { Allergen, Room }
 import ../share/ways { Way }
 import ./boxes { Pile }
 import ./dealing { Count, Entry }
@@ -25,6 +25,7 @@ type Step =
   | tick
   | untick
   | rename
+  | set_room
   | close
   | count
   | pick_way
@@ -39,6 +40,7 @@ data PlainCook {
   who: Int,
   dish: Text,
   brought: Int,
+  room: Room? = none,
   ticked: List<Int> = [],
   packed: Set<Text> = Set(),
   allergens: Set<Allergen> = Set(),
@@ -133,10 +135,18 @@ fn Game.take_step(edit self, step: Step, who: Int, seat: Int, count: Int, name: 
       var batch = batch_of(name, count + 1)
       batch.recipe.allergens = [allergen]
       renaming = Edit.of(listed[mine].batch, batch)
-      if is_accepted(client.post_call(Server.dishes.update(id, renaming)), is_open and is_cook) {
+      reply = client.post_call(Server.dishes.update(id, renaming))
+      if is_accepted(reply, is_open and is_cook and (@cooks[mine].room else 0) <= count + 1) {
         @cooks[mine] = PlainCook { ..@cooks[mine], dish: name, brought: count + 1 }
         @cooks[mine].allergens = Set.of([allergen])
         @forget_ticks_for(who)
+      }
+    }
+    :set_room => {
+      room = Room.of(count)  // 0 clears it.
+      reply = client.post_call(Server.dishes.set_room(id, Edit.of(@cooks[mine].room, room)))
+      if is_accepted(reply, is_open and is_cook and count <= @cooks[mine].brought) {
+        @cooks[mine].room = room
       }
     }
     :add_allergen => {
@@ -201,6 +211,8 @@ fn Game.check_lists(self) {
       == @cooks.map(cook => (copy cook.dish, cook.brought, eater.ticked.has(cook.who)))
     expect listed.map(it => (Set.of(it.batch.recipe.allergens), Set.of(it.late_allergens)))
       == @cooks.map(cook => (copy cook.allergens, copy cook.late))
+    expect listed.map(it => it.my_room)
+      == @cooks.map(cook => if cook.who == eater.who { cook.room } else { none })
     @check_warnings(eater.who, eater.ticked, listed)
   }
 
@@ -220,6 +232,7 @@ fn Game.deal_by(self, way: Way) -> dealing.Deal {
     Entry {
       brought: Count(eater.brought),
       ticked: seats.filter(seat => eater.ticked.has(@cooks[seat].who)),
+      room: eater.room,
     }
   })
 
@@ -229,6 +242,7 @@ fn Game.deal_by(self, way: Way) -> dealing.Deal {
 fn Game.check_forecasts(self) {
   (standings, chosen) = (@sample.as_seen().value, @deal_by(@way))
   expect standings.way == @way
+  expect standings.cooks.map(it => it.room) == @cooks.map(cook => cook.room)
   expect standings.cooks.map(it => copy it.box)
     == List.filled_by(@cooks.size, seat => chosen.counts_in_box(seat))
 
@@ -238,7 +252,7 @@ fn Game.check_forecasts(self) {
     dealt = @deal_by(forecast.way)
     var short = List<Text>()
     for seat, cook in @cooks {
-      if dealt.boxes[seat].size < cook.brought {
+      if dealt.boxes[seat].size < cook.brought and dealt.boxes[seat].size < (cook.room else 100) {
         short.push(["ann", "bo", "cy", "di", "hal"][cook.who])
       }
     }
@@ -257,6 +271,7 @@ fn Game.check_boxes(self) {
     list = outcome?.packing_list else panic("every cook has a packing list")
     expect list.brought == eater.brought and Set.of(list.packed) == eater.packed
     expect list.piles.sum(pile => pile.count) <= eater.brought
+    expect list.room == eater.room and list.portions.size <= (eater.room else 99)
     expect @cooks.all(cook => eater.ticked.has(cook.who) or portions_of(cook.dish, list.piles) == 0)
     expect outcome?.way == @way and list.traded == dealt.traded_by(seat)
     expect list.portions == dealt.boxes[seat].map(dish => dish + 1)

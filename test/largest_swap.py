@@ -1,6 +1,7 @@
 #!/usr/bin/env python3
 """Runs the largest swap through the built server: 30 cooks, 99 portions each, every tick, and
-every allergen added after the deal. Then the same cooks tick so as to need hundreds of trades."""
+every allergen added after the deal. Then the same cooks tick so as to need hundreds of trades,
+and then do so again with less room in their freezers."""
 import http.client
 import json
 import os
@@ -107,6 +108,28 @@ def run_trades(pool, cooks):
     assert sum(it["traded"]["gained"] for it in lists) == rounds["spare"]
 
 
+def run_rooms(pool, cooks):
+    # As above, the first half can always be filled from their own extra dish, and the rest share
+    # theirs. So the fullest deal fills every box.
+    host, half = cooks[0], COOKS // 2
+    swap = start_swap(pool, cooks, lambda seat: [*range(half), seat + half])
+    rooms = [PORTIONS - seat for seat in range(COOKS)]
+    for cook, room in zip(cooks, rooms):
+        cook.call("dishes/set_room", id=swap, change=dict(was=None, now=room))
+    began = time.monotonic()
+    rounds, _, fullest = host.call("hosting/forecasts", id=swap)
+    print(f"forecasting with rooms took {time.monotonic() - began:.3f} s")
+    assert rounds["short"] and not fullest["short"] and fullest["boxed"] == sum(rooms)
+
+    host.call("hosting/set_way", id=swap, way="fullest")
+    close_and_deal(host, swap)
+    for cook, room in zip(cooks, rooms):
+        outcome = cook.call("boxes/outcome", id=swap)
+        box = outcome["packing_list"]
+        assert (box["brought"], box["room"], len(box["portions"])) == (PORTIONS, room, room)
+        assert sum(pile["count"] for pile in outcome["spare"]) == COOKS * PORTIONS - sum(rooms)
+
+
 with LOG.open("w") as log:
     settings = dict(os.environ, SMTP="log")
     program = subprocess.Popen(os.environ["PROGRAM"], env=settings, stdout=log, stderr=log)
@@ -116,6 +139,7 @@ try:
         cooks = list(pool.map(Cook, range(COOKS)))
         run_swap(pool, cooks)
         run_trades(pool, cooks)
+        run_rooms(pool, cooks)
 finally:
     program.terminate()
     program.wait()
