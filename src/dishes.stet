@@ -105,6 +105,23 @@ export mutation set_tick(user: User, edit db: State, version: Text, id: Text, is
 
 // None clears the number.
 export mutation set_room(user: User, edit db: State, id: Text, change: Edit<Room?>) -> Room? {
+  // What the cook asked for is saved, and nothing else changes, so their dish keeps its ticks.
+  claim if succeeds and (old db).saved_swap(id) is some(was) {
+    was.seat_of(user.id) is some(own)
+      and change.over(was.cooks[own].room) returns asked
+      and result == asked
+      and db.saved_swap(id) is some(now)
+      and identical(now, Swap { ..was, cooks: now.cooks })
+      and identical(now.cooks, was.cooks.with_item_at(own, Cook { ..was.cooks[own], room: asked }))
+  }
+
+  // While the list is open, any number up to their promise is accepted, and so is clearing it.
+  claim if (old db).saved_swap(id) is some(was)
+      and was.seat_of(user.id) is some(own)
+      and change.over(was.cooks[own].room) returns asked {
+    succeeds == (was.stage is :open and (asked else 1) <= was.cooks[own].batch.portions)
+  }
+
   var (swap, seat) = access.as_cook(db, user, id)
   if swap.stage is not :open {
     fail calls.invalid("The host has closed the list, so what you have room for can't change.")
