@@ -1,6 +1,6 @@
 # Freezer Meal Swap
 
-Home cooks each bring a batch of one dish, and take home a varied box of everyone else's. Anyone with an account can host a swap and send round its link. Cooks enter a dish and tick the others that their household would eat. The host closes the list, counts what arrives, and deals. Portions go out in rounds, and are then traded to fill short boxes, as far as the host chooses: Rounds only, Varied boxes or Fullest boxes. Each cook gets a packing list and labels to print, and what couldn't be dealt goes on the spare table. A cook who finds an allergen after closing can still add it, and the host and those who ticked the dish are warned. [NOTES.md](NOTES.md) has the rules.
+Home cooks each bring a batch of one dish, and take home a varied box of everyone else's. Anyone with an account can host a swap and send round its link. Cooks enter a dish and tick the others that their household would eat. One with a small freezer can say how many portions they have room for. The host closes the list, counts what arrives, and deals. Portions go out in rounds, and are then traded to fill short boxes, as far as the host chooses: Rounds only, Varied boxes or Fullest boxes. Each cook gets a packing list and labels to print, and what couldn't be dealt goes on the spare table. A cook who finds an allergen after closing can still add it, and the host and those who ticked the dish are warned. [NOTES.md](NOTES.md) has the rules.
 
     stet run --watch    # serves it at http://127.0.0.1:8081, and prints the mail that it would send
     stet test           # runs the tests. With --scripts, it also tries the built server
@@ -11,21 +11,22 @@ It's written in Stet, and the first two need Node 22.15 or later. Creating an ac
 
 ## What's proved
 **What's saved.** No mutation, including any that's added later, can break these. The server also checks them on every write.
-- Nobody is dealt their own dish, a dish that they haven't ticked, or more portions than they brought.
+- Nobody is dealt their own dish, a dish that they haven't ticked, or more portions than they brought or than they said that they have room for.
 - Every portion is in exactly one box, or on the spare table.
-- Nobody goes home short while a dish that they ticked is on the spare table.
-- The saved deal is the one that the dealing function gives for the closed list, its counts and its way. It can't be altered, only taken back, which clears the check marks. The way doesn't change while there's a deal, or as one is taken back. Nothing is checked off without a deal.
-- Once the list is closed it stays closed, and no cook or tick changes, though the host can still delete the whole swap. Closing takes two cooks, and counts only change between closing and dealing.
+- Nobody goes home short while a dish that they ticked is on the spare table. A box is short if it has fewer portions than its size, which is what its cook brought, or their number if that's less.
+- A cook's number is from 1 up to the portions that they promise.
+- The saved deal is the one that the dealing function gives for the closed list, its numbers, its counts and its way. It can't be altered, only taken back, which clears the check marks. The way doesn't change while there's a deal, or as one is taken back. Nothing is checked off without a deal.
+- Once the list is closed it stays closed, and no cook, tick or number changes, though the host can still delete the whole swap. Closing takes two cooks, and counts only change between closing and dealing.
 - After closing, a dish changes only by gaining allergens, and only from its own cook. Just those that it gains then are marked as late, and they stay in its recipe and stay marked.
 - Nobody joins a swap that has 30 cooks. Cooks keep their order, and a newcomer goes last.
 - Nobody starts a swap while they host 200.
 - A newcomer is saved with the code of the swap's current link. That they really sent that code is proved of `invitations.accept`, the one mutation that adds a cook.
-- A cook has one dish, and nobody else enters or edits it, ticks for them or checks things off their list.
+- A cook has one dish, and nobody else enters or edits it, ticks for them, sets their number or checks things off their list.
 - Only the host changes a swap's details, link, counts or way, removes another cook, closes, deals, takes a deal back or deletes the swap.
 
 **The rounds.** These are proved of the rounds' whole answer, for every list. That's the deal with Rounds only, and where trading starts from with the other two ways. Turns follow the list, and each round starts one cook further on.
 - At each turn a cook gets a dish that they have the fewest of, out of those that they ticked and that were left at that turn.
-- A cook with room in their box only misses a turn if nothing that they ticked is left.
+- A cook whose box is short only misses a turn if nothing that they ticked is left.
 
 **The trades.** These are proved for every list too, and so of every deal that this code saves. Which trades are made is only tested, and so is that Varied boxes makes all that it may.
 - Trading comes to an end, and leaves no box smaller than the rounds did.
@@ -37,6 +38,8 @@ It's written in Stet, and the first two need Node 22.15 or later. Creating an ac
 
 When `dishes.set_tick` or `hosting.set_count` succeeds, that tick, untick or count is saved. That they leave the cook's other ticks, or the other counts, alone is only tested.
 
+`dishes.set_room` saves the number that a cook asked for, or clears it, and changes nothing else in the swap. From a screen that's up to date, it accepts just those up to their promise, while the list is open. That a newcomer has no number, and that editing a dish keeps it, is only tested.
+
 `dishes.add_allergens` accepts every cook on a closed list, and nobody else. Their dish then has just the allergens that it had and those that they asked for. It leaves the saved deal, the counts, the check marks and all that a later deal goes by as they were.
 
 **What people are sent.**
@@ -44,8 +47,9 @@ When `dishes.set_tick` or `hosting.set_count` succeeds, that tick, untick or cou
 - A dish in that list is flagged as a warning just when it has a late allergen, and the person asking hosts the swap or has a tick for it that counts. A swap's summary is flagged just when one of its dishes is.
 - After a deal, each cook is sent a packing list of exactly their box, and everyone in the swap is sent exactly the spare table. Each pile has the right cook's name, recipe and late allergens, and together they have every portion that arrived. Everyone is sent the way that was used, and each cook what their box gained and exchanged. The host's table has the same cooks, dishes, counts, boxes, figures and spares.
 - Only the host is sent the three forecasts.
+- A cook is sent their own number, with their dish and their packing list. The host is sent everyone's, at every stage.
 - A link only opens the swap that has it now. Once the list is closed, someone who isn't in that swap gets a fixed refusal, with nothing of the swap in it.
-- Six queries take a swap's id, and src/privacy.stet lists them. They answer a stranger as if the swap didn't exist. What they tell a cook who isn't the host, refusals included, doesn't depend on the link, or on another cook's ticks, box, trades or check marks. That takes the cook's own box, with its order and its two figures, the spare table and the way that was used as given. In a small swap they may guess some ticks or trades from those.
+- Six queries take a swap's id, and src/privacy.stet lists them. They answer a stranger as if the swap didn't exist. What they tell a cook who isn't the host, refusals included, doesn't depend on the link, or on another cook's ticks, number, box, trades or check marks. That takes the cook's own box, with its order and its two figures, the spare table and the way that was used as given. In a small swap they may guess some ticks, numbers or trades from those.
 - A query can only look inside a swap through two functions, which give it just to its host, its cooks or someone with its link. Only the invitation and joining may use a link. Any code can read the indexes, which hold each swap's members and link.
 
 The proofs don't rule out a panic, say nothing of timing, stop at the server's reply, and take Stet's store and sign-in on trust. A deal that another release saved is tested at the start against the first three rules, but not against the rounds.
@@ -58,16 +62,17 @@ The proofs don't rule out a panic, say nothing of timing, stop at the server's r
 ## What's only tested
 - The rounds' tie-breaks, against a plain model and against deals worked out by hand.
 - Whom each trade is for and which one is taken, against a plain model that tries every trade, and against cases worked out by hand.
+- That a swap with no numbers is dealt as it was before there were any, against digests of 300 lists that the earlier release dealt each way, and against the plain models.
 - That the forecasts and the trial deal are those of their ways.
 - That a cook can't tell whom they traded with, by playing one swap with two different helpers.
 - That a valid request is accepted, and that the other mutations save what was asked for, against a plain model of a whole swap.
-- That the mutations, the invitation and the list of your swaps give away nobody's ticks or box, and that only staff can tell a member's email address.
+- That the mutations, the invitation and the list of your swaps give away nobody's ticks, number or box, and that only staff can tell a member's email address.
 - That each screen shows the right figures, and fits a phone and a laptop even with long, unbroken names. On a phone, the counting rows' figures are measured to be in one column.
 - That the page shows a late allergen on the dish's card, its labels, the packing lists and the spare table, draws the warnings, and has the cook confirm first.
 - That no two controls on a swap's screens have the same spoken name, even if dishes and cooks share theirs.
 - Screens that are out of date, races, lost replies, crashes and restarts, and a swap of the largest size, with over 600 trades.
 
-A swap that's saved with no way is tested to be on Rounds only. Starting on the data of the release before trades was tried by hand.
+A swap that's saved with no way is tested to be on Rounds only. Starting on the data of the release before trades, and of the one before cooks' numbers, was tried by hand.
 
 One test checks that late allergens show under the print styles, but none covers how a printout falls on its sheets. The labels, a packing list and the host's table have been looked at as PDFs from Chromium, but not on paper.
 
@@ -83,7 +88,7 @@ For a hosting service, run `stet release --verify --target x86_64-linux-gnu` and
 - HOST=0.0.0.0 serves other machines, and PORT is 8080 by default. HOSTS lists the names that people call it by, separated by commas, such as notes.example.com or a router's nas.lan or nas.fritz.box. The server refuses any other, apart from an address or a local name such as localhost.
 - STET_BEHIND_PROXY=https says that a proxy in front of it handles TLS. With no proxy, as on a local network, set it to `none`. Passwords and cookies then travel unencrypted.
 - DATA is the folder that it saves in, which has to be on a disk that lasts. After the first start, set DATA_THERE=1, so that it won't start empty if that disk is missing. Back it up with `out/backup --from FOLDER --to NEW_FOLDER`, and never with cp.
-- Back up before each upgrade. A release that lacks a saved field won't start on data that has it, unless you tell it to drop the field, as its log explains. Dropping `late_allergens` keeps those allergens in their recipes, but loses the warnings about them. Don't drop `way` or `traded` once a deal has had trades: an older release would show its boxes as if the rounds had dealt them.
+- Back up before each upgrade. A release that lacks a saved field won't start on data that has it, unless you tell it to drop the field, as its log explains. Dropping `late_allergens` keeps those allergens in their recipes, but loses the warnings about them. Don't drop `way` or `traded` once a deal has had trades: an older release would show its boxes as if the rounds had dealt them. Don't drop `room` once a cook has given a number: an older release would deal them more than they have room for, and may refuse to start on a deal that kept to it.
 - ADMIN_EMAIL and ADMIN_PASSWORD add an admin. Use an address that's yours, since its mail can reset the password. If no admin can sign in, a new address adds another.
 - SMTP is the mail relay's HOST:PORT, and SMTP_LOGIN is user:password@HOST if it needs a login. MAIL_FROM is the sender's address, and SITE_URL is where a mail's links lead.
 
