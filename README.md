@@ -10,49 +10,61 @@ Home cooks each bring a batch of one dish, and take home a varied box of everyon
 It's written in Stet, and the first two need Node 22.15 or later. Creating an account takes a mailed code, so a built server needs the mail settings below, or SMTP=log to print its mail. An admin is optional, and only looks after accounts. Admins can demote or disable each other.
 
 ## What's proved
-**What's saved.** No mutation, including any that's added later, can break these. The server also checks them on every write.
-- Nobody is dealt their own dish, a dish that they haven't ticked, or more portions than they brought or than they said that they have room for.
+The proofs are about the server. They stop at its reply, so what the page shows and sends is only tested. They don't rule out a panic, say nothing of timing, and take Stet's store and sign-in on trust. Most rules say what can't happen. That a valid request goes through is only tested, except where a rule says that someone can do something.
+
+A cook's *number* is how many portions they've said that they have room for. The *size* of their box is what they brought, or their number if that's less. A box with fewer portions than its size is *short*.
+
+**Every deal.** No request can save a change that breaks these, or those under "The list", even a request that's added later. The server also checks them on every write.
+- Nobody is dealt their own dish, a dish that they haven't ticked, more portions than they brought, or more than their number. That a dish loses its ticks when its recipe is edited isn't proved, but is checked on every write.
 - Every portion is in exactly one box, or on the spare table.
-- Nobody goes home short while a dish that they ticked is on the spare table. A box is short if it has fewer portions than its size, which is what its cook brought, or their number if that's less.
+- Nobody goes home short while a dish that they ticked is on the spare table.
+- The saved deal is the one that the rounds and trades give for the closed list, its numbers, its counts and its way.
+- A deal can't be altered, only taken back, which clears the check marks. Nothing is checked off without a deal.
+- The way doesn't change while there's a deal, or as one is taken back.
+
+**The list.**
+- Once the list is closed it stays closed, and no cook, tick or number changes, though the host can still delete the whole swap.
+- Closing takes two cooks, and counts only change between closing and dealing.
+- After closing, a dish changes only by gaining allergens, and only from its own cook. Those allergens, and no others, are marked as late. They stay in its recipe and stay marked.
 - A cook's number is from 1 up to the portions that they promise.
-- The saved deal is the one that the dealing function gives for the closed list, its numbers, its counts and its way. It can't be altered, only taken back, which clears the check marks. The way doesn't change while there's a deal, or as one is taken back. Nothing is checked off without a deal.
-- Once the list is closed it stays closed, and no cook, tick or number changes, though the host can still delete the whole swap. Closing takes two cooks, and counts only change between closing and dealing.
-- After closing, a dish changes only by gaining allergens, and only from its own cook. Just those that it gains then are marked as late, and they stay in its recipe and stay marked.
-- Nobody joins a swap that has 30 cooks. Cooks keep their order, and a newcomer goes last.
-- Nobody starts a swap while they host 200.
-- A newcomer is saved with the code of the swap's current link. That they really sent that code is proved of `invitations.accept`, the one mutation that adds a cook.
 - A cook has one dish, and nobody else enters or edits it, ticks for them, sets their number or checks things off their list.
 - Only the host changes a swap's details, link, counts or way, removes another cook, closes, deals, takes a deal back or deletes the swap.
+- Nobody joins without the swap's current link. That they really sent it is proved only of today's one way to join, `invitations.accept`.
+- Nobody joins a swap that has 30 cooks. Cooks keep their order, and a newcomer goes last.
+- Nobody starts a swap once 200 are counted as theirs. Counting them is only tested.
 
-**The rounds.** These are proved of the rounds' whole answer, for every list. That's the deal with Rounds only, and where trading starts from with the other two ways. Turns follow the list, and each round starts one cook further on.
-- At each turn a cook gets a dish that they have the fewest of, out of those that they ticked and that were left at that turn.
+**The rounds.** These hold for every list, before any trades. Turns follow the list, and each round starts one cook further on.
+- At each turn a cook gets a dish that they have the fewest of, out of those that they ticked and that are left.
 - A cook whose box is short only misses a turn if nothing that they ticked is left.
 
-**The trades.** These are proved for every list too, and so of every deal that this code saves. Which trades are made is only tested, and so is that Varied boxes makes all that it may.
+**The trades.** These hold for every list too. Which trades are made is only tested, and so is that Varied boxes makes all that it may.
+- Rounds only makes no trades.
 - Trading comes to an end, and leaves no box smaller than the rounds did.
-- With Fullest boxes, no deal that keeps the first two rules above could put more portions in boxes.
-- With Varied boxes, a box that the rounds filled never has more of a dish than half its size, rounded up, or what the rounds gave it, if that's more.
-- What a box is said to have gained is how much it has grown since the rounds. What it exchanged is how many of their portions it no longer has.
+- With Fullest boxes, no deal could put more portions in boxes while keeping to the ticks, counts and numbers, and giving nobody their own dish.
+- With Varied boxes, a box that the rounds filled never has more of a dish than half its size, rounded up, or what the rounds gave it, if that's more. The limit for a helper whose own box was short is only tested.
+- A box's "gained" is how much it has grown since the rounds. Its "exchanged" is how many portions from the rounds it no longer has.
 
-**What people ask for.** `swaps.start` puts a new swap on Varied boxes. `hosting.set_way` accepts the host whenever there's no deal, and nobody else, and changes just the way. `hosting.deal` only succeeds with the way that the host's screen sent.
+A deal that another release saved is checked when the server starts, but only against the first three rules under "Every deal".
 
-When `dishes.set_tick` or `hosting.set_count` succeeds, that tick, untick or count is saved. That they leave the cook's other ticks, or the other counts, alone is only tested.
-
-`dishes.set_room` saves the number that a cook asked for, or clears it, and changes nothing else in the swap. From a screen that's up to date, it accepts just those up to their promise, while the list is open. That a newcomer has no number, and that editing a dish keeps it, is only tested.
-
-`dishes.add_allergens` accepts every cook on a closed list, and nobody else. Their dish then has just the allergens that it had and those that they asked for. It leaves the saved deal, the counts, the check marks and all that a later deal goes by as they were.
+**What people ask for.**
+- A new swap starts on Varied boxes. The host, and nobody else, can pick a way whenever there's no deal, and that changes nothing else in the swap. A deal is only made by the way that the host's screen sent.
+- A tick, an untick or a count that's accepted is saved. That it leaves the cook's other ticks, or the other counts, alone is only tested.
+- While the list is open, a cook whose screen is up to date can set any number up to their promise, or clear it. That's saved, and nothing else in the swap changes. That a newcomer has no number, and that editing a dish keeps it, is only tested.
+- Once the list is closed, every cook, and nobody else, can add allergens. Their dish then has just those that it had and those that they asked for. No portion moves, no count or check mark changes, and a later deal isn't affected.
 
 **What people are sent.**
-- In `dishes.list`, each dish has its saved recipe, late allergens and version, and shows as ticked just when the deal would count the tick.
-- A dish in that list is flagged as a warning just when it has a late allergen, and the person asking hosts the swap or has a tick for it that counts. A swap's summary is flagged just when one of its dishes is.
-- After a deal, each cook is sent a packing list of exactly their box, and everyone in the swap is sent exactly the spare table. Each pile has the right cook's name, recipe and late allergens, and together they have every portion that arrived. Everyone is sent the way that was used, and each cook what their box gained and exchanged. The host's table has the same cooks, dishes, counts, boxes, figures and spares.
-- Only the host is sent the three forecasts.
+- The list of dishes has each one's saved recipe and late allergens. A dish is sent as ticked just when the deal would count the tick.
+- A late allergen is sent as a warning to the host and to those whose tick for the dish counts, and to nobody else. A swap's summary is flagged just when one of its dishes is. That "Your swaps" lists all of a person's swaps is only tested.
+- After a deal, each cook is sent exactly their box, with what it gained and exchanged. Everyone in the swap is sent exactly the spare table, and the way that was used. Together these have every portion that arrived, and each pile has the right cook, recipe and late allergens.
+- After a deal, the host's table has those same cooks, dishes, boxes, gains, exchanges and spares, and the saved counts.
 - A cook is sent their own number, with their dish and their packing list. The host is sent everyone's, at every stage.
-- A link only opens the swap that has it now. Once the list is closed, someone who isn't in that swap gets a fixed refusal, with nothing of the swap in it.
-- Six queries take a swap's id, and src/privacy.stet lists them. They answer a stranger as if the swap didn't exist. What they tell a cook who isn't the host, refusals included, doesn't depend on the link, or on another cook's ticks, number, box, trades or check marks. That takes the cook's own box, with its order and its two figures, the spare table and the way that was used as given. In a small swap they may guess some ticks, numbers or trades from those.
-- A query can only look inside a swap through two functions, which give it just to its host, its cooks or someone with its link. Only the invitation and joining may use a link. Any code can read the indexes, which hold each swap's members and link.
 
-The proofs don't rule out a panic, say nothing of timing, stop at the server's reply, and take Stet's store and sign-in on trust. A deal that another release saved is tested at the start against the first three rules, but not against the rounds.
+**What's kept from people.** The first three are proved of the six queries behind a swap's screen, which src/privacy.stet lists. That "Your swaps", the invitation and the replies to changes give nothing away is only tested.
+- A stranger is answered as if the swap didn't exist.
+- Only the host is sent the three forecasts.
+- A cook who isn't the host is told nothing of the link, or of another cook's ticks, number, box, trades or check marks, even in a refusal. The exception is what follows from their own packing list, the spare table and the way that was used. In a small swap, those can give away some ticks or trades, or another cook's exact number.
+- A link only opens the swap that has it now. Once the list is closed, someone who isn't in that swap gets a fixed refusal, with nothing of the swap in it.
+- A query can only look inside a swap for its host, its cooks or someone with its link, and a link only serves to see the invitation and to join. But the server's own code can always read who is in each swap, and its link.
 
 ## What's checked on every write, and tested
 - A dish loses its ticks when it changes before closing, and they never come back by themselves.
