@@ -1,10 +1,7 @@
 # Notes
 
 ## Open questions
-The brief and the tickets don't settle these. Each says what the app does for now.
-
-- **What if the host counts fewer portions than a cook has room for?** The ticket makes their number the size of their box, but nobody may be dealt more than they brought, and that rule wins. Their box is then the size of the count, which also decides whether they're short and their limit as a helper. Their number stays as they gave it.
-- **What if a cook lowers their portions below their number?** The edit is refused, and tells them to lower or clear the number first. The app never changes it for them.
+None.
 
 ## Rules that always hold
 
@@ -58,6 +55,8 @@ The brief and the tickets don't settle these. Each says what the app does for no
 - While the list is open, a dish loses its ticks if its name, ingredients, diet or allergens change, even to mend a typo. New portions or reheating notes keep them.
 - While the list is open, a cook may set, change or clear a number, "We have room for", beside their ticks. Cooks start with none, even if they leave and come back. Changing it costs their dish no ticks.
 - The size of a cook's box is what they brought, or their number if that's less. The rounds, the trades, the forecasts and the trial deal go by that size, and a cook is short if they get fewer. So do the warning that they've ticked too few portions, the gaps in the picture of their box, and the host's "2 of 2".
+- If the host counts fewer portions than a cook's number, their box is the size of the count. Their number stays as they gave it.
+- An edit that lowers a dish's portions below its cook's number is refused, and tells them to lower or clear the number first. The app never changes it for them.
 - A cook with a number still has their whole batch dealt out, and gets a label for each portion. Their packing list gives what they brought and their number, even if their box is empty. The host's table shows the number at every stage.
 - The host may work out a cook's ticks, from the trial deals and the counts of ticks, and the page tells cooks so.
 - A host who has 200 swaps deletes one to make room. There's no limit on how many someone cooks for.
