@@ -20,7 +20,7 @@ pub fn all_portions(sample: Sample) -> List<Text> {
   boxes + [describe(outcome_for(sample, sample.hal).spare)]
 }
 
-const as_dealt: List<Text> = [
+pub const as_dealt: List<Text> = [
   "2 Pie, 3 Stew", "3 Chili, 1 Pie", "2 Chili, 1 Dal", "3 Dal", "3 Stew",
 ]
 

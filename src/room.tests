@@ -18,22 +18,10 @@ fn di_has_room_for(room: Room) -> Sample {
   sample
 }
 
-fn close(sample: Sample) {
-  sample.hal.send(Server.hosting.close(sample.id, sample.as_seen()))
-}
-
-fn deal(sample: Sample) {
-  sample.hal.send(Server.hosting.deal(sample.id, sample.as_seen()))
-}
-
-fn take_back(sample: Sample) {
-  sample.hal.send(Server.hosting.take_back(sample.id, sample.as_seen()))
-}
-
 fn close_and_deal(sample: Sample, way: Way) {
   sample.hal.send(Server.hosting.set_way(sample.id, way))
-  close(sample)
-  deal(sample)
+  sample.close()
+  sample.deal()
 }
 
 fn forecasts(sample: Sample) -> List<Text> {
@@ -70,12 +58,12 @@ test "Di has room for 2, so the others get the dal that she'd have left" with sc
 test "a higher count doesn't make her box bigger, and nor does dealing again" with scenarios {
   play(() => {
     sample = di_has_room_for(2)
-    close(sample)
+    sample.close()
     sample.correct("Stew", 8)
     for _ in 0..2 {
-      deal(sample)
+      sample.deal()
       expect all_portions(sample) == with_room_for_two + ["1 Chili, 5 Stew"]
-      take_back(sample)
+      sample.take_back()
     }
   })
 }
@@ -83,13 +71,13 @@ test "a higher count doesn't make her box bigger, and nor does dealing again" wi
 test "a count below her number is the size of her box, and her number stays" with scenarios {
   play(() => {
     sample = di_has_room_for(2)
-    close(sample)
+    sample.close()
     for (count, box) in [(1, "1 Dal"), (0, ""), (6, "2 Dal")] {
       sample.correct("Stew", count)
       expect forecasts(sample).all(it => not it.contains("di"))
-      deal(sample)
+      sample.deal()
       expect all_portions(sample)[3] == box and room_of(sample.di, sample.id) == 2
-      take_back(sample)
+      sample.take_back()
     }
   })
 }
@@ -147,9 +135,9 @@ test "the host can't change her number, and nor can she once the list is closed"
     sample = di_has_room_for(2)
     expect sample.hal.send(Server.dishes.set_room(sample.id, Edit.of(2, 3))) fails e
       and e.message == "You haven't got a dish in this swap."
-    close(sample)
+    sample.close()
     for is_dealt in [false, true] {
-      if is_dealt { deal(sample) }
+      if is_dealt { sample.deal() }
       for room in [some(Room(3)), none] {
         expect set_room(sample.di, sample.id, room) fails e
           and e.message == "The host has closed the list, so what you have room for can't change."
@@ -279,7 +267,7 @@ test "once the list is closed, her number is shown and can't be edited" with sce
   play(() => {
     sample = di_has_room_for(2)
     tab = sample.page_for(sample.di)
-    close(sample)
+    sample.close()
     expect becomes_true(15s, () => tab.is_visible("You said that you have room for 2."))
     expect not tab.is_visible(field)
     expect not sample.page_for(sample.ann).has_text(css("main"), "room for")
@@ -352,10 +340,10 @@ test "a box that a low count made small isn't short, and an empty one still give
     )
 
     sample = di_has_room_for(2)
-    close(sample)
+    sample.close()
     sample.correct("Dal", dal)
     sample.correct("Stew", stew)
-    deal(sample)
+    sample.deal()
     expect box_on(sample.page_for(sample.di))
       == ("You brought {stew}, and have room for 2. {said}", 0)
     desk = sample.page_for(sample.hal)

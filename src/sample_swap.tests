@@ -43,7 +43,7 @@ pub fn sample_of(portions: [Int], ticks: List<List<Text>>) -> Sample {
 
 pub fn closed_sample() -> Sample {
   sample = open_sample()
-  sample.hal.send(Server.hosting.close(sample.id, sample.as_seen()))
+  sample.close()
   sample
 }
 
@@ -56,7 +56,7 @@ pub fn closed_sample() -> Sample {
 // Varied boxes allows no trade after that.
 pub fn dealt_sample() -> Sample {
   sample = closed_sample()
-  sample.hal.send(Server.hosting.deal(sample.id, sample.as_seen()))
+  sample.deal()
   sample
 }
 
@@ -66,6 +66,10 @@ pub fn seen_by(host: TestClient, id: Str) -> Seen<Standings> {
 }
 
 pub fn Sample.as_seen(self) -> Seen<Standings> { seen_by(@hal, @id) }
+
+pub fn Sample.close(self) { @hal.send(Server.hosting.close(@id, @as_seen())) }
+pub fn Sample.deal(self) { @hal.send(Server.hosting.deal(@id, @as_seen())) }
+pub fn Sample.take_back(self) { @hal.send(Server.hosting.take_back(@id, @as_seen())) }
 
 pub fn Sample.correct(self, dish: Str, count: Int) {
   listed = dish_named(@hal, @id, dish)
