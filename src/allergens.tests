@@ -1,6 +1,7 @@
 // Which allergens a cook can name.
 import test_tabs { BrowserTab, css }
 import server/scenarios
+import ./account { joined }
 import ./boxes { all_portions }
 import ./dishes
 import ./main { play }
@@ -39,5 +40,55 @@ test "Ann's chili says that it has mustard, and then celery too" with scenarios,
     expect chili_lines(ann, bo)
       == List<Text>.filled(5, "Vegan · Contains celery and mustard")
         + ["From ann · Contains celery and mustard", "Added after closing: celery"]
+  })
+}
+
+// These are the owner's, and aren't read from `Allergen`, which could lack one.
+const names: List<Text> = [
+  "gluten", "dairy", "eggs", "peanuts", "tree nuts", "soy", "sesame", "fish", "shellfish",
+  "celery", "lupin", "mustard", "sulfites",
+]
+
+fn choices_on(tab: BrowserTab) -> List<Text> { tab.texts(css(".allergens label")) }
+
+type Occasion = joining | editing | after_closing
+
+test "whatever is in a dish, its cook can name it or is told to tell the group"
+    with scenarios, test_tabs {
+  set_time_limit(5m)
+  play(() => {
+    sample = open_sample()
+    occasion = each(Occasion.all)
+    if occasion is :after_closing { sample.close() }
+    tab = if occasion is :joining {
+      joined("ed").open_tab("/join/{sample.link}")
+    } else {
+      sample.page_for(sample.ann)
+    }
+
+    sending: List<Text> = match occasion {
+      :joining => {
+        for (field, text) in [("Dish", "Soup"), ("Portions", "2"), ("Diet", "Vegan")] {
+          tab.type(field, text)
+        }
+
+        ["Add my dish"]
+      }
+      :editing => {
+        tab.click("Edit your dish")
+        ["Save"]
+      }
+      :after_closing => {
+        tab.click("Add an allergen")
+        ["Add", "Add for good"]
+      }
+    }
+
+    expect choices_on(tab) == names
+    expect tab.is_visible("If your dish has any other allergen, tell the group.")
+
+    name = each(names)
+    for target in [copy name] + sending { tab.click(target) }
+    expect tab.texts(css(".mine .contents span")) == ["Vegan", "Contains {name}"]
   })
 }
