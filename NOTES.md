@@ -52,6 +52,7 @@ None.
 ## Other rules that a user would notice
 - Anyone may create an account.
 - A batch is 1 to 99 portions.
+- Allergens are always offered and shown in the order that README.md lists them, under "Limits".
 - While the list is open, a dish loses its ticks if its name, ingredients, diet or allergens change, even to mend a typo. New portions or reheating notes keep them.
 - While the list is open, a cook may set, change or clear a number, "We have room for", beside their ticks. Cooks start with none, even if they leave and come back. Changing it costs their dish no ticks.
 - The size of a cook's box is what they brought, or their number if that's less. The rounds, the trades, the forecasts and the trial deal go by that size, and a cook is short if they get fewer. So do the warning that they've ticked too few portions, the gaps in the picture of their box, and the host's "2 of 2".

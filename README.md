@@ -100,10 +100,11 @@ For a hosting service, run `stet release --verify --target x86_64-linux-gnu` and
 - HOST=0.0.0.0 serves other machines, and PORT is 8080 by default. HOSTS lists the names that people call it by, separated by commas, such as notes.example.com or a router's nas.lan or nas.fritz.box. The server refuses any other, apart from an address or a local name such as localhost.
 - STET_BEHIND_PROXY=https says that a proxy in front of it handles TLS. With no proxy, as on a local network, set it to `none`. Passwords and cookies then travel unencrypted.
 - DATA is the folder that it saves in, which has to be on a disk that lasts. After the first start, set DATA_THERE=1, so that it won't start empty if that disk is missing. Back it up with `out/backup --from FOLDER --to NEW_FOLDER`, and never with cp.
-- Back up before each upgrade. A release that lacks a saved field won't start on data that has it, unless you tell it to drop the field, as its log explains. Dropping `late_allergens` keeps those allergens in their recipes, but loses the warnings about them. Don't drop `way` or `traded` once a deal has had trades: an older release would show its boxes as if the rounds had dealt them. Don't drop `room` once a cook has given a number: an older release would deal them more than they have room for, and may refuse to start on a deal that kept to it.
+- Back up before each upgrade. A release that lacks a saved field won't start on data that has it, unless you tell it to drop the field, as its log explains. Dropping `late_allergens` keeps those allergens in their recipes, but loses the warnings about them. Don't drop `way` or `traded` once a deal has had trades: an older release would show its boxes as if the rounds had dealt them. Don't drop `room` once a cook has given a number: an older release would deal them more than they have room for, and may refuse to start on a deal that kept to it. Once a dish has celery, lupin, mustard or sulfites, a release from before those refuses the data.
 - ADMIN_EMAIL and ADMIN_PASSWORD add an admin. Use an address that's yours, since its mail can reset the password. If no admin can sign in, a new address adds another.
 - SMTP is the mail relay's HOST:PORT, and SMTP_LOGIN is user:password@HOST if it needs a login. MAIL_FROM is the sender's address, and SITE_URL is where a mail's links lead.
 
 ### Limits
+- **Only thirteen allergens can be named:** gluten, dairy, eggs, peanuts, tree nuts, soy, sesame, fish, shellfish, celery, lupin, mustard and sulfites. "No allergens listed" says nothing about any other, so the forms tell a cook to tell the group of those.
 - **Anyone may create an account.** Each hosts up to 200 swaps, but someone with hundreds of email addresses could still fill the server, and an admin can't delete their swaps. To have people join only by invitation, change the setting in share/joining.stet.
 - **A swap whose host has gone stays as it is.** Nobody else can take it over, deal it or delete it, not even an admin, and its cooks can't leave once it's closed.

@@ -29,6 +29,10 @@ pub table Allergen | label: Str {
   sesame           | "sesame"
   fish             | "fish"
   shellfish        | "shellfish"
+  celery           | "celery"
+  lupin            | "lupin"
+  mustard          | "mustard"
+  sulfites         | "sulfites"
 }
 
 // All that a household goes by when it ticks a dish.

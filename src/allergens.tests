@@ -1,9 +1,12 @@
 // Which allergens a cook can name.
+import calls { Edit }
 import test_tabs { BrowserTab, css }
 import server/scenarios
+import ../share/food { Allergen }
 import ./account { joined }
 import ./boxes { all_portions }
 import ./dishes
+import ./invitations { batch_of }
 import ./main { play }
 import ./sample_swap { dish_named, open_sample, tick }
 
@@ -90,5 +93,31 @@ test "whatever is in a dish, its cook can name it or is told to tell the group"
     name = each(names)
     for target in [copy name] + sending { tab.click(target) }
     expect tab.texts(css(".mine .contents span")) == ["Vegan", "Contains {name}"]
+  })
+}
+
+test "a dish that has nine allergens is offered the other four, and all of them fit a phone"
+    with scenarios, test_tabs {
+  set_time_limit(2m)
+  play(() => {
+    sample = open_sample()
+    var chili = batch_of("Chili", 5)
+    chili.recipe.allergens = Allergen.all[..9]
+    _ = sample.ann.send(Server.dishes.update(sample.id, Edit.of(batch_of("Chili", 5), chili)))
+    sample.close()
+
+    ann = sample.page_for(sample.ann)
+    ann.resize(320, 640)
+    ann.click("Add an allergen")
+    expect choices_on(ann) == ["celery", "lupin", "mustard", "sulfites"]
+    for target in choices_on(ann) + ["Add", "Add for good"] { ann.click(target) }
+
+    line = "Contains {names[..12].join(", ")}, and sulfites"
+    expect ann.texts(css(".mine .contents span")) == ["Vegan", line]
+    expect not ann.is_visible("Add an allergen")
+    expect not ann.overflows_horizontally(css("html, .card, .alert"))
+    ann.click("Labels")
+    expect ann.texts(css(".labels b")) == List<Text>.filled(5, "Vegan · {line}")
+    expect not ann.overflows_horizontally(css("html, .labels li"))
   })
 }

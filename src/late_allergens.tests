@@ -104,7 +104,7 @@ test "a cook is offered what isn't listed, and nothing is added until they confi
 
     bob = swap.page_for(swap.bob, "dishes")
     bob.click("Add an allergen")
-    expect bob.count(css("dialog input")) == 8 and not bob.has_text(css("dialog"), "dairy")
+    expect bob.count(css("dialog input")) == 12 and not bob.has_text(css("dialog"), "dairy")
     expect bob.is_disabled("Add")
     for target in ["sesame", "eggs", "Add"] { bob.click(target) }
     expect bob.is_visible("Add eggs and sesame to Chili?")

@@ -12,7 +12,8 @@ from concurrent.futures import ThreadPoolExecutor
 from pathlib import Path
 
 COOKS, PORTIONS = 30, 99
-ALLERGENS = "gluten dairy eggs peanuts tree_nuts soy sesame fish shellfish".split()
+ALLERGENS = """gluten dairy eggs peanuts tree_nuts soy sesame fish shellfish
+    celery lupin mustard sulfites""".split()
 LOG = Path("server.log")
 
 

@@ -87,5 +87,6 @@ pub view AllergenChoices(offered: List<Allergen>, edit chosen: Draft<List<Allerg
         </label>
       }
     </div>
+    <small class="muted">"If your dish has any other allergen, tell the group."</small>
   </fieldset>
 }
