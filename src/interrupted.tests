@@ -1,10 +1,12 @@
 // The host moves the swap on while a cook is in the middle of a form.
 import test_tabs { BrowserTab, css }
-import server/scenarios { becomes_true, wait }
+import server/scenarios { TestClient, becomes_true, wait }
 import ../share/food { Allergen }
 import ./boxes { all_portions, as_dealt }
+import ./invitations { bring }
 import ./main { play }
-import ./sample_swap { Sample, closed_sample, dish_named }
+import ./sample_swap { Sample, closed_sample, dish_named, open_sample }
+import ./swaps
 
 fn allergens_of(sample: Sample, dish: Str) -> List<Allergen> {
   dish_named(sample.hal, sample.id, dish).batch.recipe.allergens
@@ -15,6 +17,40 @@ fn wait_for_stage(tab: BrowserTab, stage: Str) {
   expect becomes_true(15s, () => tab.texts(css(".stages [aria-current]")) == [stage])
   wait(1s)
 }
+
+// Closes an open list, deals a closed one or takes a deal back, and returns the stage's new name.
+fn move_on(sample: Sample) -> Str {
+  match sample.hal.send(Server.swaps.one(sample.id)).stage {
+    :open => sample.close()
+    :closed => {
+      sample.deal()
+      return "Boxes dealt"
+    }
+    :dealt => sample.take_back()
+  }
+
+  "List closed"
+}
+
+// The host moves on once or several times, in quick succession.
+fn interrupt(sample: Sample, tab: BrowserTab, moves: Int) {
+  for _ in 1..moves { _ = move_on(sample) }
+  wait_for_stage(tab, move_on(sample))
+}
+
+// An address may ask for a part that the swap doesn't have yet, and gets it when the stage changes.
+const queries: List<Text> = [
+  "", "?show=host", "?show=box", "?show=spare", "?show=dishes", "?show=labels",
+]
+
+// Pressing the tab changes the address, so that's only done if the dishes aren't showing.
+fn open_dishes(sample: Sample, cook: TestClient, query: Str) -> BrowserTab {
+  tab = cook.open_tab("/swaps/{sample.id}{query}")
+  if tab.count(css(".dish")) == 0 { tab.click(css("[role=tab]", text: "Dishes")) }
+  tab
+}
+
+type Moves = Int where 1 <= it <= 3
 
 // ## Adding an allergen
 
@@ -36,5 +72,36 @@ test "Ann goes on adding peanuts while Hal deals, takes it back and deals again"
     ann.click("Add for good")
     expect allergens_of(sample, "Chili") == [:peanuts] and all_portions(sample) == as_dealt
     expect ann.has_text(css(".reminder"), "write “peanuts” on the lids")
+  })
+}
+
+test "whatever the host does meanwhile, a cook's checked allergens are there to add" (
+  checked: [Allergen; 2],
+  moves: [Moves; 3],
+  is_host: Bool,
+  starts_dealt: Bool,
+) with scenarios, test_tabs {
+  set_time_limit(5m)
+  play(() => {
+    sample = open_sample()
+    bring(sample.hal, sample.link, "Soup", 2)
+    sample.close()
+    if starts_dealt { sample.deal() }
+    (cook, dish) = if is_host { (sample.hal, "Soup") } else { (sample.ann, "Chili") }
+    tab = open_dishes(sample, cook, each(queries))
+
+    tab.click("Add an allergen")
+    interrupt(sample, tab, moves[0])
+    wanted = Allergen.all.filter(it => checked.has(it))
+    for allergen in wanted { tab.click(allergen.label) }
+    interrupt(sample, tab, moves[1])
+    expect Allergen.all.filter(it => tab.is_checked(it.label)) == wanted
+
+    tab.click("Add")
+    interrupt(sample, tab, moves[2])
+    expect allergens_of(sample, dish) == []
+    tab.click("Add for good")
+    expect allergens_of(sample, dish) == wanted
+    expect tab.count(css("dialog")) == 0 and tab.is_visible(css(".reminder"))
   })
 }
