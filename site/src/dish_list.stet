@@ -11,7 +11,7 @@ import ./late_allergens { AddAllergens, LateAllergens }
 import ./ticking { RoomForm, TickBox, TickSummary }
 import ./tub { Tub }
 
-pub view DishList(swap: Summary, dishes: List<ListedDish>) {
+pub view DishList(swap: Summary, dishes: List<ListedDish>, on.add_allergen) {
   live own = dishes.first_where(dish => dish.is_mine)
 
   if swap.stage is not :open {
@@ -42,7 +42,7 @@ pub view DishList(swap: Summary, dishes: List<ListedDish>) {
           if swap.stage is :open {
             <OwnDishButtons swap={swap} dish={dish}/>
           } else {
-            <AddAllergens swap_id={swap.id} dish={dish}/>
+            <AddAllergens dish={dish} on.open={on.add_allergen()}/>
           }
         } else if @own is not none {
           <TickBox swap={swap} dish={dish}/>

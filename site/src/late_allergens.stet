@@ -27,9 +27,7 @@ pub view LateAllergens(dish: ListedDish) {
   }
 }
 
-pub view AddAllergens(swap_id: Str, dish: ListedDish) {
-  var is_adding = false
-
+pub view AddAllergens(dish: ListedDish, on.open) {
   if not dish.late_allergens.is_empty() {
     <p class="alert warning reminder screen-only" role="alert">
       "Print your labels again, or write “{allergen_names(dish.late_allergens)}” on the lids. Tell the group too, since the app sends no mail about this."
@@ -37,11 +35,8 @@ pub view AddAllergens(swap_id: Str, dish: ListedDish) {
   }
   if not unlisted(dish.batch.recipe).is_empty() {
     <div class="row screen-only">
-      <button on.click={@is_adding = true}><Icon name={icons.plus}/>"Add an allergen"</button>
+      <button on.click={on.open()}><Icon name={icons.plus}/>"Add an allergen"</button>
     </div>
-  }
-  if @is_adding {
-    <AllergenDialog swap_id={swap_id} recipe={dish.batch.recipe} on.close={@is_adding = false}/>
   }
 }
 
@@ -49,7 +44,7 @@ fn unlisted(recipe: Recipe) -> List<Allergen> {
   Allergen.all.filter(it => not recipe.allergens.has(it))
 }
 
-view AllergenDialog(swap_id: Str, recipe: Recipe, on.close) {
+pub view AllergenDialog(swap_id: Str, recipe: Recipe, on.added, on.close) {
   var draft = Draft<List<Allergen>>.blank()
 
   fn add(allergens: List<Allergen>) {
@@ -62,7 +57,7 @@ view AllergenDialog(swap_id: Str, recipe: Recipe, on.close) {
 
     if not is_sure { return }
     await Server.dishes.add_allergens(swap_id, allergens)
-    await on.close()
+    await on.added()
   }
 
   <dialog.AlertDialog aria-label="Add to your allergens" on.close={on.close()}>

@@ -6,7 +6,7 @@ import ../../src/swaps { Summary }
 import ./dish_list { DishList }
 import ./host_desk { HostDesk }
 import ./labels { Labels }
-import ./late_allergens { AllergenWarning }
+import ./late_allergens { AllergenDialog, AllergenWarning }
 import ./layout { Shell }
 import ./packing { SpareTable, YourBox }
 import ./swap_header { SwapHeader }
@@ -38,6 +38,13 @@ view SwapScreen(id: Text, edit show: Pane? = none) at "/swaps/{id}" in Shell {
   live is_cooking = @own_dish is not none
   live panes = Pane.all.filter(pane => is_offered(pane, @swap, @is_cooking))
   live selected = if @show is some(show) and @panes.has(show) { show } else { @panes[0] }
+  var is_adding = false
+
+  // Their dish's card now tells them to mend their labels, but a deal may have moved them off it.
+  fn finish_adding() {
+    @is_adding = false
+    if @selected is not :dishes { @show = :dishes }
+  }
 
   <title>{@swap.details.title}</title>
   <main class="flow">
@@ -64,9 +71,19 @@ view SwapScreen(id: Text, edit show: Pane? = none) at "/swaps/{id}" in Shell {
         :host => <HostDesk swap={@swap} is_cooking={@is_cooking}/>
         :box => if @outcome?.packing_list is some(list) { <YourBox swap_id={id} list={list}/> }
         :spare => if @outcome is some(outcome) { <SpareTable piles={outcome.spare}/> }
-        :dishes => <DishList swap={@swap} dishes={@listed}/>
+        :dishes => <DishList swap={@swap} dishes={@listed} on.add_allergen={@is_adding = true}/>
         :labels => if @own_dish is some(dish) { <Labels swap={@swap} dish={dish}/> }
       }
     </tabs.Panel>
+
+    // The host's next step can change the pane at any moment, so this form stays outside it.
+    if @is_adding and @own_dish is some(dish) {
+      <AllergenDialog
+        swap_id={id}
+        recipe={dish.batch.recipe}
+        on.added={finish_adding()}
+        on.close={@is_adding = false}
+      />
+    }
   </main>
 }
