@@ -7,6 +7,7 @@ import ./invitations { bring }
 import ./main { play }
 import ./sample_swap { Sample, closed_sample, dish_named, open_sample }
 import ./swaps
+import ./dishes
 
 fn allergens_of(sample: Sample, dish: Str) -> List<Allergen> {
   dish_named(sample.hal, sample.id, dish).batch.recipe.allergens
@@ -103,5 +104,59 @@ test "whatever the host does meanwhile, a cook's checked allergens are there to 
     tab.click("Add for good")
     expect allergens_of(sample, dish) == wanted
     expect tab.count(css("dialog")) == 0 and tab.is_visible(css(".reminder"))
+  })
+}
+
+// ## Editing a dish
+
+fn notices_on(tab: BrowserTab) -> List<Text> { tab.texts(css(".lost-edit p")) }
+
+const not_saved = "Your edit wasn't saved, because the host has closed the list."
+
+fn how_to_add(names: Str) -> Text {
+  "You had checked {names}, which your dish doesn't list. To put that right, press “Add an allergen” on your dish, under Dishes."
+}
+
+test "Ann is told that closing lost her peanuts, and nothing is added until she adds them"
+    with scenarios, test_tabs {
+  play(() => {
+    sample = open_sample()
+    ann = sample.page_for(sample.ann)
+    for target in ["Edit your dish", "peanuts"] { ann.click(target) }
+    sample.close()
+    wait_for_stage(ann, "List closed")
+    sample.deal()
+    wait(1m)
+    expect notices_on(ann) == [Text(not_saved), how_to_add("peanuts")]
+
+    for target in ["Dishes", "Add an allergen", "peanuts", "Add"] { ann.click(target) }
+    expect allergens_of(sample, "Chili") == []
+    expect not sample.bo.send(Server.swaps.one(sample.id)).has_allergen_warning
+    ann.click("Add for good")
+    expect allergens_of(sample, "Chili") == [:peanuts] and notices_on(ann) == [not_saved]
+    ann.click("Dismiss the notice about your edit")
+    expect notices_on(ann) == []
+  })
+}
+
+test "closing tells each cook who had changed their form, and nobody else"
+    with scenarios, test_tabs {
+  play(() => {
+    sample = open_sample()
+    before = sample.hal.send(Server.dishes.list(sample.id))
+    (ann, bo, cy) =
+      (sample.page_for(sample.ann), sample.page_for(sample.bo), sample.page_for(sample.cy))
+    for tab in [ann, bo, cy] { tab.click("Edit your dish") }
+    ann.type("What's in it", "Beans and satay sauce")
+    ann.click("peanuts")
+    bo.type("Diet", "Meat")
+
+    sample.close()
+    for tab in [ann, bo, cy] { wait_for_stage(tab, "List closed") }
+    expect notices_on(ann) == [Text(not_saved), how_to_add("peanuts")]
+    expect ann.has_text(css("body"), "Beans and satay sauce")  // Stet quotes what she typed.
+    expect notices_on(bo) == [not_saved]
+    expect cy.count(css("dialog, .lost-edit, #notices > *")) == 0
+    expect sample.hal.send(Server.dishes.list(sample.id)) == before
   })
 }
