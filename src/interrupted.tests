@@ -1,9 +1,11 @@
 // The host moves the swap on while a cook is in the middle of a form.
+import calls { Edit }
 import test_tabs { BrowserTab, css }
 import server/scenarios { TestClient, becomes_true, wait }
 import ../share/food { Allergen }
+import ./account { joined }
 import ./boxes { all_portions, as_dealt }
-import ./invitations { bring }
+import ./invitations { batch_of, bring }
 import ./main { play }
 import ./sample_swap { Sample, closed_sample, dish_named, open_sample }
 import ./swaps
@@ -158,5 +160,122 @@ test "closing tells each cook who had changed their form, and nobody else"
     expect notices_on(bo) == [not_saved]
     expect cy.count(css("dialog, .lost-edit, #notices > *")) == 0
     expect sample.hal.send(Server.dishes.list(sample.id)) == before
+  })
+}
+
+// Gives Ann's chili these allergens, as she would on another device.
+fn edit_chili(sample: Sample, allergens: List<Allergen>) {
+  was = dish_named(sample.ann, sample.id, "Chili").batch
+  var now = copy was
+  now.recipe.allergens = allergens
+  _ = sample.ann.send(Server.dishes.update(sample.id, Edit.of(was, now)))
+}
+
+// What each field starts with, something else that fits, and something that doesn't.
+table Field   | label: Str         | saved: Str | other: Str | unfit: Str {
+  dish        | "Dish"             | "Chili"    | "Satay"    | ""
+  portions    | "Portions"         | "5"        | "4"        | "0"
+  diet        | "Diet"             | "Vegan"    | "Fish"     | "Choose…"
+  ingredients | "What's in it"     | ""         | "Beans"    | " "
+  reheating   | "How to reheat it" | ""         | "Simmer."  | " "
+}
+
+// There are few allergens here, so that one is often pressed twice. The dish has dairy and soy.
+type Change = dairy | soy | peanuts | mustard | alter(Field) | spoil(Field) | restore(Field)
+type Changes = List<Change> where it.size <= 5
+
+test "closing tells a cook just when their form had changed, and names each allergen that's lost" (
+  changes: Changes,
+  moves: Moves,
+) with scenarios, test_tabs {
+  set_time_limit(5m)
+  play(() => {
+    sample = open_sample()
+    edit_chili(sample, [:soy, :dairy])
+    chili = dish_named(sample.hal, sample.id, "Chili").batch
+    tab = open_dishes(sample, sample.ann, each(queries))
+    tab.click("Edit your dish")
+    as_opened = form_on(tab)
+    for change in changes {
+      match change {
+        :dairy => tab.click("dairy")
+        :soy => tab.click("soy")
+        :peanuts => tab.click("peanuts")
+        :mustard => tab.click("mustard")
+        :alter(field) => tab.type(field.label, field.other)
+        :spoil(field) => tab.type(field.label, field.unfit)
+        :restore(field) => tab.type(field.label, field.saved)
+      }
+    }
+
+    var expected = List<Text>()
+    if form_on(tab) != as_opened { expected.push(not_saved) }
+    lost = ["peanuts", "mustard"].filter(name => tab.is_checked(name))
+    if not lost.is_empty() { expected.push(how_to_add(lost.join(" and "))) }
+
+    for count in [moves, 1] {
+      interrupt(sample, tab, count)
+      expect notices_on(tab) == expected and tab.count(css("dialog")) == 0
+    }
+
+    expect dish_named(sample.hal, sample.id, "Chili").batch == chili
+  })
+}
+
+fn form_on(tab: BrowserTab) -> (List<Text>, List<Bool>) {
+  (Field.all.map(it => tab.value(it.label)), Allergen.all.map(it => tab.is_checked(it.label)))
+}
+
+test "if Save and closing cross, the peanuts are either saved or named in the notice"
+    with scenarios, test_tabs {
+  play(() => {
+    sample = open_sample()
+    ann = sample.page_for(sample.ann)
+    for target in ["Edit your dish", "peanuts"] { ann.click(target) }
+    ann.set_network(
+      each(:late_request(5s), :late_reply(5s), :lost_request(1), :lost_reply(1), :offline)
+    )
+    ann.click("Save")
+    sample.close()
+    wait(1m)
+    ann.set_network(:ok)
+    wait(1m)
+
+    is_saved = allergens_of(sample, "Chili") == [:peanuts]
+    expect notices_on(ann) == if is_saved { [] } else { [Text(not_saved), how_to_add("peanuts")] }
+    expect ann.count(css("dialog")) == 0
+  })
+}
+
+test "what Ann does on another device isn't taken for a change to her form"
+    with scenarios, test_tabs {
+  play(() => {
+    sample = open_sample()
+    edit_chili(sample, [:soy])
+    laptop = sample.page_for(sample.ann)
+    laptop.click("Edit your dish")
+    is_changed = each(false, true)
+    if is_changed { laptop.click("peanuts") }
+
+    laptop.set_network(:offline)
+    edit_chili(sample, [:soy, :eggs])
+    sample.close()
+    sample.ann.send(Server.dishes.add_allergens(sample.id, [:sesame]))
+    laptop.set_network(:ok)
+    wait_for_stage(laptop, "List closed")
+    expect notices_on(laptop)
+      == if is_changed { [Text(not_saved), how_to_add("peanuts")] } else { [] }
+  })
+}
+
+test "a newcomer who is entering a dish is told that the list has closed"
+    with scenarios, test_tabs {
+  play(() => {
+    sample = open_sample()
+    tab = each(joined("ed"), sample.hal).open_tab("/join/{sample.link}")
+    tab.click("peanuts")
+    sample.close()
+    wait(1m)
+    expect tab.is_visible("The host has closed the list, so it's too late to join.")
   })
 }
