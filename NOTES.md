@@ -32,7 +32,7 @@ None.
 - Adding an allergen after closing moves no portion and clears no check mark, and a later deal gives the boxes that it would have given anyway.
 - An allergen is marked as late just when it was added after closing, and stays so.
 - Adding an allergen shows its cook nothing new about who ticked the dish or was dealt it.
-- Dealing or taking a deal back never drops an allergen that a cook has checked.
+- Closing, dealing or taking a deal back never silently drops an allergen that a cook has checked.
 - Wherever a dish's allergens are shown, they include every one that its cook has added.
 - Nobody enters or changes a dish, a tick or a number for someone else, not even the host.
 - A cook's number is a whole number from 1 up to the portions that they promise. Only they and the host see it.
@@ -64,6 +64,7 @@ None.
 - A host who has 200 swaps deletes one to make room. There's no limit on how many someone cooks for.
 - A list needs two cooks before it can be closed.
 - Closing is final, so the host is warned first about any box that would go home short by the chosen way.
+- If the list closes while a cook has changed anything in "Edit your dish", the form gives way to a notice that the edit wasn't saved. It names each allergen that they had checked, for as long as the dish lacks it, and points to "Add an allergen". It stays until they dismiss it, reload or leave the swap's screen. A form that's as it began just closes.
 - After closing, before or after the deal, a cook adds allergens from their dish's card. They confirm first, since none can be taken off. Adding one that's listed changes nothing, and taking a deal back keeps them.
 - The form that adds an allergen, and its question, stay open through a deal or its taking back. Once it's added, the cook is shown the dishes.
 - A late allergen doesn't change a dish's diet, so a label can read "Vegan · Contains fish".

@@ -91,7 +91,7 @@ One test checks that late allergens show under the print styles, but none covers
 ## The code
 Start with src/model.stet for the data, src/dealing.stet for the rounds, src/trading.stet for the trades, src/swap_rules.stet and src/state.stet for the rules, and src/access.stet for who may see what. src/trading_proof.stet holds the proof that Fullest boxes can't be beaten, and src/boxes_proof.stet and src/privacy.stet those about replies. The screens are in site/src/.
 
-The page uses Stet's look, data table, tabs, menus, dialogs, toasts, avatars and icons. It leaves out MultiSelect, which hides its options until it's opened: a cook should see every allergen to check, and read a dish's ingredients beside its tick. The three ways are radio buttons on the look's cards, and not a data table, since they're one choice to make.
+The page uses Stet's look, data table, tabs, menus, dialogs, toasts, avatars and icons. It leaves out MultiSelect, which hides its options until it's opened: a cook should see every allergen to check, and read a dish's ingredients beside its tick. The three ways are radio buttons on the look's cards, and not a data table, since they're one choice to make. The notice of an edit that closing cut off is the look's alert, and not a toast, since it has to stop naming an allergen once that's added.
 
 ## Putting it online
 Stet's pages are experimental, and `stet doc KNOWN.pages` lists their known bugs.

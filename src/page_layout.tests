@@ -1,6 +1,6 @@
 // These scenes measure the page, so they run in Chromium.
 import test_tabs { BoundingBox, css }
-import server/scenarios { TestClient }
+import server/scenarios { TestClient, wait }
 import ../share/food { Allergen, Batch, Recipe }
 import ./account { joined, signed_in }
 import ./invitations { bring }
@@ -60,6 +60,21 @@ test "a late allergen is on every printout that lists allergens" with scenarios,
     labels = sample.di.open_tab("/swaps/{sample.id}?show=labels")
     labels.set_printing(true)
     expect labels.count(css(".labels b", text: "Vegan · Contains peanuts")) == 6
+  })
+}
+
+test "on a phone, the notice of a lost edit comes into sight" with scenarios, test_tabs {
+  set_time_limit(2m)
+  play(() => {
+    sample = open_sample()
+    di = sample.page_for(sample.di)  // Her dish is last, so she has to scroll down to it.
+    di.resize(375, 600)
+    for target in ["Edit your dish", "peanuts"] { di.click(target) }
+    sample.close()
+    wait(5s)
+    (bar, notice) = (di.bounding_box(css(".shell > header")), di.bounding_box(css(".lost-edit")))
+    expect bar.y + bar.height <= notice.y and notice.y + notice.height <= 600.0
+    expect not di.overflows_horizontally(css("html, .alert"))
   })
 }
 

@@ -6,12 +6,11 @@ import widgets/dialog
 import ../../share/food { Allergen, Recipe, box_size }
 import ../../src/dishes { ListedDish }
 import ../../src/swaps { Summary }
-import ./dish_forms { DishDialog }
 import ./late_allergens { AddAllergens, LateAllergens }
 import ./ticking { RoomForm, TickBox, TickSummary }
 import ./tub { Tub }
 
-pub view DishList(swap: Summary, dishes: List<ListedDish>, on.add_allergen) {
+pub view DishList(swap: Summary, dishes: List<ListedDish>, on.edit_dish, on.add_allergen) {
   live own = dishes.first_where(dish => dish.is_mine)
 
   if swap.stage is not :open {
@@ -40,7 +39,7 @@ pub view DishList(swap: Summary, dishes: List<ListedDish>, on.add_allergen) {
       <DishCard dish={dish}>
         if dish.is_mine {
           if swap.stage is :open {
-            <OwnDishButtons swap={swap} dish={dish}/>
+            <OwnDishButtons swap={swap} on.edit_dish={on.edit_dish()}/>
           } else {
             <AddAllergens dish={dish} on.open={on.add_allergen()}/>
           }
@@ -79,16 +78,11 @@ view DishCard(dish: ListedDish, children: view()) {
   </li>
 }
 
-view OwnDishButtons(swap: Summary, dish: ListedDish) {
-  var is_editing = false
-
+view OwnDishButtons(swap: Summary, on.edit_dish) {
   <div class="row">
-    <button on.click={@is_editing = true}><Icon name={icons.pencil}/>"Edit your dish"</button>
+    <button on.click={on.edit_dish()}><Icon name={icons.pencil}/>"Edit your dish"</button>
     <button class="ghost" on.click={await withdraw(swap)}>"Withdraw"</button>
   </div>
-  if @is_editing {
-    <DishDialog swap_id={swap.id} batch={dish.batch} on.close={@is_editing = false}/>
-  }
 }
 
 fn withdraw(swap: Summary) {

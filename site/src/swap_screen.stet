@@ -3,6 +3,7 @@ import widgets/tabs
 import ../../src/boxes
 import ../../src/dishes
 import ../../src/swaps { Summary }
+import ./dish_forms { DishEditor }
 import ./dish_list { DishList }
 import ./host_desk { HostDesk }
 import ./labels { Labels }
@@ -38,6 +39,7 @@ view SwapScreen(id: Text, edit show: Pane? = none) at "/swaps/{id}" in Shell {
   live is_cooking = @own_dish is not none
   live panes = Pane.all.filter(pane => is_offered(pane, @swap, @is_cooking))
   live selected = if @show is some(show) and @panes.has(show) { show } else { @panes[0] }
+  var is_editing = false
   var is_adding = false
 
   // Their dish's card now tells them to mend their labels, but a deal may have moved them off it.
@@ -50,6 +52,26 @@ view SwapScreen(id: Text, edit show: Pane? = none) at "/swaps/{id}" in Shell {
   <main class="flow">
     for dish in @listed if dish.warns_me { <AllergenWarning dish={dish}/> }
     <SwapHeader swap={@swap} dealt_by={@outcome?.way}/>
+
+    // The host's next step can change the pane at any moment, so these forms stay outside it.
+    if @own_dish is some(dish) {
+      if @is_editing {
+        <DishEditor
+          swap_id={id}
+          batch={dish.batch}
+          is_list_open={@swap.stage is :open}
+          on.close={@is_editing = false}
+        />
+      }
+      if @is_adding {
+        <AllergenDialog
+          swap_id={id}
+          recipe={dish.batch.recipe}
+          on.added={finish_adding()}
+          on.close={@is_adding = false}
+        />
+      }
+    }
     <tabs.Tabs
       id="panes"
       class="screen-only"
@@ -71,19 +93,9 @@ view SwapScreen(id: Text, edit show: Pane? = none) at "/swaps/{id}" in Shell {
         :host => <HostDesk swap={@swap} is_cooking={@is_cooking}/>
         :box => if @outcome?.packing_list is some(list) { <YourBox swap_id={id} list={list}/> }
         :spare => if @outcome is some(outcome) { <SpareTable piles={outcome.spare}/> }
-        :dishes => <DishList swap={@swap} dishes={@listed} on.add_allergen={@is_adding = true}/>
+        :dishes => <DishList swap={@swap} dishes={@listed} on.edit_dish={@is_editing = true} on.add_allergen={@is_adding = true}/>
         :labels => if @own_dish is some(dish) { <Labels swap={@swap} dish={dish}/> }
       }
     </tabs.Panel>
-
-    // The host's next step can change the pane at any moment, so this form stays outside it.
-    if @is_adding and @own_dish is some(dish) {
-      <AllergenDialog
-        swap_id={id}
-        recipe={dish.batch.recipe}
-        on.added={finish_adding()}
-        on.close={@is_adding = false}
-      />
-    }
   </main>
 }
