@@ -5,12 +5,13 @@ import test_tabs { BrowserTab, css }
 import server/scenarios { TestClient, becomes_true, kill, start, wait }
 import ../share/food { Allergen, Batch, Recipe }
 import ./account { joined }
+import ./boxes { all_portions, as_dealt }
 import ./curry_swap { CurrySwap, open_curry_swap }
 import ./dishes
 import ./hosting
 import ./invitations { bring }
 import ./main { play }
-import ./sample_swap { dish_named, seen_by, tick }
+import ./sample_swap { dealt_sample, dish_named, seen_by, tick }
 
 fn add(swap: CurrySwap, cook: TestClient, allergens: List<Allergen>) {
   cook.send(Server.dishes.add_allergens(swap.id, allergens))
@@ -354,5 +355,30 @@ test "a host who cooks is warned of every dish, even their own" with scenarios, 
     expect warnings_on(swap.page_for(swap.hal, "host"))
       == ["Soup from Cat (dish 3) contains fish.", "Pie from Hal (dish 4) contains gluten."]
     expect who_is_warned(swap) == ["Hal", "Ann"]
+  })
+}
+
+test "Bo, who may have taken a spare stew, is warned like everyone else in the swap"
+    with scenarios, test_tabs {
+  play(() => {
+    sample = dealt_sample()
+    sample.di.send(Server.dishes.add_allergens(sample.id, [:peanuts]))
+    expect all_portions(sample) == as_dealt
+    outsider = joined("ed")
+    for is_taken_back in [false, true] {
+      if is_taken_back { sample.take_back() }
+      for person in [sample.hal, sample.ann, sample.bo, sample.cy, sample.di] {
+        tab = sample.page_for(person)
+        expect warnings_on(tab) == ["Stew from di (dish 4) contains peanuts."]
+        tab.visit("/")
+        expect tab.is_visible("Allergen added")
+        tab.close()
+      }
+
+      for address in ["/", "/join/{sample.link}", "/swaps/{sample.id}"] {
+        screen = outsider.open_tab(address).screen()
+        expect ["Allergen", "peanuts", "Stew"].all(word => not screen.contains(word))
+      }
+    }
   })
 }
