@@ -61,8 +61,10 @@ pub fn needs_ticks(swap: Swap, eater_id: Str) -> Bool {
 }
 
 export query list(user: User, db: State, id: Text) -> List<ListedDish> {
+  claim succeeds == (db.saved_swap(id) is some(saved) and access.takes_part(user.id, saved))
+
   // Each version comes with its own recipe, and shows as ticked just when the deal would count it.
-  // Its late allergens are a warning to the host and to those who ticked it, and to nobody else.
+  // Its late allergens are a warning to everyone in the swap.
   claim if succeeds and db.saved_swap(id) is some(saved) {
     result.size == saved.cooks.size and every seat, dish in result {
       cook = saved.cooks[seat]
@@ -73,8 +75,7 @@ export query list(user: User, db: State, id: Text) -> List<ListedDish> {
         and dish.my_room == (if cook.id == user.id { cook.room } else { none })
         and (dish.my_tick is :ticked) == is_ticked
         and dish.late_allergens == cook.late_allergens
-        and dish.warns_me
-          == (cook.late_allergens.size > 0 and (is_ticked or saved.host_id == user.id))
+        and dish.warns_me == (cook.late_allergens.size > 0)
     }
   }
 

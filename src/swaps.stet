@@ -25,11 +25,7 @@ pub data Summary {
 }
 
 pub fn summarize(db: State, user: User, id: Str, swap: Swap) -> Summary {
-  claim result.has_allergen_warning == any cook in swap.cooks {
-    is_ticked =
-      swap.seat_of(user.id) is some(own) and swap.cooks[own].ticks.get(cook.id) == cook.version
-    cook.late_allergens.size > 0 and (is_ticked or swap.host_id == user.id)
-  }
+  claim result.has_allergen_warning == any cook in swap.cooks { cook.late_allergens.size > 0 }
 
   Summary {
     id,
@@ -55,6 +51,12 @@ export query mine(user: User, db: State) -> List<Summary> {
 }
 
 export query one(user: User, db: State, id: Text) -> Summary {
+  // Anyone in a swap may end up with any dish, so all of them are warned, and nobody else.
+  claim succeeds == (db.saved_swap(id) is some(saved) and access.takes_part(user.id, saved))
+  claim if succeeds and db.saved_swap(id) is some(saved) {
+    result.has_allergen_warning == any cook in saved.cooks { cook.late_allergens.size > 0 }
+  }
+
   summarize(db, user, id, access.as_member(db, user, id))
 }
 

@@ -68,6 +68,7 @@ test "the server agrees with a plain model of a swap" (seed: u32) with scenarios
       if game.cooks.is_empty() { return }
       game.take_step(step, who, rng.below(game.cooks.size), rng.below(5), "Dish {number}")
       game.check_lists()
+      game.check_warnings()
       game.check_forecasts()
       if game.stage is :dealt {
         // A lone step seldom names a real pile, so someone also tries every dish.
@@ -213,16 +214,22 @@ fn Game.check_lists(self) {
       == @cooks.map(cook => (copy cook.allergens, copy cook.late))
     expect listed.map(it => it.my_room)
       == @cooks.map(cook => if cook.who == eater.who { cook.room } else { none })
-    @check_warnings(eater.who, eater.ticked, listed)
   }
-
-  @check_warnings(host, [], @sample.hal.send(Server.dishes.list(@sample.id)))
 }
 
-fn Game.check_warnings(self, who: Int, ticked: [Int], listed: [ListedDish]) {
-  expected = @cooks.map(cook => cook.late.size > 0 and (who == host or ticked.has(cook.who)))
-  expect listed.map(dish => dish.warns_me) == expected
-  expect @people[who].send(Server.swaps.mine())[0].has_allergen_warning == expected.has(true)
+// Everyone in the swap is warned of every late allergen. Someone who has left isn't.
+fn Game.check_warnings(self) {
+  late = @cooks.map(cook => copy cook.late)
+  for who, person in @people {
+    flags = person.send(Server.swaps.mine()).map(swap => swap.has_allergen_warning)
+    if who == host or @cooks.any(cook => cook.who == who) {
+      expect flags == [late.any(it => it.size > 0)]
+      expect person.send(Server.dishes.list(@sample.id)).map(it => Set.of(it.late_allergens))
+        == late
+    } else {
+      expect flags.is_empty() and person.send(Server.dishes.list(@sample.id)) fails _
+    }
+  }
 }
 
 // trading.tests checks the deal itself. This checks that it's given what people asked for.
