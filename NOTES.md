@@ -31,6 +31,7 @@ None.
 - After closing, a dish changes only by gaining allergens, and only from its own cook.
 - Adding an allergen after closing moves no portion and clears no check mark, and a later deal gives the boxes that it would have given anyway.
 - An allergen is marked as late just when it was added after closing, and stays so.
+- Everyone in a swap is warned of every allergen that's added after closing, and nobody else is.
 - Adding an allergen shows its cook nothing new about who ticked the dish or was dealt it.
 - Closing, dealing or taking a deal back never silently drops an allergen that a cook has checked.
 - Wherever a dish's allergens are shown, they include every one that its cook has added.
@@ -69,7 +70,7 @@ None.
 - The form that adds an allergen, and its question, stay open through a deal or its taking back. Once it's added, the cook is shown the dishes.
 - A late allergen doesn't change a dish's diet, so a label can read "Vegan · Contains fish".
 - The dish's card, the packing lists and the spare table say which allergens were added after closing. Its cook's own card tells them to print their labels again or write on the lids, and to tell the group. No mail is sent.
-- Those who ticked a dish are warned of its late allergens at the top of the swap, in print too, and its card in "Your swaps" says "Allergen added". A tick that had lapsed doesn't count, and what they were dealt makes no difference. The host is warned of every dish, even their own. Nobody else is, and a warning stays for good.
+- The host and every cook, even the dish's own, are warned of each late allergen at the top of the swap, in print too, and its card in "Your swaps" says "Allergen added". Ticks and boxes make no difference, since anyone may have taken a spare or been passed a tub. A warning stays for good.
 - A swap whose host has gone stays as it is. Nobody else can deal or delete it, and its cooks can't leave once it's closed.
 - A swap can't be set for a day that has passed everywhere on Earth. Nothing else depends on its date: the list stays open until the host closes it.
 - Counts are corrected between closing the list and dealing. A count of 0 is for a cook who didn't come, who then gets nothing.

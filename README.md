@@ -1,6 +1,6 @@
 # Freezer Meal Swap
 
-Home cooks each bring a batch of one dish, and take home a varied box of everyone else's. Anyone with an account can host a swap and send round its link. Cooks enter a dish and tick the others that their household would eat. One with a small freezer can say how many portions they have room for. The host closes the list, counts what arrives, and deals. Portions go out in rounds, and are then traded to fill short boxes, as far as the host chooses: Rounds only, Varied boxes or Fullest boxes. Each cook gets a packing list and labels to print, and what couldn't be dealt goes on the spare table. A cook who finds an allergen after closing can still add it, and the host and those who ticked the dish are warned. [NOTES.md](NOTES.md) has the rules.
+Home cooks each bring a batch of one dish, and take home a varied box of everyone else's. Anyone with an account can host a swap and send round its link. Cooks enter a dish and tick the others that their household would eat. One with a small freezer can say how many portions they have room for. The host closes the list, counts what arrives, and deals. Portions go out in rounds, and are then traded to fill short boxes, as far as the host chooses: Rounds only, Varied boxes or Fullest boxes. Each cook gets a packing list and labels to print, and what couldn't be dealt goes on the spare table. A cook who finds an allergen after closing can still add it, and everyone in the swap is warned. [NOTES.md](NOTES.md) has the rules.
 
     stet run --watch    # serves it at http://127.0.0.1:8081, and prints the mail that it would send
     stet test           # runs the tests. With --scripts, it also tries the built server
@@ -54,7 +54,7 @@ A deal that another release saved is checked when the server starts, but only ag
 
 **What people are sent.**
 - The list of dishes has each one's saved recipe and late allergens. A dish is sent as ticked just when the deal would count the tick.
-- A late allergen is sent as a warning to the host and to those whose tick for the dish counts, and to nobody else. A swap's summary is flagged just when one of its dishes is. That "Your swaps" lists all of a person's swaps is only tested.
+- Everyone in a swap, and nobody else, can get that list, and a summary that's flagged just when a dish has a late allergen. That the page draws a warning for each, and that "Your swaps" lists just a person's own swaps, is only tested.
 - After a deal, each cook is sent exactly their box, with what it gained and exchanged. Everyone in the swap is sent exactly the spare table, and the way that was used. Together these have every portion that arrived, and each pile has the right cook, recipe and late allergens.
 - After a deal, the host's table has those same cooks, dishes, boxes, gains, exchanges and spares, and the saved counts.
 - A cook is sent their own number, with their dish and their packing list. The host is sent everyone's, at every stage.

@@ -3,19 +3,12 @@
 import calls
 import server/backend { User }
 import server/private_rows { Private }
-import ./model { Cook, Swap }
+import ./model { Swap }
 import ./state { State }
 
 pub fn is_host(user: User, swap: Swap) -> Bool { swap.host_id == user.id }
 
 pub fn is_member(user: User, swap: Swap) -> Bool { is_host(user, swap) or swap.has_cook(user.id) }
-
-// An allergen that's added after closing is a warning to the host, and to those who ticked the
-// dish.
-pub fn is_warned_about(user: User, swap: Swap, cook: Cook) -> Bool {
-  if cook.late_allergens.is_empty() { return false }
-  is_host(user, swap) or (swap.seat_of(user.id) is some(seat) and swap.cooks[seat].has_ticked(cook))
-}
 
 // Claims use this and not `is_member`, or a slip there would change them too.
 pub spec fn takes_part(user_id: Str, swap: Swap) -> Bool {

@@ -23,7 +23,6 @@ pub data ListedDish {
   is_mine: Bool,
   my_room: Room?,  // only on their own dish
   my_tick: Tick,
-  warns_me: Bool,  // of its late allergens
 }
 
 pub fn all_listed(db: State, user: User, swap: Swap) -> List<ListedDish> {
@@ -43,7 +42,6 @@ fn listed(db: State, user: User, swap: Swap, seat: Int) -> ListedDish {
     is_mine: cook.id == user.id,
     my_room: if cook.id == user.id { cook.room } else { none },
     my_tick: tick_for(swap, user.id, cook),
-    warns_me: access.is_warned_about(user, swap, cook),
   }
 }
 
@@ -75,7 +73,6 @@ export query list(user: User, db: State, id: Text) -> List<ListedDish> {
         and dish.my_room == (if cook.id == user.id { cook.room } else { none })
         and (dish.my_tick is :ticked) == is_ticked
         and dish.late_allergens == cook.late_allergens
-        and dish.warns_me == (cook.late_allergens.size > 0)
     }
   }
 

@@ -237,7 +237,7 @@ test "late allergens leave a packed box alone, and outlast a new deal and a rest
     expect warnings_on(bob) == ["Curry from Ann (dish 1) contains peanuts and sesame."]
 
     swap.take_back()
-    expect who_is_warned(swap) == ["Hal", "Bob"]
+    expect who_is_warned(swap) == everyone
     swap.deal()
     kill()
     start([])
@@ -286,9 +286,9 @@ test "an allergen that's added while the list is open loses the dish its ticks, 
     expect bob.is_visible("Contains peanuts") and bob.count(css(".late")) == 0
     expect who_is_warned(swap) == []
 
-    // Bob's tick has lapsed, so a later allergen doesn't concern him.
+    // Bob's tick has lapsed, but he's warned of a later allergen all the same.
     add(swap, swap.ann, [:sesame])
-    expect who_is_warned(swap) == ["Hal"]
+    expect who_is_warned(swap) == everyone
   })
 }
 
@@ -299,6 +299,8 @@ fn warnings_on(tab: BrowserTab) -> List<Text> {
     Text(text.strip_prefix("Allergen added after closing: ") else panic("each begins that way"))
   })
 }
+
+const everyone: List<Text> = ["Hal", "Ann", "Bob", "Cat"]
 
 // Whoever has a warning in the swap has to have the badge in "Your swaps" too, and nobody else.
 fn who_is_warned(swap: CurrySwap) -> List<Text> {
@@ -320,8 +322,7 @@ fn who_is_warned(swap: CurrySwap) -> List<Text> {
   warned
 }
 
-test "the host and whoever ticked the dish are warned, in every part of the swap"
-    with scenarios, test_tabs {
+test "everyone is warned, in every part of the swap" with scenarios, test_tabs {
   play(() => {
     swap = open_curry_swap()
     swap.close()
@@ -329,7 +330,7 @@ test "the host and whoever ticked the dish are warned, in every part of the swap
     add(swap, swap.ann, [:peanuts])
     warning = "Curry from Ann (dish 1) contains peanuts."
     expect becomes_true(15s, () => warnings_on(hal) == [warning] and warnings_on(bob) == [warning])
-    expect who_is_warned(swap) == ["Hal", "Bob"]
+    expect who_is_warned(swap) == everyone
 
     hal.click("Deal the boxes")
     bob.reload()
@@ -354,7 +355,7 @@ test "a host who cooks is warned of every dish, even their own" with scenarios, 
     add(swap, swap.cat, [:fish])
     expect warnings_on(swap.page_for(swap.hal, "host"))
       == ["Soup from Cat (dish 3) contains fish.", "Pie from Hal (dish 4) contains gluten."]
-    expect who_is_warned(swap) == ["Hal", "Ann"]
+    expect who_is_warned(swap) == everyone
   })
 }
 

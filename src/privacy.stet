@@ -113,10 +113,7 @@ pub fn hides_the_rest_from_a_cook(
   prove access.takes_part(user.id, a) == access.takes_part(user.id, b)
   prove a.has_cook(user.id) == b.has_cook(user.id)
   prove dishes.needs_ticks(a, user.id) == dishes.needs_ticks(b, user.id)
-  prove every seat, cook in a.cooks {
-    a.brought_by(cook) == b.brought_by(b.cooks[seat])
-      and access.is_warned_about(user, a, cook) == access.is_warned_about(user, b, b.cooks[seat])
-  }
+  prove every seat, cook in a.cooks { a.brought_by(cook) == b.brought_by(b.cooks[seat]) }
 
   db.save_swap(id, a)
   prove identical(db.saved_swap(id), some(a))

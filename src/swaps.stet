@@ -40,7 +40,7 @@ pub fn summarize(db: State, user: User, id: Str, swap: Swap) -> Summary {
     cook_count: swap.cooks.size,
     portions: swap.cooks.sum(cook => Int(swap.brought_by(cook))),
     needs_ticks: dishes.needs_ticks(swap, user.id),
-    has_allergen_warning: swap.cooks.any(cook => access.is_warned_about(user, swap, cook)),
+    has_allergen_warning: swap.cooks.any(cook => not cook.late_allergens.is_empty()),
   }
 }
 

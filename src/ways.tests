@@ -76,7 +76,7 @@ test "a late allergen changes no trade" with scenarios {
     sample.di.send(Server.dishes.add_allergens(sample.id, [:peanuts]))
     deal_by(sample, :fullest)
     expect all_portions(sample) == ["1 Pie, 4 Stew", "2 Chili, 2 Pie", "3 Chili", "4 Dal", "2 Stew"]
-    expect dish_named(sample.ann, sample.id, "Stew").warns_me
+    expect dish_named(sample.ann, sample.id, "Stew").late_allergens == [:peanuts]
   })
 }
 
@@ -310,7 +310,6 @@ test "a swap that was saved without a way or trades is sent as it was, on Rounds
     is_mine: seat == 3,
     my_room: none,
     my_tick: :unticked,
-    warns_me: false,
   })
 
   sent = boxes.outcome_of(swap, rounds, listed, "di")

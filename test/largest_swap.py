@@ -88,7 +88,7 @@ def run_swap(pool, cooks):
         for pile in outcome["packing_list"]["piles"]:
             dish = pile["dish"]
             assert dish["batch"]["recipe"]["allergens"] == dish["late_allergens"] == ALLERGENS
-            assert dish["warns_me"]
+        assert cook.call("swaps/one", id=swap)["has_allergen_warning"]
 
 
 def run_trades(pool, cooks):

@@ -50,7 +50,7 @@ view SwapScreen(id: Text, edit show: Pane? = none) at "/swaps/{id}" in Shell {
 
   <title>{@swap.details.title}</title>
   <main class="flow">
-    for dish in @listed if dish.warns_me { <AllergenWarning dish={dish}/> }
+    for dish in @listed if not dish.late_allergens.is_empty() { <AllergenWarning dish={dish}/> }
     <SwapHeader swap={@swap} dealt_by={@outcome?.way}/>
 
     // The host's next step can change the pane at any moment, so these forms stay outside it.
