@@ -263,6 +263,51 @@ test "a screen that's behind doesn't undo a newer number" with scenarios, test_t
   })
 }
 
+fn is_marked(tab: BrowserTab) -> Bool { tab.is_visible("Not saved") }
+
+fn refusals_on(tab: BrowserTab) -> List<Text> {
+  tab.texts(css(".field-error, .form-error, #notices > *"))
+}
+
+test "leaving the field saves Di's number, or clears it" with scenarios, test_tabs {
+  play(() => {
+    sample = open_sample()
+    tab = sample.page_for(sample.di)
+    tab.type(field, "2")
+    was_marked = is_marked(tab)
+    tab.click("We'd eat Pie from cy (dish 3)")
+    is_still_marked = is_marked(tab)
+    tab.visit("/")
+    expect room_of(sample.di, sample.id) == 2 and was_marked and not is_still_marked
+    expect dish_named(sample.di, sample.id, "Pie").my_tick is :ticked
+    expect rooms_on(sample.page_for(sample.hal))[3] == "Has room for 2"
+
+    tab.click(css(".swap-card"))
+    tab.type(field, "")
+    if each(false, true) {
+      tab.click(css(".brand"))
+    } else {
+      for target in ["Account menu", "Your swaps"] { tab.click(target) }
+    }
+
+    expect tab.address() == "/" and room_of(sample.di, sample.id) is none
+  })
+}
+
+test "a number that's refused as she leaves it says that it's not saved" with scenarios, test_tabs {
+  play(() => {
+    sample = di_has_room_for(2)
+    tab = sample.page_for(sample.di)
+    tab.type(field, "7")
+    tab.click(each(css("h1"), "We'd eat Pie from cy (dish 3)"))
+    expect refusals_on(tab) == ["That's more than the 6 that you're bringing."]
+    expect is_marked(tab) and room_of(sample.di, sample.id) == 2
+
+    enter_room(tab, "3")
+    expect room_of(sample.di, sample.id) == 3 and refusals_on(tab) == [] and not is_marked(tab)
+  })
+}
+
 test "once the list is closed, her number is shown and can't be edited" with scenarios, test_tabs {
   play(() => {
     sample = di_has_room_for(2)
