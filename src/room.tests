@@ -308,6 +308,157 @@ test "a number that's refused as she leaves it says that it's not saved" with sc
   })
 }
 
+// What Di might type. She brings 6.
+table Typed | text: Str | is_accepted: Bool {
+  blank     | ""        | true
+  one       | "1"       | true
+  padded    | " 02"     | true
+  six       | "6"       | true
+  zero      | "0"       | false
+  seven     | "7"       | false
+  hundred   | "100"     | false
+  fraction  | "2.5"     | false
+  word      | "two"     | false
+}
+
+type Finish = save | enter | tab_key | press_elsewhere | tick
+
+fn finish_by(tab: BrowserTab, finish: Finish) {
+  match finish {
+    :save => tab.click("Save what we have room for")
+    :enter => tab.press("enter")
+    :tab_key => tab.press("tab")
+    :press_elsewhere => tab.click(css("h1"))
+    :tick => tab.click("We'd eat Pie from cy (dish 3)")
+  }
+}
+
+fn shows_saved_number(tab: BrowserTab, sample: Sample) -> Bool {
+  shown = tab.value(field)
+  if room_of(sample.di, sample.id) is some(room) {
+    shown.trim().to_int() == Int(room)
+  } else {
+    shown.is_blank()
+  }
+}
+
+test "however she finishes, a number is saved or refused, and marked until it's saved" (
+  entries: [(Typed, Finish); 6],
+) with scenarios, test_tabs {
+  set_time_limit(5m)
+  play(() => {
+    sample = open_sample()
+    tab = sample.page_for(sample.di)
+    var saved: Int? = none
+    for (typed, finish) in entries {
+      tab.type(field, typed.text)
+      expect is_marked(tab) != shows_saved_number(tab, sample)
+      finish_by(tab, finish)
+      wait(1s)
+      if typed.is_accepted { saved = typed.text.trim().to_int() }
+      expect room_of(sample.di, sample.id).map(it => Int(it)) == saved
+      expect is_marked(tab) != typed.is_accepted
+      expect refusals_on(tab).size == if typed.is_accepted { 0 } else { 1 }
+
+      // A refusal mustn't pull her back, or she could never get past the field.
+      if finish is :tab_key | :press_elsewhere | :tick { expect not tab.is_focused(field) }
+    }
+
+    ticks = entries.count(it => it.1 is :tick)
+    expect (dish_named(sample.di, sample.id, "Pie").my_tick is :ticked) == (ticks % 2 == 1)
+  })
+}
+
+test "a refusal goes once she puts back the number that's saved" with scenarios, test_tabs {
+  play(() => {
+    sample = di_has_room_for(2)
+    (tab, finish) = (sample.page_for(sample.di), each(Finish.all))
+    for typed in [each("7", "two"), "2"] {
+      tab.type(field, typed)
+      finish_by(tab, finish)
+      wait(1s)
+    }
+
+    expect refusals_on(tab) == [] and not is_marked(tab)
+  })
+}
+
+type Mishap = nothing | offline | lost_reply | late_request | changed_elsewhere | reload | back
+
+test "whatever goes wrong, the number on her screen is either saved or marked" (
+  entries: [(Typed, Mishap, Finish); 3],
+) with scenarios, test_tabs {
+  set_time_limit(5m)
+  play(() => {
+    sample = di_has_room_for(3)
+    tab = sample.page_for(sample.di)
+    for (typed, mishap, finish) in entries {
+      tab.type(field, typed.text)
+      match mishap {
+        :nothing => {}
+        :offline => tab.set_network(:offline, optional: true)
+        :lost_reply => tab.set_network(:lost_reply(1), optional: true)
+        :late_request => tab.set_network(:late_request(5s), optional: true)
+        :changed_elsewhere => set_room(sample.di, sample.id, 4)
+        :reload => tab.reload()
+        :back => {
+          tab.click(css(".brand"))
+          tab.back()
+        }
+      }
+
+      // The question about another device's number moves the ticks, so a press would miss them.
+      finish_by(
+        tab,
+        if mishap is :changed_elsewhere and finish is :tick { :tab_key } else { finish },
+      )
+      expect is_marked(tab) or mishap is :changed_elsewhere or shows_saved_number(tab, sample)
+      wait(1m)
+      tab.set_network(:ok)
+      wait(1m)
+      expect is_marked(tab) != shows_saved_number(tab, sample)
+    }
+  })
+}
+
+test "however she finishes, she's asked before she replaces a newer number"
+    with scenarios, test_tabs {
+  play(() => {
+    sample = di_has_room_for(5)
+    laptop = sample.page_for(sample.di)
+    laptop.type(field, "4")
+    set_room(sample.di, sample.id, 2)  // on her phone
+    wait(5s)
+    finish_by(laptop, each(Finish.all.filter(it => it != :tick)))  // The question moves the ticks.
+    wait(5s)
+    expect room_of(sample.di, sample.id) == 2 and is_marked(laptop)
+
+    (answer, room) = each(("Use theirs", 2), ("Keep mine", 4))
+    laptop.click(answer)
+    if room == 4 { finish_by(laptop, :save) }
+    expect room_of(sample.di, sample.id) == room and laptop.value(field) == "{room}"
+    expect not is_marked(laptop)
+  })
+}
+
+test "leaving the field again saves a number that didn't get through" with scenarios, test_tabs {
+  play(() => {
+    sample = open_sample()
+    tab = sample.page_for(sample.di)
+    tab.set_network(:offline)
+    tab.type(field, "2")
+    finish_by(tab, :tab_key)
+    wait(1m)
+    tab.set_network(:ok)
+    wait(1m)
+    expect is_marked(tab) and room_of(sample.di, sample.id) is none
+
+    tab.click(field)
+    finish_by(tab, :tab_key)
+    expect not is_marked(tab) and room_of(sample.di, sample.id) == 2
+  })
+}
+
 test "once the list is closed, her number is shown and can't be edited" with scenarios, test_tabs {
   play(() => {
     sample = di_has_room_for(2)
