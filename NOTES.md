@@ -37,6 +37,7 @@ None.
 - Wherever a dish's allergens are shown, they include every one that its cook has added.
 - Nobody enters or changes a dish, a tick or a number for someone else, not even the host.
 - A cook's number is a whole number from 1 up to the portions that they promise. Only they and the host see it.
+- A number on a cook's screen is either saved or marked "Not saved".
 - A cook has one dish in a swap.
 - Only the host changes a swap's details or its link, removes another cook, closes the list, corrects a count, picks the way, deals, takes a deal back or deletes the swap.
 - Only its cook checks things off a packing list.
@@ -57,6 +58,7 @@ None.
 - Allergens are always offered and shown in the order that README.md lists them, under "Limits".
 - While the list is open, a dish loses its ticks if its name, ingredients, diet or allergens change, even to mend a typo. New portions or reheating notes keep them.
 - While the list is open, a cook may set, change or clear a number, "We have room for", beside their ticks. Cooks start with none, even if they leave and come back. Changing it costs their dish no ticks.
+- A number is saved, or cleared, by Save, by Enter or by leaving the field. "Not saved" is beside the field whenever it differs from what's saved. If another device has changed the number meanwhile, the cook is asked which to keep.
 - The size of a cook's box is what they brought, or their number if that's less. The rounds, the trades, the forecasts and the trial deal go by that size, and a cook is short if they get fewer. So do the warning that they've ticked too few portions, the gaps in the picture of their box, and the host's "2 of 2".
 - If the host counts fewer portions than a cook's number, their box is the size of the count. Their number stays as they gave it.
 - An edit that lowers a dish's portions below its cook's number is refused, and tells them to lower or clear the number first. The app never changes it for them.

@@ -78,6 +78,30 @@ test "on a phone, the notice of a lost edit comes into sight" with scenarios, te
   })
 }
 
+test "a slow press on a tick lands, though it saves or refuses a number on the way"
+    with scenarios, test_tabs {
+  set_time_limit(2m)
+  play(() => {
+    sample = open_sample()
+    (di, pie) = (sample.page_for(sample.di), "We'd eat Pie from cy (dish 3)")
+    for width in [375, 768, 1100] {
+      di.resize(width, 1400)
+      for typed in ["2", "7", "0", ""] {
+        di.type("We have room for", typed)
+        di.hover(pie)
+        place = di.bounding_box(pie).y
+        di.pointer_down()
+        wait(1s)
+        expect di.bounding_box(pie).y == place
+        di.pointer_up()
+        expect di.is_checked(pie) and not di.overflows_horizontally(css("html, .room"))
+        wait(1s)
+        di.click(pie)
+      }
+    }
+  })
+}
+
 test "every screen fits a phone and a laptop, whatever people have typed"
     with scenarios, test_tabs {
   set_time_limit(5m)

@@ -33,20 +33,31 @@ pub view TickSummary(dishes: List<ListedDish>, box_size: Int) {
 pub view RoomForm(swap_id: Str, room: Room?) {
   var draft = Draft.of(room)
 
+  // Text that isn't a number has no value either, so only a blank field stands for none.
+  live is_saved = if room is none { @draft.text().is_blank() } else { @draft.value() == room }
+
   <form
     class="room"
     edits={edit @draft}
     key={swap_id}
     on.submit={await Server.dishes.set_room(swap_id, form)}
   >
-    <div class="row">
-      <label for="room">"We have room for"</label>
-      <input id="room" inputmode="numeric" aria-describedby="about-room" value={edit @draft}/>
-      <span>
-        {if @draft.text() == "1" { "portion" } else { "portions" }}
-      </span>
-      <button aria-label="Save what we have room for">"Save"</button>
-    </div>
+    <label for="room">"We have room for"</label>
+    <input
+      id="room"
+      inputmode="numeric"
+      aria-describedby="unsaved about-room"
+      value={edit @draft}
+      on.blur={
+        // If they've put back the saved number, the reset clears the refusal of another.
+        if @is_saved { form.reset() } else { form.submit() }
+      }
+    />
+    <span>
+      {if @draft.text() == "1" { "portion" } else { "portions" }}
+    </span>
+    <button aria-label="Save what we have room for">"Save"</button>
+    <b id="unsaved" class="warning unsaved">if not @is_saved { "Not saved" }</b>
     <small id="about-room" class="muted" role="status">
       if room is some(most) {
         "You'll take home up to {most}, and your whole batch is still dealt out. Clear this if you have room for as many as you bring."
