@@ -42,13 +42,18 @@ fn interrupt(sample: Sample, tab: BrowserTab, moves: Int) {
 }
 
 // An address may ask for a part that the swap doesn't have yet, and gets it when the stage changes.
-const queries: List<Text> = [
-  "", "?show=host", "?show=box", "?show=spare", "?show=dishes", "?show=labels",
-]
+table Address | query: Str {
+  plain       | ""
+  host        | "?show=host"
+  box         | "?show=box"
+  spare       | "?show=spare"
+  dishes      | "?show=dishes"
+  labels      | "?show=labels"
+}
 
 // Pressing the tab changes the address, so that's only done if the dishes aren't showing.
-fn open_dishes(sample: Sample, cook: TestClient, query: Str) -> BrowserTab {
-  tab = cook.open_tab("/swaps/{sample.id}{query}")
+fn open_dishes(sample: Sample, cook: TestClient, address: Address) -> BrowserTab {
+  tab = cook.open_tab("/swaps/{sample.id}{address.query}")
   if tab.count(css(".dish")) == 0 { tab.click(css("[role=tab]", text: "Dishes")) }
   tab
 }
@@ -79,6 +84,7 @@ test "Ann goes on adding peanuts while Hal deals, takes it back and deals again"
 }
 
 test "whatever the host does meanwhile, a cook's checked allergens are there to add" (
+  address: Address,
   checked: [Allergen; 2],
   moves: [Moves; 3],
   is_host: Bool,
@@ -91,7 +97,7 @@ test "whatever the host does meanwhile, a cook's checked allergens are there to 
     sample.close()
     if starts_dealt { sample.deal() }
     (cook, dish) = if is_host { (sample.hal, "Soup") } else { (sample.ann, "Chili") }
-    tab = open_dishes(sample, cook, each(queries))
+    tab = open_dishes(sample, cook, address)
 
     tab.click("Add an allergen")
     interrupt(sample, tab, moves[0])
@@ -185,6 +191,7 @@ type Change = dairy | soy | peanuts | mustard | alter(Field) | spoil(Field) | re
 type Changes = List<Change> where it.size <= 5
 
 test "closing tells a cook just when their form had changed, and names each allergen that's lost" (
+  address: Address,
   changes: Changes,
   moves: Moves,
 ) with scenarios, test_tabs {
@@ -193,7 +200,7 @@ test "closing tells a cook just when their form had changed, and names each alle
     sample = open_sample()
     edit_chili(sample, [:soy, :dairy])
     chili = dish_named(sample.hal, sample.id, "Chili").batch
-    tab = open_dishes(sample, sample.ann, each(queries))
+    tab = open_dishes(sample, sample.ann, address)
     tab.click("Edit your dish")
     as_opened = form_on(tab)
     for change in changes {
