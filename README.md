@@ -81,10 +81,13 @@ A deal that another release saved is checked when the server starts, but only ag
 - That the mutations, the invitation and the list of your swaps give away nobody's ticks, number or box, and that only staff can tell a member's email address.
 - That each screen shows the right figures, and fits a phone and a laptop even with long, unbroken names. On a phone, the counting rows' figures are measured to be in one column.
 - That the page shows a late allergen on the dish's card, its labels, the packing lists and the spare table, draws the warnings, and has the cook confirm first.
+- That each of the thirteen allergens can be named on joining, in an edit and after closing, and that the forms say to tell the group of any other.
+- That the form for a late allergen, and its question, outlast deals and take-backs, and that closing tells a cook of an edit that it cut off, with the allergens that were lost. These draw the swap's address, the edits and the host's steps.
+- That a cook's number is saved as they leave its field, and says "Not saved" until it is, even offline or after a change on another device. A press on a tick that leaves the field is measured to land at three widths. With a mouse it can still miss, in a narrow window or if the page has to ask which number to keep, and the tick then stays as it was.
 - That no two controls on a swap's screens have the same spoken name, even if dishes and cooks share theirs.
 - Screens that are out of date, races, lost replies, crashes and restarts, and a swap of the largest size, with over 600 trades.
 
-A swap that's saved with no way is tested to be on Rounds only. Starting on the data of the release before trades, and of the one before cooks' numbers, was tried by hand.
+A swap that's saved with no way is tested to be on Rounds only. Starting on the data of the releases before trades, before cooks' numbers and before the last four allergens was tried by hand.
 
 One test checks that late allergens show under the print styles, but none covers how a printout falls on its sheets. The labels, a packing list and the host's table have been looked at as PDFs from Chromium, but not on paper.
 
