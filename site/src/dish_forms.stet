@@ -31,7 +31,8 @@ pub view DishEditor(swap_id: Str, batch: Batch, is_list_open: Bool, on.close) {
   var draft = Draft.of(batch)
   live is_new_recipe = @draft.recipe.value() is some(recipe) and not recipe.is_same_as(batch.recipe)
 
-  // The draft stops following the dish when its form goes, so it's compared with the dish as it was.
+  // The draft stops following the dish when its form goes, so it's compared with the dish as it
+  // was.
   var last_shown = batch
   live is_unchanged = @draft.value() is some(entered) and is_same_batch(entered, @last_shown)
 
@@ -87,7 +88,9 @@ view LostEdit(unlisted: List<Allergen>, on.dismiss) {
         </p>
       }
     </div>
-    <button aria-label="Dismiss the notice about your edit" on.click={on.dismiss()}>"Dismiss"</button>
+    <button aria-label="Dismiss the notice about your edit" on.click={on.dismiss()}>
+      "Dismiss"
+    </button>
   </div>
 }
 

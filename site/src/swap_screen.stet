@@ -93,7 +93,12 @@ view SwapScreen(id: Text, edit show: Pane? = none) at "/swaps/{id}" in Shell {
         :host => <HostDesk swap={@swap} is_cooking={@is_cooking}/>
         :box => if @outcome?.packing_list is some(list) { <YourBox swap_id={id} list={list}/> }
         :spare => if @outcome is some(outcome) { <SpareTable piles={outcome.spare}/> }
-        :dishes => <DishList swap={@swap} dishes={@listed} on.edit_dish={@is_editing = true} on.add_allergen={@is_adding = true}/>
+        :dishes => <DishList
+          swap={@swap}
+          dishes={@listed}
+          on.edit_dish={@is_editing = true}
+          on.add_allergen={@is_adding = true}
+        />
         :labels => if @own_dish is some(dish) { <Labels swap={@swap} dish={dish}/> }
       }
     </tabs.Panel>

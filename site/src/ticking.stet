@@ -57,7 +57,9 @@ pub view RoomForm(swap_id: Str, room: Room?) {
       {if @draft.text() == "1" { "portion" } else { "portions" }}
     </span>
     <button aria-label="Save what we have room for">"Save"</button>
-    <b id="unsaved" class="warning unsaved">if not @is_saved { "Not saved" }</b>
+    <b id="unsaved" class="warning unsaved">
+      if not @is_saved { "Not saved" }
+    </b>
     <small id="about-room" class="muted" role="status">
       if room is some(most) {
         "You'll take home up to {most}, and your whole batch is still dealt out. Clear this if you have room for as many as you bring."
