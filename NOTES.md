@@ -58,7 +58,7 @@ None.
 - Allergens are always offered and shown in the order that README.md lists them, under "Limits".
 - While the list is open, a dish loses its ticks if its name, ingredients, diet or allergens change, even to mend a typo. New portions or reheating notes keep them.
 - While the list is open, a cook may set, change or clear a number, "We have room for", beside their ticks. Cooks start with none, even if they leave and come back. Changing it costs their dish no ticks.
-- A number is saved, or cleared, by Save, by Enter or by leaving the field. "Not saved" is beside the field whenever it differs from what's saved. If another device has changed the number meanwhile, the cook is asked which to keep.
+- A number is saved, or cleared, by Save, by Enter or by leaving the field. "Not saved" is beside the field whenever it differs from what's saved. If another device has changed the number meanwhile, the cook is asked which to keep. The browser's Back, a reload and closing the tab don't count as leaving the field, so a number that still says "Not saved" isn't saved by them.
 - The size of a cook's box is what they brought, or their number if that's less. The rounds, the trades, the forecasts and the trial deal go by that size, and a cook is short if they get fewer. So do the warning that they've ticked too few portions, the gaps in the picture of their box, and the host's "2 of 2".
 - If the host counts fewer portions than a cook's number, their box is the size of the count. Their number stays as they gave it.
 - An edit that lowers a dish's portions below its cook's number is refused, and tells them to lower or clear the number first. The app never changes it for them.
