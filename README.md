@@ -111,3 +111,5 @@ For a hosting service, run `stet release --verify --target x86_64-linux-gnu` and
 - **Only thirteen allergens can be named:** gluten, dairy, eggs, peanuts, tree nuts, soy, sesame, fish, shellfish, celery, lupin, mustard and sulfites. "No allergens listed" says nothing about any other, so the forms tell a cook to tell the group of those.
 - **Anyone may create an account.** Each hosts up to 200 swaps, but someone with hundreds of email addresses could still fill the server, and an admin can't delete their swaps. To have people join only by invitation, change the setting in share/joining.stet.
 - **A swap whose host has gone stays as it is.** Nobody else can take it over, deal it or delete it, not even an admin, and its cooks can't leave once it's closed.
+- **Deleting a swap deletes its allergen warnings,** though the food may still be in freezers. A cook who hadn't looked by then is never warned, so tell the group first.
+- **A cook who has packed isn't told when their box is dealt again.** Their packing list just changes, with nothing checked off, so a host who takes a deal back should say so.
