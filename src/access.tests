@@ -4,15 +4,18 @@ import server/access_test { Customer }
 import server/scenarios { Reply, TestClient, anonymous, checkpoint }
 import server/two_worlds
 import ./account { joined, mailed_code, signed_in }
-import ./invitations { batch_of, bring }
+import ./boxes
+import ./dishes
+import ./hosting
+import ./invitations
 import ./main { play }
 import ./people { invited }
-import ./sample_swap { Sample, dish_named, open_sample, sample_of, seen_by, set_room, tick }
-import ./swaps { details_for }
-import ./hosting
-import ./dishes
-import ./boxes
 import ./reset
+import ./sample_swap { Sample, open_sample, sample_of }
+import ./swap_steps {
+  Hosted, add_late_allergens, bring, details_for, dish_named, hosted_by, set_room, tick,
+}
+import ./swaps
 
 // This fails if a user can see or change what's another's, or use what's only for staff. It finds
 // each export by itself. What's listed here is meant to be shared.
@@ -88,7 +91,7 @@ test "a cook can't tell what's in another's box" with scenarios {
   set_time_limit(10m)
   two_worlds.run(play, worlds => {
     sample = open_sample()
-    sample.hal.send(Server.hosting.set_way(sample.id, :rounds_only))
+    sample.pick_way(:rounds_only)
     (chili, pie) =
       (dish_named(sample.di, sample.id, "Chili"), dish_named(sample.di, sample.id, "Pie"))
     sample.bo.send(Server.dishes.set_tick(pie.version, sample.id, false))
@@ -97,13 +100,13 @@ test "a cook can't tell what's in another's box" with scenarios {
       sample.di.post_call(Server.dishes.set_tick(chili.version, sample.id, true))
     })
 
-    sample.hal.send(Server.hosting.close(sample.id, sample.as_seen()))
+    sample.close()
     for (dish, count) in [("Chili", 2), ("Dal", 1), ("Pie", 1), ("Stew", 1)] {
       sample.correct(dish, count)
     }
 
-    sample.hal.send(Server.hosting.deal(sample.id, sample.as_seen()))
-    sample.ann.send(Server.dishes.add_allergens(sample.id, [:peanuts]))
+    sample.deal()
+    add_late_allergens(sample.ann, sample.id, [:peanuts])
     expect piles_found_by_packing(sample, sample.cy) == ["1 Chili"]
     reset_a_password(sample.cy)
   })
@@ -118,8 +121,8 @@ test "a cook can't tell what another has room for" with scenarios {
       sample.di.post_call(Server.dishes.set_room(sample.id, Edit.of(none, 2)))
     })
 
-    sample.hal.send(Server.hosting.close(sample.id, sample.as_seen()))
-    sample.hal.send(Server.hosting.deal(sample.id, sample.as_seen()))
+    sample.close()
+    sample.deal()
     expect piles_found_by_packing(sample, sample.ann) == ["1 Dal"]
     reset_a_password(sample.ann)
   })
@@ -138,8 +141,8 @@ test "a cook can't tell whom they traded with" with scenarios {
       () => tick_in_secret(sample, ["Pie", "Stew"], ["Chili"], "Dal"),
     )
 
-    sample.hal.send(Server.hosting.close(sample.id, sample.as_seen()))
-    sample.hal.send(Server.hosting.deal(sample.id, sample.as_seen()))
+    sample.close()
+    sample.deal()
     expect sample.di.send(Server.boxes.outcome(sample.id))?.packing_list?.traded.gained == 1
     expect piles_found_by_packing(sample, sample.di) == ["1 Pie"]
     reset_a_password(sample.di)
@@ -217,20 +220,19 @@ fn set_up_users(name: Str) -> Customer {
 fn play_a_whole_swap(host: TestClient, cook: TestClient, name: Str) {
   var details = details_for("{name}'s swap")
   details.starts = time.TimeOfDay.parse("18:30")
-  id = host.send(Server.swaps.start(details))
-  link = host.send(Server.invitations.code(id))
+  swap = hosted_by(host, details)
+  (id, link) = (swap.id, swap.link)
   bring(host, link, "{name} soup", 2)
   bring(cook, link, "{name} pie", 3)
   tick(host, id, ["{name} pie"])
   set_room(host, id, 2)
 
   cook_id = dish_named(host, id, "{name} pie").cook_id
-  host.send(Server.hosting.close(id, seen_by(host, id)))
-  host.send(Server.hosting.set_count(cook_id, id, Seen.of(3), 2))
-  host.send(Server.hosting.set_way(id, :fullest))
-  host.send(Server.hosting.deal(id, seen_by(host, id)))
+  swap.close()
+  swap.correct("{name} pie", 2)
+  swap.deal_by(:fullest)
   host.send(Server.boxes.set_packed(cook_id, id, 2, true))
-  host.send(Server.dishes.add_allergens(id, [:soy]))
-  host.send(Server.hosting.take_back(id, seen_by(host, id)))
-  host.send(Server.hosting.deal(id, seen_by(host, id)))
+  add_late_allergens(host, id, [:soy])
+  swap.take_back()
+  swap.deal()
 }

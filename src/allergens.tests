@@ -1,14 +1,11 @@
 // Which allergens a cook can name.
-import calls { Edit }
 import test_tabs { BrowserTab, css }
 import server/scenarios
 import ../share/food { Allergen }
 import ./account { joined }
-import ./boxes { all_portions }
-import ./dishes
-import ./invitations { batch_of }
 import ./main { play }
-import ./sample_swap { dish_named, open_sample, tick }
+import ./sample_swap { all_portions, as_dealt, open_sample }
+import ./swap_steps { Hosted, dish_named, edit_allergens, tick }
 
 // What's said of the chili's allergens on Ann's labels, and then on Bo's packing list.
 fn chili_lines(ann: BrowserTab, bo: BrowserTab) -> List<Text> {
@@ -30,7 +27,7 @@ test "Ann's chili says that it has mustard, and then celery too" with scenarios,
 
     sample.close()
     sample.deal()
-    expect all_portions(sample) == boxes.as_dealt
+    expect all_portions(sample) == as_dealt
     ann.reload()
     bo = sample.page_for(sample.bo)
     expect chili_lines(ann, bo)
@@ -101,9 +98,7 @@ test "a dish that has nine allergens is offered the other four, and all of them 
   set_time_limit(2m)
   play(() => {
     sample = open_sample()
-    var chili = batch_of("Chili", 5)
-    chili.recipe.allergens = Allergen.all[..9]
-    _ = sample.ann.send(Server.dishes.update(sample.id, Edit.of(batch_of("Chili", 5), chili)))
+    edit_allergens(sample.ann, sample.id, Allergen.all[..9])
     sample.close()
 
     ann = sample.page_for(sample.ann)

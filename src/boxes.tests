@@ -3,26 +3,10 @@ import test_tabs { css }
 import server/scenarios { TestClient, becomes_true, kill, start, wait }
 import ./hosting
 import ./main { play }
-import ./sample_swap { Sample, closed_sample, dealt_sample, dish_named, open_sample, tick }
-
-pub fn outcome_for(sample: Sample, person: TestClient) -> Outcome {
-  person.send(Server.boxes.outcome(sample.id)) else panic("it hasn't been dealt")
+import ./sample_swap {
+  all_portions, as_dealt, closed_sample, dealt_sample, open_sample, outcome_for,
 }
-
-fn describe(piles: [Pile]) -> Text {
-  piles.map(pile => "{pile.count} {pile.dish.batch.recipe.name}").join(", ")
-}
-
-// Ann's, Bo's, Cy's and Di's boxes, and then the spare table.
-pub fn all_portions(sample: Sample) -> List<Text> {
-  cooks = [sample.ann, sample.bo, sample.cy, sample.di]
-  boxes = cooks.map(cook => describe(outcome_for(sample, cook).packing_list?.piles else []))
-  boxes + [describe(outcome_for(sample, sample.hal).spare)]
-}
-
-pub const as_dealt: List<Text> = [
-  "2 Pie, 3 Stew", "3 Chili, 1 Pie", "2 Chili, 1 Dal", "3 Dal", "3 Stew",
-]
+import ./swap_steps { Hosted, dish_named, tick }
 
 test "the boxes are those worked out by hand, even after a restart" with scenarios {
   play(() => {
@@ -52,9 +36,8 @@ test "an open list isn't dealt, and nor are counts that the host hasn't seen" wi
     sample = open_sample()
     dealing = Server.hosting.deal(sample.id, sample.as_seen())
     expect sample.hal.send(dealing) fails e and e.message == "Close the list first."
-    expect sample.hal.send(Server.hosting.take_back(sample.id, sample.as_seen())) fails e
-      and e.message == "There's no deal to take back."
-    sample.hal.send(Server.hosting.close(sample.id, sample.as_seen()))
+    expect sample.take_back() fails e and e.message == "There's no deal to take back."
+    sample.close()
     sample.correct("Pie", 1)
     expect sample.hal.send(dealing) fails e and e.code == "changed_elsewhere"
     expect sample.ann.send(Server.boxes.outcome(sample.id)) is none
@@ -70,11 +53,11 @@ test "to mend a count after dealing, the host takes the deal back" with scenario
     expect sample.bo.send(packing) fails e and e.message.contains("isn't on your packing list")
     expect sample.correct("Dal", 0) fails e and e.message == "The boxes have already been dealt."
 
-    sample.hal.send(Server.hosting.take_back(sample.id, sample.as_seen()))
+    sample.take_back()
     expect sample.ann.send(packing) fails e and e.message.contains("isn't on your packing list")
     sample.correct("Dal", 0)
     sample.correct("Stew", 2)
-    sample.hal.send(Server.hosting.deal(sample.id, sample.as_seen()))
+    sample.deal()
     expect all_portions(sample) == ["3 Pie, 2 Stew", "", "3 Chili", "", "2 Chili"]
     expect sample.ann.send(packing) fails e and e.message.contains("isn't on your packing list")
     expect outcome_for(sample, sample.ann).packing_list?.packed.size == 0
@@ -89,7 +72,7 @@ test "a packing list appears when the host deals, and remembers what's packed"
     sample = closed_sample()
     tab = sample.page_for(sample.ann)
     expect not tab.is_visible("Your box")
-    sample.hal.send(Server.hosting.deal(sample.id, sample.as_seen()))
+    sample.deal()
     expect becomes_true(
       15s,
       () => tab.is_visible("You brought 5, and take home 5 portions of 2 dishes."),
@@ -131,7 +114,7 @@ test "a box goes by the corrected count, even if that's none" with scenarios, te
   play(() => {
     sample = closed_sample()
     for (dish, count) in [("Chili", 3), ("Dal", 0), ("Stew", 0)] { sample.correct(dish, count) }
-    sample.hal.send(Server.hosting.deal(sample.id, sample.as_seen()))
+    sample.deal()
     expect sample.page_for(sample.ann)
       .is_visible("You brought 3, and take home 3 portions of 1 dish.")
     bo = sample.page_for(sample.bo)
@@ -153,8 +136,8 @@ test "a swap that's dealt after its day still has what each cook wrote" with sce
 
     wait(24h * 6)
     tick(sample.di, sample.id, ["Dal"])
-    sample.hal.send(Server.hosting.close(sample.id, sample.as_seen()))
-    sample.hal.send(Server.hosting.deal(sample.id, sample.as_seen()))
+    sample.close()
+    sample.deal()
     tab = sample.page_for(sample.di)
     expect tab.texts(css(".pile-text > *")) == ["4 × Dal", "From bo · Contains dairy", "Simmer it."]
     tab.click("Dishes")

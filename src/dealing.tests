@@ -1,6 +1,6 @@
 import random
 
-fn cook(brought: Count, ticked: [Int]) -> Entry { Entry { brought, ticked } }
+pub fn cook(brought: Count, ticked: [Int]) -> Entry { Entry { brought, ticked } }
 
 fn dealt_as(boxes: List<List<Int>>, spare: List<Int>) -> Deal { Deal { boxes, spare } }
 

@@ -1,17 +1,16 @@
 import test_tabs { css, open_tab }
 import server/scenarios { becomes_true, wait }
 import ./account { join_by_form, joined }
-import ./invitations { batch_of, bring, hosted_by }
 import ./main { play }
-import ./sample_swap { Sample, dish_named, open_sample, tick }
-import ./hosting
+import ./sample_swap { Sample, open_sample }
+import ./swap_steps { Hosted, batch_of, bring, dish_named, hosted_by, tick }
 
 test "a newcomer follows the host's link, makes an account and adds a dish"
     with scenarios, test_tabs {
   play(() => {
     ann = joined("ann")
-    (id, link) = hosted_by(ann)
-    host = ann.open_tab("/swaps/{id}")
+    swap = hosted_by(ann)
+    (link, host) = (swap.link, swap.page_for(ann))
     expect host.value("Invitation link").starts_with("http")
     expect host.value("Invitation link").ends_with("/join/{link}")
     host.click("Dishes")
@@ -78,7 +77,7 @@ test "a cook is told that the host can work out their ticks" with scenarios, tes
     bring(sample.hal, sample.link, "Soup", 4)
 
     // Hal is a cook too, and his trial deal shows that Cy has ticked the chili and the dal.
-    trial_box = copy sample.hal.send(Server.hosting.standings(sample.id)).cooks[2].box
+    trial_box = copy sample.as_seen().value.cooks[2].box
     expect trial_box.map(count => count > 0) == [true, true, false, false, false]
     expect sample.page_for(sample.cy).has_text(css(".tick-summary"), "the host can work them out")
   })
@@ -194,7 +193,7 @@ test "once the list is closed, a cook has a label for each portion" with scenari
     tab.click("Save")
     expect not tab.is_visible("Labels")
 
-    sample.hal.send(Server.hosting.close(sample.id, sample.as_seen()))
+    sample.close()
     sample.correct("Dal", 3)
     tab.reload()
     tab.click("Labels")

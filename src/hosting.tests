@@ -4,10 +4,10 @@ import tasks
 import test_tabs { BrowserTab, css }
 import server/scenarios { becomes_true, wait }
 import ./account { joined }
-import ./invitations { batch_of, bring, hosted_by }
-import ./main { play }
-import ./sample_swap { closed_sample, dish_named, open_sample, tick }
 import ./dishes
+import ./main { play }
+import ./sample_swap { closed_sample, open_sample }
+import ./swap_steps { Hosted, batch_of, bring, dish_named, hosted_by }
 import ./swaps
 
 const closed_message = "The host has closed the list, so dishes and ticks can't change."
@@ -36,11 +36,9 @@ test "once the list is closed, no choice can change" with scenarios {
 test "a list needs two cooks to close" with scenarios {
   play(() => {
     ann = joined("ann")
-    (id, link) = hosted_by(ann)
-    bring(ann, link, "Dal", 4)
-    expect ann.send(
-      Server.hosting.close(id, Seen.of(ann.send(Server.hosting.standings(id))))
-    ) fails e and e.message == "It takes at least two cooks to swap."
+    swap = hosted_by(ann)
+    bring(ann, swap.link, "Dal", 4)
+    expect swap.close() fails e and e.message == "It takes at least two cooks to swap."
   })
 }
 
@@ -66,7 +64,7 @@ test "a count is corrected only after closing, and only for a cook" with scenari
   play(() => {
     sample = open_sample()
     expect sample.correct("Pie", 2) fails e and e.message == "Close the list first."
-    sample.hal.send(Server.hosting.close(sample.id, sample.as_seen()))
+    sample.close()
     sample.correct("Pie", 2)
     expect sample.cy.send(Server.dishes.list(sample.id)).map(dish => dish.brought) == [5, 4, 2, 6]
     expect sample.hal.send(Server.hosting.set_count("nobody", sample.id, Seen.of(3), 2)) fails e

@@ -4,16 +4,11 @@ import test_tabs { BrowserTab, css }
 import server/scenarios { TestClient, becomes_true, wait }
 import ../share/food { Allergen }
 import ./account { joined }
-import ./boxes { all_portions, as_dealt }
-import ./invitations { batch_of, bring }
-import ./main { play }
-import ./sample_swap { Sample, closed_sample, dish_named, open_sample }
-import ./swaps
 import ./dishes
-
-fn allergens_of(sample: Sample, dish: Str) -> List<Allergen> {
-  dish_named(sample.hal, sample.id, dish).batch.recipe.allergens
-}
+import ./main { play }
+import ./sample_swap { Sample, all_portions, as_dealt, closed_sample, open_sample }
+import ./swap_steps { Hosted, add_late_allergens, bring, dish_named, edit_allergens }
+import ./swaps
 
 // Waits for the tab to hear what the host has done, and for its controls to settle.
 fn wait_for_stage(tab: BrowserTab, stage: Str) {
@@ -78,7 +73,7 @@ test "Ann goes on adding peanuts while Hal deals, takes it back and deals again"
     sample.deal()
     wait_for_stage(ann, "Boxes dealt")
     ann.click("Add for good")
-    expect allergens_of(sample, "Chili") == [:peanuts] and all_portions(sample) == as_dealt
+    expect sample.allergens_of("Chili") == [:peanuts] and all_portions(sample) == as_dealt
     expect ann.has_text(css(".reminder"), "write “peanuts” on the lids")
   })
 }
@@ -108,9 +103,9 @@ test "whatever the host does meanwhile, a cook's checked allergens are there to 
 
     tab.click("Add")
     interrupt(sample, tab, moves[2])
-    expect allergens_of(sample, dish) == []
+    expect sample.allergens_of(dish) == []
     tab.click("Add for good")
-    expect allergens_of(sample, dish) == wanted
+    expect sample.allergens_of(dish) == wanted
     expect tab.count(css("dialog")) == 0 and tab.is_visible(css(".reminder"))
   })
 }
@@ -138,10 +133,10 @@ test "Ann is told that closing lost her peanuts, and nothing is added until she 
     expect notices_on(ann) == [Text(not_saved), how_to_add("peanuts")]
 
     for target in ["Dishes", "Add an allergen", "peanuts", "Add"] { ann.click(target) }
-    expect allergens_of(sample, "Chili") == []
+    expect sample.allergens_of("Chili") == []
     expect not sample.bo.send(Server.swaps.one(sample.id)).has_allergen_warning
     ann.click("Add for good")
-    expect allergens_of(sample, "Chili") == [:peanuts] and notices_on(ann) == [not_saved]
+    expect sample.allergens_of("Chili") == [:peanuts] and notices_on(ann) == [not_saved]
     ann.click("Dismiss the notice about your edit")
     expect notices_on(ann) == []
   })
@@ -169,14 +164,6 @@ test "closing tells each cook who had changed their form, and nobody else"
   })
 }
 
-// Gives Ann's chili these allergens, as she would on another device.
-fn edit_chili(sample: Sample, allergens: List<Allergen>) {
-  was = dish_named(sample.ann, sample.id, "Chili").batch
-  var now = copy was
-  now.recipe.allergens = allergens
-  _ = sample.ann.send(Server.dishes.update(sample.id, Edit.of(was, now)))
-}
-
 // What each field starts with, something else that fits, and something that doesn't.
 table Field   | label: Str         | saved: Str | other: Str | unfit: Str {
   dish        | "Dish"             | "Chili"    | "Satay"    | ""
@@ -198,7 +185,7 @@ test "closing tells a cook just when their form had changed, and names each alle
   set_time_limit(5m)
   play(() => {
     sample = open_sample()
-    edit_chili(sample, [:soy, :dairy])
+    edit_allergens(sample.ann, sample.id, [:soy, :dairy])
     chili = dish_named(sample.hal, sample.id, "Chili").batch
     tab = open_dishes(sample, sample.ann, address)
     tab.click("Edit your dish")
@@ -248,7 +235,7 @@ test "if Save and closing cross, the peanuts are either saved or named in the no
     ann.set_network(:ok)
     wait(1m)
 
-    is_saved = allergens_of(sample, "Chili") == [:peanuts]
+    is_saved = sample.allergens_of("Chili") == [:peanuts]
     expect notices_on(ann) == if is_saved { [] } else { [Text(not_saved), how_to_add("peanuts")] }
     expect ann.count(css("dialog")) == 0
   })
@@ -258,16 +245,16 @@ test "what Ann does on another device isn't taken for a change to her form"
     with scenarios, test_tabs {
   play(() => {
     sample = open_sample()
-    edit_chili(sample, [:soy])
+    edit_allergens(sample.ann, sample.id, [:soy])
     laptop = sample.page_for(sample.ann)
     laptop.click("Edit your dish")
     is_changed = each(false, true)
     if is_changed { laptop.click("peanuts") }
 
     laptop.set_network(:offline)
-    edit_chili(sample, [:soy, :eggs])
+    edit_allergens(sample.ann, sample.id, [:soy, :eggs])
     sample.close()
-    sample.ann.send(Server.dishes.add_allergens(sample.id, [:sesame]))
+    add_late_allergens(sample.ann, sample.id, [:sesame])
     laptop.set_network(:ok)
     wait_for_stage(laptop, "List closed")
     expect notices_on(laptop)

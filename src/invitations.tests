@@ -4,26 +4,13 @@ import server/scenarios { TestClient, wait }
 import ./account { joined }
 import ./main { play }
 import ./sample_swap { closed_sample, dealt_sample }
-import ./swaps { details_for }
-
-pub fn batch_of(name: Str, portions: Int) -> Batch {
-  Batch { recipe: food.Recipe { name, diet: :vegan }, portions }
-}
-
-// Returns the new swap's id, and the code in its link.
-pub fn hosted_by(host: TestClient, title: Str = "Soup night") -> (Text, Text) {
-  id = host.send(Server.swaps.start(details_for(title)))
-  (copy id, host.send(Server.invitations.code(id)))
-}
-
-pub fn bring(cook: TestClient, code: Str, name: Str, portions: Int) {
-  _ = cook.send(Server.invitations.accept(code, batch_of(name, portions)))
-}
+import ./swap_steps { NewSwap, batch_of, bring, hosted_by }
+import ./swaps
 
 test "a link lets someone join, with one dish" with scenarios {
   play(() => {
     (ann, bo) = (joined("ann"), joined("bo"))
-    (id, link) = hosted_by(ann)
+    NewSwap { id, link, .. } = hosted_by(ann)
     expect bo.send(Server.swaps.one(id)) fails e and e.kind is :not_found
     expect bo.send(Server.invitations.preview(link)).swap_id is none
 
@@ -41,7 +28,7 @@ test "a link lets someone join, with one dish" with scenarios {
 test "a new link ends the old one, and those who had joined stay" with scenarios {
   play(() => {
     (ann, bo, cy) = (joined("ann"), joined("bo"), joined("cy"))
-    (id, old_link) = hosted_by(ann)
+    NewSwap { id, link: old_link, .. } = hosted_by(ann)
     bring(bo, old_link, "Dal", 6)
     ann.send(Server.invitations.renew(id))
     for wrong in [old_link, "", "x".repeat(5_000)] {
@@ -78,7 +65,7 @@ test "after dealing, the link still shows others nothing" with scenarios {
 test "when 32 cooks join at once, 30 get in" with scenarios {
   set_time_limit(2m)
   play(() => {
-    (_, link) = hosted_by(joined("ann"))
+    link = hosted_by(joined("ann")).link
     cooks = List.filled_by(32, number => {
       wait(10m)  // The server limits how fast one address creates accounts.
       joined("cook{number}")

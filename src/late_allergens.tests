@@ -5,17 +5,12 @@ import test_tabs { BrowserTab, css }
 import server/scenarios { TestClient, becomes_true, kill, start, wait }
 import ../share/food { Allergen, Batch, Recipe }
 import ./account { joined }
-import ./boxes { all_portions, as_dealt }
 import ./curry_swap { CurrySwap, open_curry_swap }
 import ./dishes
 import ./hosting
-import ./invitations { bring }
 import ./main { play }
-import ./sample_swap { dealt_sample, dish_named, seen_by, tick }
-
-fn add(swap: CurrySwap, cook: TestClient, allergens: List<Allergen>) {
-  cook.send(Server.dishes.add_allergens(swap.id, allergens))
-}
+import ./sample_swap { all_portions, as_dealt, dealt_sample }
+import ./swap_steps { Hosted, add_late_allergens, bring, dish_named, edit_allergens, tick }
 
 // The tab has to be showing the dishes.
 fn add_by_form(tab: BrowserTab, allergen: Str) {
@@ -49,10 +44,10 @@ test "every place shows all the allergens that the cook has given, whenever she 
   play(() => {
     swap = open_curry_swap()
     var given = Allergen.all.filter(it => entered.has(it))
-    swap.edit_curry(given)
+    edit_allergens(swap.ann, swap.id, given)
     tick(swap.bob, swap.id, ["Curry"])
     swap.close()
-    swap.count_a_third_curry()
+    swap.correct("Curry", 3)  // so that one is spare
 
     // One is added while there's a deal, and one before it or after it's taken back.
     for turn, pick in picks {
@@ -91,10 +86,6 @@ fn allergens_in(line: Str) -> Set<Allergen> {
   Set.of(Allergen.all.filter(it => line.contains(" {it.label}")))
 }
 
-fn allergens_of(swap: CurrySwap, dish: Str) -> List<Allergen> {
-  dish_named(swap.hal, swap.id, dish).batch.recipe.allergens
-}
-
 test "a cook is offered what isn't listed, and nothing is added until they confirm"
     with scenarios, test_tabs {
   play(() => {
@@ -111,7 +102,7 @@ test "a cook is offered what isn't listed, and nothing is added until they confi
     expect bob.is_visible("Add eggs and sesame to Chili?")
     expect bob.is_visible("You can't take an allergen off again, even if you add it by mistake.")
     bob.press("escape")
-    expect allergens_of(swap, "Chili") == [:dairy]
+    expect swap.allergens_of("Chili") == [:dairy]
 
     bob.click("Add")
     bob.set_network(each(:ok, :lost_request(1), :lost_reply(1)))
@@ -135,7 +126,7 @@ test "only its own cook adds to a dish, and only once the list is closed" with s
     expect swap.hal.send(adding) fails e and e.message == "You haven't got a dish in this swap."
     expect joined("mal").send(adding) fails e and e.kind is :not_found
     swap.bob.send(adding)  // A request can't name a dish, so this is about his own.
-    expect allergens_of(swap, "Curry") == []
+    expect swap.allergens_of("Curry") == []
   })
 }
 
@@ -161,10 +152,10 @@ test "a request that adds an allergen and changes anything else is refused" with
 test "a list of allergens that's full of repeats still has room for another" with scenarios {
   play(() => {
     swap = open_curry_swap()
-    swap.edit_curry(List.filled(Allergen.all.size, Allergen.soy))
+    edit_allergens(swap.ann, swap.id, List.filled(Allergen.all.size, Allergen.soy))
     swap.close()
-    add(swap, swap.ann, [:peanuts, :peanuts])
-    expect allergens_of(swap, "Curry") == [:peanuts, :soy]
+    add_late_allergens(swap.ann, swap.id, [:peanuts, :peanuts])
+    expect swap.allergens_of("Curry") == [:peanuts, :soy]
   })
 }
 
@@ -172,7 +163,7 @@ test "allergens that are added at once, as the host deals, are all kept" with sc
   play(() => {
     swap = open_curry_swap()
     swap.close()
-    trial = seen_by(swap.hal, swap.id)
+    trial = swap.as_seen()
     racers = [
       (swap.hal, Server.hosting.deal(swap.id, trial)),
       (swap.ann, Server.dishes.add_allergens(swap.id, [:peanuts])),
@@ -183,23 +174,24 @@ test "allergens that are added at once, as the host deals, are all kept" with sc
     simulate(only: [], () => {
       refused = tasks.map_index(racers.size, i => racers[i].0.send(racers[i].1) fails _)
       expect not refused.has(true)
-      expect allergens_of(swap, "Curry") == [:peanuts, :sesame]
-      expect allergens_of(swap, "Chili") == [:dairy, :soy]
-      expect seen_by(swap.hal, swap.id).value == trial.value
+      expect swap.allergens_of("Curry") == [:peanuts, :sesame]
+      expect swap.allergens_of("Chili") == [:dairy, :soy]
+      expect swap.as_seen().value == trial.value
     })
   })
 }
 
 // ## Saying which were added late
 
-fn piles_on(tab: BrowserTab) -> List<Text> { tab.texts(css(".pile-text > *")) }
+// Every line about each pile, on a packing list or the spare table.
+fn pile_lines_on(tab: BrowserTab) -> List<Text> { tab.texts(css(".pile-text > *")) }
 
 test "every card and Bob's packing list say what's late, and the deal is as it would have been"
     with scenarios, test_tabs {
   play(() => {
     swap = open_curry_swap()
     swap.close()
-    add(swap, swap.ann, [:peanuts])
+    add_late_allergens(swap.ann, swap.id, [:peanuts])
     for person in [swap.hal, swap.ann, swap.bob, swap.cat] {
       tab = swap.page_for(person, "dishes")
       expect tab.texts(css(".dish:first-child .late")) == ["Added after closing: peanuts"]
@@ -207,11 +199,12 @@ test "every card and Bob's packing list say what's late, and the deal is as it w
     }
 
     swap.deal()
-    expect [swap.ann, swap.bob, swap.cat].map(cook => piles_on(swap.page_for(cook, "box"))) == [
-      ["2 × Soup", "From Cat · No allergens listed"],
-      ["2 × Curry", "From Ann · Contains peanuts", "Added after closing: peanuts"],
-      ["2 × Chili", "From Bob · Contains dairy"],
-    ]
+    expect [swap.ann, swap.bob, swap.cat].map(cook => pile_lines_on(swap.page_for(cook, "box")))
+      == [
+        ["2 × Soup", "From Cat · No allergens listed"],
+        ["2 × Curry", "From Ann · Contains peanuts", "Added after closing: peanuts"],
+        ["2 × Chili", "From Bob · Contains dairy"],
+      ]
   })
 }
 
@@ -223,8 +216,8 @@ test "late allergens leave a packed box alone, and outlast a new deal and a rest
     swap.deal()
     bob = swap.page_for(swap.bob, "box")
     bob.click("Packed Curry from Ann (dish 1)")
-    add(swap, swap.ann, [:peanuts])
-    add(swap, swap.ann, [:sesame])
+    add_late_allergens(swap.ann, swap.id, [:peanuts])
+    add_late_allergens(swap.ann, swap.id, [:sesame])
 
     with_both: List<Text> = [
       "2 × Curry",
@@ -233,7 +226,7 @@ test "late allergens leave a packed box alone, and outlast a new deal and a rest
     ]
 
     bob.reload()
-    expect piles_on(bob) == with_both and bob.is_checked("Packed Curry from Ann (dish 1)")
+    expect pile_lines_on(bob) == with_both and bob.is_checked("Packed Curry from Ann (dish 1)")
     expect warnings_on(bob) == ["Curry from Ann (dish 1) contains peanuts and sesame."]
 
     swap.take_back()
@@ -242,7 +235,7 @@ test "late allergens leave a packed box alone, and outlast a new deal and a rest
     kill()
     start([])
     bob.reload()
-    expect piles_on(bob) == with_both
+    expect pile_lines_on(bob) == with_both
   })
 }
 
@@ -251,10 +244,10 @@ test "the spare table says what's late, even to someone who didn't tick the dish
   play(() => {
     swap = open_curry_swap()
     swap.close()
-    swap.count_a_third_curry()
+    swap.correct("Curry", 3)  // so that one is spare
     swap.deal()
-    add(swap, swap.ann, [:peanuts])
-    expect piles_on(swap.page_for(swap.cat, "spare"))
+    add_late_allergens(swap.ann, swap.id, [:peanuts])
+    expect pile_lines_on(swap.page_for(swap.cat, "spare"))
       == ["1 × Curry", "From Ann · Contains peanuts", "Added after closing: peanuts"]
   })
 }
@@ -264,10 +257,10 @@ test "an allergen that's already listed doesn't become a late one" with scenario
     swap = open_curry_swap()
     swap.close()
     chili = dish_named(swap.cat, swap.id, "Chili")
-    add(swap, swap.bob, [:dairy])
+    add_late_allergens(swap.bob, swap.id, [:dairy])
     expect dish_named(swap.cat, swap.id, "Chili") == chili and who_is_warned(swap) == []
 
-    add(swap, swap.bob, if each(false, true) { [:dairy, :soy] } else { [:soy] })
+    add_late_allergens(swap.bob, swap.id, if each(false, true) { [:dairy, :soy] } else { [:soy] })
     cat = swap.page_for(swap.cat, "dishes")
     expect cat.is_visible("Contains dairy and soy")
     expect cat.texts(css(".late")) == ["Added after closing: soy"]
@@ -279,7 +272,7 @@ test "an allergen that's added while the list is open loses the dish its ticks, 
     with scenarios, test_tabs {
   play(() => {
     swap = open_curry_swap()
-    swap.edit_curry([:peanuts])
+    edit_allergens(swap.ann, swap.id, [:peanuts])
     expect dish_named(swap.bob, swap.id, "Curry").my_tick is :lapsed
     swap.close()
     bob = swap.page_for(swap.bob, "dishes")
@@ -287,7 +280,7 @@ test "an allergen that's added while the list is open loses the dish its ticks, 
     expect who_is_warned(swap) == []
 
     // Bob's tick has lapsed, but he's warned of a later allergen all the same.
-    add(swap, swap.ann, [:sesame])
+    add_late_allergens(swap.ann, swap.id, [:sesame])
     expect who_is_warned(swap) == everyone
   })
 }
@@ -327,7 +320,7 @@ test "everyone is warned, in every part of the swap" with scenarios, test_tabs {
     swap = open_curry_swap()
     swap.close()
     (hal, bob) = (swap.page_for(swap.hal, "host"), swap.page_for(swap.bob, "labels"))
-    add(swap, swap.ann, [:peanuts])
+    add_late_allergens(swap.ann, swap.id, [:peanuts])
     warning = "Curry from Ann (dish 1) contains peanuts."
     expect becomes_true(15s, () => warnings_on(hal) == [warning] and warnings_on(bob) == [warning])
     expect who_is_warned(swap) == everyone
@@ -351,8 +344,8 @@ test "a host who cooks is warned of every dish, even their own" with scenarios, 
     swap = open_curry_swap()
     bring(swap.hal, swap.link, "Pie", 2)
     swap.close()
-    add(swap, swap.hal, [:gluten])
-    add(swap, swap.cat, [:fish])
+    add_late_allergens(swap.hal, swap.id, [:gluten])
+    add_late_allergens(swap.cat, swap.id, [:fish])
     expect warnings_on(swap.page_for(swap.hal, "host"))
       == ["Soup from Cat (dish 3) contains fish.", "Pie from Hal (dish 4) contains gluten."]
     expect who_is_warned(swap) == everyone
@@ -363,7 +356,7 @@ test "Bo, who may have taken a spare stew, is warned like everyone else in the s
     with scenarios, test_tabs {
   play(() => {
     sample = dealt_sample()
-    sample.di.send(Server.dishes.add_allergens(sample.id, [:peanuts]))
+    add_late_allergens(sample.di, sample.id, [:peanuts])
     expect all_portions(sample) == as_dealt
     outsider = joined("ed")
     for is_taken_back in [false, true] {

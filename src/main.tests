@@ -1,5 +1,5 @@
 // Scenes run the real main on a simulated network, disk and clock. Most begin from
-// sample_swap.tests.
+// sample_swap.tests, and take the steps in swap_steps.tests.
 import server/scenarios
 import ./account { joined }  // so that stet eval has it
 

@@ -3,12 +3,13 @@ import test_tabs { BoundingBox, css }
 import server/scenarios { TestClient, wait }
 import ../share/food { Allergen, Batch, Recipe }
 import ./account { joined, signed_in }
-import ./invitations { bring }
-import ./main { play }
-import ./sample_swap { closed_sample, dealt_sample, open_sample, seen_by, set_room }
-import ./swaps { Details, details_for }
 import ./dishes
 import ./hosting
+import ./invitations
+import ./main { play }
+import ./sample_swap { closed_sample, dealt_sample, open_sample }
+import ./swap_steps { Hosted, add_late_allergens, bring, details_for, hosted_by, set_room, tick }
+import ./swaps { Details }
 
 test "a long name stays inside its dish's card" with scenarios, test_tabs {
   play(() => {
@@ -48,16 +49,16 @@ test "a late allergen is on every printout that lists allergens" with scenarios,
   set_time_limit(2m)
   play(() => {
     sample = dealt_sample()
-    sample.di.send(Server.dishes.add_allergens(sample.id, [:peanuts]))
+    add_late_allergens(sample.di, sample.id, [:peanuts])
     for pane in ["box", "spare", "dishes"] {
-      tab = sample.ann.open_tab("/swaps/{sample.id}?show={pane}")
+      tab = sample.page_for(sample.ann, pane)
       tab.set_printing(true)
       expect tab.has_text(css(".pane"), "Contains peanuts")
       expect tab.is_visible("Added after closing: peanuts")
       expect tab.is_visible(css(".allergen-warning"))
     }
 
-    labels = sample.di.open_tab("/swaps/{sample.id}?show=labels")
+    labels = sample.page_for(sample.di, "labels")
     labels.set_printing(true)
     expect labels.count(css(".labels b", text: "Vegan · Contains peanuts")) == 6
   })
@@ -108,13 +109,8 @@ test "every screen fits a phone and a laptop, whatever people have typed"
   play(() => {
     (host, cook) = (joined("M".repeat(64)), joined("W".repeat(64)))
     (name, note) = ("W".repeat(60), "W".repeat(400))
-    id = host.send(Server.swaps.start(Details {
-      ..details_for(name),
-      place: "W".repeat(120),
-      note,
-    }))
-
-    link = host.send(Server.invitations.code(id))
+    swap = hosted_by(host, Details { ..details_for(name), place: "W".repeat(120), note })
+    (id, link) = (swap.id, swap.link)
     recipe = Recipe { name, diet: :vegetarian, ingredients: note, allergens: Allergen.all }
     joining = Server.invitations.accept(link, Batch { recipe, portions: 99, reheating: note })
     plain = Batch { recipe: Recipe { ..recipe, allergens: [] }, portions: 99, reheating: note }
@@ -127,12 +123,12 @@ test "every screen fits a phone and a laptop, whatever people have typed"
     set_room(cook, id, 98)
     too_wide += screens_too_wide(cook, ["/", "/swaps/{id}?show=dishes"])
     for step in [
-      Server.hosting.close(id, seen_by(host, id)),
-      Server.hosting.deal(id, seen_by(host, id)),
+      Server.hosting.close(id, swap.as_seen()),
+      Server.hosting.deal(id, swap.as_seen()),
     ] {
       too_wide += screens_too_wide(host, ["/swaps/{id}?show=host"])
       host.send(step)
-      host.send(Server.dishes.add_allergens(id, Allergen.all))
+      add_late_allergens(host, id, Allergen.all)
     }
 
     too_wide += screens_too_wide(host, ["/", "/swaps/{id}?show=host", "/swaps/{id}?show=dishes"])

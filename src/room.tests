@@ -5,23 +5,16 @@ import test_tabs { BrowserTab, css }
 import server/scenarios { becomes_true, kill, start, wait }
 import ../share/food { Room }
 import ../share/ways { Way }
-import ./boxes { all_portions }
 import ./dishes
 import ./hosting
-import ./invitations { batch_of, bring }
 import ./main { play }
-import ./sample_swap { Sample, dish_named, open_sample, room_of, sample_of, set_room }
+import ./sample_swap { Sample, all_portions, as_dealt, open_sample, sample_of }
+import ./swap_steps { Hosted, batch_of, bring, dish_named, room_of, set_room, tick }
 
 fn di_has_room_for(room: Room) -> Sample {
   sample = open_sample()
   set_room(sample.di, sample.id, room)
   sample
-}
-
-fn close_and_deal(sample: Sample, way: Way) {
-  sample.hal.send(Server.hosting.set_way(sample.id, way))
-  sample.close()
-  sample.deal()
 }
 
 fn forecasts(sample: Sample) -> List<Text> {
@@ -48,7 +41,8 @@ test "Di has room for 2, so the others get the dal that she'd have left" with sc
     start([])
     expect dish_named(sample.ann, sample.id, "Stew").my_tick is :ticked
     expect forecasts(sample) == List.filled(3, "14 boxed, 4 spare, short: ")
-    close_and_deal(sample, :varied)
+    sample.close()
+    sample.deal_by(:varied)
     expect all_portions(sample) == with_room_for_two + ["1 Chili, 3 Stew"]
     expect sample.as_seen().value.cooks.map(it => it.room) == [none, none, none, 2]
     expect sample.ann.send(Server.dishes.list(sample.id)).all(dish => dish.my_room is none)
@@ -87,7 +81,8 @@ test "Ann has room for 2, and Fullest boxes leaves only Di short" with scenarios
     sample = open_sample()
     set_room(sample.ann, sample.id, 2)
     expect forecasts(sample)[2] == "13 boxed, 5 spare, short: di"
-    close_and_deal(sample, :fullest)
+    sample.close()
+    sample.deal_by(:fullest)
     expect all_portions(sample) == ["1 Pie, 1 Stew", "2 Chili, 2 Pie", "3 Chili", "4 Dal", "5 Stew"]
     expect trades(sample) == [(0, 0), (0, 0), (0, 1), (1, 0)]
   })
@@ -98,7 +93,8 @@ test "a helper's limit is half of their number" with scenarios {
     sample = sample_of([3, 2, 2, 2], [["Pie", "Stew"], ["Pie"], ["Chili"], ["Dal"]])
     set_room(sample.ann, sample.id, 2)
     way = each(Way.rounds_only, Way.varied, Way.fullest)
-    close_and_deal(sample, way)
+    sample.close()
+    sample.deal_by(way)
     if way is :fullest {
       expect all_portions(sample) == ["2 Stew", "2 Pie", "2 Chili", "2 Dal", "1 Chili"]
       expect trades(sample) == [(0, 1), (1, 0), (0, 0), (0, 0)]
@@ -216,14 +212,14 @@ test "Di sets, changes and clears her number, and the warning goes by it"
 
     tab.reload()
     expect tab.value(field) == "2" and sample.page_for(sample.ann).value(field) == ""
-    expect not sample.hal.open_tab("/swaps/{sample.id}?show=dishes").is_visible(field)
+    expect not sample.page_for(sample.hal, "dishes").is_visible(field)
 
     enter_room(tab, "")
     expect room_of(sample.di, sample.id) is none
     expect tick_warnings(tab) == ["That's only 4 portions, and your box holds 6."]
-    close_and_deal(sample, :varied)
-    expect all_portions(sample)
-      == ["2 Pie, 3 Stew", "3 Chili, 1 Pie", "2 Chili, 1 Dal", "3 Dal", "3 Stew"]
+    sample.close()
+    sample.deal_by(:varied)
+    expect all_portions(sample) == as_dealt
     expect sample.page_for(sample.hal).texts(css(".takes"))[3] == "3 of 6"
   })
 }

@@ -5,14 +5,10 @@
 //   Bo    Dal    4         Chili, Pie
 //   Cy    Pie    3         Chili, Dal
 //   Di    Stew   6         Dal
-import calls { Edit, Seen }
-import test_tabs { BrowserTab }
 import server/scenarios { TestClient }
-import ../share/food { Room }
 import ./account { joined }
-import ./dishes { ListedDish }
-import ./hosting { Standings }
-import ./invitations { bring, hosted_by }
+import ./boxes { Outcome, Pile }
+import ./swap_steps { Hosted, NewSwap, bring, hosted_by, tick }
 
 pub data Sample {
   id: Text,
@@ -24,6 +20,11 @@ pub data Sample {
   di: TestClient,
 }
 
+pub Sample is Hosted {
+  fn its_host(self) -> TestClient { @hal }
+  fn its_id(self) -> Text { @id }
+}
+
 pub fn open_sample() -> Sample {
   sample_of([5, 4, 3, 6], [["Dal", "Pie", "Stew"], ["Chili", "Pie"], ["Chili", "Dal"], ["Dal"]])
 }
@@ -31,7 +32,7 @@ pub fn open_sample() -> Sample {
 // The same people and dishes, with other portions and ticks.
 pub fn sample_of(portions: [Int], ticks: List<List<Text>>) -> Sample {
   hal = joined("hal")
-  (id, link) = hosted_by(hal)
+  NewSwap { id, link, .. } = hosted_by(hal)
   (ann, bo, cy, di) = (joined("ann"), joined("bo"), joined("cy"), joined("di"))
   bring(ann, link, "Chili", portions[0])
   bring(bo, link, "Dal", portions[1])
@@ -60,39 +61,21 @@ pub fn dealt_sample() -> Sample {
   sample
 }
 
-// What the host's screen would show now.
-pub fn seen_by(host: TestClient, id: Str) -> Seen<Standings> {
-  Seen.of(host.send(Server.hosting.standings(id)))
+pub const as_dealt: List<Text> = [
+  "2 Pie, 3 Stew", "3 Chili, 1 Pie", "2 Chili, 1 Dal", "3 Dal", "3 Stew",
+]
+
+pub fn outcome_for(sample: Sample, person: TestClient) -> Outcome {
+  person.send(Server.boxes.outcome(sample.id)) else panic("it hasn't been dealt")
 }
 
-pub fn Sample.as_seen(self) -> Seen<Standings> { seen_by(@hal, @id) }
-
-pub fn Sample.close(self) { @hal.send(Server.hosting.close(@id, @as_seen())) }
-pub fn Sample.deal(self) { @hal.send(Server.hosting.deal(@id, @as_seen())) }
-pub fn Sample.take_back(self) { @hal.send(Server.hosting.take_back(@id, @as_seen())) }
-
-pub fn Sample.correct(self, dish: Str, count: Int) {
-  listed = dish_named(@hal, @id, dish)
-  @hal.send(Server.hosting.set_count(listed.cook_id, @id, Seen.of(listed.brought), count))
+fn describe(piles: [Pile]) -> Text {
+  piles.map(pile => "{pile.count} {pile.dish.batch.recipe.name}").join(", ")
 }
 
-pub fn dish_named(viewer: TestClient, id: Str, name: Str) -> ListedDish {
-  listed = viewer.send(Server.dishes.list(id))
-  listed.first_where(dish => dish.batch.recipe.name == name) else panic("that isn't listed")
+// Ann's, Bo's, Cy's and Di's boxes, and then the spare table.
+pub fn all_portions(sample: Sample) -> List<Text> {
+  cooks = [sample.ann, sample.bo, sample.cy, sample.di]
+  boxes = cooks.map(cook => describe(outcome_for(sample, cook).packing_list?.piles else []))
+  boxes + [describe(outcome_for(sample, sample.hal).spare)]
 }
-
-pub fn tick(cook: TestClient, id: Str, names: [Str]) {
-  for name in names {
-    cook.send(Server.dishes.set_tick(dish_named(cook, id, name).version, id, true))
-  }
-}
-
-pub fn room_of(cook: TestClient, id: Str) -> Room? {
-  cook.send(Server.dishes.list(id)).first_where(dish => dish.is_mine)?.my_room
-}
-
-pub fn set_room(cook: TestClient, id: Str, room: Room?) {
-  _ = cook.send(Server.dishes.set_room(id, Edit.of(room_of(cook, id), room)))
-}
-
-pub fn Sample.page_for(self, person: TestClient) -> BrowserTab { person.open_tab("/swaps/{@id}") }

@@ -6,9 +6,8 @@ import ./account { joined, joined_as }
 import ./curry_swap { open_curry_swap }
 import ./dishes
 import ./hosting
-import ./invitations { batch_of, bring, hosted_by }
 import ./main { play }
-import ./sample_swap { seen_by }
+import ./swap_steps { Hosted, batch_of, bring, hosted_by }
 
 fn tick_box(number: Int) -> Text { css(".dish:nth-child({number}) input") }
 
@@ -43,7 +42,8 @@ test "no two controls on a screen sound alike, whatever cooks and dishes are cal
   set_time_limit(5m)
   play(() => {
     hal = joined("Hal")
-    (id, link) = hosted_by(hal)
+    swap = hosted_by(hal)
+    (id, link) = (swap.id, swap.link)
     var cooks = List<TestClient>()
     for seat, (cook, _) in names {
       cooks.push(joined_as(cook.text, "cook{seat}"))
@@ -57,19 +57,22 @@ test "no two controls on a screen sound alike, whatever cooks and dishes are cal
       _ = cooks[seat].send(Server.dishes.update(id, naming))
     }
 
-    var alike = sounding_alike(cooks[0], id, "dishes") + sounding_alike(hal, id, "host")
+    var alike =
+      sounding_alike(swap.page_for(cooks[0], "dishes")) + sounding_alike(swap.page_for(hal, "host"))
     tick_everything(cooks[0], id)
-    hal.send(Server.hosting.close(id, seen_by(hal, id)))
-    alike += sounding_alike(hal, id, "host")
-    hal.send(Server.hosting.deal(id, seen_by(hal, id)))
-    for pane in ["box", "spare", "dishes"] { alike += sounding_alike(cooks[0], id, pane) }
+    swap.close()
+    alike += sounding_alike(swap.page_for(hal, "host"))
+    swap.deal()
+    for pane in ["box", "spare", "dishes"] {
+      alike += sounding_alike(swap.page_for(cooks[0], pane))
+    }
 
-    hal.send(Server.hosting.take_back(id, seen_by(hal, id)))
+    swap.take_back()
     for dish in hal.send(Server.dishes.list(id)) {
       hal.send(Server.hosting.set_count(dish.cook_id, id, Seen.of(3), 0))
     }
 
-    alike += sounding_alike(hal, id, "host")
+    alike += sounding_alike(swap.page_for(hal, "host"))
     expect alike == []
   })
 }
@@ -80,9 +83,9 @@ fn tick_everything(cook: TestClient, id: Str) {
   }
 }
 
-// The names that several controls share, as they sound, without capitals or punctuation.
-fn sounding_alike(person: TestClient, id: Str, pane: Str) -> List<Text> {
-  tab = person.open_tab("/swaps/{id}?show={pane}")
+// The names that several controls share, as they sound, without capitals or punctuation. This
+// closes the tab.
+fn sounding_alike(tab: BrowserTab) -> List<Text> {
   sounds = control_names(tab).map(name => name.lower_ascii().replace("! ", "").replace("!", ""))
   tab.close()
   var shared = List<Text>()

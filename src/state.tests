@@ -3,9 +3,8 @@
 import ../share/food { Room }
 import ../share/ways { Way }
 import ./dealing { Deal }
-import ./invitations { batch_of }
 import ./model { Cook }
-import ./swaps { details_for }
+import ./swap_steps { batch_of, details_for, tick }
 import ./trading
 
 fn allows(before: State, after: State, user_id: Str, role: Int = 0) -> Bool {

@@ -2,15 +2,10 @@ import tasks
 import test_tabs { css }
 import server/scenarios { wait }
 import ./account { joined }
-import ./invitations { batch_of, bring, hosted_by }
+import ./invitations
 import ./main { play }
-import ./sample_swap { open_sample, tick }
-import ./hosting
-
-// A scene starts on Monday, March 1, 2027, just after 09:00 UTC.
-pub fn details_for(title: Str, day: Str = "2027-03-06") -> Details {
-  Details { title, day: time.Date.parse(day) else panic("that isn't a date") }
-}
+import ./sample_swap { open_sample }
+import ./swap_steps { Hosted, batch_of, bring, details_for, hosted_by }
 
 test "a swap can't be set for a day that has passed everywhere" with scenarios {
   play(() => {
@@ -108,7 +103,7 @@ test "a swap's card has its totals and stage, and says when ticks are needed"
 
     expect sample.di.open_tab("/").texts(css(".badge")) == ["List open"]
 
-    sample.hal.send(Server.hosting.close(sample.id, sample.as_seen()))
+    sample.close()
     sample.correct("Stew", 5)
     tab = sample.ann.open_tab("/")
     expect tab.texts(css(".swap-card p")) == ["Hosted by hal", "5 cooks · 19 portions"]
@@ -134,7 +129,7 @@ test "one account hosts up to 200 swaps, so it can't fill the server" with scena
     expect tab.is_visible("You can host up to 200 swaps. Delete an old one to make room.")
 
     // Others can still host, and she can still cook for them and run her own.
-    bring(ann, hosted_by(sample.bo).1, "Soup", 4)
+    bring(ann, hosted_by(sample.bo).link, "Soup", 4)
     hosted = ann.send(Server.swaps.mine()).filter(swap => swap.is_host)
     expect hosted.size == 200
     ann.send(Server.invitations.renew(hosted[0].id))

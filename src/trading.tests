@@ -2,14 +2,12 @@ import codec
 import random
 import sha256
 import ../share/food { Room }
-import ./dealing { Count, give_some_rooms }
+import ./dealing { Count, cook, give_some_rooms }
 
 const chili = 0
 const dal = 1
 const pie = 2
 const stew = 3
-
-fn cook(brought: Count, ticked: [Int]) -> Entry { Entry { brought, ticked } }
 
 // Ann's, Bo's, Cy's and Di's boxes, and then the spare table.
 fn portions(entries: [Entry], way: Way) -> List<Text> {

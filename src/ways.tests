@@ -3,15 +3,14 @@ import tasks
 import test_tabs { BrowserTab, css }
 import server/scenarios { becomes_true, kill, start, wait }
 import ../share/ways { Way }
-import ./boxes { all_portions, outcome_for }
+import ./boxes
 import ./dealing { Deal, Traded }
 import ./dishes { ListedDish }
 import ./hosting
-import ./invitations { batch_of }
 import ./main { play }
 import ./model { Cook, Swap }
-import ./sample_swap { Sample, closed_sample, dish_named, sample_of }
-import ./swaps { details_for }
+import ./sample_swap { Sample, all_portions, closed_sample, outcome_for, sample_of }
+import ./swap_steps { Hosted, add_late_allergens, batch_of, details_for, dish_named }
 
 // Each way deals this swap differently.
 fn open_pairs() -> Sample {
@@ -20,7 +19,7 @@ fn open_pairs() -> Sample {
 
 fn closed_pairs() -> Sample {
   sample = open_pairs()
-  sample.hal.send(Server.hosting.close(sample.id, sample.as_seen()))
+  sample.close()
   sample
 }
 
@@ -32,11 +31,6 @@ fn pairs_dealt_by(way: Way) -> List<Text> {
   }
 }
 
-fn deal_by(sample: Sample, way: Way) {
-  sample.hal.send(Server.hosting.set_way(sample.id, way))
-  sample.hal.send(Server.hosting.deal(sample.id, sample.as_seen()))
-}
-
 fn chosen_way(sample: Sample) -> Way { sample.as_seen().value.way }
 
 test "a new swap is on Varied boxes, and the host deals it each way in turn" with scenarios {
@@ -44,11 +38,11 @@ test "a new swap is on Varied boxes, and the host deals it each way in turn" wit
     sample = closed_pairs()
     expect chosen_way(sample) == :varied
     for way in Way.all {
-      deal_by(sample, way)
+      sample.deal_by(way)
       kill()
       start([])
       expect all_portions(sample) == pairs_dealt_by(way)
-      sample.hal.send(Server.hosting.take_back(sample.id, sample.as_seen()))
+      sample.take_back()
       expect chosen_way(sample) == way
     }
   })
@@ -57,12 +51,11 @@ test "a new swap is on Varied boxes, and the host deals it each way in turn" wit
 test "once there's a deal, the way, the boxes and the check marks stay" with scenarios {
   play(() => {
     sample = closed_pairs()
-    deal_by(sample, :fullest)
+    sample.deal_by(:fullest)
     pie = dish_named(sample.bo, sample.id, "Pie").cook_id
     sample.bo.send(Server.boxes.set_packed(pie, sample.id, 2, true))
     for way in Way.all {
-      expect sample.hal.send(Server.hosting.set_way(sample.id, way)) fails e
-        and e.message == "The boxes have already been dealt."
+      expect sample.pick_way(way) fails e and e.message == "The boxes have already been dealt."
     }
 
     expect chosen_way(sample) == :fullest and all_portions(sample) == pairs_dealt_by(:fullest)
@@ -73,8 +66,8 @@ test "once there's a deal, the way, the boxes and the check marks stay" with sce
 test "a late allergen changes no trade" with scenarios {
   play(() => {
     sample = closed_sample()
-    sample.di.send(Server.dishes.add_allergens(sample.id, [:peanuts]))
-    deal_by(sample, :fullest)
+    add_late_allergens(sample.di, sample.id, [:peanuts])
+    sample.deal_by(:fullest)
     expect all_portions(sample) == ["1 Pie, 4 Stew", "2 Chili, 2 Pie", "3 Chili", "4 Dal", "2 Stew"]
     expect dish_named(sample.ann, sample.id, "Stew").late_allergens == [:peanuts]
   })
@@ -181,7 +174,7 @@ test "a laptop that showed Varied boxes doesn't deal once the phone has picked R
     sample = closed_sample()
     (laptop, is_behind) = (sample.page_for(sample.hal), each(true, false))
     if is_behind { laptop.set_network(:offline) }
-    sample.hal.send(Server.hosting.set_way(sample.id, :rounds_only))
+    sample.pick_way(:rounds_only)
     if not is_behind {
       expect becomes_true(15s, () => laptop.is_checked("Rounds only"))
     }
@@ -216,7 +209,7 @@ test "the host is told if they pick a way too late" with scenarios, test_tabs {
     sample = closed_pairs()
     laptop = sample.page_for(sample.hal)
     laptop.set_network(:offline)
-    deal_by(sample, :varied)
+    sample.deal_by(:varied)
     laptop.click("Fullest boxes")
     laptop.set_network(:ok)
     wait(15s)
@@ -248,7 +241,7 @@ test "everyone sees the way, and each box says what it gained and exchanged"
   play(() => {
     (sample, way) = (closed_pairs(), each(Way.rounds_only, Way.varied, Way.fullest))
     expect not sample.page_for(sample.ann).has_text(css("main"), "Dealt with")
-    deal_by(sample, way)
+    sample.deal_by(way)
     (gained, exchanged) =
       ("{gained_one} / Gained 1", "{exchanged_one} / Exchanged 1 to help others")
     expected: List<Text> = match way {
@@ -262,22 +255,23 @@ test "everyone sees the way, and each box says what it gained and exchanged"
     for tab in [desk, di] { expect tab.is_visible("Dealt with {way.label}") }
 
     boxes = pairs_dealt_by(way)
-    expect piles_on(desk, ".piles span") == boxes[..4].join(", ")
-    expect piles_on(di, ".pile b") == boxes[3]
+    expect portions_on(desk, ".piles span") == boxes[..4].join(", ")
+    expect portions_on(di, ".pile b") == boxes[3]
     di.click("Spare table")
-    expect piles_on(di, ".pile b") == boxes[4]
+    expect portions_on(di, ".pile b") == boxes[4]
   })
 }
 
-fn piles_on(tab: BrowserTab, selector: Str) -> Text {
+// The piles that are shown, written as `all_portions` writes them.
+fn portions_on(tab: BrowserTab, selector: Str) -> Text {
   tab.texts(css(selector)).join(", ").replace(" ×", "")
 }
 
 test "a cook who helps can still be short, and is told both" with scenarios, test_tabs {
   play(() => {
     sample = sample_of([2, 1, 1, 1], [["Pie", "Stew"], ["Chili"], ["Dal", "Stew"], ["Pie"]])
-    sample.hal.send(Server.hosting.close(sample.id, sample.as_seen()))
-    deal_by(sample, :varied)
+    sample.close()
+    sample.deal_by(:varied)
     expect sample.page_for(sample.ann).texts(css(".heading p")) == [
       "You brought 2, and take home 1 portion of 1 dish. The dishes that you ticked ran out.",
       exchanged_one,

@@ -9,9 +9,10 @@ import ./boxes { Pile }
 import ./dealing { Count, Entry }
 import ./dishes { ListedDish }
 import ./hosting
-import ./invitations { batch_of }
+import ./invitations
 import ./main { play }
 import ./sample_swap { Sample, open_sample }
+import ./swap_steps { Hosted, batch_of, set_room, tick }
 import ./swaps
 import ./trading
 
