@@ -1,12 +1,12 @@
-import calls { Edit }
-import test_tabs { css }
-import server/scenarios { TestClient, becomes_true, kill, start, wait }
+// Dealing, and the boxes that the server then sends. packing.tests has what the page shows of them.
+import server/scenarios { kill, start }
 import ./hosting
 import ./main { play }
 import ./sample_swap {
-  all_portions, as_dealt, closed_sample, dealt_sample, open_sample, outcome_for,
+  Sample, all_portions, as_dealt, closed_sample, dealt_sample, di_has_room_for, open_sample,
+  outcome_for, sample_of,
 }
-import ./swap_steps { Hosted, dish_named, tick }
+import ./swap_steps { Hosted, dish_named, room_of, set_room }
 
 test "the boxes are those worked out by hand, even after a restart" with scenarios {
   play(() => {
@@ -64,83 +64,88 @@ test "to mend a count after dealing, the host takes the deal back" with scenario
   })
 }
 
-// ## Through the page
+// ## When a cook has a number
 
-test "a packing list appears when the host deals, and remembers what's packed"
-    with scenarios, test_tabs {
+fn forecasts(sample: Sample) -> List<Text> {
+  sample.hal.send(Server.hosting.forecasts(sample.id))
+    .map(it => "{it.boxed} boxed, {it.spare} spare, short: {it.short.join(" ")}")
+}
+
+const with_room_for_two: List<Text> = [
+  "1 Dal, 1 Pie, 3 Stew",
+  "2 Chili, 2 Pie",
+  "2 Chili, 1 Dal",
+  "2 Dal",
+]
+
+test "Di has room for 2, so the others get the dal that she'd have left" with scenarios {
   play(() => {
-    sample = closed_sample()
-    tab = sample.page_for(sample.ann)
-    expect not tab.is_visible("Your box")
-    sample.deal()
-    expect becomes_true(
-      15s,
-      () => tab.is_visible("You brought 5, and take home 5 portions of 2 dishes."),
-    )
-    expect tab.texts(css(".pile b")) == ["2 × Pie", "3 × Stew"]
-    expect tab.texts(css(".pile small"))
-      == ["From cy · No allergens listed", "From di · No allergens listed"]
-    expect tab.texts(css(".tubs text")) == ["4", "3", "4", "3", "4"] and tab.count(css(".gap")) == 0
-
-    tab.click("Packed Stew from di (dish 4)")
-    tab.reload()
-    expect tab.is_visible("3 of 5 packed") and tab.is_checked("Packed Stew from di (dish 4)")
-    tab.click("Packed Pie from cy (dish 3)")
-    expect tab.is_visible("All packed. Straight to the freezer!")
-    tab.click("Packed Stew from di (dish 4)")
-    expect tab.is_visible("2 of 5 packed")
-    expect sample.page_for(sample.bo).is_visible("0 of 4 packed")
+    sample = di_has_room_for(2)
+    kill()
+    start([])
+    expect dish_named(sample.ann, sample.id, "Stew").my_tick is :ticked
+    expect forecasts(sample) == List.filled(3, "14 boxed, 4 spare, short: ")
+    sample.close()
+    sample.deal_by(:varied)
+    expect all_portions(sample) == with_room_for_two + ["1 Chili, 3 Stew"]
+    expect sample.as_seen().value.cooks.map(it => it.room) == [none, none, none, 2]
+    expect sample.ann.send(Server.dishes.list(sample.id)).all(dish => dish.my_room is none)
   })
 }
 
-test "a short box says why, and everyone sees the spare table" with scenarios, test_tabs {
+test "a higher count doesn't make her box bigger, and nor does dealing again" with scenarios {
   play(() => {
-    sample = dealt_sample()
-    (di, hal) = (sample.page_for(sample.di), sample.page_for(sample.hal))
-    expect di.is_visible(
-      "You brought 6, and take home 3 portions of 1 dish. The dishes that you ticked ran out."
-    )
-    expect di.count(css(".tubs .tub")) == 3 and di.count(css(".gap")) == 3
-    expect not hal.is_visible("Your box")
-    for tab in [di, hal] {
-      tab.click("Spare table")
-      expect tab.texts(css(".pile b")) == ["3 × Stew"]
-      expect tab.has_text(css("main"), "3 portions couldn't be dealt.")
+    sample = di_has_room_for(2)
+    sample.close()
+    sample.correct("Stew", 8)
+    for _ in 0..2 {
+      sample.deal()
+      expect all_portions(sample) == with_room_for_two + ["1 Chili, 5 Stew"]
+      sample.take_back()
     }
   })
 }
 
-test "a box goes by the corrected count, even if that's none" with scenarios, test_tabs {
+test "a count below her number is the size of her box, and her number stays" with scenarios {
   play(() => {
-    sample = closed_sample()
-    for (dish, count) in [("Chili", 3), ("Dal", 0), ("Stew", 0)] { sample.correct(dish, count) }
-    sample.deal()
-    expect sample.page_for(sample.ann)
-      .is_visible("You brought 3, and take home 3 portions of 1 dish.")
-    bo = sample.page_for(sample.bo)
-    expect bo.is_visible("The host counted no portions from you, so you have no box this time.")
-    bo.click("Spare table")
-    expect bo.is_visible("Nothing is spare")
+    sample = di_has_room_for(2)
+    sample.close()
+    for (count, box) in [(1, "1 Dal"), (0, ""), (6, "2 Dal")] {
+      sample.correct("Stew", count)
+      expect forecasts(sample).all(it => not it.contains("di"))
+      sample.deal()
+      expect all_portions(sample)[3] == box and room_of(sample.di, sample.id) == 2
+      sample.take_back()
+    }
   })
 }
 
-test "a swap that's dealt after its day still has what each cook wrote" with scenarios, test_tabs {
+test "Ann has room for 2, and Fullest boxes leaves only Di short" with scenarios {
   play(() => {
     sample = open_sample()
-    plain = dish_named(sample.bo, sample.id, "Dal").batch
-    var described = copy plain
-    described.recipe.ingredients = "Lentils and ghee"
-    described.recipe.allergens = [:dairy]
-    described.reheating = "Simmer it."
-    _ = sample.bo.send(Server.dishes.update(sample.id, Edit.of(plain, described)))
-
-    wait(24h * 6)
-    tick(sample.di, sample.id, ["Dal"])
+    set_room(sample.ann, sample.id, 2)
+    expect forecasts(sample)[2] == "13 boxed, 5 spare, short: di"
     sample.close()
-    sample.deal()
-    tab = sample.page_for(sample.di)
-    expect tab.texts(css(".pile-text > *")) == ["4 × Dal", "From bo · Contains dairy", "Simmer it."]
-    tab.click("Dishes")
-    expect tab.is_visible("Lentils and ghee")
+    sample.deal_by(:fullest)
+    expect all_portions(sample) == ["1 Pie, 1 Stew", "2 Chili, 2 Pie", "3 Chili", "4 Dal", "5 Stew"]
+    expect sample.trades() == [(0, 0), (0, 0), (0, 1), (1, 0)]
+  })
+}
+
+test "a helper's limit is half of their number" with scenarios {
+  play(() => {
+    sample = sample_of([3, 2, 2, 2], [["Pie", "Stew"], ["Pie"], ["Chili"], ["Dal"]])
+    set_room(sample.ann, sample.id, 2)
+    way = each(Way.rounds_only, Way.varied, Way.fullest)
+    sample.close()
+    sample.deal_by(way)
+    if way is :fullest {
+      expect all_portions(sample) == ["2 Stew", "2 Pie", "2 Chili", "2 Dal", "1 Chili"]
+      expect sample.trades() == [(0, 1), (1, 0), (0, 0), (0, 0)]
+    } else {
+      expect all_portions(sample)
+        == ["1 Pie, 1 Stew", "1 Pie", "2 Chili", "2 Dal", "1 Chili, 1 Stew"]
+      expect sample.trades().all(it => it == (0, 0))
+    }
   })
 }

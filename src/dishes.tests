@@ -1,9 +1,11 @@
+import tasks
 import test_tabs { css, open_tab }
 import server/scenarios { becomes_true, wait }
 import ./account { join_by_form, joined }
+import ./hosting
 import ./main { play }
-import ./sample_swap { Sample, open_sample }
-import ./swap_steps { Hosted, batch_of, bring, dish_named, hosted_by, tick }
+import ./sample_swap { Sample, di_has_room_for, open_sample }
+import ./swap_steps { Hosted, batch_of, bring, dish_named, hosted_by, room_of, set_room, tick }
 
 test "a newcomer follows the host's link, makes an account and adds a dish"
     with scenarios, test_tabs {
@@ -201,5 +203,82 @@ test "once the list is closed, a cook has a label for each portion" with scenari
     expect tab.texts(css(".labels text")) == ["2", "2", "2"]
     expect tab.texts(css(".labels li:first-child p"))
       == ["From bo · swapped Mar 6, 2027", "Vegan · Contains sesame", "Simmer for ten minutes."]
+  })
+}
+
+// ## A cook's number
+
+test "a number is whole, and from 1 up to what's promised" with scenarios {
+  play(() => {
+    sample = di_has_room_for(2)
+    for (number, is_accepted) in [
+      ("0", false), ("7", false), ("2.5", false), ("-1", false), ("6", true),
+    ] {
+      expect room_of(sample.di, sample.id) == 2
+      reply = sample.di.post(
+        "/_calls/dishes/set_room",
+        `{"id":"` + sample.id + `","change":{"was":2,"now":` + number + "}}",
+      )
+      expect reply.status() / 100 == if is_accepted { 2 } else { 4 }
+    }
+
+    expect room_of(sample.di, sample.id) == 6
+  })
+}
+
+test "the host can't change her number, and nor can she once the list is closed" with scenarios {
+  play(() => {
+    sample = di_has_room_for(2)
+    expect sample.hal.send(Server.dishes.set_room(sample.id, Edit.of(2, 3))) fails e
+      and e.message == "You haven't got a dish in this swap."
+    sample.close()
+    for is_dealt in [false, true] {
+      if is_dealt { sample.deal() }
+      for room in [some(Room(3)), none] {
+        expect set_room(sample.di, sample.id, room) fails e
+          and e.message == "The host has closed the list, so what you have room for can't change."
+      }
+    }
+
+    expect room_of(sample.di, sample.id) == 2
+  })
+}
+
+test "her number lasts through edits to her dish, but not through leaving" with scenarios {
+  play(() => {
+    sample = di_has_room_for(5)
+    (stew, soup) = (batch_of("Stew", 6), batch_of("Soup", 5))
+    expect sample.di.send(
+      Server.dishes.update(sample.id, Edit.of(stew, batch_of("Soup", 4)))
+    ) fails e and e.message.starts_with("You've said that you have room for 5.")
+    _ = sample.di.send(Server.dishes.update(sample.id, Edit.of(stew, soup)))
+    expect room_of(sample.di, sample.id) == 5
+
+    sample.di.send(Server.dishes.withdraw(sample.id))
+    bring(sample.di, sample.link, "Stew", 6)
+    expect room_of(sample.di, sample.id) is none
+  })
+}
+
+test "when she gives a number as the host closes, or as she brings fewer, just one succeeds"
+    with scenarios {
+  play(() => {
+    sample = open_sample()
+    (id, seen, is_closing) = (sample.id, sample.as_seen(), each(true, false))
+    fewer = Edit.of(batch_of("Stew", 6), batch_of("Stew", 4))
+    simulate(only: [], () => {
+      statuses = tasks.map_index(2, i => {
+        if i == 0 {
+          sample.di.post_call(Server.dishes.set_room(id, Edit.of(none, 5))).status() / 100
+        } else if is_closing {
+          sample.hal.post_call(Server.hosting.close(id, seen)).status() / 100
+        } else {
+          sample.di.post_call(Server.dishes.update(id, fewer)).status() / 100
+        }
+      })
+
+      expect statuses.sorted() == [2, 4]
+      expect (room_of(sample.di, id) == 5) == (statuses[0] == 2)
+    })
   })
 }

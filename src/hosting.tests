@@ -6,7 +6,7 @@ import server/scenarios { becomes_true, wait }
 import ./account { joined }
 import ./dishes
 import ./main { play }
-import ./sample_swap { closed_sample, open_sample }
+import ./sample_swap { all_portions, closed_sample, di_has_room_for, open_sample }
 import ./swap_steps { Hosted, batch_of, bring, dish_named, hosted_by }
 import ./swaps
 
@@ -231,5 +231,60 @@ test "a cook who is removed loses the swap, and can't come back by the old link"
     )
     bo.visit("/join/{sample.link}")
     expect bo.is_visible("That link doesn't work any more. Ask the host for a new one.")
+  })
+}
+
+// ## Cooks' numbers in the host's table
+
+// What each row says that its cook has room for.
+fn rooms_on(desk: BrowserTab) -> List<Text> {
+  [1, 2, 3, 4].map(row => desk.texts(css("tbody tr:nth-child({row}) .room")).join(" "))
+}
+
+test "with room for 2, Di's box is full, and the host sees her number at every stage"
+    with scenarios, test_tabs {
+  play(() => {
+    sample = di_has_room_for(2)
+    desk = sample.page_for(sample.hal)
+    expect desk.is_visible("As things stand, every box will be full.")
+    steps: List<List<Text>> = [[], ["Close the list", "Close it"], ["Deal the boxes"]]
+    for buttons in steps {
+      for button in buttons { desk.click(button) }
+      expect rooms_on(desk) == ["", "", "", "Has room for 2"]
+      expect desk.texts(css(".takes.success")) == ["5 of 5", "4 of 4", "3 of 3", "2 of 2"]
+      expect desk.count(css(".takes.warning")) == 0
+    }
+
+    expect desk.is_visible("18 portions arrived: 14 in boxes, and 4 on the spare table.")
+  })
+}
+
+test "with room for 5, Di is short of 5 and not of 6" with scenarios, test_tabs {
+  play(() => {
+    sample = di_has_room_for(5)
+    desk = sample.page_for(sample.hal)
+    desk.click("Close the list")
+    expect desk.has_text(css("dialog"), "As things stand, di will go home short,")
+    desk.click("Close it")
+
+    (way, count) = each((Way.varied, 3), (Way.fullest, 4))
+    desk.click(way.label)
+    desk.click("Deal the boxes")
+    expect all_portions(sample)[3] == "{count} Dal" and sample.trades()[3] == (count - 3, 0)
+    expect desk.texts(css(".takes.warning")) == ["{count} of 5"]
+  })
+}
+
+test "the host's table goes by a count that's below her number, and still gives the number"
+    with scenarios, test_tabs {
+  play(() => {
+    (dal, stew, takes) = each((4, 1, "1 of 1"), (4, 0, "0 of 0"), (0, 6, "0 of 2"))
+    sample = di_has_room_for(2)
+    sample.close()
+    sample.correct("Dal", dal)
+    sample.correct("Stew", stew)
+    sample.deal()
+    desk = sample.page_for(sample.hal)
+    expect desk.texts(css(".takes"))[3] == takes and rooms_on(desk)[3] == "Has room for 2"
   })
 }

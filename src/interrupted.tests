@@ -1,5 +1,4 @@
 // The host moves the swap on while a cook is in the middle of a form.
-import calls { Edit }
 import test_tabs { BrowserTab, css }
 import server/scenarios { TestClient, becomes_true, wait }
 import ../share/food { Allergen }

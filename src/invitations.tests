@@ -1,6 +1,6 @@
 import tasks
 import test_tabs
-import server/scenarios { TestClient, wait }
+import server/scenarios { wait }
 import ./account { joined }
 import ./main { play }
 import ./sample_swap { closed_sample, dealt_sample }

@@ -2,7 +2,7 @@
 import calls { Edit }
 import tasks
 import test_tabs { BrowserTab, css }
-import server/scenarios { TestClient, becomes_true, kill, start, wait }
+import server/scenarios { becomes_true, kill, start, wait }
 import ../share/food { Allergen, Batch, Recipe }
 import ./account { joined }
 import ./curry_swap { CurrySwap, open_curry_swap }

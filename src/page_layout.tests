@@ -8,7 +8,7 @@ import ./hosting
 import ./invitations
 import ./main { play }
 import ./sample_swap { closed_sample, dealt_sample, open_sample }
-import ./swap_steps { Hosted, add_late_allergens, bring, details_for, hosted_by, set_room, tick }
+import ./swap_steps { Hosted, add_late_allergens, bring, details_for, hosted_by, set_room }
 import ./swaps { Details }
 
 test "a long name stays inside its dish's card" with scenarios, test_tabs {

@@ -6,9 +6,10 @@
 //   Cy    Pie    3         Chili, Dal
 //   Di    Stew   6         Dal
 import server/scenarios { TestClient }
+import ../share/food { Room }
 import ./account { joined }
 import ./boxes { Outcome, Pile }
-import ./swap_steps { Hosted, NewSwap, bring, hosted_by, tick }
+import ./swap_steps { Hosted, NewSwap, bring, hosted_by, set_room, tick }
 
 pub data Sample {
   id: Text,
@@ -40,6 +41,12 @@ pub fn sample_of(portions: [Int], ticks: List<List<Text>>) -> Sample {
   bring(di, link, "Stew", portions[3])
   for seat, cook in [ann, bo, cy, di] { tick(cook, id, ticks[seat].map(name => name[..])) }
   Sample { id, link, hal, ann, bo, cy, di }
+}
+
+pub fn di_has_room_for(room: Room) -> Sample {
+  sample = open_sample()
+  set_room(sample.di, sample.id, room)
+  sample
 }
 
 pub fn closed_sample() -> Sample {

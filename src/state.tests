@@ -4,7 +4,7 @@ import ../share/food { Room }
 import ../share/ways { Way }
 import ./dealing { Deal }
 import ./model { Cook }
-import ./swap_steps { batch_of, details_for, tick }
+import ./swap_steps { batch_of, details_for }
 import ./trading
 
 fn allows(before: State, after: State, user_id: Str, role: Int = 0) -> Bool {

@@ -121,3 +121,8 @@ pub fn Hosted.page_for(self, person: TestClient, pane: Str? = none) -> BrowserTa
 pub fn Hosted.allergens_of(self, dish: Str) -> List<Allergen> {
   dish_named(@its_host(), @its_id(), dish).batch.recipe.allergens
 }
+
+// What each box gained and exchanged.
+pub fn Hosted.trades(self) -> List<(Int, Int)> {
+  @as_seen().value.cooks.map(it => (it.traded.gained, it.traded.exchanged))
+}

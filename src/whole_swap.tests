@@ -7,7 +7,7 @@ import ../share/food { Allergen, Room }
 import ../share/ways { Way }
 import ./boxes { Pile }
 import ./dealing { Count, Entry }
-import ./dishes { ListedDish }
+import ./dishes
 import ./hosting
 import ./invitations
 import ./main { play }
