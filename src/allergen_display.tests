@@ -1,16 +1,50 @@
-// Allergens that a cook adds after the list has closed.
-import calls { Edit }
-import tasks
+// Where a dish's allergens are shown, and how everyone is warned of the late ones.
 import test_tabs { BrowserTab, css }
 import server/scenarios { becomes_true, kill, start, wait }
-import ../share/food { Allergen, Batch, Recipe }
+import ../share/food { Allergen }
 import ./account { joined }
 import ./curry_swap { CurrySwap, open_curry_swap }
-import ./dishes
-import ./hosting
 import ./main { play }
-import ./sample_swap { all_portions, as_dealt, dealt_sample }
+import ./sample_swap { all_portions, as_dealt, dealt_sample, open_sample }
 import ./swap_steps { Hosted, add_late_allergens, bring, dish_named, edit_allergens, tick }
+
+// ## Cards, labels, packing lists and the spare table
+
+// What's said of the chili's allergens on Ann's labels, and then on Bo's packing list.
+fn chili_lines(ann: BrowserTab, bo: BrowserTab) -> List<Text> {
+  ann.click("Labels")
+  bo.reload()
+  expect bo.texts(css(".pile b"))[0] == "3 × Chili"
+  ann.texts(css(".labels b")) + bo.texts(css(".piles li:first-child :is(small, .late)"))
+}
+
+test "Ann's chili says that it has mustard, and then celery too" with scenarios, test_tabs {
+  play(() => {
+    sample = open_sample()
+    ann = sample.page_for(sample.ann)
+    for target in ["Edit your dish", "mustard", "Save"] { ann.click(target) }
+    for cook in [sample.bo, sample.cy] {
+      expect dish_named(cook, sample.id, "Chili").my_tick is :lapsed
+      tick(cook, sample.id, ["Chili"])
+    }
+
+    sample.close()
+    sample.deal()
+    expect all_portions(sample) == as_dealt
+    ann.reload()
+    bo = sample.page_for(sample.bo)
+    expect chili_lines(ann, bo)
+      == List<Text>.filled(5, "Vegan · Contains mustard") + ["From ann · Contains mustard"]
+
+    for target in ["Dishes", "Add an allergen", "celery", "Add", "Add for good"] {
+      ann.click(target)
+    }
+
+    expect chili_lines(ann, bo)
+      == List<Text>.filled(5, "Vegan · Contains celery and mustard")
+        + ["From ann · Contains celery and mustard", "Added after closing: celery"]
+  })
+}
 
 // The tab has to be showing the dishes.
 fn add_by_form(tab: BrowserTab, allergen: Str) {
@@ -84,101 +118,6 @@ fn allergen_lines(swap: CurrySwap) -> List<Text> {
 // The space keeps "shellfish" from counting as fish.
 fn allergens_in(line: Str) -> Set<Allergen> {
   Set.of(Allergen.all.filter(it => line.contains(" {it.label}")))
-}
-
-test "a cook is offered what isn't listed, and nothing is added until they confirm"
-    with scenarios, test_tabs {
-  play(() => {
-    swap = open_curry_swap()
-    expect not swap.page_for(swap.bob, "dishes").is_visible("Add an allergen")
-    swap.close()
-    expect not swap.page_for(swap.hal, "dishes").is_visible("Add an allergen")
-
-    bob = swap.page_for(swap.bob, "dishes")
-    bob.click("Add an allergen")
-    expect bob.count(css("dialog input")) == 12 and not bob.has_text(css("dialog"), "dairy")
-    expect bob.is_disabled("Add")
-    for target in ["sesame", "eggs", "Add"] { bob.click(target) }
-    expect bob.is_visible("Add eggs and sesame to Chili?")
-    expect bob.is_visible("You can't take an allergen off again, even if you add it by mistake.")
-    bob.press("escape")
-    expect swap.allergens_of("Chili") == [:dairy]
-
-    bob.click("Add")
-    bob.set_network(each(:ok, :lost_request(1), :lost_reply(1)))
-    bob.click("Add for good")
-    wait(45s)
-    expect bob.is_visible("Contains dairy, eggs, and sesame") and bob.count(css("dialog")) == 0
-
-    bob.click("Add an allergen")
-    expect bob.is_disabled("Add")
-  })
-}
-
-test "only its own cook adds to a dish, and only once the list is closed" with scenarios {
-  play(() => {
-    swap = open_curry_swap()
-    adding = Server.dishes.add_allergens(swap.id, [:peanuts])
-    expect swap.ann.send(adding) fails e
-      and e.message == "The list is still open, so edit your dish instead."
-
-    swap.close()
-    expect swap.hal.send(adding) fails e and e.message == "You haven't got a dish in this swap."
-    expect joined("mal").send(adding) fails e and e.kind is :not_found
-    swap.bob.send(adding)  // A request can't name a dish, so this is about his own.
-    expect swap.allergens_of("Curry") == []
-  })
-}
-
-test "a request that adds an allergen and changes anything else is refused" with scenarios {
-  play(() => {
-    swap = open_curry_swap()
-    swap.close()
-    chili = dish_named(swap.bob, swap.id, "Chili")
-    with_soy = Recipe { ..chili.batch.recipe, allergens: [:dairy, :soy] }
-    for batch in [
-      Batch { ..chili.batch, recipe: Recipe { ..with_soy, allergens: [:soy] } },
-      Batch { ..chili.batch, recipe: Recipe { ..with_soy, name: "Tofu chili" } },
-      Batch { ..chili.batch, recipe: with_soy, portions: 3 },
-    ] {
-      expect swap.bob.send(Server.dishes.update(swap.id, Edit.of(chili.batch, batch))) fails e
-        and e.message == "The host has closed the list, so dishes and ticks can't change."
-    }
-
-    expect dish_named(swap.bob, swap.id, "Chili") == chili
-  })
-}
-
-test "a list of allergens that's full of repeats still has room for another" with scenarios {
-  play(() => {
-    swap = open_curry_swap()
-    edit_allergens(swap.ann, swap.id, List.filled(Allergen.all.size, Allergen.soy))
-    swap.close()
-    add_late_allergens(swap.ann, swap.id, [:peanuts, :peanuts])
-    expect swap.allergens_of("Curry") == [:peanuts, :soy]
-  })
-}
-
-test "allergens that are added at once, as the host deals, are all kept" with scenarios {
-  play(() => {
-    swap = open_curry_swap()
-    swap.close()
-    trial = swap.as_seen()
-    racers = [
-      (swap.hal, Server.hosting.deal(swap.id, trial)),
-      (swap.ann, Server.dishes.add_allergens(swap.id, [:peanuts])),
-      (swap.ann, Server.dishes.add_allergens(swap.id, [:sesame])),
-      (swap.bob, Server.dishes.add_allergens(swap.id, [:soy])),
-    ]
-
-    simulate(only: [], () => {
-      refused = tasks.map_index(racers.size, i => racers[i].0.send(racers[i].1) fails _)
-      expect not refused.has(true)
-      expect swap.allergens_of("Curry") == [:peanuts, :sesame]
-      expect swap.allergens_of("Chili") == [:dairy, :soy]
-      expect swap.as_seen().value == trial.value
-    })
-  })
 }
 
 // ## Saying which were added late

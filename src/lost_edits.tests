@@ -1,115 +1,14 @@
-// The host moves the swap on while a cook is in the middle of a form.
+// What a cook is told when the list closes while they're entering or editing their dish.
 import test_tabs { BrowserTab, css }
-import server/scenarios { TestClient, becomes_true, wait }
+import server/scenarios { wait }
 import ../share/food { Allergen }
 import ./account { joined }
 import ./dishes
+import ./interruptions { Address, Moves, interrupt, open_dishes, wait_for_stage }
 import ./main { play }
-import ./sample_swap { Sample, all_portions, as_dealt, closed_sample, open_sample }
-import ./swap_steps { Hosted, add_late_allergens, bring, dish_named, edit_allergens }
+import ./sample_swap { open_sample }
+import ./swap_steps { Hosted, add_late_allergens, dish_named, edit_allergens }
 import ./swaps
-
-// Waits for the tab to hear what the host has done, and for its controls to settle.
-fn wait_for_stage(tab: BrowserTab, stage: Str) {
-  expect becomes_true(15s, () => tab.texts(css(".stages [aria-current]")) == [stage])
-  wait(1s)
-}
-
-// Closes an open list, deals a closed one or takes a deal back, and returns the stage's new name.
-fn move_on(sample: Sample) -> Str {
-  match sample.hal.send(Server.swaps.one(sample.id)).stage {
-    :open => sample.close()
-    :closed => {
-      sample.deal()
-      return "Boxes dealt"
-    }
-    :dealt => sample.take_back()
-  }
-
-  "List closed"
-}
-
-// The host moves on once or several times, in quick succession.
-fn interrupt(sample: Sample, tab: BrowserTab, moves: Int) {
-  for _ in 1..moves { _ = move_on(sample) }
-  wait_for_stage(tab, move_on(sample))
-}
-
-// An address may ask for a part that the swap doesn't have yet, and gets it when the stage changes.
-table Address | query: Str {
-  plain       | ""
-  host        | "?show=host"
-  box         | "?show=box"
-  spare       | "?show=spare"
-  dishes      | "?show=dishes"
-  labels      | "?show=labels"
-}
-
-// Pressing the tab changes the address, so that's only done if the dishes aren't showing.
-fn open_dishes(sample: Sample, cook: TestClient, address: Address) -> BrowserTab {
-  tab = cook.open_tab("/swaps/{sample.id}{address.query}")
-  if tab.count(css(".dish")) == 0 { tab.click(css("[role=tab]", text: "Dishes")) }
-  tab
-}
-
-type Moves = Int where 1 <= it <= 3
-
-// ## Adding an allergen
-
-test "Ann goes on adding peanuts while Hal deals, takes it back and deals again"
-    with scenarios, test_tabs {
-  play(() => {
-    sample = closed_sample()
-    ann = sample.ann.open_tab("/")
-    for target in [css(".swap-card"), "Add an allergen", "peanuts"] { ann.click(target) }
-    sample.deal()
-    wait_for_stage(ann, "Boxes dealt")
-    expect ann.is_visible("peanuts") and ann.is_checked("peanuts")
-
-    ann.click("Add")
-    sample.take_back()
-    wait_for_stage(ann, "List closed")
-    sample.deal()
-    wait_for_stage(ann, "Boxes dealt")
-    ann.click("Add for good")
-    expect sample.allergens_of("Chili") == [:peanuts] and all_portions(sample) == as_dealt
-    expect ann.has_text(css(".reminder"), "write “peanuts” on the lids")
-  })
-}
-
-test "whatever the host does meanwhile, a cook's checked allergens are there to add" (
-  address: Address,
-  checked: [Allergen; 2],
-  moves: [Moves; 3],
-  is_host: Bool,
-  starts_dealt: Bool,
-) with scenarios, test_tabs {
-  set_time_limit(5m)
-  play(() => {
-    sample = open_sample()
-    bring(sample.hal, sample.link, "Soup", 2)
-    sample.close()
-    if starts_dealt { sample.deal() }
-    (cook, dish) = if is_host { (sample.hal, "Soup") } else { (sample.ann, "Chili") }
-    tab = open_dishes(sample, cook, address)
-
-    tab.click("Add an allergen")
-    interrupt(sample, tab, moves[0])
-    wanted = Allergen.all.filter(it => checked.has(it))
-    for allergen in wanted { tab.click(allergen.label) }
-    interrupt(sample, tab, moves[1])
-    expect Allergen.all.filter(it => tab.is_checked(it.label)) == wanted
-
-    tab.click("Add")
-    interrupt(sample, tab, moves[2])
-    expect sample.allergens_of(dish) == []
-    tab.click("Add for good")
-    expect sample.allergens_of(dish) == wanted
-    expect tab.count(css("dialog")) == 0 and tab.is_visible(css(".reminder"))
-  })
-}
-
-// ## Editing a dish
 
 fn notices_on(tab: BrowserTab) -> List<Text> { tab.texts(css(".lost-edit p")) }
 
