@@ -1,6 +1,6 @@
 // Where a dish's allergens are shown, and how everyone is warned of the late ones.
 import test_tabs { BrowserTab, css }
-import server/scenarios { becomes_true, kill, start, wait }
+import server/scenarios { TestClient, becomes_true, kill, start, wait }
 import ../share/food { Allergen }
 import ./account { joined }
 import ./curry_swap { CurrySwap, open_curry_swap }
@@ -131,7 +131,7 @@ test "every card and Bob's packing list say what's late, and the deal is as it w
     swap = open_curry_swap()
     swap.close()
     add_late_allergens(swap.ann, swap.id, [:peanuts])
-    for person in [swap.hal, swap.ann, swap.bob, swap.cat] {
+    for person in swap.everyone() {
       tab = swap.page_for(person, "dishes")
       expect tab.texts(css(".dish:first-child .late")) == ["Added after closing: peanuts"]
       expect tab.count(css(".late")) == 1
@@ -166,10 +166,11 @@ test "late allergens leave a packed box alone, and outlast a new deal and a rest
 
     bob.reload()
     expect pile_lines_on(bob) == with_both and bob.is_checked("Packed Curry from Ann (dish 1)")
-    expect warnings_on(bob) == ["Curry from Ann (dish 1) contains peanuts and sesame."]
+    warning = "Curry from Ann (dish 1) contains peanuts and sesame."
+    expect warnings_on(bob) == [warning]
 
     swap.take_back()
-    expect who_is_warned(swap) == everyone
+    expect warnings_to(swap.everyone(), swap) == [warning]
     swap.deal()
     kill()
     start([])
@@ -197,7 +198,8 @@ test "an allergen that's already listed doesn't become a late one" with scenario
     swap.close()
     chili = dish_named(swap.cat, swap.id, "Chili")
     add_late_allergens(swap.bob, swap.id, [:dairy])
-    expect dish_named(swap.cat, swap.id, "Chili") == chili and who_is_warned(swap) == []
+    expect dish_named(swap.cat, swap.id, "Chili") == chili
+      and warnings_to(swap.everyone(), swap) == []
 
     add_late_allergens(swap.bob, swap.id, if each(false, true) { [:dairy, :soy] } else { [:soy] })
     cat = swap.page_for(swap.cat, "dishes")
@@ -216,11 +218,10 @@ test "an allergen that's added while the list is open loses the dish its ticks, 
     swap.close()
     bob = swap.page_for(swap.bob, "dishes")
     expect bob.is_visible("Contains peanuts") and bob.count(css(".late")) == 0
-    expect who_is_warned(swap) == []
+    expect warnings_to(swap.everyone(), swap) == []
 
-    // Bob's tick has lapsed, but he's warned of a later allergen all the same.
     add_late_allergens(swap.ann, swap.id, [:sesame])
-    expect who_is_warned(swap) == everyone
+    expect warnings_to(swap.everyone(), swap) == ["Curry from Ann (dish 1) contains sesame."]
   })
 }
 
@@ -232,26 +233,21 @@ fn warnings_on(tab: BrowserTab) -> List<Text> {
   })
 }
 
-const everyone: List<Text> = ["Hal", "Ann", "Bob", "Cat"]
-
-// Whoever has a warning in the swap has to have the badge in "Your swaps" too, and nobody else.
-fn who_is_warned(swap: CurrySwap) -> List<Text> {
-  var warned = List<Text>()
-  for (name, person) in [
-    ("Hal", swap.hal),
-    ("Ann", swap.ann),
-    ("Bob", swap.bob),
-    ("Cat", swap.cat),
-  ] {
-    tab = swap.page_for(person, "dishes")
-    is_warned = not warnings_on(tab).is_empty()
+// Everyone has to have the same warnings, and the badge in "Your swaps" just if there are any.
+fn warnings_to(everyone: [TestClient], swap: any Hosted) -> List<Text> {
+  seen = everyone.map(person => {
+    tab = swap.page_for(person)
+    warnings = warnings_on(tab)
+    tab.click(css("[role=tab]", text: "Dishes"))
+    expect warnings_on(tab) == warnings
     tab.visit("/")
-    expect tab.is_visible("Allergen added") == is_warned
+    expect tab.is_visible("Allergen added") == not warnings.is_empty()
     tab.close()
-    if is_warned { warned.push(name) }
-  }
+    warnings
+  })
 
-  warned
+  expect seen.all(warnings => warnings == seen[0])
+  copy seen[0]
 }
 
 test "everyone is warned, in every part of the swap" with scenarios, test_tabs {
@@ -262,7 +258,7 @@ test "everyone is warned, in every part of the swap" with scenarios, test_tabs {
     add_late_allergens(swap.ann, swap.id, [:peanuts])
     warning = "Curry from Ann (dish 1) contains peanuts."
     expect becomes_true(15s, () => warnings_on(hal) == [warning] and warnings_on(bob) == [warning])
-    expect who_is_warned(swap) == everyone
+    expect warnings_to(swap.everyone(), swap) == [warning]
 
     hal.click("Deal the boxes")
     bob.reload()
@@ -278,16 +274,16 @@ test "everyone is warned, in every part of the swap" with scenarios, test_tabs {
   })
 }
 
-test "a host who cooks is warned of every dish, even their own" with scenarios, test_tabs {
+test "each dish with a late allergen has its own warning, in the list's order"
+    with scenarios, test_tabs {
   play(() => {
     swap = open_curry_swap()
     bring(swap.hal, swap.link, "Pie", 2)
     swap.close()
     add_late_allergens(swap.hal, swap.id, [:gluten])
     add_late_allergens(swap.cat, swap.id, [:fish])
-    expect warnings_on(swap.page_for(swap.hal, "host"))
+    expect warnings_to(swap.everyone(), swap)
       == ["Soup from Cat (dish 3) contains fish.", "Pie from Hal (dish 4) contains gluten."]
-    expect who_is_warned(swap) == everyone
   })
 }
 
@@ -300,14 +296,7 @@ test "Bo, who may have taken a spare stew, is warned like everyone else in the s
     outsider = joined("ed")
     for is_taken_back in [false, true] {
       if is_taken_back { sample.take_back() }
-      for person in [sample.hal, sample.ann, sample.bo, sample.cy, sample.di] {
-        tab = sample.page_for(person)
-        expect warnings_on(tab) == ["Stew from di (dish 4) contains peanuts."]
-        tab.visit("/")
-        expect tab.is_visible("Allergen added")
-        tab.close()
-      }
-
+      expect warnings_to(sample.everyone(), sample) == ["Stew from di (dish 4) contains peanuts."]
       for address in ["/", "/join/{sample.link}", "/swaps/{sample.id}"] {
         screen = outsider.open_tab(address).screen()
         expect ["Allergen", "peanuts", "Stew"].all(word => not screen.contains(word))

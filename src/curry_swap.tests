@@ -23,6 +23,8 @@ pub CurrySwap is Hosted {
   fn its_id(self) -> Text { @id }
 }
 
+pub fn CurrySwap.everyone(self) -> List<TestClient> { [@hal, @ann, @bob, @cat] }
+
 pub fn open_curry_swap() -> CurrySwap {
   (hal, ann, bob, cat) = (joined("Hal"), joined("Ann"), joined("Bob"), joined("Cat"))
   NewSwap { id, link, .. } = hosted_by(hal)

@@ -26,6 +26,8 @@ pub Sample is Hosted {
   fn its_id(self) -> Text { @id }
 }
 
+pub fn Sample.everyone(self) -> List<TestClient> { [@hal, @ann, @bo, @cy, @di] }
+
 pub fn open_sample() -> Sample {
   sample_of([5, 4, 3, 6], [["Dal", "Pie", "Stew"], ["Chili", "Pie"], ["Chili", "Dal"], ["Dal"]])
 }
