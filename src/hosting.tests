@@ -7,7 +7,7 @@ import ./account { joined }
 import ./dishes
 import ./main { play }
 import ./sample_swap { all_portions, closed_sample, di_has_room_for, open_sample }
-import ./swap_steps { Hosted, batch_of, bring, dish_named, hosted_by }
+import ./swap_steps { Hosted, batch_of, bring, dish_named, hosted_by, tick }
 import ./swaps
 
 const closed_message = "The host has closed the list, so dishes and ticks can't change."
@@ -76,6 +76,50 @@ test "a count is corrected only after closing, and only for a cook" with scenari
 
 fn column(tab: BrowserTab, number: Int) -> List<Text> {
   tab.texts(css("tbody td:nth-child({number})"))
+}
+
+test "a swap with no cook, or just one, says so and can't be closed" with scenarios, test_tabs {
+  play(() => {
+    (hal, ann) = (joined("hal"), joined("ann"))
+    swap = hosted_by(hal)
+    (desk, too_few) = (swap.page_for(hal), "It takes at least two cooks to swap.")
+    expect desk.is_visible("Nobody has added a dish yet.")
+    expect desk.is_visible(too_few) and desk.is_disabled("Close the list")
+    expect swap.page_for(hal, "dishes")
+      .is_visible("There are no dishes yet. They'll appear here as cooks join.")
+
+    bring(ann, swap.link, "Chili", 5)
+    expect swap.page_for(ann).is_visible(
+      "You're the first cook. Come back to tick the others' dishes once they've joined."
+    )
+    expect becomes_true(15s, () => desk.texts(css(".cook b")) == ["ann"])
+    expect desk.is_visible(too_few) and desk.is_disabled("Close the list")
+  })
+}
+
+test "the host adds a dish of his own, and still has the swap once he withdraws it"
+    with scenarios, test_tabs {
+  play(() => {
+    sample = open_sample()
+    desk = sample.page_for(sample.hal)
+    desk.click("Add your own dish")
+    for (field, text) in [("Dish", "Soup"), ("Portions", "2"), ("Diet", "Vegan")] {
+      desk.type(field, text)
+    }
+
+    for target in ["Add my dish", "Host"] { desk.click(target) }
+    expect desk.is_visible("Copy link") and not desk.is_visible("Add your own dish")
+    expect column(desk, 5) == ["5 of 5", "4 of 4", "3 of 3", "3 of 6", "0 of 2"]
+
+    for target in [css("[role=tab]", showing: "Dishes"), "Withdraw", "Withdraw my dish"] {
+      desk.click(target)
+    }
+
+    expect desk.address() == "/swaps/{sample.id}?show=dishes"
+    expect desk.texts(css(".dish h3")) == ["Chili", "Dal", "Pie", "Stew"]
+    desk.click("Host")
+    expect desk.is_visible("Add your own dish")
+  })
 }
 
 test "the host sees who would go short, and closes the list" with scenarios, test_tabs {

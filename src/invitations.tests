@@ -3,8 +3,8 @@ import test_tabs
 import server/scenarios { wait }
 import ./account { joined }
 import ./main { play }
-import ./sample_swap { closed_sample, dealt_sample }
-import ./swap_steps { NewSwap, batch_of, bring, hosted_by }
+import ./sample_swap { closed_sample, dealt_sample, open_sample }
+import ./swap_steps { Hosted, NewSwap, batch_of, bring, hosted_by }
 import ./swaps
 
 test "a link lets someone join, with one dish" with scenarios {
@@ -37,6 +37,35 @@ test "a new link ends the old one, and those who had joined stay" with scenarios
 
     new_link = ann.send(Server.invitations.code(id))
     expect cy.send(Server.invitations.preview(new_link)).dish_names == ["Dal"]
+  })
+}
+
+test "the host confirms a new link, and each link then tells people where they stand"
+    with scenarios, test_tabs {
+  play(() => {
+    sample = open_sample()
+    desk = sample.page_for(sample.hal)
+    old_link = desk.value("Invitation link")
+    for target in ["Make a new link", "Cancel"] { desk.click(target) }
+    expect desk.value("Invitation link") == old_link
+    expect sample.hal.send(Server.invitations.code(sample.id)) == sample.link
+
+    for target in ["Make a new link", "Replace the link"] { desk.click(target) }
+    new_code = sample.hal.send(Server.invitations.code(sample.id))
+    expect new_code != sample.link
+    expect desk.value("Invitation link") == old_link.replace(sample.link, new_code)
+
+    newcomer = joined("ed").open_tab("/join/{sample.link}")
+    expect newcomer.is_visible("That link doesn't work any more. Ask the host for a new one.")
+    newcomer.visit("/join/{new_code}")
+    expect newcomer.is_visible("On the list: Chili, Dal, Pie, and Stew")
+    expect newcomer.is_visible("Add my dish")
+
+    ann = sample.ann.open_tab("/join/{new_code}")
+    expect ann.is_visible("You're already cooking for this swap.")
+      and not ann.is_visible("Add my dish")
+    ann.click("Go to the swap")
+    expect ann.address() == "/swaps/{sample.id}"
   })
 }
 

@@ -1,13 +1,13 @@
 // What a cook is told when the list closes while they're entering or editing their dish.
 import test_tabs { BrowserTab, css }
-import server/scenarios { wait }
+import server/scenarios { becomes_true, wait }
 import ../share/food { Allergen }
 import ./account { joined }
 import ./dishes
 import ./interruptions { Address, Moves, interrupt, open_dishes, wait_for_stage }
 import ./main { play }
 import ./sample_swap { open_sample }
-import ./swap_steps { Hosted, add_late_allergens, dish_named, edit_allergens }
+import ./swap_steps { Hosted, add_late_allergens, bring, dish_named, edit_allergens }
 import ./swaps
 
 fn notices_on(tab: BrowserTab) -> List<Text> { tab.texts(css(".lost-edit p")) }
@@ -59,6 +59,26 @@ test "closing tells each cook who had changed their form, and nobody else"
     expect notices_on(bo) == [not_saved]
     expect cy.count(css("dialog, .lost-edit, #notices > *")) == 0
     expect sample.hal.send(Server.dishes.list(sample.id)) == before
+  })
+}
+
+test "Cancel forgets what Ann had checked in either form, so closing has nothing to tell her"
+    with scenarios, test_tabs {
+  play(() => {
+    sample = open_sample()
+    ann = sample.page_for(sample.ann)
+    for target in ["Edit your dish", "peanuts", "Cancel", "Edit your dish"] { ann.click(target) }
+    expect not ann.is_checked("peanuts")
+    for target in ["peanuts", "Cancel"] { ann.click(target) }
+    sample.close()
+    wait_for_stage(ann, "List closed")
+    expect ann.count(css("dialog, .lost-edit, #notices > *")) == 0
+    expect dish_named(sample.bo, sample.id, "Chili").my_tick is :ticked
+
+    for target in ["Add an allergen", "mustard", "Cancel", "Add an allergen"] { ann.click(target) }
+    expect not ann.is_checked("mustard") and ann.is_disabled("Add")
+    ann.click("Cancel")
+    expect ann.texts(css(".mine .contents span")) == ["Vegan", "No allergens listed"]
   })
 }
 
@@ -157,6 +177,25 @@ test "what Ann does on another device isn't taken for a change to her form"
     wait_for_stage(laptop, "List closed")
     expect notices_on(laptop)
       == if is_changed { [Text(not_saved), how_to_add("peanuts")] } else { [] }
+  })
+}
+
+test "an edit to a dish that was withdrawn isn't taken for one that closing lost"
+    with scenarios, test_tabs {
+  play(() => {
+    sample = open_sample()
+    bring(sample.hal, sample.link, "Soup", 2)
+    laptop = sample.page_for(sample.hal, "dishes")
+    for target in ["Edit your dish", "peanuts"] { laptop.click(target) }
+    sample.hal.send(Server.dishes.withdraw(sample.id))
+    expect becomes_true(15s, () => laptop.count(css("dialog")) == 0)
+
+    laptop.set_network(:offline)
+    bring(sample.hal, sample.link, "Curry", 2)
+    sample.close()
+    laptop.set_network(:ok)
+    wait_for_stage(laptop, "List closed")
+    expect laptop.is_visible("Add an allergen") and notices_on(laptop) == []
   })
 }
 

@@ -4,9 +4,10 @@ import test_tabs { BrowserTab, css }
 import server/scenarios { becomes_true, wait }
 import ../share/ways { Way }
 import ./dishes
+import ./interruptions { wait_for_stage }
 import ./main { play }
-import ./sample_swap { closed_sample, dealt_sample, di_has_room_for, open_sample }
-import ./swap_steps { Hosted, dish_named, tick }
+import ./sample_swap { all_portions, closed_sample, dealt_sample, di_has_room_for, open_sample }
+import ./swap_steps { Hosted, dish_named, set_room, tick }
 
 test "a packing list appears when the host deals, and remembers what's packed"
     with scenarios, test_tabs {
@@ -66,6 +67,44 @@ test "a box goes by the corrected count, even if that's none" with scenarios, te
   })
 }
 
+test "Cy's labels follow the count, and with none counted he has nothing to print"
+    with scenarios, test_tabs {
+  play(() => {
+    sample = closed_sample()
+    cy = sample.page_for(sample.cy, "labels")
+    sample.correct("Pie", 1)
+    expect becomes_true(15s, () => cy.count(css(".labels li")) == 1)
+    expect cy.is_enabled("Print 1 label")
+    sample.correct("Pie", 0)
+    expect becomes_true(15s, () => cy.count(css(".labels li")) == 0)
+    expect cy.is_disabled("Print 0 labels")
+
+    sample.deal()
+    expect all_portions(sample) == ["1 Dal, 4 Stew", "4 Chili", "", "3 Dal", "1 Chili, 2 Stew"]
+    box = sample.page_for(sample.cy)
+    expect box.is_visible("The host counted no portions from you, so you have no box this time.")
+    expect not box.is_visible("Print") and sample.page_for(sample.ann).is_visible("Print")
+  })
+}
+
+test "the spare table goes when the deal is taken back, and returns by itself with the next"
+    with scenarios, test_tabs {
+  play(() => {
+    sample = dealt_sample()
+    ann = sample.page_for(sample.ann)
+    ann.click("Spare table")
+    sample.take_back()
+    wait_for_stage(ann, "List closed")
+    expect ann.texts(css("[role=tab]")) == ["Dishes", "Labels"]
+    expect ann.texts(css("[aria-selected=true]")) == ["Dishes"] and ann.count(css(".dish")) == 4
+
+    sample.deal()
+    wait_for_stage(ann, "Boxes dealt")
+    expect ann.texts(css("[aria-selected=true]")) == ["Spare table"]
+    expect ann.texts(css(".pile b")) == ["3 × Stew"]
+  })
+}
+
 test "a swap that's dealt after its day still has what each cook wrote" with scenarios, test_tabs {
   play(() => {
     sample = open_sample()
@@ -106,6 +145,22 @@ test "with room for 2, Di's box is full, and she has labels for all 6" with scen
     expect di.count(css(".labels li")) == 6
     expect box_on(sample.page_for(sample.ann))
       == ("You brought 5, and take home 5 portions of 3 dishes.", 0)
+  })
+}
+
+test "with room for 1, Ann's field and her packing list speak of one portion"
+    with scenarios, test_tabs {
+  play(() => {
+    sample = open_sample()
+    set_room(sample.ann, sample.id, 1)
+    expect sample.page_for(sample.ann).texts(css("#room + span")) == ["portion"]
+    sample.close()
+    sample.deal()
+    expect all_portions(sample)
+      == ["1 Stew", "2 Chili, 2 Pie", "2 Chili, 1 Dal", "3 Dal", "1 Chili, 1 Pie, 5 Stew"]
+    expect sample.trades() == [(0, 0), (0, 0), (0, 0), (0, 0)]
+    expect box_on(sample.page_for(sample.ann))
+      == ("You brought 5, and have room for 1. You take home 1 portion of 1 dish.", 0)
   })
 }
 
