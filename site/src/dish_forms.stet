@@ -5,7 +5,7 @@ import widgets/dialog
 import ../../share/food { Allergen, Batch, Diet }
 import ../../src/dishes
 import ../../src/invitations
-import ./dish_list { allergen_names }
+import ./allergens { AllergenChoices, allergen_names }
 import ./layout { Field }
 
 pub view NewDishForm(code: Str) {
@@ -117,19 +117,4 @@ view BatchFields(edit batch: Draft<Batch>) {
   <label>"What's in it" <textarea value={edit @batch.recipe.ingredients}></textarea></label>
   <AllergenChoices offered={Allergen.all} chosen={edit @batch.recipe.allergens}/>
   <label>"How to reheat it" <textarea value={edit @batch.reheating}></textarea></label>
-}
-
-pub view AllergenChoices(offered: List<Allergen>, edit chosen: Draft<List<Allergen>>) {
-  <fieldset>
-    <legend>"Allergens"</legend>
-    <div class="allergens">
-      for allergen in offered {
-        <label>
-          <input type="checkbox" value={allergen.name} checked={edit @chosen}/>
-          {allergen.label}
-        </label>
-      }
-    </div>
-    <small class="muted">"If your dish has any other allergen, tell the group."</small>
-  </fieldset>
 }

@@ -1,12 +1,12 @@
 // Everyone's dishes.
 import icons { Icon }
-import locale
 import router
 import widgets/dialog
-import ../../share/food { Allergen, Recipe, box_size }
+import ../../share/food { box_size }
 import ../../src/dishes { ListedDish }
 import ../../src/swaps { Summary }
-import ./late_allergens { AddAllergens, LateAllergens }
+import ./allergens { allergen_line }
+import ./late_allergens { AddedLateNote, RelabelReminder, unlisted }
 import ./ticking { RoomForm, TickBox, TickSummary }
 import ./tub { Tub }
 
@@ -41,7 +41,14 @@ pub view DishList(swap: Summary, dishes: List<ListedDish>, on.edit_dish, on.add_
           if swap.stage is :open {
             <OwnDishButtons swap={swap} on.edit_dish={on.edit_dish()}/>
           } else {
-            <AddAllergens dish={dish} on.open={on.add_allergen()}/>
+            <RelabelReminder dish={dish}/>
+            if not unlisted(dish.batch.recipe).is_empty() {
+              <div class="row screen-only">
+                <button on.click={on.add_allergen()}>
+                  <Icon name={icons.plus}/>"Add an allergen"
+                </button>
+              </div>
+            }
           }
         } else if @own is not none {
           <TickBox swap={swap} dish={dish}/>
@@ -73,7 +80,7 @@ view DishCard(dish: ListedDish, children: view()) {
         {allergen_line(@recipe)}
       </span>
     </p>
-    <LateAllergens dish={dish}/>
+    <AddedLateNote dish={dish}/>
     children()
   </li>
 }
@@ -96,13 +103,4 @@ fn withdraw(swap: Summary) {
   if not is_sure { return }
   await Server.dishes.withdraw(swap.id)
   if not swap.is_host { router.replace("/") }
-}
-
-pub fn allergen_line(recipe: Recipe) -> Text {
-  if recipe.allergens.is_empty() { return "No allergens listed" }
-  "Contains {allergen_names(recipe.allergens)}"
-}
-
-pub fn allergen_names(allergens: [Allergen]) -> Text {
-  locale.list(Allergen.all.filter(it => allergens.has(it)).map(it => Text(it.label)))
 }

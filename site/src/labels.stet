@@ -3,7 +3,7 @@ import icons { Icon }
 import locale
 import ../../src/dishes { ListedDish }
 import ../../src/swaps { Summary }
-import ./dish_list { allergen_line }
+import ./allergens { allergen_line }
 import ./tub { Tub }
 
 pub view Labels(swap: Summary, dish: ListedDish) {

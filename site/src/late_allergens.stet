@@ -4,10 +4,10 @@ import icons { Icon }
 import widgets/dialog
 import ../../share/food { Allergen, Recipe }
 import ../../src/dishes { ListedDish }
-import ./dish_forms { AllergenChoices }
-import ./dish_list { allergen_names }
+import ./allergens { AllergenChoices, allergen_names }
 import ./dish_names { full_name }
 
+// Goes at the top of the swap, for everyone in it.
 pub view AllergenWarning(dish: ListedDish) {
   <p class="alert danger allergen-warning" role="alert">
     <Icon name={icons.triangle_alert}/>
@@ -19,7 +19,7 @@ pub view AllergenWarning(dish: ListedDish) {
 }
 
 // Goes below a dish's allergens, which include these.
-pub view LateAllergens(dish: ListedDish) {
+pub view AddedLateNote(dish: ListedDish) {
   if not dish.late_allergens.is_empty() {
     <strong class="late danger">
       "Added after closing: {allergen_names(dish.late_allergens)}"
@@ -27,24 +27,21 @@ pub view LateAllergens(dish: ListedDish) {
   }
 }
 
-pub view AddAllergens(dish: ListedDish, on.open) {
+// Goes on the cook's own card.
+pub view RelabelReminder(dish: ListedDish) {
   if not dish.late_allergens.is_empty() {
     <p class="alert warning reminder screen-only" role="alert">
       "Print your labels again, or write “{allergen_names(dish.late_allergens)}” on the lids. Tell the group too, since the app sends no mail about this."
     </p>
   }
-  if not unlisted(dish.batch.recipe).is_empty() {
-    <div class="row screen-only">
-      <button on.click={on.open()}><Icon name={icons.plus}/>"Add an allergen"</button>
-    </div>
-  }
 }
 
-fn unlisted(recipe: Recipe) -> List<Allergen> {
+// The allergens that a cook could still add.
+pub fn unlisted(recipe: Recipe) -> List<Allergen> {
   Allergen.all.filter(it => not recipe.allergens.has(it))
 }
 
-pub view AllergenDialog(swap_id: Str, recipe: Recipe, on.added, on.close) {
+pub view AddAllergenDialog(swap_id: Str, recipe: Recipe, on.added, on.close) {
   var draft = Draft<List<Allergen>>.blank()
 
   fn add(allergens: List<Allergen>) {

@@ -2,9 +2,9 @@
 import icons { Icon }
 import ../../share/food { box_size }
 import ../../src/boxes { PackingList, Pile }
-import ./dish_list { allergen_line }
+import ./allergens { allergen_line }
 import ./dish_names { full_name }
-import ./late_allergens { LateAllergens }
+import ./late_allergens { AddedLateNote }
 import ./tub { Tub }
 
 pub view YourBox(swap_id: Str, list: PackingList) {
@@ -97,7 +97,7 @@ view PileText(pile: Pile) {
   <span class="pile-text typed">
     <b>"{pile.count} × {@batch.recipe.name}"</b>
     <small class="muted">"From {pile.dish.cook} · {allergen_line(@batch.recipe)}"</small>
-    <LateAllergens dish={pile.dish}/>
+    <AddedLateNote dish={pile.dish}/>
     if not @batch.reheating.is_blank() { <span class="reheating">{@batch.reheating}</span> }
   </span>
 }

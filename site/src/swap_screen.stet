@@ -7,7 +7,7 @@ import ./dish_forms { DishEditor }
 import ./dish_list { DishList }
 import ./host_desk { HostDesk }
 import ./labels { Labels }
-import ./late_allergens { AllergenDialog, AllergenWarning }
+import ./late_allergens { AddAllergenDialog, AllergenWarning }
 import ./layout { Shell }
 import ./packing { SpareTable, YourBox }
 import ./swap_header { SwapHeader }
@@ -64,7 +64,7 @@ view SwapScreen(id: Text, edit show: Pane? = none) at "/swaps/{id}" in Shell {
         />
       }
       if @is_adding {
-        <AllergenDialog
+        <AddAllergenDialog
           swap_id={id}
           recipe={dish.batch.recipe}
           on.added={finish_adding()}
