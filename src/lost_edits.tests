@@ -159,6 +159,23 @@ test "if Save and closing cross, the peanuts are either saved or named in the no
   })
 }
 
+test "a save that's answered late doesn't close a form that Ann has opened since"
+    with scenarios, test_tabs {
+  play(() => {
+    sample = open_sample()
+    ann = sample.page_for(sample.ann)
+    for target in ["Edit your dish", "peanuts"] { ann.click(target) }
+    ann.set_network(:lost_reply(1_000))
+    ann.click("Save")
+    wait(35s)  // A form that's being sent can't be canceled for 30 seconds.
+    for target in ["Cancel", "Edit your dish", "mustard"] { ann.click(target) }
+    ann.set_network(:ok)
+    wait(2m)
+    expect sample.allergens_of("Chili") == [:peanuts]
+    expect ann.is_visible("mustard") and ann.is_checked("mustard")
+  })
+}
+
 test "what Ann does on another device isn't taken for a change to her form"
     with scenarios, test_tabs {
   play(() => {

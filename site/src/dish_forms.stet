@@ -2,7 +2,7 @@
 import editing { Draft }
 import router
 import widgets/dialog
-import ../../share/food { Allergen, Batch, Diet }
+import ../../share/food { Allergen, Batch, Diet, Recipe }
 import ../../src/dishes
 import ../../src/invitations
 import ./allergens { AllergenChoices, allergen_names }
@@ -26,51 +26,48 @@ pub view NewDishForm(code: Str) {
   </form>
 }
 
-// The form while the list is open, and after that a notice of what it couldn't save.
-pub view DishEditor(swap_id: Str, batch: Batch, is_list_open: Bool, on.close) {
+// What's worth keeping of a form that has been changed, in case closing cuts it off.
+pub data UnsavedEdit { checked: List<Allergen> }
+
+// This is for an open list. It keeps `unsaved` up to date, which is none while nothing is changed.
+pub view EditDishDialog(
+  swap_id: Str,
+  batch: Batch,
+  edit unsaved: UnsavedEdit?,
+  on.saved,
+  on.cancel,
+) {
   var draft = Draft.of(batch)
   live is_new_recipe = @draft.recipe.value() is some(recipe) and not recipe.is_same_as(batch.recipe)
 
-  // The draft stops following the dish when its form goes, so it's compared with the dish as it
-  // was.
-  var last_shown = batch
-  live is_unchanged = @draft.value() is some(entered) and is_same_batch(entered, @last_shown)
+  task note_changes {
+    restart on @draft, batch
 
-  task follow_dish {
-    run while is_list_open
-    restart on batch
-
-    @last_shown = batch
-  }
-
-  if is_list_open {
-    <dialog.AlertDialog aria-label="Your dish" class="roomy" on.close={on.close()}>
-      <form
-        edits={edit @draft}
-        key={swap_id}
-        on.submit={
-          await Server.dishes.update(swap_id, form)
-          on.close()
-        }
-      >
-        <h2>"Your dish"</h2>
-        <BatchFields batch={edit @draft}/>
-        if @is_new_recipe {
-          <p class="alert warning">"Anyone who has ticked your dish will have to tick it again."</p>
-        }
-        <footer>
-          <button type="button" on.click={on.close()}>"Cancel"</button>
-          <button class="primary">"Save"</button>
-        </footer>
-      </form>
-    </dialog.AlertDialog>
-  } else if not @is_unchanged {
+    is_unchanged = @draft.value() is some(entered) and is_same_batch(entered, batch)
     checked = @draft.recipe.allergens.value() else panic("any checked boxes make a list")
-    <LostEdit
-      unlisted={checked.filter(it => not batch.recipe.allergens.has(it))}
-      on.dismiss={on.close()}
-    />
+    @unsaved = if is_unchanged { none } else { UnsavedEdit { checked } }
   }
+
+  <dialog.AlertDialog aria-label="Your dish" class="roomy" on.close={on.cancel()}>
+    <form
+      edits={edit @draft}
+      key={swap_id}
+      on.submit={
+        await Server.dishes.update(swap_id, form)
+        on.saved()  // This isn't awaited, or a late answer would close their next edit.
+      }
+    >
+      <h2>"Your dish"</h2>
+      <BatchFields batch={edit @draft}/>
+      if @is_new_recipe {
+        <p class="alert warning">"Anyone who has ticked your dish will have to tick it again."</p>
+      }
+      <footer>
+        <button type="button" on.click={on.cancel()}>"Cancel"</button>
+        <button class="primary">"Save"</button>
+      </footer>
+    </form>
+  </dialog.AlertDialog>
 }
 
 fn is_same_batch(a: Batch, b: Batch) -> Bool {
@@ -78,13 +75,15 @@ fn is_same_batch(a: Batch, b: Batch) -> Bool {
 }
 
 // It takes the focus from the form, which also brings it into sight on a long list.
-view LostEdit(unlisted: List<Allergen>, on.dismiss) {
+pub view LostEditNotice(lost: UnsavedEdit, recipe: Recipe, on.dismiss) {
+  live unlisted = lost.checked.filter(it => not recipe.allergens.has(it))
+
   <div class="alert warning lost-edit screen-only" role="alert" tabindex="-1" autofocus>
     <div>
       <p><b>"Your edit wasn't saved, because the host has closed the list."</b></p>
-      if not unlisted.is_empty() {
+      if not @unlisted.is_empty() {
         <p>
-          "You had checked {allergen_names(unlisted)}, which your dish doesn't list. To put that right, press “Add an allergen” on your dish, under Dishes."
+          "You had checked {allergen_names(@unlisted)}, which your dish doesn't list. To put that right, press “Add an allergen” on your dish, under Dishes."
         </p>
       }
     </div>

@@ -41,7 +41,7 @@ pub fn unlisted(recipe: Recipe) -> List<Allergen> {
   Allergen.all.filter(it => not recipe.allergens.has(it))
 }
 
-pub view AddAllergenDialog(swap_id: Str, recipe: Recipe, on.added, on.close) {
+pub view AddAllergenDialog(swap_id: Str, recipe: Recipe, on.added, on.cancel) {
   var draft = Draft<List<Allergen>>.blank()
 
   fn add(allergens: List<Allergen>) {
@@ -57,12 +57,12 @@ pub view AddAllergenDialog(swap_id: Str, recipe: Recipe, on.added, on.close) {
     await on.added()
   }
 
-  <dialog.AlertDialog aria-label="Add to your allergens" on.close={on.close()}>
+  <dialog.AlertDialog aria-label="Add to your allergens" on.close={on.cancel()}>
     <form edits={edit @draft} key={swap_id} on.submit={await add(form)}>
       <h2>"What else is in your dish?"</h2>
       <AllergenChoices offered={unlisted(recipe)} chosen={edit @draft}/>
       <footer>
-        <button type="button" on.click={on.close()}>"Cancel"</button>
+        <button type="button" on.click={on.cancel()}>"Cancel"</button>
         <button class="primary" disabled={@draft.is_empty()}>"Add"</button>
       </footer>
     </form>

@@ -1,9 +1,9 @@
 // One swap, as its host or one of its cooks sees it.
 import widgets/tabs
 import ../../src/boxes
-import ../../src/dishes
+import ../../src/dishes { ListedDish }
 import ../../src/swaps { Summary }
-import ./dish_forms { DishEditor }
+import ./dish_forms { EditDishDialog, LostEditNotice, UnsavedEdit }
 import ./dish_list { DishList }
 import ./host_desk { HostDesk }
 import ./labels { Labels }
@@ -55,22 +55,13 @@ view SwapScreen(id: Text, edit show: Pane? = none) at "/swaps/{id}" in Shell {
 
     // The host's next step can change the pane at any moment, so these forms stay outside it.
     if @own_dish is some(dish) {
-      if @is_editing {
-        <DishEditor
-          swap_id={id}
-          batch={dish.batch}
-          is_list_open={@swap.stage is :open}
-          on.close={@is_editing = false}
-        />
-      }
-      if @is_adding {
-        <AddAllergenDialog
-          swap_id={id}
-          recipe={dish.batch.recipe}
-          on.added={finish_adding()}
-          on.close={@is_adding = false}
-        />
-      }
+      <OwnDishForms
+        swap={@swap}
+        dish={dish}
+        is_editing={edit @is_editing}
+        is_adding={edit @is_adding}
+        on.allergen_added={finish_adding()}
+      />
     }
     <tabs.Tabs
       id="panes"
@@ -103,4 +94,34 @@ view SwapScreen(id: Text, edit show: Pane? = none) at "/swaps/{id}" in Shell {
       }
     </tabs.Panel>
   </main>
+}
+
+view OwnDishForms(
+  swap: Summary,
+  dish: ListedDish,
+  edit is_editing: Bool,
+  edit is_adding: Bool,
+  on.allergen_added,
+) {
+  var unsaved: UnsavedEdit? = none
+
+  if @is_editing and swap.stage is :open {
+    <EditDishDialog
+      swap_id={swap.id}
+      batch={dish.batch}
+      unsaved={edit @unsaved}
+      on.saved={@is_editing = false}
+      on.cancel={@is_editing = false}
+    />
+  } else if @is_editing and @unsaved is some(lost) {
+    <LostEditNotice lost={lost} recipe={dish.batch.recipe} on.dismiss={@is_editing = false}/>
+  }
+  if @is_adding {
+    <AddAllergenDialog
+      swap_id={swap.id}
+      recipe={dish.batch.recipe}
+      on.added={on.allergen_added()}
+      on.cancel={@is_adding = false}
+    />
+  }
 }
