@@ -67,3 +67,5 @@ pub fn box_size(brought: Int, room: Room?) -> Int {
 
   min(brought, room else return brought)
 }
+
+pub fn is_short(in_box: Int, brought: Int, room: Room?) -> Bool { in_box < box_size(brought, room) }

@@ -139,7 +139,7 @@ test "the host compares the ways, and the trial deal and the warning follow the 
     desk.click("Rounds only")
     expect checked_on(desk) == [:rounds_only] and forecasts_on(desk) == all_three
     expect desk.texts(css(".takes")) == ["1 of 2", "2 of 2", "1 of 2", "2 of 2"]
-    expect desk.has_text(css(".forecast"), "ann and cy will go home short, with 2 portions left")
+    expect desk.has_text(css(".trial-deal"), "ann and cy will go home short, with 2 portions left")
     desk.click("Deal the boxes")
     expect all_portions(sample) == pairs_dealt_by(:rounds_only) and desk.count(css(".way")) == 0
 

@@ -3,7 +3,7 @@ import calls { Seen }
 import icons { Icon }
 import extra/data_table { Column, Query, column }
 import widgets/dialog
-import ../../share/food { box_size, max_portions }
+import ../../share/food { box_size, is_short, max_portions }
 import ../../src/hosting { Standing }
 import ../../src/swaps { Stage, Summary }
 import ./tub { Tub }
@@ -79,16 +79,20 @@ view CookCell(standing: Standing) {
   </div>
 }
 
+pub fn goes_home_short(standing: Standing) -> Bool {
+  is_short(standing.box.sum(), standing.brought, standing.room)
+}
+
 view TakesHome(standing: Standing) {
   live total = standing.box.sum()
-  live size = box_size(standing.brought, standing.room)
+  live is_box_short = goes_home_short(standing)
 
   <span
     class="badge takes"
-    class.warning={@total < @size}
-    class.success={0 < @total and @total == @size}
+    class.warning={@is_box_short}
+    class.success={@total > 0 and not @is_box_short}
   >
-    "{@total} of {@size}"
+    "{@total} of {box_size(standing.brought, standing.room)}"
   </span>
 }
 

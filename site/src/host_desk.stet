@@ -3,10 +3,9 @@ import calls
 import icons { Icon }
 import locale
 import widgets/dialog
-import ../../share/food { box_size }
 import ../../src/hosting { Standings }
 import ../../src/swaps { Summary }
-import ./cooks_table { CooksTable }
+import ./cooks_table { CooksTable, goes_home_short }
 import ./invite_panel { InvitePanel }
 import ./way_picker { WayPicker }
 
@@ -30,7 +29,7 @@ view Closing(swap_id: Str, standings: Standings) {
   live is_saving = not Server.hosting.set_way.pending.is_empty()
 
   fn close() {
-    detail = "{forecast(standings)} Nobody can join, or change a dish or a tick, once it's closed, except to add an allergen. You can't reopen it."
+    detail = "{describe_trial_deal(standings)} Nobody can join, or change a dish or a tick, once it's closed, except to add an allergen. You can't reopen it."
     if await dialog.confirm("Close the list?", detail: detail, accept: "Close it") {
       await Server.hosting.close(swap_id, @decision.seen)
     }
@@ -39,11 +38,11 @@ view Closing(swap_id: Str, standings: Standings) {
   <div class="heading">
     <hgroup>
       <h2>"Is everyone ready?"</h2>
-      <p class="forecast">
+      <p class="trial-deal">
         if standings.cooks.size < 2 {
           "It takes at least two cooks to swap."
         } else {
-          {forecast(standings)}
+          {describe_trial_deal(standings)}
         }
       </p>
     </hgroup>
@@ -65,7 +64,7 @@ view Counting(swap_id: Str, standings: Standings) {
   <div class="heading">
     <hgroup>
       <h2>"On the day, count what arrives"</h2>
-      <p class="forecast">{forecast(standings)}</p>
+      <p class="trial-deal">{describe_trial_deal(standings)}</p>
     </hgroup>
     <button
       class="primary"
@@ -104,10 +103,8 @@ view Dealt(swap_id: Str, standings: Standings) {
   </div>
 }
 
-fn forecast(standings: Standings) -> Text {
-  short = standings.cooks
-    .filter(it => it.box.sum() < box_size(it.brought, it.room))
-    .map(it => copy it.cook)
+fn describe_trial_deal(standings: Standings) -> Text {
+  short = standings.cooks.filter(goes_home_short).map(it => copy it.cook)
   if short.is_empty() { return "As things stand, every box will be full." }
   spare = standings.cooks.sum(it => it.spare).with_noun("portion", "portions")
   "As things stand, {locale.list(short)} will go home short, with {spare} left on the spare table."

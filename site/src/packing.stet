@@ -1,6 +1,6 @@
 // A cook's packing list, and the spare table.
 import icons { Icon }
-import ../../share/food { box_size }
+import ../../share/food { box_size, is_short }
 import ../../src/boxes { PackingList, Pile }
 import ./allergens { allergen_line }
 import ./dish_names { full_name }
@@ -44,33 +44,30 @@ pub view YourBox(swap_id: Str, list: PackingList) {
 }
 
 fn describe(list: PackingList) -> Text {
-  // If they gave a number, this comes first, even when their box is empty.
-  opening = if list.room is some(room) {
-    "You brought {list.brought}, and have room for {room}. "
-  } else {
-    ""
+  portions = list.portions.size.with_noun("portion", "portions")
+  dishes = list.piles.size.with_noun("dish", "dishes")
+  figures: Text? = match (list.room, list.piles.is_empty()) {
+    (none, false) => "You brought {list.brought}, and take home {portions} of {dishes}."
+    (some(room), false) =>
+      "You brought {list.brought}, and have room for {room}. You take home {portions} of {dishes}."
+    (some(room), true) => "You brought {list.brought}, and have room for {room}."
+    (none, true) => none
   }
 
+  [figures, why_not_more(list)].filter_map(it => it).join(" ")
+}
+
+// Returns none for a box that has something in it, and is full.
+fn why_not_more(list: PackingList) -> Text? {
   if list.brought == 0 {
-    return "{opening}The host counted no portions from you, so you have no box this time."
-  }
-
-  if list.piles.is_empty() {
-    return "{opening}Your box is empty, since there was nothing to deal that you'd ticked."
-  }
-
-  (portions, dishes) = (
-    list.portions.size.with_noun("portion", "portions"),
-    list.piles.size.with_noun("dish", "dishes"),
-  )
-  reason = if list.portions.size < box_size(list.brought, list.room) {
-    " The dishes that you ticked ran out."
+    "The host counted no portions from you, so you have no box this time."
+  } else if list.piles.is_empty() {
+    "Your box is empty, since there was nothing to deal that you'd ticked."
+  } else if is_short(list.portions.size, list.brought, list.room) {
+    "The dishes that you ticked ran out."
   } else {
-    ""
+    none
   }
-
-  subject = if list.room is none { "You brought {list.brought}, and" } else { "{opening}You" }
-  "{subject} take home {portions} of {dishes}.{reason}"
 }
 
 view PileToPack(swap_id: Str, pile: Pile, is_saved: Bool) {
