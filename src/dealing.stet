@@ -1,5 +1,5 @@
-// Deals portions into boxes. A cook and their dish are both known by their seat, which is their
-// place on the list.
+// Deals portions into boxes, in rounds. A cook and their dish are both known by their seat, which
+// is their place on the list.
 import ../share/food { Room, max_portions }
 
 pub type Count = Int where 0 <= it <= max_portions, "Enter a number from 0 to 99."
@@ -29,9 +29,10 @@ pub fn Deal.counts_in_box(self, seat: Int) -> List<Int> {
   List.filled_by(@boxes.size, dish => @boxes[seat].count(it => it == dish))
 }
 
-pub fn deal(entries: [Entry]) -> Deal {
+// trading.deal goes on from this to the whole deal.
+pub fn deal_rounds(entries: [Entry]) -> Deal {
   claim is_fair(entries, result)
-  claim is_varied(entries, result)
+  claim has_level_piles(entries, result)
   claim is_fewest_first(entries, result)
   claim misses_no_turn(entries, result)
   claim is_complete(entries, result)
@@ -43,7 +44,7 @@ pub fn deal(entries: [Entry]) -> Deal {
 
   if entries.is_empty() { return dealt }
   for round in 0..max_portions {
-    invariant is_fair(entries, dealt) and is_varied(entries, dealt)
+    invariant is_fair(entries, dealt) and has_level_piles(entries, dealt)
     invariant is_fewest_first(entries, dealt) and misses_no_turn(entries, dealt)
     invariant every seat, box in dealt.boxes {
       box.size == round or (box.size < round and is_finished(entries, dealt, seat))
@@ -52,7 +53,7 @@ pub fn deal(entries: [Entry]) -> Deal {
     // Each round starts one seat further on, so that nobody always picks first.
     first = round % entries.size
     for turn in first..first + entries.size {
-      invariant is_fair(entries, dealt) and is_varied(entries, dealt)
+      invariant is_fair(entries, dealt) and has_level_piles(entries, dealt)
       invariant is_fewest_first(entries, dealt) and misses_no_turn(entries, dealt)
       invariant every seat, box in dealt.boxes {
         has_picked = first <= seat < turn or seat + entries.size < turn
@@ -68,11 +69,13 @@ pub fn deal(entries: [Entry]) -> Deal {
 }
 
 fn Deal.take_turn(edit self, entries: [Entry], seat: Int) {
-  proved require 0 <= seat < entries.size and is_fair(entries, self) and is_varied(entries, self)
+  proved require 0 <= seat < entries.size
+    and is_fair(entries, self)
+    and has_level_piles(entries, self)
   proved require is_fewest_first(entries, self) and misses_no_turn(entries, self)
   proved require is_finished(entries, self, seat) or is_next(entries, self, seat)
   claim is_fair(entries, self)
-  claim is_varied(entries, self)
+  claim has_level_piles(entries, self)
   claim is_fewest_first(entries, self)
   claim misses_no_turn(entries, self)
   claim every other in 0..entries.size {
@@ -104,7 +107,7 @@ fn choose(seat: Int, ticked: [Int], box: [Int], left: [Int]) -> Int? {
   on_offer.min_by(dish => (box.count(it => it == dish), -left[dish], dish < seat, dish))
 }
 
-// The brief's rules for a finished deal. It shares no code with `deal`, which it judges.
+// The brief's rules for a finished deal. It shares no code with the dealing that it judges.
 pub fn is_fair(entries: [Entry], dealt: Deal) -> Bool {
   dealt.boxes.size == entries.size
     and dealt.spare.size == entries.size
@@ -142,8 +145,9 @@ spec fn is_finished(entries: [Entry], dealt: Deal, seat: Int) -> Bool {
   }
 }
 
-// Nobody has two more of one dish than of another that they ticked and that hasn't run out.
-spec fn is_varied(entries: [Entry], dealt: Deal) -> Bool {
+// Nobody has two more of one dish than of another that they ticked and that hasn't run out. This
+// is what `is_fewest_first` comes to in the boxes, and it doesn't depend on the order of turns.
+spec fn has_level_piles(entries: [Entry], dealt: Deal) -> Bool {
   every seat, box in dealt.boxes {
     every passed_over in 0..entries.size {
       every taken in 0..entries.size {

@@ -5,43 +5,44 @@ pub fn cook(brought: Count, ticked: [Int]) -> Entry { Entry { brought, ticked } 
 fn dealt_as(boxes: List<List<Int>>, spare: List<Int>) -> Deal { Deal { boxes, spare } }
 
 test "an empty list, and a cook alone" {
-  expect deal([]) == dealt_as([], [])
-  expect deal([cook(4, [0])]) == dealt_as([[]], [4])
+  expect deal_rounds([]) == dealt_as([], [])
+  expect deal_rounds([cook(4, [0])]) == dealt_as([[]], [4])
 }
 
 test "a tick for your own dish, a repeated one or one for no dish changes nothing" {
-  expect deal([cook(2, [0, 1, 1, 7, -1]), cook(1, [0])]) == dealt_as([[1], [0]], [1, 0])
+  expect deal_rounds([cook(2, [0, 1, 1, 7, -1]), cook(1, [0])]) == dealt_as([[1], [0]], [1, 0])
 }
 
 test "a cook who brought nothing or ticked nothing gets nothing" {
-  expect deal([cook(0, [1, 2]), cook(3, []), cook(2, [0, 1])])
+  expect deal_rounds([cook(0, [1, 2]), cook(3, []), cook(2, [0, 1])])
     == dealt_as([[], [], [1, 1]], [0, 1, 2])
 }
 
 test "variety comes before the size of a batch" {
   entries = [cook(5, [1, 2]), cook(2, []), cook(20, [])]
-  expect deal(entries) == dealt_as([[2, 1, 2, 1, 2], [], []], [5, 0, 17])
+  expect deal_rounds(entries) == dealt_as([[2, 1, 2, 1, 2], [], []], [5, 0, 17])
 }
 
 test "a dish that runs out is shared, and the first pick moves on each round" {
   entries = [cook(9, [2]), cook(9, [2]), cook(3, [])]
-  expect deal(entries) == dealt_as([[2], [2, 2], []], [9, 9, 0])
+  expect deal_rounds(entries) == dealt_as([[2], [2, 2], []], [9, 9, 0])
 }
 
 test "a box stops at its cook's room, and their whole batch is still dealt out" {
   entries = [Entry { ..cook(5, [1]), room: 2 }, cook(6, [0])]
-  expect deal(entries) == dealt_as([[1, 1], [0, 0, 0, 0, 0]], [0, 4])
+  expect deal_rounds(entries) == dealt_as([[1, 1], [0, 0, 0, 0, 0]], [0, 4])
 }
 
 test "room for more than a cook brought doesn't make their box bigger" {
-  expect deal([Entry { ..cook(2, [1]), room: 5 }, cook(6, [])]) == dealt_as([[1, 1], []], [2, 4])
-  expect deal([Entry { ..cook(0, [1]), room: 5 }, cook(6, [])]) == dealt_as([[], []], [0, 6])
+  expect deal_rounds([Entry { ..cook(2, [1]), room: 5 }, cook(6, [])])
+    == dealt_as([[1, 1], []], [2, 4])
+  expect deal_rounds([Entry { ..cook(0, [1]), room: 5 }, cook(6, [])]) == dealt_as([[], []], [0, 6])
 }
 
 test "equal batches that everyone ticks fill every box" {
   (cooks, batch) = (each(2, 3, 4, 5, 8, 30), Count(each(1, 2, 7, 12, 99)))
   everything = List.filled_by(cooks, seat => Int(seat))
-  dealt = deal(List.filled(cooks, cook(batch, everything)))
+  dealt = deal_rounds(List.filled(cooks, cook(batch, everything)))
   expect dealt.boxes.all(box => box.size == batch) and dealt.spare.sum() == 0
 }
 
@@ -55,8 +56,8 @@ test "it matches a plain model" (seed: u32) {
 
   with_rooms = give_some_rooms(entries, edit rng)
   for list in [entries, with_rooms] {
-    expect deal(list) == deal_by_hand(list)
-    expect is_fair(list, deal(list))
+    expect deal_rounds(list) == deal_by_hand(list)
+    expect is_fair(list, deal_rounds(list))
   }
 }
 

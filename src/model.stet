@@ -101,17 +101,18 @@ pub fn Swap.entries(self) -> List<Entry> {
       }
   }
 
-  seats = List.filled_by(@cooks.size, seat => Int(seat))
   @cooks.map(cook => Entry {
     brought: @brought_by(cook),
-    ticked: @ticked_by(cook, seats),
+    ticked: @seats_ticked_by(cook),
     room: cook.room,
   })
 }
 
-pub fn Swap.ticked_by(self, cook: Cook, seats: [Int]) -> List<Int> {
-  proved require every seat in seats { 0 <= seat < @cooks.size }
+pub fn Swap.seats_ticked_by(self, cook: Cook) -> List<Int> {
   claim never panics
 
-  seats.filter(seat => cook.has_ticked(@cooks[seat]))
+  // `closed_list_keeps_its_entries` goes by this to compare two swaps.
+  claim result == range_list(0, @cooks.size).filter(seat => cook.has_ticked(@cooks[seat]))
+
+  List.filled_by(@cooks.size, seat => Int(seat)).filter(seat => cook.has_ticked(@cooks[seat]))
 }

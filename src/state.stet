@@ -92,12 +92,12 @@ pub State is saved_state.Stored {
     proved require kept_is_host
 
     // Only a new swap is tested, so a host who is over the limit can still run the ones they have.
-    within_limit = swaps.all_changes(before.swaps, (_, old_row, _) => {
+    within_swap_limit = swaps.all_changes(before.swaps, (_, old_row, _) => {
       old_row is not none or swaps.count_by(it => it.host, tx.user_id) <= max_swaps_per_host
     })
 
-    kept_within_limit = tx.keeps_rule("nobody hosts too many swaps", within_limit)
-    proved require kept_within_limit
+    kept_within_swap_limit = tx.keeps_rule("nobody hosts too many swaps", within_swap_limit)
+    proved require kept_within_swap_limit
 
     hosts_only =
       after.all_swaps(before, (was, now) => swap_rules.only_host_runs_it(was, now, tx.user_id))
@@ -114,9 +114,9 @@ pub State is saved_state.Stored {
     kept_by_link = tx.keeps_rule("nobody joins without the swap's current link", by_link)
     proved require kept_by_link
 
-    has_room = after.all_swaps(before, swap_rules.does_not_overfill)
-    kept_has_room = tx.keeps_rule("nobody joins a full swap", has_room)
-    proved require kept_has_room
+    within_cook_limit = after.all_swaps(before, swap_rules.does_not_overfill)
+    kept_within_cook_limit = tx.keeps_rule("nobody joins a full swap", within_cook_limit)
+    proved require kept_within_cook_limit
 
     in_order = after.all_swaps(before, swap_rules.keeps_the_order)
     kept_in_order = tx.keeps_rule("cooks stay in the order that they joined", in_order)

@@ -72,19 +72,18 @@ pub proof fn closed_list_keeps_its_entries(was: Swap, now: Swap) {
     }
   }
 
-  seats = List.filled_by(was.cooks.size, seat => Int(seat))
   prove every eater, cook in now.cooks {
-    now.ticked_by(cook, seats) == was.ticked_by(was.cooks[eater], seats)
+    now.seats_ticked_by(cook) == was.seats_ticked_by(was.cooks[eater])
   } by {
     filter_same(
-      seats,
+      range_list(0, was.cooks.size),
       seat => was.cooks[eater].has_ticked(was.cooks[seat]),
       seat => cook.has_ticked(now.cooks[seat]),
     )
   }
 
-  prove every eater, cook in now.cooks { now.entries()[eater].ticked == now.ticked_by(cook, seats) }
-  prove every eater, cook in was.cooks { was.entries()[eater].ticked == was.ticked_by(cook, seats) }
+  prove every eater, cook in now.cooks { now.entries()[eater].ticked == now.seats_ticked_by(cook) }
+  prove every eater, cook in was.cooks { was.entries()[eater].ticked == was.seats_ticked_by(cook) }
 }
 
 pub fn marks_late_allergens(was: Swap, now: Swap) -> Bool {

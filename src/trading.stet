@@ -11,20 +11,20 @@ pub fn deal(entries: [Entry], way: Way) -> Deal {
   claim is_fair(entries, result)
   claim is_complete(entries, result)
   claim terminates
-  claim has_right_figures(dealing.deal(entries), result)
-  claim if way is :rounds_only { result == dealing.deal(entries) }
-  claim no_box_shrinks(dealing.deal(entries), result)
+  claim has_right_figures(dealing.deal_rounds(entries), result)
+  claim if way is :rounds_only { result == dealing.deal_rounds(entries) }
+  claim no_box_shrinks(dealing.deal_rounds(entries), result)
   claim if way is :varied {
-    full_boxes_stay_varied(entries, dealing.deal(entries), result)
+    full_boxes_stay_varied(entries, dealing.deal_rounds(entries), result)
   }
 
   claim if way is :fullest { is_fullest(entries, result) }
 
-  rounds = dealing.deal(entries)
+  rounds = dealing.deal_rounds(entries)
   if way is :rounds_only { return rounds }
   var dealt = copy rounds
-  make_trades(edit dealt, entries, true)
-  if way is :fullest { make_trades(edit dealt, entries, false) }
+  make_trades(edit dealt, entries, :half_the_box)
+  if way is :fullest { make_trades(edit dealt, entries, :no_limit) }
   dealt.traded = List.filled_by(
     entries.size,
     seat => compare(rounds.boxes[seat], dealt.boxes[seat], entries.size),
@@ -40,6 +40,9 @@ fn compare(before: [Int], after: [Int], dish_count: Size) -> Traded {
   Traded { gained: Int(after.size) - before.size, exchanged: lost.sum() }
 }
 
+// How much of one dish a trade may leave with the cook who takes it. A half is rounded up.
+type Limit = half_the_box | no_limit
+
 // Where a portion of a dish can be had. A helper who gives one up `gets` another dish for it.
 type Source = spare | box(helper: Int, gets: Int)
 
@@ -50,33 +53,33 @@ data Route { source: Source, helpers: Int, pairs: Int }
 // A dish that a cook could take, and what its route comes to with the pairs in their own box.
 data Pick { dish: Int, helpers: Int, pairs: Int }
 
-fn make_trades(edit dealt: Deal, entries: [Entry], keeps_variety: Bool) {
+fn make_trades(edit dealt: Deal, entries: [Entry], limit: Limit) {
   proved require is_fair(entries, dealt) and is_complete(entries, dealt)
   claim is_fair(entries, dealt) and is_complete(entries, dealt)
   claim no_box_shrinks(old dealt, dealt)
-  claim if keeps_variety { full_boxes_stay_varied(entries, old dealt, dealt) }
-  claim if not keeps_variety { is_fullest(entries, dealt) }
+  claim if limit is :half_the_box { full_boxes_stay_varied(entries, old dealt, dealt) }
+  claim if limit is :no_limit { is_fullest(entries, dealt) }
 
   loop {
     decreases dealt.spare.sum()
 
-    if not make_trade(edit dealt, entries, keeps_variety) { return }
+    if not make_trade(edit dealt, entries, limit) { return }
   }
 }
 
 // Returns false if no trade is possible.
-fn make_trade(edit dealt: Deal, entries: [Entry], keeps_variety: Bool) -> Bool {
+fn make_trade(edit dealt: Deal, entries: [Entry], limit: Limit) -> Bool {
   proved require is_fair(entries, dealt) and is_complete(entries, dealt)
   claim is_fair(entries, dealt) and is_complete(entries, dealt)
   claim no_box_shrinks(old dealt, dealt)
-  claim if keeps_variety { full_boxes_stay_varied(entries, old dealt, dealt) }
+  claim if limit is :half_the_box { full_boxes_stay_varied(entries, old dealt, dealt) }
   claim dealt.spare.sum() == (old dealt.spare).sum() - Int(result)
-  claim if not (result or keeps_variety) { is_fullest(entries, dealt) }
+  claim if not result and limit is :no_limit { is_fullest(entries, dealt) }
 
   held = List.filled_by(entries.size, seat => dealt.counts_in_box(seat))
-  routes = find_routes(entries, held, dealt.spare, keeps_variety)
+  routes = find_routes(entries, held, dealt.spare, limit)
   (short, first_dish) = next_to_help(entries, dealt, held, routes) else {
-    if not keeps_variety {
+    if limit is :no_limit {
       proof no_deal_is_fuller(entries, dealt, routes)
     }
 
@@ -102,7 +105,7 @@ fn make_trade(edit dealt: Deal, entries: [Entry], keeps_variety: Bool) -> Bool {
       }
     }
 
-    invariant if keeps_variety {
+    invariant if limit is :half_the_box {
       full_boxes_stay_varied(entries, old dealt, dealt)
         and (taker == short or is_under_half(entries[taker], held[taker][dish]))
     }
@@ -155,7 +158,9 @@ fn next_to_help(entries: [Entry], dealt: Deal, held: [List<Int>], routes: [Route
     }
   }
 
-  picks = List.filled_by(entries.size, seat => pick(seat, entries[seat], held[seat], routes, false))
+  // The limit is only for helpers. A short cook may take any dish, however much of it they have.
+  picks =
+    List.filled_by(entries.size, seat => pick(seat, entries[seat], held[seat], routes, :no_limit))
   seats = List.filled_by(entries.size, seat => Int(seat))
   waiting = seats.filter(
     seat => dealt.boxes[seat].size < entries[seat].box_size() and picks[seat] is not none
@@ -167,16 +172,11 @@ fn next_to_help(entries: [Entry], dealt: Deal, held: [List<Int>], routes: [Route
 // Works back from the spare table, and each pass finds the dishes that take one more helper. Nobody
 // is in a shortest route twice, since it could skip from their first place to their second. So each
 // helper's limit and pairs can be worked out from their box as it is now, which `held` counts.
-fn find_routes(
-  entries: [Entry],
-  held: [List<Int>],
-  spare: [Int],
-  keeps_variety: Bool,
-) -> List<Route?> {
+fn find_routes(entries: [Entry], held: [List<Int>], spare: [Int], limit: Limit) -> List<Route?> {
   proved require held.size == entries.size == spare.size
   proved require every counts in held { counts.size == held.size and counts.all(it => it >= 0) }
-  claim lead_to_spares(result, entries, held, spare, keeps_variety)
-  claim miss_no_dish(result, entries, held, keeps_variety)
+  claim lead_to_spares(result, entries, held, spare, limit)
+  claim miss_no_dish(result, entries, held, limit)
 
   var routes = spare.map(left => {
     if left > 0 { some(Route { source: :spare, helpers: 0, pairs: 0 }) } else { none }
@@ -185,10 +185,8 @@ fn find_routes(
   loop {
     decreases routes.count(it => it is none)
 
-    picks = List.filled_by(
-      entries.size,
-      seat => pick(seat, entries[seat], held[seat], routes, keeps_variety),
-    )
+    picks =
+      List.filled_by(entries.size, seat => pick(seat, entries[seat], held[seat], routes, limit))
     extended = List.filled_by(entries.size, dish => {
       if routes[dish] is none { route_by_helper(dish, held, picks) } else { routes[dish] }
     })
@@ -200,13 +198,13 @@ fn find_routes(
 
 // The best of the dishes that this cook ticked and that have a route, or the earliest if they tie.
 // `held` counts their box.
-fn pick(seat: Int, entry: Entry, held: [Int], routes: [Route?], keeps_variety: Bool) -> Pick? {
+fn pick(seat: Int, entry: Entry, held: [Int], routes: [Route?], limit: Limit) -> Pick? {
   proved require held.size == routes.size
   claim if result is some(it) {
-    may_take(seat, entry, held, it.dish, keeps_variety) and routes[it.dish]?.helpers == it.helpers
+    may_take(seat, entry, held, it.dish, limit) and routes[it.dish]?.helpers == it.helpers
   } else {
     every dish, route in routes {
-      route is none or not may_take(seat, entry, held, dish, keeps_variety)
+      route is none or not may_take(seat, entry, held, dish, limit)
     }
   }
 
@@ -214,7 +212,7 @@ fn pick(seat: Int, entry: Entry, held: [Int], routes: [Route?], keeps_variety: B
   for dish, route in routes {
     found = route else continue
     if dish == seat or not entry.ticked.has(dish) { continue }
-    if keeps_variety and held[dish] >= (entry.box_size() + 1) / 2 { continue }
+    if limit is :half_the_box and held[dish] >= (entry.box_size() + 1) / 2 { continue }
     pairs = found.pairs + held[dish]
     if best is not some(earlier) or (found.helpers, pairs) < (earlier.helpers, earlier.pairs) {
       best = Pick { dish, helpers: found.helpers, pairs }

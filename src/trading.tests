@@ -89,7 +89,7 @@ test "an empty list, a cook alone, and ticks that don't count leave nothing to t
     [cook(2, [0, 1, 1, 7, -1]), cook(1, [0])],
     [cook(0, [1, 2]), cook(3, []), cook(2, [0, 1])],
   ] {
-    (dealt, rounds) = (deal(entries, way), dealing.deal(entries))
+    (dealt, rounds) = (deal(entries, way), dealing.deal_rounds(entries))
     expect dealt.boxes == rounds.boxes and dealt.spare == rounds.spare
     expect figures(entries, way).all(it => it == (0, 0))
   }
@@ -142,11 +142,11 @@ test "it matches a plain model, which tries every trade" (seed: u32) {
 }
 
 fn compare_with_the_model(entries: [Entry]) {
-  var plain = table_of(dealing.deal(entries))
+  var plain = table_of(dealing.deal_rounds(entries))
   expect table_of(deal(entries, :rounds_only)) == plain
-  while best_trade(entries, plain, true) is some(after) { plain = after }
+  while best_trade(entries, plain, has_limit: true) is some(after) { plain = after }
   expect table_of(deal(entries, :varied)) == plain
-  while best_trade(entries, plain, false) is some(after) { plain = after }
+  while best_trade(entries, plain, has_limit: false) is some(after) { plain = after }
   expect table_of(deal(entries, :fullest)) == plain
   for way in Way.all {
     expect figures(entries, way) == figures_by_hand(entries, way)
@@ -160,7 +160,7 @@ fn size_of_box(entry: Entry) -> Int {
 // Each portion that's in the box now is crossed off the list of what the rounds gave it.
 fn figures_by_hand(entries: [Entry], way: Way) -> List<(Int, Int)> {
   var found = List<(Int, Int)>()
-  rounds = dealing.deal(entries)
+  rounds = dealing.deal_rounds(entries)
   for seat, box in deal(entries, way).boxes {
     var missing = copy rounds.boxes[seat], new = 0
     for dish in box {

@@ -8,10 +8,10 @@ spec fn would_eat(seat: Int, entry: Entry, dish: Int) -> Bool {
 // One more of this dish wouldn't take the cook over half the size of their box, rounded up.
 spec fn is_under_half(entry: Entry, count: Int) -> Bool { 2 * count < entry.box_size() }
 
-spec fn may_take(seat: Int, entry: Entry, held: [Int], dish: Int, keeps_variety: Bool) -> Bool {
+spec fn may_take(seat: Int, entry: Entry, held: [Int], dish: Int, limit: Limit) -> Bool {
   0 <= dish < held.size
     and would_eat(seat, entry, dish)
-    and (not keeps_variety or is_under_half(entry, held[dish]))
+    and (limit is :no_limit or is_under_half(entry, held[dish]))
 }
 
 spec fn counts_the_boxes(held: [List<Int>], dealt: Deal) -> Bool {
@@ -27,7 +27,7 @@ spec fn lead_to_spares(
   entries: [Entry],
   held: [List<Int>],
   spare: [Int],
-  keeps_variety: Bool,
+  limit: Limit,
 ) -> Bool {
   routes.size == entries.size and every dish, route in routes {
     (route?.helpers else 0) >= 0 and match route?.source {
@@ -35,7 +35,7 @@ spec fn lead_to_spares(
       some(:spare) => spare[dish] > 0
       some(:box(helper, gets)) => 0 <= helper < entries.size
         and held[helper][dish] > 0
-        and may_take(helper, entries[helper], held[helper], gets, keeps_variety)
+        and may_take(helper, entries[helper], held[helper], gets, limit)
         and is_nearer(routes, gets, dish)
     }
   }
@@ -46,15 +46,10 @@ spec fn is_nearer(routes: [Route?], dish: Int, than: Int) -> Bool {
 }
 
 // If a cook may take a dish that has a route, then so has everything in their box.
-spec fn miss_no_dish(
-  routes: [Route?],
-  entries: [Entry],
-  held: [List<Int>],
-  keeps_variety: Bool,
-) -> Bool {
+spec fn miss_no_dish(routes: [Route?], entries: [Entry], held: [List<Int>], limit: Limit) -> Bool {
   every helper, entry in entries {
     every gets, route in routes {
-      if route is not none and may_take(helper, entry, held[helper], gets, keeps_variety) {
+      if route is not none and may_take(helper, entry, held[helper], gets, limit) {
         every dish in 0..entries.size { held[helper][dish] == 0 or routes[dish] is not none }
       }
     }
