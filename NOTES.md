@@ -38,17 +38,18 @@ A cook's *number* is how many portions they've said that they have room for. The
 | The host | All that, the link, how many ticks each cook has given and got, each cook's number, a forecast for each way, a trial deal and every box | Runs the swap, and may cook for it too |
 | The site's staff and admins | The list of accounts, but no more of any swap than anyone else | Invite and disable accounts. Admins give roles |
 
-Nobody sees more than their row gives them, so a cook never learns whom they traded with.
+Nobody sees more than this, so a cook never sees the forecasts or learns whom they traded with.
 
 ## Other rules that a user would notice
 
 ### Before the deal
-- A batch is 1 to 99 portions. Its allergens are offered and shown in the order that README.md lists them.
+- Allergens are offered and shown in the order that README.md lists them.
 - While the list is open, a dish loses its ticks if its name, ingredients, diet or allergens change, even to mend a typo. New portions, reheating notes or a new number keep them.
 - The host may work out a cook's ticks from the trial deals and the counts of ticks, and the page tells cooks so.
 - Removing a cook replaces the link, so that they can't come back by it. A cook who leaves by themselves can.
 - A swap can't be set for a day that has passed everywhere on Earth. Nothing else depends on its date.
 - Closing takes two cooks, and the host is first warned of any box that would be short by the chosen way.
+- Counts only change between closing and dealing. A cook who didn't come is counted as 0, and gets nothing.
 - A count, a closing, a deal or its taking back is refused if the host's screen was out of date. That includes showing another way or another number, even if the boxes would be the same.
 - A control that's about one dish or cook among several has the dish's number in its spoken name, as in "We'd eat Chili from Bob (dish 2)".
 
@@ -67,8 +68,7 @@ Nobody sees more than their row gives them, so a cook never learns whom they tra
 - In a trade, a short cook takes a portion that they ticked from a helper's box. The helper gets a different dish that they ticked, from the spare table or from a further helper, and so on until the last gets a spare. A helper may be short too.
 - Trades are made one at a time, until none is possible. Each is for the cook with the fewest portions, out of the short ones whom a trade can help, and then the earliest on the list.
 - Of that cook's trades, the app takes the one with the fewest helpers, and then the one that leaves the fewest pairs of like portions over all the boxes. After that it takes the earliest on the list, comparing the dish that the short cook takes, its helper, the dish that the helper gets, and so on.
-- Varied boxes only makes trades in which each helper ends with no more of the dish that they get than half the size of their box, rounded up. The short cook has no such limit. Fullest boxes makes those trades first, and then goes on without the limit. Rounds only makes none.
+- Varied boxes only makes trades in which each helper ends with no more of the dish that they get than half the size of their box, rounded up. The short cook has no such limit. Fullest boxes makes those trades first, and then goes on without the limit.
 - A new swap starts on Varied boxes, and one from before there were trades is on Rounds only.
 - Until the deal, the host may pick a way, and sees each one's portions in boxes, spares and short cooks. The trial deal follows the chosen way. Cooks don't see the way until the deal.
-- Counts are corrected between closing and dealing, and a cook who didn't come is counted as 0 and gets nothing. The host can take a deal back to correct a count or change the way.
 - A packing list, and the host's table, say how many more portions a box has than the rounds gave it (gained), and how many of those it no longer has (exchanged). A figure of 0 is left out.
