@@ -7,7 +7,7 @@ import ./account { joined }
 import ./dishes
 import ./main { play }
 import ./sample_swap { all_portions, closed_sample, di_has_room_for, open_sample }
-import ./swap_steps { Hosted, batch_of, bring, dish_named, hosted_by, tick }
+import ./swap_steps { Hosted, batch_of, bring, dish_named, hosted_by }
 import ./swaps
 
 const closed_message = "The host has closed the list, so dishes and ticks can't change."

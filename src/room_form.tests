@@ -3,7 +3,7 @@ import test_tabs { BrowserTab, css }
 import server/scenarios { becomes_true, wait }
 import ./main { play }
 import ./sample_swap { Sample, all_portions, as_dealt, di_has_room_for, open_sample }
-import ./swap_steps { Hosted, dish_named, room_of, set_room, tick }
+import ./swap_steps { Hosted, dish_named, room_of, set_room }
 
 const field = "We have room for"
 

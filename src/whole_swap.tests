@@ -12,7 +12,7 @@ import ./hosting
 import ./invitations
 import ./main { play }
 import ./sample_swap { Sample, open_sample }
-import ./swap_steps { Hosted, batch_of, set_room, tick }
+import ./swap_steps { Hosted, batch_of, set_room }
 import ./swaps
 import ./trading
 
